@@ -1,0 +1,97 @@
+// Each note allows a range of sizes for a measure. This file works out what several notes allow
+// together, and it never averages them or lets a majority win.
+
+// The top of a range that has no ceiling. It's far above any size that a note can give.
+pub const unbounded = 9_000_000_000_000_000
+
+// Both ends are included. A range with no floor starts at 0.
+pub data Range { low: Int, high: Int } where 0 <= low <= high <= unbounded
+
+pub fn Range.has(self, size: Int) -> Bool { @low <= size <= @high }
+pub fn Range.has_floor(self) -> Bool { @low > 0 }
+pub fn Range.has_ceiling(self) -> Bool { @high < unbounded }
+pub fn Range.covers(self, other: Range) -> Bool { @low <= other.low and other.high <= @high }
+pub fn Range.conflicts_with(self, other: Range) -> Bool { @high < other.low or other.high < @low }
+
+// A reading is one way to make sense of the notes: what's left when as many as can be true together
+// are believed. Notes that agree have one reading, and notes that conflict have one for each side.
+pub fn readings(notes: [Range]) -> List<Range> {
+  // No note is outvoted, however many others are against it.
+  claim every note in notes {
+    any reading in result { note.covers(reading) }
+  }
+
+  // Nothing is averaged, and each reading is as narrow as the notes can make it.
+  claim every reading in result { is_reading(reading, notes) }
+
+  // The sides are kept apart, with the smallest first.
+  claim every i in 1..result.size { result[i - 1].high < result[i].low }
+
+  var found = List<Range>()
+  for note in notes {
+    invariant every reading in found { is_reading(reading, notes) }
+    invariant every j in 0..found.size {
+      every i in 0..j { found[i] != found[j] }
+    }
+
+    reading = reading_within(note, notes)
+    if not found.has(reading) { found.push(reading) }
+  }
+
+  found.sort_by(reading => reading.low)
+  prove every i in 1..found.size { found[i - 1] != found[i] }
+  prove every i in 1..found.size { found[i - 1].conflicts_with(found[i]) } by {
+    readings_are_apart(found[i - 1], found[i], notes)
+  }
+
+  found
+}
+
+// Both ends come from notes that allow all of it, and no note allows only a part of it.
+pub spec fn is_reading(reading: Range, notes: [Range]) -> Bool {
+  (any note in notes { note.low == reading.low and note.covers(reading) })
+    and (any note in notes { note.high == reading.high and note.covers(reading) })
+    and (every note in notes { note.covers(reading) or note.conflicts_with(reading) })
+}
+
+// Narrows one note to the highest floor that it can reach, and then to the next ceiling above that.
+fn reading_within(note: Range, notes: [Range]) -> Range {
+  proved require notes.has(note)
+  claim note.covers(result) and is_reading(result, notes)
+
+  var low = note.low, high = note.high
+  for at, other in notes {
+    invariant note.low <= low <= note.high and any source in notes { source.low == low }
+    invariant every seen in notes[..at] { seen.low <= low or seen.low > note.high }
+
+    if low < other.low <= note.high { low = other.low }
+  }
+
+  for at, other in notes {
+    invariant low <= high <= note.high and any source in notes { source.high == high }
+    invariant every seen in notes[..at] { seen.high < low or seen.high >= high }
+
+    if low <= other.high < high { high = other.high }
+  }
+
+  Range { low, high }
+}
+
+proof fn readings_are_apart(a: Range, b: Range, notes: [Range]) {
+  require is_reading(a, notes) and is_reading(b, notes)
+  claim a == b or a.conflicts_with(b)
+}
+
+// While the notes agree, their one reading has just the sizes that all of them allow. So another
+// note that agrees can narrow it, and can never widen it.
+pub proof fn agreement_narrows(notes: [Range], size: Int) {
+  require readings(notes).size == 1
+  claim readings(notes)[0].has(size) == every note in notes { note.has(size) }
+}
+
+// Every conflict is noticed, and there are no false alarms.
+pub proof fn conflicts_are_noticed(notes: [Range]) {
+  claim (readings(notes).size > 1) == any a in notes {
+    any b in notes { a.conflicts_with(b) }
+  }
+}
