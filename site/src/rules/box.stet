@@ -1,0 +1,144 @@
+// The recipe box holds only what was entered. No range is ever stored, so there's nothing for a
+// removed attempt to leave behind.
+import json { Json }
+import ./cards {
+  Amount, Attempt, AttemptId, Ingredient, IngredientId, LineId, Measure, MeasureId, Recipe,
+  RecipeId, Weighing, WeighingId,
+}
+
+pub type RecipeBox {
+  pub readonly measures: Map<MeasureId, Measure>,
+  pub readonly ingredients: Map<IngredientId, Ingredient>,
+  pub readonly recipes: Map<RecipeId, Recipe>,
+  pub readonly attempts: Map<AttemptId, Attempt>,
+  pub readonly weighings: Map<WeighingId, Weighing>,
+  last_id: Int,
+}
+  // Nothing in the box refers to something that isn't there.
+  // allow(slow-guard): the inner loops are over one recipe's lines, which are few.
+  claim every _, recipe in @recipes { is_stocked(recipe, @measures, @ingredients) }
+  claim every _, weighing in @weighings { is_known(weighing.amount, @measures, @ingredients) }
+  claim every _, attempt in @attempts {
+    @recipes.get(attempt.recipe) is some(recipe) and attempt.fits(recipe)
+  }
+
+pub RecipeBox is Json
+
+// Either the change refers to something that has gone, or it removes something that's still needed.
+pub type Refusal = missing | in_use
+
+fn is_known(
+  amount: Amount,
+  measures: Map<MeasureId, Measure>,
+  ingredients: Map<IngredientId, Ingredient>,
+) -> Bool {
+  measures.has(amount.measure) and ingredients.has(amount.ingredient)
+}
+
+fn is_stocked(
+  recipe: Recipe,
+  measures: Map<MeasureId, Measure>,
+  ingredients: Map<IngredientId, Ingredient>,
+) -> Bool {
+  recipe.lines.all(line => is_known(line.amount else return true, measures, ingredients))
+}
+
+pub fn RecipeBox.new() -> RecipeBox {
+  RecipeBox {
+    measures: Map(),
+    ingredients: Map(),
+    recipes: Map(),
+    attempts: Map(),
+    weighings: Map(),
+    last_id: 0,
+  }
+}
+
+// An id is never given out twice, so that Undo can put a card back under its old one.
+pub fn RecipeBox.new_id(edit self) -> Int {
+  @last_id += 1
+  @last_id
+}
+
+pub fn RecipeBox.put_measure(edit self, id: MeasureId, measure: Measure) { @measures[id] = measure }
+
+pub fn RecipeBox.put_ingredient(edit self, id: IngredientId, ingredient: Ingredient) {
+  @ingredients[id] = ingredient
+}
+
+// A line that an attempt has weighed can be corrected, but can't be dropped.
+pub fn RecipeBox.put_recipe(edit self, id: RecipeId, recipe: Recipe) {
+  claim if succeeds { @recipes.get(id) == recipe } else { identical(self, old self) }
+
+  if not is_stocked(recipe, @measures, @ingredients) { fail Refusal.missing }
+  if @attempts.any((_, attempt) => attempt.recipe == id and not attempt.fits(recipe)) {
+    fail Refusal.in_use
+  }
+
+  @recipes[id] = recipe
+}
+
+pub fn RecipeBox.put_attempt(edit self, id: AttemptId, attempt: Attempt) {
+  claim if succeeds { @attempts.get(id) == attempt } else { identical(self, old self) }
+
+  // Entering or correcting an attempt leaves no mark anywhere else in the box.
+  claim identical(self, RecipeBox { ..old self, attempts: @attempts })
+  claim every other: AttemptId {
+    other == id or @attempts.get(other) == (old @attempts).get(other)
+  }
+
+  recipe = @recipes.get(attempt.recipe) else fail Refusal.missing
+  if not attempt.fits(recipe) { fail Refusal.missing }
+  @attempts[id] = attempt
+}
+
+pub fn RecipeBox.put_weighing(edit self, id: WeighingId, weighing: Weighing) {
+  if not is_known(weighing.amount, @measures, @ingredients) { fail Refusal.missing }
+  @weighings[id] = weighing
+}
+
+pub fn RecipeBox.remove_attempt(edit self, id: AttemptId) {
+  claim not @attempts.has(id)
+  claim identical(self, RecipeBox { ..old self, attempts: @attempts })
+  claim every other: AttemptId {
+    other == id or @attempts.get(other) == (old @attempts).get(other)
+  }
+
+  @attempts.retain((other, _) => other != id)
+}
+
+pub fn RecipeBox.remove_weighing(edit self, id: WeighingId) {
+  @weighings.retain((other, _) => other != id)
+}
+
+// The recipe's attempts go with it.
+pub fn RecipeBox.remove_recipe(edit self, id: RecipeId) {
+  claim every other, attempt in old @attempts {
+    attempt.recipe == id or @attempts.get(other) == attempt
+  }
+
+  @attempts.retain((_, attempt) => attempt.recipe != id)
+  @recipes.retain((other, _) => other != id)
+}
+
+pub fn RecipeBox.remove_measure(edit self, id: MeasureId) {
+  if @has_amount(amount => amount.measure == id) { fail Refusal.in_use }
+  @measures.retain((other, _) => other != id)
+}
+
+pub fn RecipeBox.remove_ingredient(edit self, id: IngredientId) {
+  if @has_amount(amount => amount.ingredient == id) { fail Refusal.in_use }
+  @ingredients.retain((other, _) => other != id)
+}
+
+// Whether any recipe or weighing has such an amount.
+pub fn RecipeBox.has_amount(self, is_wanted: fn(Amount) -> Bool) -> Bool {
+  @weighings.any((_, weighing) => is_wanted(weighing.amount))
+    or @recipes.any(
+      (_, recipe) => recipe.lines.any(line => line.amount is some(amount) and is_wanted(amount))
+    )
+}
+
+pub fn RecipeBox.times_weighed(self, line: LineId) -> Int {
+  @attempts.count((_, attempt) => attempt.trials.any(trial => trial.line == line))
+}
