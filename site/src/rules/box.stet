@@ -3,8 +3,9 @@
 import json { Json }
 import ./cards {
   Amount, Attempt, AttemptId, Ingredient, IngredientId, LineId, Measure, MeasureId, Recipe,
-  RecipeId, Weighing, WeighingId,
+  RecipeId, Source, Weighing, WeighingId,
 }
+import ./names { is_same_name }
 
 pub type RecipeBox {
   pub readonly measures: Map<MeasureId, Measure>,
@@ -141,4 +142,31 @@ pub fn RecipeBox.has_amount(self, is_wanted: fn(Amount) -> Bool) -> Bool {
 
 pub fn RecipeBox.times_weighed(self, line: LineId) -> Int {
   @attempts.count((_, attempt) => attempt.trials.any(trial => trial.line == line))
+}
+
+// A note that's set aside stays in the box, but no longer counts toward a range.
+pub fn RecipeBox.set_aside(edit self, source: Source, is_set_aside: Bool) {
+  match source {
+    :weighing(id) => {
+      weighing = @weighings.get(id) else fail Refusal.missing
+      @put_weighing(id, Weighing { ..weighing, is_set_aside })
+    }
+    :tasting(id, line, position) => {
+      var attempt = copy (@attempts.get(id) else fail Refusal.missing)
+      edit trial = attempt.trials.first_where(it => it.line == line) else fail Refusal.missing
+      edit tasting = trial.tastings.get(position) else fail Refusal.missing
+      tasting.is_set_aside = is_set_aside
+      @put_attempt(id, attempt)
+    }
+  }
+}
+
+pub fn RecipeBox.measure_named(self, typed: Str) -> MeasureId? {
+  @measures.keys().first_where(id => is_same_name(@measures[id].name, typed))
+    else @measures.keys().first_where(id => is_same_name(@measures[id].english, typed))
+}
+
+pub fn RecipeBox.ingredient_named(self, typed: Str) -> IngredientId? {
+  @ingredients.keys().first_where(id => is_same_name(@ingredients[id].name, typed))
+    else @ingredients.keys().first_where(id => is_same_name(@ingredients[id].english, typed))
 }

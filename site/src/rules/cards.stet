@@ -80,3 +80,14 @@ pub data Weighing {
   remark: Text = "",
   is_set_aside: Bool = false,
 }
+
+// Where a note is written in the box.
+pub type Source = weighing(WeighingId) | tasting(attempt: AttemptId, line: LineId, position: Size)
+
+// Notes that were entered later have higher numbers.
+pub fn Source.number(self) -> Int {
+  match self {
+    :weighing(id) => Int(id)
+    :tasting(id, _, _) => Int(id)
+  }
+}

@@ -1,0 +1,99 @@
+// What the notes say about each measure, and where they disagree.
+import ./box { RecipeBox }
+import ./notes { Note, Subject, all_notes }
+import ./range { Range, readings }
+
+// `notes` are the ones that count, with the oldest first.
+pub type Finding {
+  pub readonly subject: Subject,
+  pub readonly notes: List<Note>,
+  pub readonly set_aside: List<Note>,
+  pub readonly readings: List<Range>,
+}
+  claim @readings == readings(@notes.map(note => note.allows))
+
+pub type Findings = Map<Subject, Finding>
+
+pub fn findings_in(box: RecipeBox) -> Findings {
+  var by_subject = Map<Subject, List<Note>>()
+  for note in all_notes(box) { by_subject.get_or_insert(note.subject, []).push(note) }
+
+  var found = Findings()
+  for subject, notes in by_subject { found[subject] = Finding(subject, notes) }
+  found
+}
+
+pub fn Finding.new(subject: Subject, all: [Note]) -> Finding {
+  claim every note in all {
+    if note.is_set_aside { result.set_aside.has(note) } else { result.notes.has(note) }
+  }
+
+  notes = all.filter(note => not note.is_set_aside)
+  Finding {
+    subject,
+    readings: readings(notes.map(note => note.allows)),
+    notes,
+    set_aside: all.filter(note => note.is_set_aside),
+  }
+}
+
+pub fn Finding.is_disputed(self) -> Bool { @readings.size > 1 }
+
+// One side of a disagreement, with the notes that speak for it.
+pub data Side { key reading: Range, notes: List<Note> }
+
+pub fn Finding.sides(self) -> List<Side> {
+  // A note that conflicts with another is always listed, and the two are never on the same side.
+  claim every note in @notes {
+    every other in @notes {
+      if note.allows.conflicts_with(other.allows) {
+        any side in result { side.notes.has(note) }
+      }
+    }
+  }
+
+  claim every side in result {
+    every note in side.notes {
+      every other in side.notes { not note.allows.conflicts_with(other.allows) }
+    }
+  }
+
+  disputed = @notes.filter(note => @notes.any(other => note.allows.conflicts_with(other.allows)))
+  sides = @readings.map(reading => side_of(reading, disputed))
+  prove every i in 0..@notes.size {
+    any reading in @readings { @notes.map(note => note.allows)[i].covers(reading) }
+  }
+
+  prove every note in disputed {
+    any i in 0..sides.size { note.allows.covers(@readings[i]) }
+  }
+
+  prove every note in disputed {
+    any i in 0..sides.size { sides[i].notes.has(note) }
+  }
+
+  sides
+}
+
+fn side_of(reading: Range, disputed: [Note]) -> Side {
+  claim every note in disputed { result.notes.has(note) == note.allows.covers(reading) }
+
+  Side { reading, notes: disputed.filter(note => note.allows.covers(reading)) }
+}
+
+pub table Progress | label: Str {
+  unknown          | "No notes yet"
+  narrowing        | "Narrowing"
+  close            | "Close"
+  disputed         | "Notes disagree"
+}
+
+// A range is close once its top is within a quarter of its bottom.
+pub fn Finding.progress(self) -> Progress {
+  match @readings {
+    [] => :unknown
+    [only] if only.high - only.low <= only.low / 4 => :close
+    [_] => :narrowing
+    else => :disputed
+  }
+}

@@ -1,0 +1,97 @@
+// Gathers the tastings and weighings in a box as notes, each with the range that it allows.
+import time { Date }
+import ./box { RecipeBox }
+import ./cards {
+  Amount, Attempt, AttemptId, IngredientId, MeasureId, RecipeId, Source, Trial, Weighing,
+  WeighingId,
+}
+import ./range { Range }
+import ./scale { Batch, Grams, Scale, Verdict, water }
+
+// What a range is kept for. Ingredients with a density share the measure's own range, which has no
+// ingredient here. Each of the others has a range to itself, in grams.
+pub data Subject { measure: MeasureId, ingredient: IngredientId? = none }
+
+pub data Opinion { taster: Text, verdict: Verdict, recipe: RecipeId }
+
+// A weighing's note has no opinion.
+pub data Note {
+  key source: Source,
+  subject: Subject,
+  allows: Range,
+  date: Date,
+  amount: Amount,
+  batch: Batch,
+  grams: Grams,
+  opinion: Opinion?,
+  remark: Text,
+  is_set_aside: Bool,
+}
+
+pub fn subject_of(box: RecipeBox, amount: Amount) -> Subject {
+  if box.ingredients[amount.ingredient].density is none {
+    Subject { measure: amount.measure, ingredient: amount.ingredient }
+  } else {
+    Subject { measure: amount.measure }
+  }
+}
+
+// Without a density, a gram counts as a milliliter, which leaves the range in grams.
+pub fn scale_of(box: RecipeBox, amount: Amount, batch: Batch = :full) -> Scale {
+  Scale {
+    portion: amount.portion,
+    batch,
+    density: box.ingredients[amount.ingredient].density else water,
+  }
+}
+
+// Every note in the box, with the oldest first.
+pub fn all_notes(box: RecipeBox) -> List<Note> {
+  var notes = List<Note>()
+  for id, weighing in box.weighings { notes.push(weighing_note(box, id, weighing)) }
+  for id, attempt in box.attempts {
+    for trial in attempt.trials { notes.append(tasting_notes(box, id, attempt, trial)) }
+  }
+
+  notes.sort_by(note => (note.date.day_number(), note.source.number()))
+  notes
+}
+
+fn weighing_note(box: RecipeBox, id: WeighingId, weighing: Weighing) -> Note {
+  leeway = box.measures[weighing.amount.measure].shape.leeway
+  Note {
+    source: :weighing(id),
+    subject: subject_of(box, weighing.amount),
+    allows: scale_of(box, weighing.amount).around(weighing.grams, leeway),
+    date: weighing.date,
+    amount: weighing.amount,
+    batch: :full,
+    grams: weighing.grams,
+    opinion: none,
+    remark: weighing.remark,
+    is_set_aside: weighing.is_set_aside,
+  }
+}
+
+// A tasting is about a line of the recipe. So if the line is corrected, say from a half to a third,
+// its notes follow it.
+fn tasting_notes(box: RecipeBox, id: AttemptId, attempt: Attempt, trial: Trial) -> List<Note> {
+  amount = box.recipes[attempt.recipe].line(trial.line)?.amount else return []
+  var notes = List<Note>()
+  for position, tasting in trial.tastings {
+    notes.push(Note {
+      source: :tasting(id, trial.line, position),
+      subject: subject_of(box, amount),
+      allows: scale_of(box, amount, attempt.batch).allowed_by(tasting.verdict, trial.grams),
+      date: attempt.date,
+      amount,
+      batch: attempt.batch,
+      grams: trial.grams,
+      opinion: Opinion { taster: tasting.taster, verdict: tasting.verdict, recipe: attempt.recipe },
+      remark: tasting.remark,
+      is_set_aside: tasting.is_set_aside,
+    })
+  }
+
+  notes
+}
