@@ -1,0 +1,28 @@
+// The frame round every screen.
+import icons { Icon }
+import router
+import ./picture { Picture }
+
+pub view Layout(children: view()) {
+  live section = router.segments().first() else "recipes"
+
+  <div class="shell">
+    <header>
+      <a class="brand" href="/"><Picture shape={:bowl} color={:blue}/>"Mother's Measures"</a>
+      <nav>
+        <a href="/" aria-current={if @section == "recipes" { "page" }}>
+          <Icon name={icons.book_open}/>"Recipes"
+        </a>
+      </nav>
+    </header>
+    <main class="flow">children()</main>
+  </div>
+}
+
+pub view Missing(thing: Str) {
+  <title>"Not in the box"</title>
+  <div class="empty">
+    <h1>"That {thing} isn't in the box"</h1>
+    <a class="button" href="/">"Back to the recipes"</a>
+  </div>
+}

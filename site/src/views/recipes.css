@@ -1,0 +1,12 @@
+.tile hgroup { border-bottom: 2px solid var(--margin-line); padding-bottom: 0.5rem }
+.tile hgroup p { margin: 0; min-height: 1lh }
+.ruled { flex: 1; margin-top: -0.6rem }
+.ruled p { margin: 0; padding: 0.4rem 0 0.15rem; font-size: 1.1rem; border-bottom: 1px solid var(--ruling) }
+
+.tile footer { display: flex; align-items: center; justify-content: space-between; gap: 1rem }
+.measures, .dots { display: flex; flex-wrap: wrap; gap: 0.25rem }
+.progress { display: grid; justify-items: end; gap: 0.2rem; color: var(--muted-foreground); white-space: nowrap }
+.dots i { width: 0.7rem; height: 0.7rem; border-radius: 50%; border: 1.5px solid var(--tone) }
+.dots [data-tone=close] { background: var(--tone) }
+.dots [data-tone=narrowing] { background: linear-gradient(transparent 50%, var(--tone) 50%) }
+.dots [data-tone=disputed] { background: var(--tone); border-radius: 1px; rotate: 45deg; scale: 0.85 }
