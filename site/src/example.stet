@@ -95,7 +95,7 @@ fn add_braised_pork(edit box: RecipeBox) {
   ])
   cook(edit box, pork, "2026-09-13", "My first try without her on the phone.", [
     (1, 100.0, [said("Ba", :too_little, "Lạt quá con."), said("Anh Minh", :too_little)]),
-    (2, 55.0, [said("Ba", :too_much, "Ngọt như chè.")]),
+    (2, 54.0, [said("Ba", :too_much, "Ngọt như chè.")]),
     (3, 700.0, []),
   ])
   cook(edit box, pork, "2026-10-04", "The color was right this time.", [

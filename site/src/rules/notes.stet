@@ -14,10 +14,11 @@ pub data Subject { measure: MeasureId, ingredient: IngredientId? = none }
 
 pub data Opinion { taster: Text, verdict: Verdict, recipe: RecipeId }
 
-// A weighing's note has no opinion.
+// `size` is what was tried, as the size of one whole measure. A weighing's note has no opinion.
 pub data Note {
   key source: Source,
   subject: Subject,
+  size: Int,
   allows: Range,
   date: Date,
   amount: Amount,
@@ -59,10 +60,12 @@ pub fn all_notes(box: RecipeBox) -> List<Note> {
 
 fn weighing_note(box: RecipeBox, id: WeighingId, weighing: Weighing) -> Note {
   leeway = box.measures[weighing.amount.measure].shape.leeway
+  scale = scale_of(box, weighing.amount)
   Note {
     source: :weighing(id),
     subject: subject_of(box, weighing.amount),
-    allows: scale_of(box, weighing.amount).around(weighing.grams, leeway),
+    size: scale.size_of(weighing.grams),
+    allows: scale.around(weighing.grams, leeway),
     date: weighing.date,
     amount: weighing.amount,
     batch: :full,
@@ -77,12 +80,14 @@ fn weighing_note(box: RecipeBox, id: WeighingId, weighing: Weighing) -> Note {
 // its notes follow it.
 fn tasting_notes(box: RecipeBox, id: AttemptId, attempt: Attempt, trial: Trial) -> List<Note> {
   amount = box.recipes[attempt.recipe].line(trial.line)?.amount else return []
+  scale = scale_of(box, amount, attempt.batch)
   var notes = List<Note>()
   for position, tasting in trial.tastings {
     notes.push(Note {
       source: :tasting(id, trial.line, position),
       subject: subject_of(box, amount),
-      allows: scale_of(box, amount, attempt.batch).allowed_by(tasting.verdict, trial.grams),
+      size: scale.size_of(trial.grams),
+      allows: scale.allowed_by(tasting.verdict, trial.grams),
       date: attempt.date,
       amount,
       batch: attempt.batch,

@@ -1,0 +1,43 @@
+// Puts weights and ranges into words.
+import ./range { Range }
+import ./scale { Grams, Scale }
+import ./suggestion { suggest }
+
+// A weight that was entered is shown in full.
+pub fn grams_text(grams: Grams) -> Text { "{hundredths_text(grams.units)} g" }
+
+pub fn range_text(range: Range, scale: Scale, unit: Str = "g") -> Text {
+  (low, high) = (rounded_text(scale.grams_of(range.low)), rounded_text(scale.grams_of(range.high)))
+  if not range.has_ceiling() { return "over {low} {unit}" }
+  if not range.has_floor() { return "under {high} {unit}" }
+  if low == high { "about {low} {unit}" } else { "{low}–{high} {unit}" }
+}
+
+pub fn readings_text(readings: [Range], scale: Scale, unit: Str = "g") -> Text {
+  readings.map(reading => range_text(reading, scale, unit)).join(" or ")
+}
+
+// There's a weight for each side of a disagreement. The text is empty if there's nothing to
+// suggest.
+pub fn suggestions_text(readings: [Range], scale: Scale) -> Text {
+  readings.filter_map(reading => suggest(reading, scale)).map(grams_text).join(" or ")
+}
+
+// A worked-out figure gets about as many digits as kitchen scales would show.
+pub fn rounded_text(value: F64) -> Text {
+  step = if value >= 20.0 { 100 } else if value >= 2.0 { 10 } else { 1 }
+  steps = (value * 100.0 / F64(step)).round().to_int() else panic("no weight is that large")
+  hundredths_text(steps * step)
+}
+
+fn hundredths_text(hundredths: Int) -> Text {
+  (wholes, part) = ((hundredths / 100).with_commas(), hundredths % 100)
+  if part == 0 { return wholes }
+  if part % 10 == 0 { "{wholes}.{part / 10}" } else { "{wholes}.{part.zero_pad(2)}" }
+}
+
+expect grams_text(1200.0) == "1,200 g" and grams_text(0.05) == "0.05 g"
+expect range_text(Scale {}.allowed_by(:too_little, 48.0), Scale {}) == "over 48 g"
+expect range_text(Scale {}.allowed_by(:too_much, 2.5), Scale {}) == "under 2.5 g"
+expect range_text(Scale {}.allowed_by(:right, 0.5), Scale {}) == "0.45–0.55 g"
+expect range_text(Scale {}.around(30.0, 1), Scale {}) == "about 30 g"

@@ -1,0 +1,101 @@
+// One recipe, with what each of its lines comes to in grams.
+import ../kitchen
+import ../rules/cards { Amount, Line, RecipeId }
+import ../rules/notes { scale_of }
+import ../rules/portion
+import ../rules/scale { Batch }
+import ../rules/wording { readings_text, suggestions_text }
+import ./gauge { Gauge }
+import ./layout { Layout, Missing }
+import ./picture { Picture }
+
+view RecipeScreen(id: RecipeId, edit batch: Batch = :full) at "/recipes/{id}" in Layout {
+  if kitchen.box.recipes.get(id) is some(recipe) {
+    <title>{recipe.name}</title>
+    <header>
+      <hgroup><h1>{recipe.name}</h1><p>{recipe.english}</p></hgroup>
+    </header>
+    <div class="paper">
+      <div class="card-top">
+        <h2>"What goes in"</h2>
+        <BatchPicker batch={edit @batch}/>
+      </div>
+      <ul class="bare lines">
+        for line in recipe.lines { <LineRow line={line} batch={@batch}/> }
+      </ul>
+      if not recipe.method.is_blank() {
+        <h2 class="method-title">"How she told it"</h2>
+        <p class="hers method">{recipe.method}</p>
+      }
+    </div>
+  } else {
+    <Missing thing="recipe"/>
+  }
+}
+
+pub view BatchPicker(edit batch: Batch) {
+  <div class="row" role="group" aria-label="Batch">
+    <span class="eyebrow">"Batch"</span>
+    <div class="segmented">
+      for choice in Batch.all {
+        <button type="button" aria-pressed={choice == @batch} on.click={@batch = choice}>
+          {choice.label}
+        </button>
+      }
+    </div>
+  </div>
+}
+
+view LineRow(line: Line, batch: Batch) {
+  <li class="line">
+    if line.amount is some(amount) {
+      measure = kitchen.box.measures[amount.measure]
+      <Picture shape={measure.shape} color={measure.color}/>
+      <div class="words">
+        <p class="hers">{line.words}</p>
+        <Gloss amount={amount}/>
+      </div>
+      <Figures amount={amount} batch={batch}/>
+    } else {
+      <p class="hers words">{line.words}</p>
+    }
+  </li>
+}
+
+// How the page understands a line, in English where there is some.
+view Gloss(amount: Amount) {
+  measure = kitchen.box.measures[amount.measure]
+  ingredient = kitchen.box.ingredients[amount.ingredient]
+
+  <small class="muted gloss">
+    "{portion.text(amount.portion)} × "
+    <a href="/measures/{amount.measure}">
+      {if measure.english.is_blank() { measure.name } else { measure.english }}
+    </a>
+    " of {if ingredient.english.is_blank() { ingredient.name } else { ingredient.english }}"
+  </small>
+}
+
+view Figures(amount: Amount, batch: Batch) {
+  live finding = kitchen.finding_for(amount)
+  live scale = scale_of(kitchen.box, amount, batch)
+  live next = suggestions_text(@finding.readings, @scale)
+
+  <div class="known">
+    <div class="row">
+      if not @finding.readings.is_empty() {
+        <span class="range">{readings_text(@finding.readings, @scale)}</span>
+      }
+      <span class="tag" data-tone={@finding.progress()}>{@finding.progress().label}</span>
+    </div>
+    if not @finding.readings.is_empty() { <Gauge finding={@finding}/> }
+  </div>
+  <div class="next">
+    <span class="eyebrow">"Try next"</span>
+    if @next.is_empty() {
+      <span class="muted">"Your guess, weighed"</span>
+    } else {
+      <strong>{@next}</strong>
+    }
+  </div>
+}
