@@ -1,7 +1,9 @@
 // The page's state: the box, which is saved in the browser, and what follows from it.
 import storage
+import widgets/toasts
 import ./example { example_box }
-import ./rules/cards { Amount }
+import ./rules/box { RecipeBox, Refusal }
+import ./rules/cards { Amount, AttemptId }
 import ./rules/findings { Finding, findings_in }
 import ./rules/notes { Subject, subject_of }
 
@@ -15,3 +17,29 @@ live findings = findings_in(@box)
 
 pub fn finding_on(subject: Subject) -> Finding { @findings.get(subject) else Finding(subject, []) }
 pub fn finding_for(amount: Amount) -> Finding { finding_on(subject_of(@box, amount)) }
+
+// Returns false if the box refused, once the person has been told why. The screens only offer
+// what's allowed, so a refusal means that something was changed meanwhile, perhaps in another tab.
+fn change(make_change: pure fn(edit RecipeBox) fails Refusal) -> ignorable Bool {
+  @saved.change(it => make_change(edit it)) catch refusal {
+    toasts.show(explain(refusal), kind: :error)
+    return false
+  }
+
+  true
+}
+
+table explain(refusal: Refusal) -> Str {
+  :missing => "That couldn't be saved, because something that it needs has been removed."
+  :in_use  => "That couldn't be done, because a recipe or a note still needs it."
+}
+
+pub action remove_attempt(id: AttemptId) {
+  overlap if running
+
+  attempt = copy (@box.attempts.get(id) else return)
+  change(it => it.remove_attempt(id))
+  if await toasts.show_with_button("The attempt was removed.", "Undo") {
+    change(it => it.put_attempt(id, attempt))
+  }
+}

@@ -170,3 +170,9 @@ pub fn RecipeBox.ingredient_named(self, typed: Str) -> IngredientId? {
   @ingredients.keys().first_where(id => is_same_name(@ingredients[id].name, typed))
     else @ingredients.keys().first_where(id => is_same_name(@ingredients[id].english, typed))
 }
+
+// A recipe's attempts, with the oldest first.
+pub fn RecipeBox.attempts_at(self, recipe: RecipeId) -> List<AttemptId> {
+  ids = @attempts.keys().filter(id => @attempts[id].recipe == recipe)
+  ids.sorted_by(id => (@attempts[id].date.day_number(), Int(id)))
+}

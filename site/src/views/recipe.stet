@@ -5,6 +5,7 @@ import ../rules/notes { scale_of }
 import ../rules/portion
 import ../rules/scale { Batch }
 import ../rules/wording { readings_text, suggestions_text }
+import ./attempts { Attempts }
 import ./gauge { Gauge }
 import ./layout { Layout, Missing }
 import ./picture { Picture }
@@ -28,6 +29,7 @@ view RecipeScreen(id: RecipeId, edit batch: Batch = :full) at "/recipes/{id}" in
         <p class="hers method">{recipe.method}</p>
       }
     </div>
+    <Attempts id={id} recipe={recipe}/>
   } else {
     <Missing thing="recipe"/>
   }

@@ -1,0 +1,31 @@
+import test_tabs { css, open_tab }
+import ./helpers { go_to_recipe, open_recipe, ranges }
+
+with test_tabs
+
+test "attempts are listed with the newest first, and with what each person said" {
+  tab = open_recipe("Thịt kho trứng")
+  expect tab.texts(css(".attempt .when")) == ["Oct 4, 2026", "Sep 13, 2026"]
+  expect tab.texts(css(".trial .figure")) == ["170 g", "28 g", "700 g", "100 g", "54 g", "700 g"]
+  expect tab.texts(css(".tasting"))[..2]
+    == ["too much Dì Tư Mặn, tốn cơm lắm.", "too little Anh Minh"]
+}
+
+test "removing an attempt widens the range in every recipe, and that lasts" {
+  tab = open_recipe("Thịt kho trứng")
+  tab.click("Remove attempt 1")
+  expect ranges(tab) == ["137–148 g", "over 28 g", "686–740 g"]
+  tab.reload()
+  go_to_recipe(tab, "Canh chua cá lóc")
+  expect ranges(tab)[2] == "over 18.7 g"
+}
+
+test "Undo puts an attempt back in its place, and keeps another tab's change" {
+  tab = open_recipe("Thịt kho trứng")
+  other = open_recipe("Nước mắm pha")
+  tab.click("Remove attempt 1")
+  other.click("Remove attempt 1")
+  tab.click("Undo")
+  expect tab.texts(css(".attempt .when")) == ["Oct 4, 2026", "Sep 13, 2026"]
+  expect ranges(tab) == ["134–148 g", "28–54 g", "670–740 g"]
+}
