@@ -39,6 +39,8 @@ h1, h2, h3, p, q { overflow-wrap: anywhere }
   padding: clamp(0.9rem, 2.5vw, 1.4rem);
 }
 
+form.paper { max-width: none }
+
 /* Her spaces and line breaks are part of her wording. */
 .hers {
   font-family: var(--font-heading);

@@ -1,5 +1,6 @@
 // The page starts here. Each file that's imported from views/ gives its own screens' addresses.
 import calls { CallError }
+import ./views/cooking
 import ./views/layout { Layout, Missing }
 import ./views/recipe
 import ./views/recipes

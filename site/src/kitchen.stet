@@ -1,9 +1,11 @@
 // The page's state: the box, which is saved in the browser, and what follows from it.
+import locale
 import storage
+import time { Date }
 import widgets/toasts
 import ./example { example_box }
 import ./rules/box { RecipeBox, Refusal }
-import ./rules/cards { Amount, AttemptId }
+import ./rules/cards { Amount, Attempt, AttemptId }
 import ./rules/findings { Finding, findings_in }
 import ./rules/notes { Subject, subject_of }
 
@@ -43,3 +45,10 @@ pub action remove_attempt(id: AttemptId) {
     change(it => it.put_attempt(id, attempt))
   }
 }
+
+// Without an id, it's a new attempt.
+pub fn save_attempt(id: AttemptId?, attempt: Attempt) -> Bool {
+  change(it => it.put_attempt(id else AttemptId(it.new_id()), attempt))
+}
+
+pub fn today() -> Date { locale.local_date(Clock.now()) else time.date(Clock.now()) }

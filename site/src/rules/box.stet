@@ -176,3 +176,14 @@ pub fn RecipeBox.attempts_at(self, recipe: RecipeId) -> List<AttemptId> {
   ids = @attempts.keys().filter(id => @attempts[id].recipe == recipe)
   ids.sorted_by(id => (@attempts[id].date.day_number(), Int(id)))
 }
+
+pub fn RecipeBox.tasters(self) -> List<Text> {
+  var names = List<Text>()
+  for _, attempt in @attempts {
+    for tasting in attempt.trials.flat_map(trial => trial.tastings) {
+      if not names.has(tasting.taster) { names.push(tasting.taster) }
+    }
+  }
+
+  names
+}

@@ -31,6 +31,9 @@ view AttemptCard(id: AttemptId, number: Int, attempt: Attempt, recipe: Recipe) {
         if attempt.batch != :full { ", {attempt.batch.label} batch" }
       </span>
       <span class="end actions">
+        <a class="button ghost icon" aria-label="Edit attempt {number}" href="/attempts/{id}">
+          <Icon name={icons.pencil}/>
+        </a>
         <button
           class="ghost icon"
           aria-label="Remove attempt {number}"

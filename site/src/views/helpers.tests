@@ -14,3 +14,20 @@ pub fn open_recipe(name: Str) -> BrowserTab {
 
 pub fn ranges(tab: BrowserTab) -> List<Text> { tab.texts(css(".line .range")) }
 pub fn suggestions(tab: BrowserTab) -> List<Text> { tab.texts(css(".line .next strong")) }
+
+pub fn problem(tab: BrowserTab) -> Text { tab.texts(css("form .alert")).join("") }
+
+// Adds a note to the attempt that's being entered. The new row's name field has the focus.
+pub fn add_tasting(tab: BrowserTab, words: Str, taster: Str, verdict: Str) {
+  tab.click("{verdict}: {words}")
+  tab.type(css(":focus"), taster)
+  tab.press("tab")
+}
+
+// Enters an attempt with one weight and one note, from the recipe's screen.
+pub fn cook(tab: BrowserTab, words: Str, grams: Str, taster: Str, verdict: Str) {
+  tab.click("Note an attempt")
+  tab.type("Grams for {words}", grams)
+  add_tasting(tab, words, taster, verdict)
+  tab.click("Save attempt")
+}

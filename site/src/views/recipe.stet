@@ -1,4 +1,5 @@
 // One recipe, with what each of its lines comes to in grams.
+import icons { Icon }
 import ../kitchen
 import ../rules/cards { Amount, Line, RecipeId }
 import ../rules/notes { scale_of }
@@ -6,6 +7,7 @@ import ../rules/portion
 import ../rules/scale { Batch }
 import ../rules/wording { readings_text, suggestions_text }
 import ./attempts { Attempts }
+import ./fields { BatchPicker }
 import ./gauge { Gauge }
 import ./layout { Layout, Missing }
 import ./picture { Picture }
@@ -15,6 +17,11 @@ view RecipeScreen(id: RecipeId, edit batch: Batch = :full) at "/recipes/{id}" in
     <title>{recipe.name}</title>
     <header>
       <hgroup><h1>{recipe.name}</h1><p>{recipe.english}</p></hgroup>
+      <div class="row actions">
+        <a class="button primary" href="/recipes/{id}/cook?batch={@batch.name}">
+          <Icon name={icons.cooking_pot}/>"Note an attempt"
+        </a>
+      </div>
     </header>
     <div class="paper">
       <div class="card-top">
@@ -33,19 +40,6 @@ view RecipeScreen(id: RecipeId, edit batch: Batch = :full) at "/recipes/{id}" in
   } else {
     <Missing thing="recipe"/>
   }
-}
-
-pub view BatchPicker(edit batch: Batch) {
-  <div class="row" role="group" aria-label="Batch">
-    <span class="eyebrow">"Batch"</span>
-    <div class="segmented">
-      for choice in Batch.all {
-        <button type="button" aria-pressed={choice == @batch} on.click={@batch = choice}>
-          {choice.label}
-        </button>
-      }
-    </div>
-  </div>
 }
 
 view LineRow(line: Line, batch: Batch) {

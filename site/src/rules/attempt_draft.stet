@@ -1,0 +1,62 @@
+// An attempt while it's being typed, when parts of it may still be missing.
+import time { Date }
+import ./cards { Attempt, Line, Recipe, RecipeId, Tasting, Trial }
+import ./problem { Problem }
+import ./scale { Batch }
+import ./wording { grams_hint, number_text, parse_grams }
+
+pub data TrialDraft { line: Line, grams: Text = "", tastings: List<Tasting> = [] }
+
+pub data AttemptDraft {
+  recipe: RecipeId,
+  date: Date?,
+  batch: Batch,
+  trials: List<TrialDraft>,
+  remark: Text,
+}
+
+// There's a row for each line that has a measure, and for any other that this attempt weighed.
+pub fn AttemptDraft.new(attempt: Attempt, recipe: Recipe) -> AttemptDraft {
+  var trials = List<TrialDraft>()
+  for line in recipe.lines {
+    if attempt.trials.first_where(it => it.line == line.id) is some(trial) {
+      trials.push(TrialDraft { line, grams: number_text(trial.grams), tastings: trial.tastings })
+    } else if line.amount is not none {
+      trials.push(TrialDraft { line })
+    }
+  }
+
+  AttemptDraft {
+    recipe: attempt.recipe,
+    date: attempt.date,
+    batch: attempt.batch,
+    trials,
+    remark: attempt.remark,
+  }
+}
+
+pub fn AttemptDraft.finish(self) -> Attempt {
+  date = @date else fail Problem { message: "Say which day you cooked it." }
+  var trials = List<Trial>()
+  for draft in @trials {
+    if draft.finish() is some(trial) { trials.push(trial) }
+  }
+
+  if trials.is_empty() and @remark.is_blank() {
+    fail Problem { message: "Enter at least one weight, or a few words on how it went." }
+  }
+
+  Attempt { recipe: @recipe, date, batch: @batch, trials, remark: @remark }
+}
+
+// A row that was left empty isn't part of the attempt.
+fn TrialDraft.finish(self) -> Trial? {
+  if @grams.is_blank() and @tastings.is_empty() { return none }
+  grams = parse_grams(@grams)
+    else fail Problem { message: "Enter a weight for “{@line.words}”, {grams_hint}." }
+  if @tastings.any(tasting => tasting.taster.is_blank()) {
+    fail Problem { message: "Say who tasted “{@line.words}”." }
+  }
+
+  Trial { line: @line.id, grams, tastings: @tastings }
+}

@@ -1,0 +1,145 @@
+// The form for a new attempt, or for correcting one.
+import icons { Icon }
+import router
+import ../kitchen
+import ../rules/attempt_draft { AttemptDraft, TrialDraft }
+import ../rules/cards { Amount, Attempt, AttemptId, Recipe, RecipeId, Tasting }
+import ../rules/notes { scale_of }
+import ../rules/scale { Batch, Grams, Verdict }
+import ../rules/suggestion { suggest }
+import ../rules/wording { grams_text, number_text }
+import ./fields { BatchPicker, GramsField, NameField, ProblemLine }
+import ./layout { Layout, Missing }
+
+view NewAttempt(id: RecipeId, batch: Batch = :full) at "/recipes/{id}/cook" in Layout {
+  var today = kitchen.today()
+
+  if kitchen.box.recipes.get(id) is some(recipe) {
+    <AttemptForm id={none} start={Attempt { recipe: id, date: @today, batch }} recipe={recipe}/>
+  } else {
+    <Missing thing="recipe"/>
+  }
+}
+
+view EditAttempt(id: AttemptId) at "/attempts/{id}" in Layout {
+  if kitchen.box.attempts.get(id) is some(attempt) {
+    <AttemptForm id={id} start={attempt} recipe={kitchen.box.recipes[attempt.recipe]}/>
+  } else {
+    <Missing thing="attempt"/>
+  }
+}
+
+view AttemptForm(id: AttemptId?, start: Attempt, recipe: Recipe) {
+  var untouched = AttemptDraft(start, recipe)
+  var draft = AttemptDraft(start, recipe)
+  var problem: Text? = none
+
+  task guard_typing {
+    run while @draft != @untouched
+
+    await router.ask_before_leaving("Leave without saving this attempt?")
+  }
+
+  fn save() {
+    attempt = @draft.finish() catch e {
+      @problem = e.message
+      return
+    }
+
+    if kitchen.save_attempt(id, attempt) { router.replace("/recipes/{start.recipe}") }
+  }
+
+  <title>"Cooking {recipe.name}"</title>
+  <header>
+    <hgroup>
+      <h1>"Cooking {recipe.name}"</h1>
+      <p>"Note what you weighed. You can save now, and add what everyone said after dinner."</p>
+    </hgroup>
+  </header>
+  <form class="paper" on.submit={save()}>
+    <div class="row top">
+      <label>"Cooked on" <input type="date" value={edit @draft.date}/></label>
+      <BatchPicker batch={edit @draft.batch}/>
+    </div>
+    <div>
+      for i, trial in @draft.trials key trial.line.id {
+        <TrialRow trial={edit @draft.trials[i]} batch={@draft.batch}/>
+      }
+    </div>
+    <label>"How did it go?" <textarea value={edit @draft.remark}></textarea></label>
+    <ProblemLine problem={@problem}/>
+    <footer>
+      <button class="primary">"Save attempt"</button>
+      <a class="button ghost" href="/recipes/{start.recipe}">"Cancel"</a>
+    </footer>
+  </form>
+}
+
+view TrialRow(edit trial: TrialDraft, batch: Batch) {
+  live words = @trial.line.words
+
+  <div class="trial-row" role="group" aria-label={@words}>
+    <div class="weight">
+      <p class="hers">{@words}</p>
+      <div class="row">
+        <GramsField grams={edit @trial.grams} aria-label="Grams for {@words}"/>
+        if @trial.line.amount is some(amount) {
+          <Suggested amount={amount} batch={batch} on.use={@trial.grams = number_text(value)}/>
+        }
+      </div>
+    </div>
+    <div class="verdicts">
+      for i, _ in @trial.tastings key i {
+        <TastingRow tasting={edit @trial.tastings[i]} on.remove={_ = @trial.tastings.remove(i)}/>
+      }
+      <div class="row">
+        <span class="eyebrow">"Someone found it"</span>
+        for verdict in Verdict.all {
+          <button
+            type="button"
+            class="small"
+            data-tone={verdict}
+            aria-label="{verdict.label}: {@words}"
+            on.click={@trial.tastings.push(Tasting { taster: "", verdict })}
+          >
+            <Icon name={icons.plus}/>{verdict.label}
+          </button>
+        }
+      </div>
+    </div>
+  </div>
+}
+
+// A suggestion is never filled in by itself, or it could be saved as a weight that nobody weighed.
+view Suggested(amount: Amount, batch: Batch, on.use: Grams) {
+  // Another tab may have removed the ingredient since this form was opened.
+  if not kitchen.box.ingredients.has(amount.ingredient) { return }
+  for reading in kitchen.finding_for(amount).readings key reading.low {
+    grams = suggest(reading, scale_of(kitchen.box, amount, batch)) else continue
+    <button type="button" class="link" on.click={on.use(grams)}>"Use {grams_text(grams)}"</button>
+  }
+}
+
+view TastingRow(edit tasting: Tasting, on.remove) {
+  <div class="tasting-row">
+    <NameField
+      name={edit @tasting.taster}
+      known={kitchen.box.tasters()}
+      aria-label="Who tasted it"
+      placeholder="Who?"
+      autofocus={@tasting.taster.is_empty()}
+    />
+    <select aria-label="Verdict" data-tone={@tasting.verdict} value={edit @tasting.verdict}>
+      for verdict in Verdict.all { <option value={verdict.name}>{verdict.label}</option> }
+    </select>
+    <input
+      class="said"
+      aria-label="What they said"
+      placeholder="What they said"
+      value={edit @tasting.remark}
+    />
+    <button type="button" class="ghost icon" aria-label="Remove this note" on.click={on.remove()}>
+      <Icon name={icons.x}/>
+    </button>
+  </div>
+}

@@ -1,0 +1,1 @@
+.name-field :global(input) { width: 100% }
