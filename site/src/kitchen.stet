@@ -5,7 +5,7 @@ import time { Date }
 import widgets/toasts
 import ./example { example_box }
 import ./rules/box { RecipeBox, Refusal }
-import ./rules/cards { Amount, Attempt, AttemptId }
+import ./rules/cards { Amount, Attempt, AttemptId, Source }
 import ./rules/findings { Finding, findings_in }
 import ./rules/notes { Subject, subject_of }
 
@@ -16,6 +16,8 @@ live saved = storage.slot(storage_key, example_box(), area: :unsent)
 
 pub live box = @saved.value
 live findings = findings_in(@box)
+pub live disputes = @findings.values().filter(finding => finding.is_disputed())
+pub live notes_set_aside = @findings.values().flat_map(finding => finding.set_aside)
 
 pub fn finding_on(subject: Subject) -> Finding { @findings.get(subject) else Finding(subject, []) }
 pub fn finding_for(amount: Amount) -> Finding { finding_on(subject_of(@box, amount)) }
@@ -52,3 +54,13 @@ pub fn save_attempt(id: AttemptId?, attempt: Attempt) -> Bool {
 }
 
 pub fn today() -> Date { locale.local_date(Clock.now()) else time.date(Clock.now()) }
+
+pub fn count_again(source: Source) { change(it => it.set_aside(source, false)) }
+
+pub fn set_aside(source: Source) {
+  if change(it => it.set_aside(source, true)) {
+    toasts.show(
+      "The note was set aside. It's kept under Disagreements, where you can count it again."
+    )
+  }
+}

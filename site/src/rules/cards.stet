@@ -44,6 +44,14 @@ pub data Measure {
 // others.
 pub data Ingredient { name: Text, english: Text = "", density: Density? = none }
 
+pub fn Measure.in_english(self) -> Text {
+  if @english.is_blank() { @name } else { @english }
+}
+
+pub fn Ingredient.in_english(self) -> Text {
+  if @english.is_blank() { @name } else { @english }
+}
+
 pub data Amount { portion: Portion, measure: MeasureId, ingredient: IngredientId }
 
 // A line such as "six duck eggs" has nothing to narrow, and so has no amount.

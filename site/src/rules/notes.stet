@@ -2,7 +2,7 @@
 import time { Date }
 import ./box { RecipeBox }
 import ./cards {
-  Amount, Attempt, AttemptId, IngredientId, MeasureId, RecipeId, Source, Trial, Weighing,
+  Amount, Attempt, AttemptId, IngredientId, MeasureId, Recipe, RecipeId, Source, Trial, Weighing,
   WeighingId,
 }
 import ./range { Range }
@@ -35,6 +35,10 @@ pub fn subject_of(box: RecipeBox, amount: Amount) -> Subject {
   } else {
     Subject { measure: amount.measure }
   }
+}
+
+pub fn depends_on(box: RecipeBox, recipe: Recipe, subject: Subject) -> Bool {
+  recipe.amounts().any(amount => subject_of(box, amount) == subject)
 }
 
 // Without a density, a gram counts as a milliliter, which leaves the range in grams.

@@ -2,6 +2,7 @@
 import icons { Icon }
 import router
 import widgets/toasts
+import ../kitchen
 import ./picture { Picture }
 
 pub view Layout(children: view()) {
@@ -11,8 +12,17 @@ pub view Layout(children: view()) {
     <header>
       <a class="brand" href="/"><Picture shape={:bowl} color={:blue}/>"Mother's Measures"</a>
       <nav>
-        <a href="/" aria-current={if @section == "recipes" { "page" }}>
+        <a href="/" aria-current={if @section is "recipes" | "attempts" { "page" }}>
           <Icon name={icons.book_open}/>"Recipes"
+        </a>
+        <a href="/disagreements" aria-current={if @section == "disagreements" { "page" }}>
+          <Icon name={icons.messages_square}/>
+          <span>
+            "Disagreements"
+            if not kitchen.disputes.is_empty() {
+              " " <span class="tag count" data-tone="disputed">"{kitchen.disputes.size}"</span>
+            }
+          </span>
         </a>
       </nav>
     </header>

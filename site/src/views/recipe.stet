@@ -2,11 +2,12 @@
 import icons { Icon }
 import ../kitchen
 import ../rules/cards { Amount, Line, RecipeId }
-import ../rules/notes { scale_of }
+import ../rules/notes { depends_on, scale_of }
 import ../rules/portion
 import ../rules/scale { Batch }
 import ../rules/wording { readings_text, suggestions_text }
 import ./attempts { Attempts }
+import ./disagreements { Disagreement }
 import ./fields { BatchPicker }
 import ./gauge { Gauge }
 import ./layout { Layout, Missing }
@@ -36,6 +37,9 @@ view RecipeScreen(id: RecipeId, edit batch: Batch = :full) at "/recipes/{id}" in
         <p class="hers method">{recipe.method}</p>
       }
     </div>
+    for finding in kitchen.disputes key finding.subject {
+      if depends_on(kitchen.box, recipe, finding.subject) { <Disagreement finding={finding}/> }
+    }
     <Attempts id={id} recipe={recipe}/>
   } else {
     <Missing thing="recipe"/>
@@ -65,10 +69,8 @@ view Gloss(amount: Amount) {
 
   <small class="muted gloss">
     "{portion.text(amount.portion)} × "
-    <a href="/measures/{amount.measure}">
-      {if measure.english.is_blank() { measure.name } else { measure.english }}
-    </a>
-    " of {if ingredient.english.is_blank() { ingredient.name } else { ingredient.english }}"
+    <a href="/measures/{amount.measure}">{measure.in_english()}</a>
+    " of {ingredient.in_english()}"
   </small>
 }
 

@@ -1,0 +1,34 @@
+// What the things in a box are called on the page.
+import ./box { RecipeBox }
+import ./cards { Amount }
+import ./notes { Subject }
+import ./portion
+import ./range { Range }
+import ./scale { Scale }
+import ./wording { readings_text }
+
+pub fn subject_name(box: RecipeBox, subject: Subject) -> Text {
+  measure = box.measures[subject.measure].name
+  ingredient = box.ingredients[subject.ingredient else return measure]
+  "{measure} {ingredient.name}"
+}
+
+pub fn subject_in_english(box: RecipeBox, subject: Subject) -> Text {
+  measure = box.measures[subject.measure].in_english()
+  ingredient = box.ingredients[subject.ingredient else return measure]
+  "{measure} of {ingredient.in_english()}"
+}
+
+pub fn amount_name(box: RecipeBox, amount: Amount) -> Text {
+  (measure, ingredient) = (box.measures[amount.measure], box.ingredients[amount.ingredient])
+  "{portion.text(amount.portion)} {measure.name} {ingredient.name}"
+}
+
+// What one whole measure holds.
+pub fn size_text(subject: Subject, readings: [Range]) -> Text {
+  readings_text(readings, Scale {}, unit_of(subject))
+}
+
+pub fn unit_of(subject: Subject) -> Text {
+  if subject.ingredient is none { "ml" } else { "g" }
+}

@@ -1,0 +1,21 @@
+.disagreement {
+  background: var(--dispute-wash);
+  border: 1px solid var(--margin-line);
+  border-radius: var(--radius);
+  padding: clamp(0.6rem, 2.5vw, 1.4rem);
+}
+
+.disagreement h2, .disagreement h2 a { color: var(--dispute); margin: 0 }
+.disagreement > p { margin: 0.3rem 0 1rem; max-width: 44rem }
+
+/* The sides stay beside each other even on a phone, and scroll if there are many. */
+.sides { display: grid; grid-auto-flow: column; grid-auto-columns: minmax(9.5rem, 1fr); gap: clamp(0.5rem, 2vw, 1.5rem); overflow-x: auto }
+.camp h3 { font-family: var(--font-heading); font-size: 1.6rem; margin: 0 }
+.camp ul { display: grid; gap: 0.5rem; margin-top: 0.5rem }
+
+.slip { display: flex; align-items: start; justify-content: space-between; gap: 0.4rem; margin: 0; padding: 0.75rem; box-shadow: none }
+.set-aside { grid-template-columns: repeat(auto-fill, minmax(min(26rem, 100%), 1fr)) }
+
+@media (width < 48rem) {
+  .slip { flex-direction: column; padding: 0.55rem }
+}

@@ -1,0 +1,47 @@
+import test_tabs { BrowserTab, css, open_tab }
+import ./helpers { cook, go_to_recipe, open_recipe, ranges, suggestions }
+
+with test_tabs
+
+fn side(tab: BrowserTab, number: Int) -> List<Text> {
+  tab.texts(css(".camp:nth-child({number}) h3, .camp:nth-child({number}) .claim"))
+}
+
+test "each side of a disagreement has its range and its notes" {
+  tab = open_tab("/disagreements")
+  expect side(tab, 1) == ["36–44 g", "Ba · 40 g just right"]
+  expect side(tab, 2) == ["59–65 g", "Dì Tư · 65 g just right"]
+  expect tab.texts(css("nav .count")) == ["1"]
+}
+
+test "the sides are beside each other, even on a phone" {
+  tab = open_tab("/disagreements")
+  tab.resize(390, 800)
+  (left, right) =
+    (tab.bounding_box(css(".camp:first-child")), tab.bounding_box(css(".camp:last-child")))
+  expect left.y == right.y and left.x + left.width <= right.x and right.x + right.width <= 390.0
+}
+
+test "a conflict between two dishes is pointed out in a third that uses the same spoon" {
+  tab = open_recipe("Canh chua cá lóc")
+  cook(tab, "hai muỗng canh đường", "36", "Cậu Út", "too little")
+  go_to_recipe(tab, "Nước mắm pha")
+  expect side(tab, 1) == ["11–21 ml", "Ba · 54 g too much"]
+  expect side(tab, 2) == ["over 21 ml", "Cậu Út · 36 g too little"]
+  expect suggestions(tab)[3] == "64 g or 106 g"
+  expect tab.texts(css("nav .count")) == ["2"]
+}
+
+test "a note that's set aside is kept, and can be counted again" {
+  tab = open_recipe("Canh chua cá lóc")
+  tab.click("Set aside: Dì Tư, 65 g")
+  expect ranges(tab)[0] == "36–44 g" and tab.count(css(".disagreement")) == 0
+  tab.click("Edit attempt 2")
+  tab.click("Save attempt")
+  expect tab.texts(css(".tasting"))[0] == "just right Dì Tư Chị Ba nấu chua vậy đó. (set aside)"
+
+  tab.click("Disagreements")
+  expect tab.is_visible("No notes disagree at the moment.")
+  tab.click("Count again: Dì Tư, 65 g")
+  expect side(tab, 2) == ["59–65 g", "Dì Tư · 65 g just right"]
+}
