@@ -1,7 +1,10 @@
 // What the notes say about each measure, and where they disagree.
 import ./box { RecipeBox }
+import ./contradiction { contradicts, without_compromise }
 import ./notes { Note, Subject, all_notes }
 import ./range { Range, readings }
+import ./scale { Grams, Scale }
+import ./suggestion { suggest }
 
 // `notes` are the ones that count, with the oldest first.
 pub type Finding {
@@ -24,17 +27,43 @@ pub fn findings_in(box: RecipeBox) -> Findings {
 }
 
 pub fn Finding.new(subject: Subject, all: [Note]) -> Finding {
-  claim every note in all {
-    if note.is_set_aside { result.set_aside.has(note) } else { result.notes.has(note) }
+  weigh_up(
+    subject,
+    all.filter(note => not note.is_set_aside),
+    all.filter(note => note.is_set_aside),
+  )
+}
+
+fn weigh_up(subject: Subject, counted: [Note], take set_aside: List<Note>) -> Finding {
+  claim result.notes.size == counted.size
+  claim every i in 0..counted.size { result.notes[i].source == counted[i].source }
+
+  // Two people who contradict each other are never made to look as if they agree.
+  claim every i in 0..counted.size {
+    every j in 0..counted.size {
+      if contradicts(counted[i], counted[j]) {
+        result.notes[i].allows.conflicts_with(result.notes[j].allows)
+      }
+    }
   }
 
-  notes = all.filter(note => not note.is_set_aside)
-  Finding {
-    subject,
-    readings: readings(notes.map(note => note.allows)),
-    notes,
-    set_aside: all.filter(note => note.is_set_aside),
+  notes = counted.map(note => without_compromise(note, counted))
+  Finding { subject, readings: readings(notes.map(note => note.allows)), notes, set_aside }
+}
+
+// There's a weight for each reading, unless one is too narrow to weigh.
+pub fn Finding.suggestions(self, scale: Scale) -> List<Grams> {
+  claim every grams in result {
+    any reading in @readings { reading.has(scale.size_of(grams)) }
   }
+
+  var weights = List<Grams>()
+  for reading in @readings {
+    liked = @notes.last_where(note => note.says(:right) and reading.has(note.size))?.size
+    if suggest(reading, scale, liked) is some(grams) { weights.push(grams) }
+  }
+
+  weights
 }
 
 pub fn Finding.is_disputed(self) -> Bool { @readings.size > 1 }

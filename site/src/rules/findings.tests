@@ -3,7 +3,7 @@ import ./fixtures {
   bowl, fish_sauce, half_of_sauce, herb_line, herbs, march, sauce_line, small_box, stew, sugar_line,
   tasted,
 }
-import ./scale { Grams, Verdict }
+import ./scale { Verdict }
 
 const the_bowl = Subject { measure: bowl }
 
@@ -63,6 +63,31 @@ test "conflicting notes take sides until one is set aside" {
   expect ends(box) == [(270, 330)] and findings_in(box)[the_bowl].set_aside.size == 1
   box.set_aside(sides[0].notes[0].source, false)
   expect findings_in(box)[the_bowl].sides() == sides
+}
+
+test "any two different verdicts on one weight disagree" (
+  grams: Grams,
+  first: Verdict,
+  second: Verdict,
+) {
+  box = box_with([(sauce_line, grams, first), (sauce_line, grams, second)])
+  expect findings_in(box)[the_bowl].is_disputed() == (first != second)
+}
+
+test "too much at a little less than a right weight disagrees, and at a little more it narrows" {
+  expect ends(box_with([(sauce_line, 120.0, :right), (sauce_line, 114.0, :too_much)]))
+    == [(0, 190), (200, 220)]
+  expect ends(box_with([(sauce_line, 120.0, :right), (sauce_line, 126.0, :too_much)]))
+    == [(180, 210)]
+}
+
+test "three verdicts on one pot make three sides, each with a weight to try" {
+  box = box_with([
+    (herb_line, 40.0, :too_much),
+    (herb_line, 40.0, :right),
+    (herb_line, 40.0, :too_little),
+  ])
+  expect findings_in(box).values()[0].suggestions(Scale {}) == [30.0, 40.0, 50.0]
 }
 
 type Few = Int where 0 <= it <= 2

@@ -28,6 +28,13 @@ pub data Note {
   remark: Text,
   is_set_aside: Bool,
 }
+  where match opinion?.verdict {
+    some(:too_little) => allows.low > size
+    some(:too_much) => allows.high < size
+    else => allows.has(size)
+  }
+
+pub fn Note.says(self, verdict: Verdict) -> Bool { @opinion?.verdict == verdict }
 
 pub fn subject_of(box: RecipeBox, amount: Amount) -> Subject {
   if box.ingredients[amount.ingredient].density is none {

@@ -2,12 +2,21 @@
 import ./range { Range }
 import ./scale { Grams, Scale, Weight }
 
-// The middle halves what's left, whichever way the tasting goes. With one end open, it steps a
-// quarter away from the other. It's none if the range is too narrow or too far out to weigh.
-pub fn suggest(range: Range, scale: Scale) -> Grams? {
+// `liked` is a size that someone found right, which is worth trying again. The result is none if
+// the range is too narrow or too far out to weigh.
+pub fn suggest(range: Range, scale: Scale, liked: Int? = none) -> Grams? {
   claim if result is some(grams) { range.has(scale.size_of(grams)) }
 
-  aim = aim_for(range, scale)
+  if liked is some(size) and weight_near(scale.grams_of(size), range, scale) is some(grams) {
+    return grams
+  }
+
+  weight_near(aim_for(range, scale), range, scale)
+}
+
+fn weight_near(aim: F64, range: Range, scale: Scale) -> Grams? {
+  claim if result is some(grams) { range.has(scale.size_of(grams)) }
+
   for step in round_steps(aim) {
     steps = (aim * 100.0 / F64(step)).round().to_int() else continue
     grams = Grams.of(Weight.units(steps * step)) else continue
@@ -17,6 +26,8 @@ pub fn suggest(range: Range, scale: Scale) -> Grams? {
   none
 }
 
+// The middle halves what's left, whichever way the tasting goes. With one end open, it steps a
+// quarter away from the other.
 fn aim_for(range: Range, scale: Scale) -> F64 {
   (low, high) = (scale.grams_of(range.low), scale.grams_of(range.high))
   if not range.has_ceiling() { return low * 1.25 }
@@ -30,8 +41,14 @@ fn round_steps(grams: F64) -> List<Int> {
 }
 
 // A reading that believes a note never repeats that note's mistake, or makes a worse one.
-pub proof fn mistakes_are_not_repeated(reading: Range, scale: Scale, tried: Grams, next: Grams) {
-  require suggest(reading, scale) == next
+pub proof fn mistakes_are_not_repeated(
+  reading: Range,
+  scale: Scale,
+  liked: Int?,
+  tried: Grams,
+  next: Grams,
+) {
+  require suggest(reading, scale, liked) == next
   claim if scale.allowed_by(:too_much, tried).covers(reading) { next < tried }
   claim if scale.allowed_by(:too_little, tried).covers(reading) { next > tried }
 }

@@ -1,7 +1,6 @@
 // Puts weights and ranges into words.
 import ./range { Range }
 import ./scale { Grams, Scale, Weight }
-import ./suggestion { suggest }
 
 // A weight that was entered is shown in full.
 pub fn grams_text(grams: Grams) -> Text { "{number_text(grams)} g" }
@@ -26,12 +25,6 @@ pub fn range_text(range: Range, scale: Scale, unit: Str = "g") -> Text {
 
 pub fn readings_text(readings: [Range], scale: Scale, unit: Str = "g") -> Text {
   readings.map(reading => range_text(reading, scale, unit)).join(" or ")
-}
-
-// There's a weight for each side of a disagreement. The text is empty if there's nothing to
-// suggest.
-pub fn suggestions_text(readings: [Range], scale: Scale) -> Text {
-  readings.filter_map(reading => suggest(reading, scale)).map(grams_text).join(" or ")
 }
 
 // A worked-out figure gets about as many digits as kitchen scales would show.

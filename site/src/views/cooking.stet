@@ -6,7 +6,6 @@ import ../rules/attempt_draft { AttemptDraft, TrialDraft }
 import ../rules/cards { Amount, Attempt, AttemptId, Recipe, RecipeId, Tasting }
 import ../rules/notes { scale_of }
 import ../rules/scale { Batch, Grams, Verdict }
-import ../rules/suggestion { suggest }
 import ../rules/wording { grams_text, number_text }
 import ./fields { BatchPicker, GramsField, NameField, ProblemLine }
 import ./layout { Layout, Missing }
@@ -114,8 +113,8 @@ view TrialRow(edit trial: TrialDraft, batch: Batch) {
 view Suggested(amount: Amount, batch: Batch, on.use: Grams) {
   // Another tab may have removed the ingredient since this form was opened.
   if not kitchen.box.ingredients.has(amount.ingredient) { return }
-  for reading in kitchen.finding_for(amount).readings key reading.low {
-    grams = suggest(reading, scale_of(kitchen.box, amount, batch)) else continue
+  for grams in kitchen.finding_for(amount).suggestions(scale_of(kitchen.box, amount, batch))
+      key grams.units {
     <button type="button" class="link" on.click={on.use(grams)}>"Use {grams_text(grams)}"</button>
   }
 }

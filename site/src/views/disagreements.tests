@@ -9,8 +9,8 @@ fn side(tab: BrowserTab, number: Int) -> List<Text> {
 
 test "each side of a disagreement has its range and its notes" {
   tab = open_tab("/disagreements")
-  expect side(tab, 1) == ["36–44 g", "Ba · 40 g just right"]
-  expect side(tab, 2) == ["59–65 g", "Dì Tư · 65 g just right"]
+  expect side(tab, 1) == ["36–44 g", "Ba · 40 g just right", "Anh Minh · 65 g too much"]
+  expect side(tab, 2) == ["65–72 g", "Dì Tư · 65 g just right"]
   expect tab.texts(css("nav .count")) == ["1"]
 }
 
@@ -43,5 +43,5 @@ test "a note that's set aside is kept, and can be counted again" {
   tab.click("Disagreements")
   expect tab.is_visible("No notes disagree at the moment.")
   tab.click("Count again: Dì Tư, 65 g")
-  expect side(tab, 2) == ["59–65 g", "Dì Tư · 65 g just right"]
+  expect side(tab, 2) == ["65–72 g", "Dì Tư · 65 g just right"]
 }

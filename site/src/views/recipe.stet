@@ -5,7 +5,7 @@ import ../rules/cards { Amount, Line, RecipeId }
 import ../rules/notes { depends_on, scale_of }
 import ../rules/portion
 import ../rules/scale { Batch }
-import ../rules/wording { readings_text, suggestions_text }
+import ../rules/wording { grams_text, readings_text }
 import ./attempts { Attempts }
 import ./disagreements { Disagreement }
 import ./fields { BatchPicker }
@@ -77,7 +77,7 @@ view Gloss(amount: Amount) {
 view Figures(amount: Amount, batch: Batch) {
   live finding = kitchen.finding_for(amount)
   live scale = scale_of(kitchen.box, amount, batch)
-  live next = suggestions_text(@finding.readings, @scale)
+  live next = @finding.suggestions(@scale).map(grams_text).join(" or ")
 
   <div class="known">
     <div class="row">

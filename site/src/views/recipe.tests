@@ -22,10 +22,10 @@ test "a recipe that was never cooked gets its ranges from the others" {
 
 test "a half batch halves the figures, and both sides of a disagreement" {
   tab = open_recipe("Canh chua cá lóc")
-  expect ranges(tab) == ["36–44 g or 59–65 g", "over 48 g", "18.7–36 g", "99–121 g"]
-  expect suggestions(tab) == ["40 g or 62 g", "60 g", "27 g", "110 g"]
+  expect ranges(tab) == ["36–44 g or 65–72 g", "over 48 g", "18.7–36 g", "99–121 g"]
+  expect suggestions(tab) == ["40 g or 65 g", "60 g", "27 g", "110 g"]
   tab.click("½ ×")
-  expect suggestions(tab) == ["20 g or 31 g", "30 g", "14 g", "55 g"]
+  expect suggestions(tab) == ["20 g or 33 g", "30 g", "14 g", "55 g"]
 }
 
 // The spoon is between 10.98 and 21.18 ml, on a ruler of 30.

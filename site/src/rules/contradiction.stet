@@ -1,0 +1,31 @@
+// "Just right" has some leeway, and that mustn't hide a quarrel. If one person finds 65 g right and
+// another finds it too much, then to call it 59 to 65 g would be to split the difference.
+import ./notes { Note }
+import ./range { Range }
+
+// The first found it stronger than the second did, although there was no more of it in the pot.
+pub fn contradicts(stronger: Note, weaker: Note) -> Bool {
+  stronger.size <= weaker.size
+    and ((stronger.says(:too_much) and (weaker.says(:right) or weaker.says(:too_little)))
+      or (stronger.says(:right) and weaker.says(:too_little)))
+}
+
+// A note loses its leeway on any side where that would overlap a note that it contradicts.
+pub fn without_compromise(note: Note, others: [Note]) -> Note {
+  claim identical(result, Note { ..note, allows: result.allows })
+    and note.allows.covers(result.allows)
+  claim every other in others {
+    if note.says(:right) and (contradicts(other, note) or contradicts(note, other)) {
+      result.allows.conflicts_with(other.allows)
+    }
+  }
+
+  if not note.says(:right) { return note }
+  is_firm_below =
+    others.any(other => contradicts(other, note) and not other.allows.conflicts_with(note.allows))
+  is_firm_above =
+    others.any(other => contradicts(note, other) and not other.allows.conflicts_with(note.allows))
+  low = if is_firm_below { note.size } else { note.allows.low }
+  high = if is_firm_above { note.size } else { note.allows.high }
+  Note { ..note, allows: Range { low, high } }
+}
