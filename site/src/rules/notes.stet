@@ -111,3 +111,16 @@ fn tasting_notes(box: RecipeBox, id: AttemptId, attempt: Attempt, trial: Trial) 
 
   notes
 }
+
+// The ranges that a measure needs, whether or not there are notes on them yet. Its own is first.
+pub fn subjects_of(box: RecipeBox, measure: MeasureId) -> List<Subject> {
+  amounts =
+    box.recipes.values().flat_map(it => it.amounts()) + box.weighings.values().map(it => it.amount)
+  var subjects = List<Subject>()
+  for amount in amounts {
+    subject = subject_of(box, amount)
+    if amount.measure == measure and not subjects.has(subject) { subjects.push(subject) }
+  }
+
+  subjects.sorted_by(subject => subject.ingredient is not none)
+}

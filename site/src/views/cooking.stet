@@ -62,6 +62,7 @@ view AttemptForm(id: AttemptId?, start: Attempt, recipe: Recipe) {
     </div>
     <div>
       for i, trial in @draft.trials key trial.line.id {
+        // allow(old-index): the rows are fixed when the form opens.
         <TrialRow trial={edit @draft.trials[i]} batch={@draft.batch}/>
       }
     </div>

@@ -31,3 +31,9 @@ pub fn cook(tab: BrowserTab, words: Str, grams: Str, taster: Str, verdict: Str) 
   add_tasting(tab, words, taster, verdict)
   tab.click("Save attempt")
 }
+
+pub fn open_measure(name: Str) -> BrowserTab {
+  tab = open_tab("/measures")
+  tab.click(name)
+  tab
+}

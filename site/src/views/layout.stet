@@ -15,6 +15,9 @@ pub view Layout(children: view()) {
         <a href="/" aria-current={if @section is "recipes" | "attempts" { "page" }}>
           <Icon name={icons.book_open}/>"Recipes"
         </a>
+        <a href="/measures" aria-current={if @section == "measures" { "page" }}>
+          <Icon name={icons.soup}/>"Measures"
+        </a>
         <a href="/disagreements" aria-current={if @section == "disagreements" { "page" }}>
           <Icon name={icons.messages_square}/>
           <span>

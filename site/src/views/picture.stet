@@ -26,7 +26,7 @@ pub view Picture(shape: Shape, color: Color) {
         <path class="glaze" d="M40 39c-8 9-4 14 0 14s8-5 0-14z"/>
       }
       :spoon => {
-        <path class="solid" d="M6 47c2 11 10 15 22 15c19 0 24-16 46-41l-3-4z"/>
+        <path class="solid" d="M6 47c2 11 10 15 22 15c19 0 24-16 46-41L40 48z"/>
         <path
           class="pale"
           d="M6 47c0-8 19-11 32-9c12-2 20-15 28-21c4-2 8 1 6 4C58 33 54 45 40 51c-12 5-34 4-34-4z"

@@ -1,0 +1,44 @@
+// A chart of how a range narrowed. Each note is a rung, with a bar across the sizes that it allows,
+// and the readings run down through them all.
+import ../rules/axis { Axis }
+import ../rules/findings { Finding }
+import ../rules/labels { size_text, unit_of }
+import ../rules/notes { Note }
+import ../rules/scale { Scale }
+import ../rules/wording { rounded_text }
+import ./gauge { Band, tone_of }
+import ./note { NoteText, SetAsideButton }
+
+pub view Ladder(finding: Finding) {
+  live notes = finding.notes + finding.set_aside
+  live axis = Axis.fitting(if finding.notes.is_empty() { finding.set_aside } else { finding.notes })
+
+  <div class="ladder">
+    <div class="rung">
+      <small class="muted">
+        "Each bar is what one note allows. The shaded strip is what's left."
+      </small>
+      <div class="ruler">
+        for i in 0..=@axis.steps {
+          size = i * @axis.step
+          <small style.left="{@axis.percent(size)}%">{rounded_text(Scale {}.grams_of(size))}</small>
+        }
+      </div>
+      <small class="unit muted">{unit_of(finding.subject)}</small>
+    </div>
+    for note in @notes { <Rung note={note} finding={finding} axis={@axis}/> }
+  </div>
+}
+
+view Rung(note: Note, finding: Finding, axis: Axis) {
+  <div class="rung" class.set-aside={note.is_set_aside}>
+    <NoteText note={note}/>
+    <div class="track" role="img" aria-label="Allows {size_text(note.subject, [note.allows])}">
+      for reading in finding.readings key reading.low {
+        <Band class="strip" axis={axis} range={reading} data-tone={finding.progress()}/>
+      }
+      <Band class="allowed" axis={axis} range={note.allows} data-tone={tone_of(note)}/>
+    </div>
+    <div class="actions"><SetAsideButton note={note}/></div>
+  </div>
+}

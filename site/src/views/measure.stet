@@ -1,0 +1,66 @@
+// One measure: how its notes narrowed it, and the recipes that use it.
+import ../kitchen
+import ../rules/cards { MeasureId }
+import ../rules/labels { size_text, subject_name }
+import ../rules/notes { Subject, scale_of, subject_of, subjects_of }
+import ../rules/wording { readings_text }
+import ./disagreements { Disagreement }
+import ./ladder { Ladder }
+import ./layout { Layout, Missing }
+import ./picture { Picture }
+
+view MeasureScreen(id: MeasureId) at "/measures/{id}" in Layout {
+  if kitchen.box.measures.get(id) is some(measure) {
+    <title>{measure.name}</title>
+    <header>
+      <div class="portrait">
+        <Picture shape={measure.shape} color={measure.color}/>
+        <hgroup>
+          <h1>{measure.name}</h1>
+          <p>{measure.english}</p>
+          if not measure.story.is_blank() { <p class="story">{measure.story}</p> }
+        </hgroup>
+      </div>
+    </header>
+    subjects = subjects_of(kitchen.box, id)
+    if subjects.is_empty() {
+      <p class="paper empty">"No recipe uses it, and it hasn't been weighed."</p>
+    }
+    for subject in subjects key subject { <SubjectCard subject={subject}/> }
+  } else {
+    <Missing thing="measure"/>
+  }
+}
+
+view SubjectCard(subject: Subject) {
+  live finding = kitchen.finding_on(subject)
+
+  <article class="paper stack subject">
+    <div class="row">
+      <h2>
+        "One {subject_name(kitchen.box, subject)}"
+        if not @finding.readings.is_empty() { " is {size_text(subject, @finding.readings)}" }
+      </h2>
+      <span class="tag" data-tone={@finding.progress()}>{@finding.progress().label}</span>
+    </div>
+    if @finding.notes.is_empty() and @finding.set_aside.is_empty() {
+      <p class="muted">"Weigh it once, or cook with it and ask the family."</p>
+    } else {
+      <Ladder finding={@finding}/>
+    }
+    <ul class="bare uses">
+      for id, recipe in kitchen.box.recipes key id {
+        for line in recipe.lines {
+          amount = line.amount else continue
+          if subject_of(kitchen.box, amount) != subject { continue }
+          <li>
+            <a href="/recipes/{id}">{recipe.name}</a>
+            <span class="hers">{line.words}</span>
+            <strong>{readings_text(@finding.readings, scale_of(kitchen.box, amount))}</strong>
+          </li>
+        }
+      }
+    </ul>
+  </article>
+  if @finding.is_disputed() { <Disagreement finding={@finding}/> }
+}

@@ -1,0 +1,53 @@
+// The shelf of Mother's bowls, spoons and handfuls.
+import ../kitchen
+import ../rules/cards { Measure, MeasureId }
+import ../rules/labels { size_text }
+import ../rules/notes { subjects_of }
+import ./layout { Layout }
+import ./picture { Picture }
+
+view Measures() at "/measures" in Layout {
+  <title>"Measures"</title>
+  <header>
+    <hgroup>
+      <h1>"What she measured with"</h1>
+      <p>"Whatever you learn about one of these reaches every recipe that uses it."</p>
+    </hgroup>
+  </header>
+  if kitchen.box.measures.is_empty() {
+    <p class="paper empty">
+      "The shelf is empty. A measure appears here when a recipe first names it."
+    </p>
+  }
+  <ul class="tiles shelf bare">
+    for id, measure in kitchen.box.measures key id { <MeasureCard id={id} measure={measure}/> }
+  </ul>
+}
+
+view MeasureCard(id: MeasureId, measure: Measure) {
+  live subjects = subjects_of(kitchen.box, id)
+
+  <li class="paper tile">
+    <Picture shape={measure.shape} color={measure.color}/>
+    <hgroup>
+      <h2><a href="/measures/{id}">{measure.name}</a></h2>
+      <p>{measure.english}</p>
+    </hgroup>
+    if @subjects.is_empty() { <p class="holds muted">"Nothing uses it yet."</p> }
+    for subject in @subjects key subject {
+      finding = kitchen.finding_on(subject)
+      <p class="holds">
+        <span>
+          if subject.ingredient is some(it) { {kitchen.box.ingredients[it].name} } else { "Holds" }
+        </span>
+        <span class="tag" data-tone={finding.progress()}>
+          if finding.readings.is_empty() {
+            "No notes yet"
+          } else {
+            {size_text(subject, finding.readings)}
+          }
+        </span>
+      </p>
+    }
+  </li>
+}
