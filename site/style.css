@@ -52,6 +52,7 @@ form.paper { max-width: none }
 
 .figure { font-variant-numeric: tabular-nums; font-weight: 600; white-space: nowrap }
 .eyebrow { font-size: 0.75rem; letter-spacing: 0.07em; text-transform: uppercase; color: var(--muted-foreground) }
+.pair { display: grid; grid-template-columns: repeat(2, minmax(0, 1fr)); gap: 1rem }
 .bare { list-style: none; padding: 0; margin-bottom: 0 }
 
 .tiles { display: grid; grid-template-columns: repeat(auto-fill, minmax(min(19rem, 100%), 1fr)); gap: 1.25rem }

@@ -4,10 +4,13 @@ import storage
 import time { Date }
 import widgets/toasts
 import ./example { example_box }
+import ./rules/attempt_draft { AttemptDraft }
 import ./rules/box { RecipeBox, Refusal }
-import ./rules/cards { Amount, Attempt, AttemptId, Source }
+import ./rules/cards { Amount, AttemptId, Source, WeighingId }
 import ./rules/findings { Finding, findings_in }
 import ./rules/notes { Subject, subject_of }
+import ./rules/problem { Problem }
+import ./rules/weighing_draft { WeighingDraft }
 
 const storage_key = "recipe-box"
 
@@ -22,17 +25,25 @@ pub live notes_set_aside = @findings.values().flat_map(finding => finding.set_as
 pub fn finding_on(subject: Subject) -> Finding { @findings.get(subject) else Finding(subject, []) }
 pub fn finding_for(amount: Amount) -> Finding { finding_on(subject_of(@box, amount)) }
 
-// Returns false if the box refused, once the person has been told why. The screens only offer
-// what's allowed, so a refusal means that something was changed meanwhile, perhaps in another tab.
+// Makes all of a change or none of it, and fails with a problem for the form to show.
+fn save(make_change: pure fn(edit RecipeBox) fails Refusal | Problem) fails Problem {
+  @saved.change(it => make_change(edit it)) catch Refusal(refusal) {
+    fail Problem { message: explain(refusal) }
+  }
+}
+
+// The same, for a button that has no form to show a problem in.
 fn change(make_change: pure fn(edit RecipeBox) fails Refusal) -> ignorable Bool {
-  @saved.change(it => make_change(edit it)) catch refusal {
-    toasts.show(explain(refusal), kind: :error)
+  save(it => make_change(edit it)) catch problem {
+    toasts.show(problem.message, kind: :error)
     return false
   }
 
   true
 }
 
+// The screens only offer what's allowed, so a refusal means that the box has changed meanwhile,
+// perhaps in another tab.
 table explain(refusal: Refusal) -> Str {
   :missing => "That couldn't be saved, because something that it needs has been removed."
   :in_use  => "That couldn't be done, because a recipe or a note still needs it."
@@ -49,8 +60,8 @@ pub action remove_attempt(id: AttemptId) {
 }
 
 // Without an id, it's a new attempt.
-pub fn save_attempt(id: AttemptId?, attempt: Attempt) -> Bool {
-  change(it => it.put_attempt(id else AttemptId(it.new_id()), attempt))
+pub fn save_attempt(id: AttemptId?, draft: AttemptDraft) {
+  save(it => it.put_attempt(id else AttemptId(it.new_id()), draft.finish()))
 }
 
 pub fn today() -> Date { locale.local_date(Clock.now()) else time.date(Clock.now()) }
@@ -62,5 +73,17 @@ pub fn set_aside(source: Source) {
     toasts.show(
       "The note was set aside. It's kept under Disagreements, where you can count it again."
     )
+  }
+}
+
+pub fn save_weighing(draft: WeighingDraft) { save(it => draft.save_in(edit it)) }
+
+pub action remove_weighing(id: WeighingId) {
+  overlap if running
+
+  weighing = copy (@box.weighings.get(id) else return)
+  change(it => it.remove_weighing(id))
+  if await toasts.show_with_button("The weighing was removed.", "Undo") {
+    change(it => it.put_weighing(id, weighing))
   }
 }

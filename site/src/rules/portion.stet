@@ -8,6 +8,8 @@ pub type Portion = Int where 1 <= it <= max_wholes * whole
 
 const glyphs: List<(Text, Int)> = [("⅛", 15), ("¼", 30), ("⅓", 40), ("½", 60), ("⅔", 80), ("¾", 90)]
 
+pub const hint = "such as 2, 1/2 or 1.5"
+
 // Reads "2", "1/2", "1 1/2", "1½", "1.5" or "1,5".
 pub fn parse(text: Str) -> Portion? {
   var spaced: Text = text

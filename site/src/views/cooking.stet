@@ -4,6 +4,7 @@ import router
 import ../kitchen
 import ../rules/attempt_draft { AttemptDraft, TrialDraft }
 import ../rules/cards { Amount, Attempt, AttemptId, Recipe, RecipeId, Tasting }
+import ../rules/names { Name }
 import ../rules/notes { scale_of }
 import ../rules/scale { Batch, Grams, Verdict }
 import ../rules/wording { grams_text, number_text }
@@ -40,12 +41,12 @@ view AttemptForm(id: AttemptId?, start: Attempt, recipe: Recipe) {
   }
 
   fn save() {
-    attempt = @draft.finish() catch e {
+    kitchen.save_attempt(id, copy @draft) catch e {
       @problem = e.message
       return
     }
 
-    if kitchen.save_attempt(id, attempt) { router.replace("/recipes/{start.recipe}") }
+    router.replace("/recipes/{start.recipe}")
   }
 
   <title>"Cooking {recipe.name}"</title>
@@ -124,7 +125,7 @@ view TastingRow(edit tasting: Tasting, on.remove) {
   <div class="tasting-row">
     <NameField
       name={edit @tasting.taster}
-      known={kitchen.box.tasters()}
+      known={kitchen.box.tasters().map(taster => Name { hers: taster })}
       aria-label="Who tasted it"
       placeholder="Who?"
       autofocus={@tasting.taster.is_empty()}

@@ -1,22 +1,33 @@
 // Parts that several forms share.
 import text_search
 import widgets/combobox
+import ../kitchen
+import ../rules/names { Name }
+import ../rules/pantry { ingredient_names }
 import ../rules/scale { Batch }
 
 // A field that offers the names already in the box, and takes any other just as it's typed.
-pub view NameField(edit name: Text, known: List<Text>, ...combobox.Combobox) {
+pub view NameField(edit name: Text, known: List<Name>, ...combobox.Combobox) {
   <div class="name-field">
     <combobox.Combobox
       text={@name}
-      options={known.filter(option => text_search.contains(option, @name))}
+      options={known.filter(
+        option => text_search.contains("{option.hers} {option.english}", @name)
+      )}
       no_options=""
       on.input={@name = value}
-      on.pick={@name = value}
+      on.pick={@name = value.hers}
       ...
     >
-      view row(option) { {option} }
+      view row(option) {
+        "{option.hers} " <small class="muted">{option.english}</small>
+      }
     </combobox.Combobox>
   </div>
+}
+
+pub view IngredientField(edit name: Text, ...NameField) {
+  <NameField name={edit @name} known={ingredient_names(kitchen.box)} .../>
 }
 
 pub view GramsField(edit grams: Text, ...input) {

@@ -37,3 +37,12 @@ pub fn open_measure(name: Str) -> BrowserTab {
   tab.click(name)
   tab
 }
+
+// Enters a weighing, from the measure's screen.
+pub fn weigh(tab: BrowserTab, portion: Str, ingredient: Str, grams: Str) {
+  tab.click("Weigh it")
+  tab.type("Filled with", ingredient)
+  tab.type("How many", portion)
+  tab.type("Weight", grams)
+  tab.click("Save weighing")
+}

@@ -1,5 +1,7 @@
 // A chart of how a range narrowed. Each note is a rung, with a bar across the sizes that it allows,
 // and the readings run down through them all.
+import icons { Icon }
+import ../kitchen
 import ../rules/axis { Axis }
 import ../rules/findings { Finding }
 import ../rules/labels { size_text, unit_of }
@@ -7,7 +9,7 @@ import ../rules/notes { Note }
 import ../rules/scale { Scale }
 import ../rules/wording { rounded_text }
 import ./gauge { Band, tone_of }
-import ./note { NoteText, SetAsideButton }
+import ./note { NoteText, SetAsideButton, short_name }
 
 pub view Ladder(finding: Finding) {
   live notes = finding.notes + finding.set_aside
@@ -39,6 +41,17 @@ view Rung(note: Note, finding: Finding, axis: Axis) {
       }
       <Band class="allowed" axis={axis} range={note.allows} data-tone={tone_of(note)}/>
     </div>
-    <div class="actions"><SetAsideButton note={note}/></div>
+    <div class="actions">
+      if note.source is :weighing(id) {
+        <button
+          class="ghost icon"
+          aria-label="Remove: {short_name(note)}"
+          on.click={kitchen.remove_weighing(id)}
+        >
+          <Icon name={icons.trash_2}/>
+        </button>
+      }
+      <SetAsideButton note={note}/>
+    </div>
   </div>
 }

@@ -1,4 +1,5 @@
 // One measure: how its notes narrowed it, and the recipes that use it.
+import icons { Icon }
 import ../kitchen
 import ../rules/cards { MeasureId }
 import ../rules/labels { size_text, subject_name }
@@ -8,8 +9,11 @@ import ./disagreements { Disagreement }
 import ./ladder { Ladder }
 import ./layout { Layout, Missing }
 import ./picture { Picture }
+import ./weighing { WeighingDialog }
 
 view MeasureScreen(id: MeasureId) at "/measures/{id}" in Layout {
+  var is_weighing = false
+
   if kitchen.box.measures.get(id) is some(measure) {
     <title>{measure.name}</title>
     <header>
@@ -21,7 +25,15 @@ view MeasureScreen(id: MeasureId) at "/measures/{id}" in Layout {
           if not measure.story.is_blank() { <p class="story">{measure.story}</p> }
         </hgroup>
       </div>
+      <div class="row actions">
+        <button class="primary" on.click={@is_weighing = true}>
+          <Icon name={icons.scale}/>"Weigh it"
+        </button>
+      </div>
     </header>
+    if @is_weighing {
+      <WeighingDialog id={id} measure={measure} on.close={@is_weighing = false}/>
+    }
     subjects = subjects_of(kitchen.box, id)
     if subjects.is_empty() {
       <p class="paper empty">"No recipe uses it, and it hasn't been weighed."</p>

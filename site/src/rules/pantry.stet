@@ -1,0 +1,82 @@
+// Finds a measure or an ingredient by the name that was typed, and adds it to the box if it's new.
+import ./box { RecipeBox }
+import ./cards { Color, Ingredient, IngredientId, Measure, MeasureId, Shape }
+import ./names { Name, is_same_name, words_of }
+import ./scale { Density }
+
+// Typical densities, which a new ingredient of one of these names starts with.
+pub const staples: List<(Text, Text, Density)> = [
+  ("nước", "water", 100),
+  ("nước mắm", "fish sauce", 120),
+  ("nước tương", "soy sauce", 115),
+  ("nước dừa", "coconut water", 100),
+  ("nước cốt dừa", "coconut milk", 100),
+  ("nước cốt chanh", "lime juice", 100),
+  ("giấm", "vinegar", 100),
+  ("dầu ăn", "oil", 92),
+  ("dầu hào", "oyster sauce", 120),
+  ("mật ong", "honey", 140),
+  ("đường", "sugar", 85),
+  ("muối", "salt", 120),
+  ("gạo", "rice", 85),
+  ("bột gạo", "rice flour", 60),
+  ("đậu xanh", "mung beans", 85),
+]
+
+pub table shape_named(word: Str) -> Shape? {
+  "chén" or "bát" or "tô" or "bowl"           => :bowl
+  "ly" or "cốc" or "tách" or "cup" or "glass" => :cup
+  "lon" or "tin"                              => :tin
+  "muỗng" or "thìa" or "spoon" or "teaspoon" or "tablespoon" => :spoon
+  "vá" or "muôi" or "ladle"                   => :ladle
+  "nắm" or "vốc" or "handful"                 => :handful
+  "nhúm" or "pinch"                           => :pinch
+  "lóng" or "củ" or "tép" or "cục" or "khúc" or "piece" or "thumb" or "knuckle" => :piece
+  else                                        => none
+}
+
+table color_named(word: Str) -> Color? {
+  "xanh"                    => :blue
+  "đỏ"                      => :red
+  "vàng"                    => :yellow
+  "nâu" or "gỗ" or "wooden" => :brown
+  else                      => Color.from_name(word)
+}
+
+// The box's own ingredients, and then the staples that it doesn't have yet.
+pub fn ingredient_names(box: RecipeBox) -> List<Name> {
+  var names = box.ingredients.values().map(it => Name { hers: it.name, english: it.english })
+  for (hers, english, _) in staples {
+    if box.ingredient_named(hers) is none and box.ingredient_named(english) is none {
+      names.push(Name { hers, english })
+    }
+  }
+
+  names
+}
+
+pub fn measure_for(edit box: RecipeBox, name: Str) -> MeasureId {
+  if box.measure_named(name) is some(known) { return known }
+
+  words = words_of(name)
+  shape = words.filter_map(word => shape_named(word)).first() else :bowl
+  usual_color: Color = if shape is :handful | :pinch | :piece { :brown } else { :steel }
+  color = words.filter_map(word => color_named(word)).first() else usual_color
+  id = MeasureId(box.new_id())
+  box.put_measure(id, Measure { name, shape, color })
+  id
+}
+
+pub fn ingredient_for(edit box: RecipeBox, name: Str) -> IngredientId {
+  if box.ingredient_named(name) is some(known) { return known }
+
+  var ingredient = Ingredient { name }
+  for (vietnamese, english, density) in staples {
+    if is_same_name(vietnamese, name) { ingredient = Ingredient { name, english, density } }
+    if is_same_name(english, name) { ingredient = Ingredient { name, density } }
+  }
+
+  id = IngredientId(box.new_id())
+  box.put_ingredient(id, ingredient)
+  id
+}

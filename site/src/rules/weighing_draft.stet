@@ -1,0 +1,32 @@
+// A weighing while it's being typed.
+import time { Date }
+import ./box { RecipeBox }
+import ./cards { Amount, MeasureId, Weighing, WeighingId }
+import ./pantry { ingredient_for }
+import ./portion
+import ./problem { Problem }
+import ./wording { grams_hint, parse_grams }
+
+pub data WeighingDraft {
+  measure: MeasureId,
+  date: Date?,
+  portion: Text = "1",
+  ingredient: Text = "",
+  grams: Text = "",
+  remark: Text = "",
+}
+
+pub fn WeighingDraft.save_in(self, edit box: RecipeBox) {
+  share = portion.parse(@portion) else fail Problem { message: "Say how many, {portion.hint}." }
+  if @ingredient.is_blank() { fail Problem { message: "Say what you filled it with." } }
+  grams = parse_grams(@grams) else fail Problem { message: "Enter the weight, {grams_hint}." }
+  date = @date else fail Problem { message: "Say which day you weighed it." }
+
+  amount = Amount {
+    portion: share,
+    measure: @measure,
+    ingredient: ingredient_for(edit box, @ingredient),
+  }
+
+  box.put_weighing(WeighingId(box.new_id()), Weighing { amount, date, grams, remark: @remark })
+}
