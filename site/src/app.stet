@@ -1,6 +1,7 @@
 // The page starts here. Each file that's imported from views/ gives its own screens' addresses.
 import ./views/cooking
 import ./views/disagreements
+import ./views/ingredients
 import ./views/layout { Layout, Missing }
 import ./views/measure
 import ./views/measures

@@ -6,9 +6,12 @@ import widgets/toasts
 import ./example { example_box }
 import ./rules/attempt_draft { AttemptDraft }
 import ./rules/box { RecipeBox, Refusal }
-import ./rules/cards { Amount, AttemptId, Source, WeighingId }
+import ./rules/cards {
+  Amount, AttemptId, Ingredient, IngredientId, Measure, MeasureId, Source, WeighingId,
+}
 import ./rules/findings { Finding, findings_in }
 import ./rules/notes { Subject, subject_of }
+import ./rules/pantry
 import ./rules/problem { Problem }
 import ./rules/weighing_draft { WeighingDraft }
 
@@ -87,3 +90,15 @@ pub action remove_weighing(id: WeighingId) {
     change(it => it.put_weighing(id, weighing))
   }
 }
+
+pub fn save_measure(id: MeasureId?, measure: Measure) {
+  save(it => pantry.save_measure(edit it, id, measure))
+}
+
+pub fn remove_measure(id: MeasureId) -> Bool { change(it => it.remove_measure(id)) }
+
+pub fn save_ingredient(id: IngredientId?, ingredient: Ingredient) {
+  save(it => pantry.save_ingredient(edit it, id, ingredient))
+}
+
+pub fn remove_ingredient(id: IngredientId) -> Bool { change(it => it.remove_ingredient(id)) }

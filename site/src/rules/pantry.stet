@@ -2,6 +2,7 @@
 import ./box { RecipeBox }
 import ./cards { Color, Ingredient, IngredientId, Measure, MeasureId, Shape }
 import ./names { Name, is_same_name, words_of }
+import ./problem { Problem }
 import ./scale { Density }
 
 // Typical densities, which a new ingredient of one of these names starts with.
@@ -79,4 +80,23 @@ pub fn ingredient_for(edit box: RecipeBox, name: Str) -> IngredientId {
   id = IngredientId(box.new_id())
   box.put_ingredient(id, ingredient)
   id
+}
+
+// Without an id, it's a new one. Recipes find measures by name, so no two may share one.
+pub fn save_measure(edit box: RecipeBox, id: MeasureId?, measure: Measure) {
+  check_name(measure.name, box.measure_named(measure.name) is some(holder) and id != holder)
+  box.put_measure(id else MeasureId(box.new_id()), measure)
+}
+
+pub fn save_ingredient(edit box: RecipeBox, id: IngredientId?, ingredient: Ingredient) {
+  check_name(
+    ingredient.name,
+    box.ingredient_named(ingredient.name) is some(holder) and id != holder,
+  )
+  box.put_ingredient(id else IngredientId(box.new_id()), ingredient)
+}
+
+fn check_name(name: Str, is_taken: Bool) {
+  if name.is_blank() { fail Problem { message: "Enter what she called it." } }
+  if is_taken { fail Problem { message: "“{name}” is already in the box." } }
 }

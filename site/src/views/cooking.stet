@@ -8,7 +8,7 @@ import ../rules/names { Name }
 import ../rules/notes { scale_of }
 import ../rules/scale { Batch, Grams, Verdict }
 import ../rules/wording { grams_text, number_text }
-import ./fields { BatchPicker, GramsField, NameField, ProblemLine }
+import ./form_parts { BatchPicker, GramsField, NameField, ProblemLine }
 import ./layout { Layout, Missing }
 
 view NewAttempt(id: RecipeId, batch: Batch = :full) at "/recipes/{id}/cook" in Layout {

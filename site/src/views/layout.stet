@@ -1,6 +1,7 @@
 // The frame round every screen.
 import icons { Icon }
 import router
+import widgets/dialog
 import widgets/toasts
 import ../kitchen
 import ./picture { Picture }
@@ -18,6 +19,9 @@ pub view Layout(children: view()) {
         <a href="/measures" aria-current={if @section == "measures" { "page" }}>
           <Icon name={icons.soup}/>"Measures"
         </a>
+        <a href="/ingredients" aria-current={if @section == "ingredients" { "page" }}>
+          <Icon name={icons.sprout}/>"Ingredients"
+        </a>
         <a href="/disagreements" aria-current={if @section == "disagreements" { "page" }}>
           <Icon name={icons.messages_square}/>
           <span>
@@ -30,6 +34,7 @@ pub view Layout(children: view()) {
       </nav>
     </header>
     <main class="flow">children()</main>
+    <dialog.ConfirmDialog/>
     <toasts.ToastList/>
   </div>
 }

@@ -1,17 +1,21 @@
 // One measure: how its notes narrowed it, and the recipes that use it.
 import icons { Icon }
+import router
 import ../kitchen
 import ../rules/cards { MeasureId }
 import ../rules/labels { size_text, subject_name }
 import ../rules/notes { Subject, scale_of, subject_of, subjects_of }
 import ../rules/wording { readings_text }
 import ./disagreements { Disagreement }
+import ./form_parts { RemoveButton }
 import ./ladder { Ladder }
 import ./layout { Layout, Missing }
+import ./measure_form { MeasureDialog }
 import ./picture { Picture }
 import ./weighing { WeighingDialog }
 
 view MeasureScreen(id: MeasureId) at "/measures/{id}" in Layout {
+  var is_editing = false
   var is_weighing = false
 
   if kitchen.box.measures.get(id) is some(measure) {
@@ -26,11 +30,23 @@ view MeasureScreen(id: MeasureId) at "/measures/{id}" in Layout {
         </hgroup>
       </div>
       <div class="row actions">
+        if not kitchen.box.has_amount(amount => amount.measure == id) {
+          <RemoveButton
+            name={measure.name}
+            on.remove={if kitchen.remove_measure(id) { router.replace("/measures") }}
+          />
+        }
+        <button class="ghost" on.click={@is_editing = true}>
+          <Icon name={icons.pencil}/>"Edit"
+        </button>
         <button class="primary" on.click={@is_weighing = true}>
           <Icon name={icons.scale}/>"Weigh it"
         </button>
       </div>
     </header>
+    if @is_editing {
+      <MeasureDialog id={id} start={measure} on.close={@is_editing = false}/>
+    }
     if @is_weighing {
       <WeighingDialog id={id} measure={measure} on.close={@is_weighing = false}/>
     }

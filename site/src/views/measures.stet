@@ -1,19 +1,29 @@
 // The shelf of Mother's bowls, spoons and handfuls.
+import icons { Icon }
 import ../kitchen
 import ../rules/cards { Measure, MeasureId }
 import ../rules/labels { size_text }
 import ../rules/notes { subjects_of }
 import ./layout { Layout }
+import ./measure_form { MeasureDialog }
 import ./picture { Picture }
 
 view Measures() at "/measures" in Layout {
+  var is_adding = false
+
   <title>"Measures"</title>
   <header>
     <hgroup>
       <h1>"What she measured with"</h1>
       <p>"Whatever you learn about one of these reaches every recipe that uses it."</p>
     </hgroup>
+    <button class="primary" on.click={@is_adding = true}>
+      <Icon name={icons.plus}/>"Add a measure"
+    </button>
   </header>
+  if @is_adding {
+    <MeasureDialog id={none} start={Measure { name: "" }} on.close={@is_adding = false}/>
+  }
   if kitchen.box.measures.is_empty() {
     <p class="paper empty">
       "The shelf is empty. A measure appears here when a recipe first names it."

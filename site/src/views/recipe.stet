@@ -8,7 +8,7 @@ import ../rules/scale { Batch }
 import ../rules/wording { grams_text, readings_text }
 import ./attempts { Attempts }
 import ./disagreements { Disagreement }
-import ./fields { BatchPicker }
+import ./form_parts { BatchPicker }
 import ./gauge { Gauge }
 import ./layout { Layout, Missing }
 import ./picture { Picture }

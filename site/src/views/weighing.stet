@@ -1,9 +1,8 @@
 // The dialog for putting a measure itself on the scales.
-import widgets/dialog
 import ../kitchen
 import ../rules/cards { Measure, MeasureId }
 import ../rules/weighing_draft { WeighingDraft }
-import ./fields { GramsField, IngredientField, ProblemLine }
+import ./form_parts { FormDialog, GramsField, IngredientField }
 
 pub view WeighingDialog(id: MeasureId, measure: Measure, on.close) {
   var draft = WeighingDraft { measure: id, date: kitchen.today() }
@@ -18,26 +17,24 @@ pub view WeighingDialog(id: MeasureId, measure: Measure, on.close) {
     on.close()
   }
 
-  <dialog.AlertDialog aria-label="Weigh {measure.name}" on.close={on.close()}>
-    <form on.submit={save()}>
-      <h2>"Weigh {measure.name}"</h2>
-      <p class="muted">
-        "Fill it as she would, and weigh only what's in it. No two fillings are alike, so this counts as right to within {measure.shape.leeway}%."
-      </p>
-      <label>
-        "Filled with" <IngredientField name={edit @draft.ingredient} aria-label="Filled with"/>
-      </label>
-      <div class="pair">
-        <label>"How many" <input autocomplete="off" value={edit @draft.portion}/></label>
-        <label>"Weight" <GramsField grams={edit @draft.grams} aria-label="Weight"/></label>
-      </div>
-      <label>"Weighed on" <input type="date" value={edit @draft.date}/></label>
-      <label>"How it was filled" <input value={edit @draft.remark}/></label>
-      <ProblemLine problem={@problem}/>
-      <footer>
-        <button class="primary">"Save weighing"</button>
-        <button type="button" class="ghost" on.click={on.close()}>"Cancel"</button>
-      </footer>
-    </form>
-  </dialog.AlertDialog>
+  <FormDialog
+    title="Weigh {measure.name}"
+    save_label="Save weighing"
+    problem={@problem}
+    on.save={save()}
+    on.close={on.close()}
+  >
+    <p class="muted">
+      "Fill it as she would, and weigh only what's in it. No two fillings are alike, so this counts as right to within {measure.shape.leeway}%."
+    </p>
+    <label>
+      "Filled with" <IngredientField name={edit @draft.ingredient} aria-label="Filled with"/>
+    </label>
+    <div class="pair">
+      <label>"How many" <input autocomplete="off" value={edit @draft.portion}/></label>
+      <label>"Weight" <GramsField grams={edit @draft.grams} aria-label="Weight"/></label>
+    </div>
+    <label>"Weighed on" <input type="date" value={edit @draft.date}/></label>
+    <label>"How it was filled" <input value={edit @draft.remark}/></label>
+  </FormDialog>
 }

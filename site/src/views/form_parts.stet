@@ -1,6 +1,8 @@
 // Parts that several forms share.
+import icons { Icon }
 import text_search
 import widgets/combobox
+import widgets/dialog
 import ../kitchen
 import ../rules/names { Name }
 import ../rules/pantry { ingredient_names }
@@ -51,4 +53,49 @@ pub view BatchPicker(edit batch: Batch) {
       }
     </div>
   </div>
+}
+
+// A form in a dialog. A click outside doesn't close it, so that a slip loses nothing.
+pub view FormDialog(
+  title: Str,
+  save_label: Str,
+  problem: Text?,
+  on.save,
+  on.close,
+  children: view(),
+) {
+  <dialog.AlertDialog aria-label={title} on.close={on.close()}>
+    <form on.submit={on.save()}>
+      <h2>{title}</h2>
+      children()
+      <ProblemLine problem={problem}/>
+      <footer>
+        <button class="primary">{save_label}</button>
+        <button type="button" class="ghost" on.click={on.close()}>"Cancel"</button>
+      </footer>
+    </form>
+  </dialog.AlertDialog>
+}
+
+pub view NamePair(edit name: Text, edit english: Text) {
+  <div class="pair">
+    <label>
+      "Her name for it" <input autocomplete="off" spellcheck="false" value={edit @name}/>
+    </label>
+    <label>"In English" <input autocomplete="off" value={edit @english}/></label>
+  </div>
+}
+
+pub view RemoveButton(name: Str, detail: Str = "", on.remove) {
+  action ask() {
+    skip if running
+
+    if await dialog.confirm("Remove {name}?", detail, accept: "Remove", is_destructive: true) {
+      await on.remove()
+    }
+  }
+
+  <button class="ghost icon" aria-label="Remove {name}" on.click={ask()}>
+    <Icon name={icons.trash_2}/>
+  </button>
 }

@@ -1,0 +1,127 @@
+// The table of ingredients, and the dialog for adding or changing one.
+import fields { Fields }
+import icons { Icon }
+import extra/data_table
+import ../kitchen
+import ../rules/cards { Ingredient, IngredientId }
+import ../rules/scale { Density }
+import ./form_parts { FormDialog, NamePair, RemoveButton }
+import ./layout { Layout }
+
+data Row { id: Int, name: Text, english: Text, density: Density?, recipes: Int }
+pub Row is Fields
+
+live rows = kitchen.box.ingredients.map((id, it) => Row {
+  id: Int(id),
+  name: it.name,
+  english: it.english,
+  density: it.density,
+  recipes: kitchen.box.recipes.count(
+    (_, recipe) => recipe.amounts().any(amount => amount.ingredient == id)
+  ),
+})
+
+live columns = [
+  data_table.column("name", "Her name"),
+  data_table.column("english", "English"),
+  data_table.column("density", "100 ml weighs", searchable: false),
+  data_table.column("recipes", "In recipes", searchable: false),
+  data_table.actions_column("Actions", width: 104),
+]
+
+type Editing = nothing | new | existing(IngredientId)
+
+view Ingredients() at "/ingredients" in Layout {
+  var editing = Editing.nothing
+  live table = data_table.table(@rows, row => "{row.id}", @columns, default_sort: "name")
+
+  <title>"Ingredients"</title>
+  <header>
+    <hgroup>
+      <h1>"Her pantry"</h1>
+      <p>
+        "Say what 100 ml of an ingredient weighs, and a bowl of it tells us about a bowl of the others. Leave that out for herbs and lumps, which keep their own ranges."
+      </p>
+    </hgroup>
+    <button class="primary" on.click={@editing = :new}>
+      <Icon name={icons.plus}/>"Add an ingredient"
+    </button>
+  </header>
+  <div class="paper stack">
+    <data_table.Search table={@table}/>
+    <data_table.Table
+      table={@table}
+      label="Ingredients"
+      empty="An ingredient appears here when a recipe first names it."
+    >
+      view cell(row, field) {
+        match field {
+          "name" => <span class="hers">{row.name}</span>
+          "density" => if row.density is some(grams) {
+            "{grams} g"
+          } else {
+            <span class="muted">"–"</span>
+          }
+          "actions" => <RowButtons
+            id={IngredientId(row.id)}
+            name={row.name}
+            on.open={@editing = :existing(IngredientId(row.id))}
+          />
+          else => "{@table.cell_text(row, field)}"
+        }
+      }
+    </data_table.Table>
+    if @table.page_count > 1 { <data_table.Footer table={@table}/> }
+  </div>
+  match @editing {
+    :nothing => {}
+    :new => <IngredientDialog
+      id={none}
+      start={Ingredient { name: "" }}
+      on.close={@editing = :nothing}
+    />
+    :existing(id) => if kitchen.box.ingredients.get(id) is some(start) {
+      <IngredientDialog id={id} start={start} on.close={@editing = :nothing}/>
+    }
+  }
+}
+
+view RowButtons(id: IngredientId, name: Str, on.open) {
+  if not kitchen.box.has_amount(amount => amount.ingredient == id) {
+    <RemoveButton name={name} on.remove={_ = kitchen.remove_ingredient(id)}/>
+  }
+  <button class="ghost icon" aria-label="Edit {name}" on.click={on.open()}>
+    <Icon name={icons.pencil}/>
+  </button>
+}
+
+view IngredientDialog(id: IngredientId?, start: Ingredient, on.close) {
+  var draft = start
+  var problem: Text? = none
+
+  fn save() {
+    kitchen.save_ingredient(id, copy @draft) catch e {
+      @problem = e.message
+      return
+    }
+
+    on.close()
+  }
+
+  <FormDialog
+    title={if id is none { "A new ingredient" } else { "Edit the ingredient" }}
+    save_label="Save ingredient"
+    problem={@problem}
+    on.save={save()}
+    on.close={on.close()}
+  >
+    <NamePair name={edit @draft.name} english={edit @draft.english}/>
+    <label>
+      "Grams in 100 ml"
+      <input aria-label="Grams in 100 ml" inputmode="numeric" value={edit @draft.density}/>
+      <small>
+        "Water is 100, fish sauce about 120, and sugar about 85. You can leave it empty."
+      </small>
+    </label>
+  </FormDialog>
+}

@@ -1,0 +1,28 @@
+import test_tabs { css, open_tab }
+import ./helpers { open_measure, problem }
+
+with test_tabs
+
+test "renaming a measure keeps its range, and never rewrites her words" {
+  tab = open_measure("vá")
+  tab.click("Edit")
+  tab.type("Her name for it", "cái muôi")
+  tab.click("Save measure")
+  expect tab.texts(css(".subject h2")) == ["One cái muôi is over 40 ml"]
+  expect tab.texts(css(".uses .hers")) == ["một vá nước mắm", "hai vá nước cốt dừa"]
+  expect not tab.is_visible("Remove cái muôi")
+}
+
+test "a measure needs a name, and can be removed while nothing uses it" {
+  tab = open_tab("/measures")
+  tab.click("Add a measure")
+  tab.click("Save measure")
+  expect problem(tab) == "Enter what she called it."
+  tab.type("Her name for it", "tách trà")
+  tab.click("Cup")
+  tab.click("Save measure")
+  tab.click("tách trà")
+  tab.click("Remove tách trà")
+  tab.click("Remove")
+  expect tab.count(css(".tile")) == 7
+}
