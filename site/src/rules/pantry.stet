@@ -36,12 +36,16 @@ pub table shape_named(word: Str) -> Shape? {
   else                                        => none
 }
 
-table color_named(word: Str) -> Color? {
+pub table color_named(word: Str) -> Color? {
   "xanh"                    => :blue
   "đỏ"                      => :red
   "vàng"                    => :yellow
   "nâu" or "gỗ" or "wooden" => :brown
   else                      => Color.from_name(word)
+}
+
+pub fn measure_names(box: RecipeBox) -> List<Name> {
+  box.measures.values().map(it => Name { hers: it.name, english: it.english })
 }
 
 // The box's own ingredients, and then the staples that it doesn't have yet.
