@@ -6,6 +6,7 @@ import ./views/layout { Layout, Missing }
 import ./views/measure
 import ./views/measures
 import ./views/recipe
+import ./views/recipe_form
 import ./views/recipes
 
 view UnknownAddress() at else in Layout { <Missing thing="page"/> }

@@ -7,12 +7,13 @@ import ./example { example_box }
 import ./rules/attempt_draft { AttemptDraft }
 import ./rules/box { RecipeBox, Refusal }
 import ./rules/cards {
-  Amount, AttemptId, Ingredient, IngredientId, Measure, MeasureId, Source, WeighingId,
+  Amount, AttemptId, Ingredient, IngredientId, Measure, MeasureId, RecipeId, Source, WeighingId,
 }
 import ./rules/findings { Finding, findings_in }
 import ./rules/notes { Subject, subject_of }
 import ./rules/pantry
 import ./rules/problem { Problem }
+import ./rules/recipe_draft { RecipeDraft }
 import ./rules/weighing_draft { WeighingDraft }
 
 const storage_key = "recipe-box"
@@ -29,7 +30,8 @@ pub fn finding_on(subject: Subject) -> Finding { @findings.get(subject) else Fin
 pub fn finding_for(amount: Amount) -> Finding { finding_on(subject_of(@box, amount)) }
 
 // Makes all of a change or none of it, and fails with a problem for the form to show.
-fn save(make_change: pure fn(edit RecipeBox) fails Refusal | Problem) fails Problem {
+fn save<R: Owned>(make_change: pure fn(edit RecipeBox) -> R fails Refusal | Problem) -> R
+    fails Problem {
   @saved.change(it => make_change(edit it)) catch Refusal(refusal) {
     fail Problem { message: explain(refusal) }
   }
@@ -102,3 +104,9 @@ pub fn save_ingredient(id: IngredientId?, ingredient: Ingredient) {
 }
 
 pub fn remove_ingredient(id: IngredientId) -> Bool { change(it => it.remove_ingredient(id)) }
+
+pub fn save_recipe(id: RecipeId?, draft: RecipeDraft) -> RecipeId {
+  save(it => draft.save_in(edit it, id))
+}
+
+pub fn remove_recipe(id: RecipeId) { change(it => it.remove_recipe(id)) }

@@ -1,5 +1,6 @@
 // One recipe, with what each of its lines comes to in grams.
 import icons { Icon }
+import router
 import ../kitchen
 import ../rules/cards { Amount, Line, RecipeId }
 import ../rules/notes { depends_on, scale_of }
@@ -8,17 +9,28 @@ import ../rules/scale { Batch }
 import ../rules/wording { grams_text, readings_text }
 import ./attempts { Attempts }
 import ./disagreements { Disagreement }
-import ./form_parts { BatchPicker }
+import ./form_parts { BatchPicker, RemoveButton }
 import ./gauge { Gauge }
 import ./layout { Layout, Missing }
 import ./picture { Picture }
 
 view RecipeScreen(id: RecipeId, edit batch: Batch = :full) at "/recipes/{id}" in Layout {
+  fn remove() {
+    kitchen.remove_recipe(id)
+    router.replace("/")
+  }
+
   if kitchen.box.recipes.get(id) is some(recipe) {
     <title>{recipe.name}</title>
     <header>
       <hgroup><h1>{recipe.name}</h1><p>{recipe.english}</p></hgroup>
       <div class="row actions">
+        <RemoveButton
+          name={recipe.name}
+          detail="Its attempts and their notes go with it. This can't be undone."
+          on.remove={remove()}
+        />
+        <a class="button ghost" href="/recipes/{id}/edit"><Icon name={icons.pencil}/>"Edit"</a>
         <a class="button primary" href="/recipes/{id}/cook?batch={@batch.name}">
           <Icon name={icons.cooking_pot}/>"Note an attempt"
         </a>

@@ -1,4 +1,5 @@
 // The first screen, with a card for each recipe.
+import icons { Icon }
 import ../kitchen
 import ../rules/cards { Recipe, RecipeId }
 import ./layout { Layout }
@@ -15,6 +16,7 @@ view Recipes() at "/" in Layout {
         "Cook one, weigh what goes in, and ask the family. Each answer brings her bowls, spoons and handfuls closer to grams."
       </p>
     </hgroup>
+    <a class="button primary" href="/recipes/new"><Icon name={icons.plus}/>"Write down a recipe"</a>
   </header>
   <ul class="tiles bare">
     for id, recipe in kitchen.box.recipes key id { <RecipeCard id={id} recipe={recipe}/> }

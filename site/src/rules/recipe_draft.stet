@@ -1,0 +1,117 @@
+// A recipe while it's being typed. Its measures and ingredients are still only names.
+import ./box { RecipeBox }
+import ./cards { Amount, Line, LineId, Recipe, RecipeId }
+import ./pantry { ingredient_for, measure_for }
+import ./phrase { Parts, guess }
+import ./portion
+import ./problem { Problem }
+
+// `number` tells the form's rows apart, since a new line has no id until it's saved.
+pub data LineDraft {
+  key number: Int,
+  id: LineId? = none,
+  words: Text = "",
+  parts: Parts = Parts {},
+}
+
+pub data RecipeDraft {
+  name: Text = "",
+  english: Text = "",
+  lines: List<LineDraft> = [LineDraft { number: 0 }],
+  method: Text = "",
+}
+
+pub fn RecipeDraft.from(box: RecipeBox, recipe: Recipe) -> RecipeDraft {
+  var lines = List<LineDraft>()
+  for number, line in recipe.lines {
+    parts = if line.amount is some(amount) { parts_of(box, amount) } else { Parts {} }
+    lines.push(LineDraft { number, id: line.id, words: line.words, parts })
+  }
+
+  RecipeDraft { name: recipe.name, english: recipe.english, lines, method: recipe.method }
+}
+
+fn parts_of(box: RecipeBox, amount: Amount) -> Parts {
+  Parts {
+    portion: portion.text(amount.portion),
+    measure: box.measures[amount.measure].name,
+    ingredient: box.ingredients[amount.ingredient].name,
+  }
+}
+
+pub fn RecipeDraft.add_line(edit self) -> Int {
+  number = (@lines.map(line => line.number).max() else 0) + 1
+  @lines.push(LineDraft { number })
+  number
+}
+
+// A new line's parts follow its words until they're changed by hand. A saved line's stay as they
+// are, so that mending a spelling can't move its notes to another measure.
+pub fn LineDraft.reword(edit self, box: RecipeBox, words: Str) {
+  if @id is none {
+    (before, after) = (guess(box, @words), guess(box, words))
+    if @parts.portion == before.portion { @parts.portion = after.portion }
+    if @parts.measure == before.measure { @parts.measure = after.measure }
+    if @parts.ingredient == before.ingredient { @parts.ingredient = after.ingredient }
+  }
+
+  @words = words
+}
+
+fn LineDraft.is_used(self) -> Bool {
+  not @words.is_blank() or @id is not none or not @parts.measure.is_blank()
+}
+
+// Without an id, it's a new recipe.
+pub fn RecipeDraft.save_in(self, edit box: RecipeBox, id: RecipeId?) -> RecipeId {
+  // Her wording goes into the box byte for byte, and in the same order.
+  claim if succeeds {
+    box.recipes.get(result) is some(saved)
+      and saved.name == @name
+      and saved.method == @method
+      and saved.lines.map(line => line.words)
+        == @lines.filter(line => line.is_used()).map(line => line.words)
+  }
+
+  if @name.is_blank() { fail Problem { message: "Enter what she called the dish." } }
+  used = @lines.filter(line => line.is_used())
+  var lines = List<Line>()
+  for at, draft in used {
+    invariant lines.size == at and every i in 0..at { lines[i].words == used[i].words }
+
+    lines.push(draft.finish(edit box))
+  }
+
+  saved_id = id else RecipeId(box.new_id())
+  box.put_recipe(saved_id, Recipe { name: @name, english: @english, lines, method: @method })
+  saved_id
+}
+
+fn LineDraft.finish(self, edit box: RecipeBox) -> Line {
+  claim if succeeds { result.words == @words }
+
+  if @words.is_blank() {
+    fail Problem { message: "A line has no words. Write hers, or remove it." }
+  }
+
+  Line { id: @id else LineId(box.new_id()), words: @words, amount: @amount(edit box) }
+}
+
+fn LineDraft.amount(self, edit box: RecipeBox) -> Amount? {
+  if @parts.measure.is_blank() {
+    if @id is some(id) and box.times_weighed(id) > 0 {
+      fail Problem { message: "“{@words}” has been weighed, so it needs its measure." }
+    }
+
+    return none
+  }
+
+  share = portion.parse(@parts.portion)
+    else fail Problem { message: "Say how many for “{@words}”, {portion.hint}." }
+  if @parts.ingredient.is_blank() {
+    fail Problem { message: "Name the ingredient in “{@words}”." }
+  }
+
+  measure = measure_for(edit box, @parts.measure)
+  Amount { portion: share, measure, ingredient: ingredient_for(edit box, @parts.ingredient) }
+}
