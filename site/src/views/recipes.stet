@@ -2,12 +2,15 @@
 import icons { Icon }
 import ../kitchen
 import ../rules/cards { Recipe, RecipeId }
+import ../rules/search { excerpts, matching_recipes, pieces }
 import ./layout { Layout }
 import ./picture { Picture }
 
 const lines_on_a_card = 3
 
-view Recipes() at "/" in Layout {
+view Recipes(edit query: Text = "") at "/" in Layout {
+  live found = matching_recipes(kitchen.box, @query)
+
   <title>"Mother's Measures"</title>
   <header>
     <hgroup>
@@ -18,22 +21,40 @@ view Recipes() at "/" in Layout {
     </hgroup>
     <a class="button primary" href="/recipes/new"><Icon name={icons.plus}/>"Write down a recipe"</a>
   </header>
+  <span class="input search">
+    <Icon name={icons.search}/>
+    <input
+      type="search"
+      aria-label="Search the recipes"
+      placeholder="Search, with or without accents"
+      value={edit @query}
+    />
+  </span>
+  if kitchen.box.recipes.is_empty() {
+    <p class="paper empty">"The box is empty. Begin with the dish that you miss the most."</p>
+  } else if @found.is_empty() {
+    <p class="paper empty" role="status">"No recipe mentions “{@query}”."</p>
+  }
   <ul class="tiles bare">
-    for id, recipe in kitchen.box.recipes key id { <RecipeCard id={id} recipe={recipe}/> }
+    for id in @found key id {
+      <RecipeCard id={id} recipe={kitchen.box.recipes[id]} query={@query}/>
+    }
   </ul>
 }
 
-view RecipeCard(id: RecipeId, recipe: Recipe) {
+view RecipeCard(id: RecipeId, recipe: Recipe, query: Str) {
   live progress = recipe.amounts().map(amount => kitchen.finding_for(amount).progress())
   live measures = Set.of(recipe.amounts().map(amount => amount.measure))
 
   <li class="paper tile">
     <hgroup>
-      <h2><a href="/recipes/{id}">{recipe.name}</a></h2>
-      <p>{recipe.english}</p>
+      <h2><a href="/recipes/{id}"><Marked text={recipe.name} query={query}/></a></h2>
+      <p><Marked text={recipe.english} query={query}/></p>
     </hgroup>
     <div class="ruled">
-      for i, line in recipe.lines if i < lines_on_a_card { <p class="hers">{line.words}</p> }
+      for i, words in excerpts(kitchen.box, recipe, query) key i {
+        if i < lines_on_a_card { <p class="hers"><Marked text={words} query={query}/></p> }
+      }
     </div>
     <footer>
       <span class="measures">
@@ -52,4 +73,10 @@ view RecipeCard(id: RecipeId, recipe: Recipe) {
       }
     </footer>
   </li>
+}
+
+view Marked(text: Str, query: Str) {
+  for i, piece in pieces(text, query) key i {
+    if piece.is_match { <mark>{piece.text}</mark> } else { {piece.text} }
+  }
 }

@@ -18,3 +18,18 @@ test "an unknown address leads back to the recipes" {
   tab.click("Back to the recipes")
   expect tab.count(css(".tile")) == 6
 }
+
+test "a search without accents shows what it found with them" {
+  tab = open_tab("/")
+  tab.type("Search the recipes", "dung day nap")
+  expect tab.texts(css(".tile h2")) == ["Thịt kho trứng"]
+  expect tab.texts(css("mark")) == ["đừng", "đậy", "nắp"]
+}
+
+test "a search finds ingredients in English, and puts a matching name first" {
+  tab = open_tab("/")
+  tab.type("Search the recipes", "fish")
+  expect tab.count(css(".tile")) == 3 and tab.texts(css(".tile h2"))[0] == "Canh chua cá lóc"
+  tab.type("Search the recipes", "pizza")
+  expect tab.is_visible("No recipe mentions “pizza”.")
+}
