@@ -10,7 +10,7 @@ import ./rules/portion
 import ./rules/scale { Density, Grams, Verdict }
 
 pub fn example_box() -> RecipeBox {
-  var box = RecipeBox()
+  var box = RecipeBox(is_example: true)
   stock(edit box)
   {
     add_braised_pork(edit box)

@@ -1,4 +1,5 @@
 // The page's state: the box, which is saved in the browser, and what follows from it.
+import json
 import locale
 import storage
 import time { Date }
@@ -22,6 +23,9 @@ const storage_key = "recipe-box"
 live saved = storage.slot(storage_key, example_box(), area: :unsent)
 
 pub live box = @saved.value
+pub live is_unreadable = @saved.is_unreadable
+pub live has_save_failed = @saved.has_failed
+
 live findings = findings_in(@box)
 pub live disputes = @findings.values().filter(finding => finding.is_disputed())
 pub live notes_set_aside = @findings.values().flat_map(finding => finding.set_aside)
@@ -110,3 +114,16 @@ pub fn save_recipe(id: RecipeId?, draft: RecipeDraft) -> RecipeId {
 }
 
 pub fn remove_recipe(id: RecipeId) { change(it => it.remove_recipe(id)) }
+
+// If what's saved can't be read, this is that text, so that it can be rescued.
+pub fn backup_text() -> Text {
+  if @saved.is_unreadable and Storage.get(:unsent, storage_key) is some(text) { return text }
+  json.encode(@box)
+}
+
+pub fn replace_box(other: RecipeBox) {
+  // An Undo that's still on offer belongs to the old box.
+  remove_attempt.stop()
+  remove_weighing.stop()
+  @saved.set(other)
+}

@@ -13,6 +13,7 @@ pub type RecipeBox {
   pub readonly recipes: Map<RecipeId, Recipe>,
   pub readonly attempts: Map<AttemptId, Attempt>,
   pub readonly weighings: Map<WeighingId, Weighing>,
+  pub readonly is_example: Bool,
   last_id: Int,
 }
   // Nothing in the box refers to something that isn't there.
@@ -44,13 +45,14 @@ fn is_stocked(
   recipe.lines.all(line => is_known(line.amount else return true, measures, ingredients))
 }
 
-pub fn RecipeBox.new() -> RecipeBox {
+pub fn RecipeBox.new(is_example: Bool = false) -> RecipeBox {
   RecipeBox {
     measures: Map(),
     ingredients: Map(),
     recipes: Map(),
     attempts: Map(),
     weighings: Map(),
+    is_example,
     last_id: 0,
   }
 }

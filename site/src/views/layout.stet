@@ -4,6 +4,7 @@ import router
 import widgets/dialog
 import widgets/toasts
 import ../kitchen
+import ./keeping { StorageWarning }
 import ./picture { Picture }
 
 pub view Layout(children: view()) {
@@ -31,9 +32,15 @@ pub view Layout(children: view()) {
             }
           </span>
         </a>
+        <a href="/backup" aria-current={if @section == "backup" { "page" }}>
+          <Icon name={icons.archive}/>"Backup"
+        </a>
       </nav>
     </header>
-    <main class="flow">children()</main>
+    <main class="flow">
+      <StorageWarning/>
+      children()
+    </main>
     <dialog.ConfirmDialog/>
     <toasts.ToastList/>
   </div>

@@ -11,5 +11,7 @@
 .dots [data-tone=narrowing] { background: linear-gradient(transparent 50%, var(--tone) 50%) }
 .dots [data-tone=disputed] { background: var(--tone); border-radius: 1px; rotate: 45deg; scale: 0.85 }
 
-.search { max-width: 30rem }
+.toolbar { justify-content: space-between; gap: 0.75rem 1.5rem }
+.toolbar :global(p) { margin: 0 }
+.search { flex: 0 1 24rem }
 mark { background: light-dark(#fbe7a1, #5d4d14); color: inherit; padding: 0; border-radius: 2px }

@@ -3,6 +3,7 @@ import icons { Icon }
 import ../kitchen
 import ../rules/cards { Recipe, RecipeId }
 import ../rules/search { excerpts, matching_recipes, pieces }
+import ./keeping { ExampleNotice }
 import ./layout { Layout }
 import ./picture { Picture }
 
@@ -21,15 +22,18 @@ view Recipes(edit query: Text = "") at "/" in Layout {
     </hgroup>
     <a class="button primary" href="/recipes/new"><Icon name={icons.plus}/>"Write down a recipe"</a>
   </header>
-  <span class="input search">
-    <Icon name={icons.search}/>
-    <input
-      type="search"
-      aria-label="Search the recipes"
-      placeholder="Search, with or without accents"
-      value={edit @query}
-    />
-  </span>
+  <div class="row toolbar">
+    <span class="input search">
+      <Icon name={icons.search}/>
+      <input
+        type="search"
+        aria-label="Search the recipes"
+        placeholder="Search, with or without accents"
+        value={edit @query}
+      />
+    </span>
+    <ExampleNotice/>
+  </div>
   if kitchen.box.recipes.is_empty() {
     <p class="paper empty">"The box is empty. Begin with the dish that you miss the most."</p>
   } else if @found.is_empty() {

@@ -1,0 +1,73 @@
+import test_tabs { BrowserTab, css, open_tab }
+import ./helpers { cook, open_recipe, ranges, suggestions }
+
+with test_tabs
+
+fn last_download(tab: BrowserTab) -> Text {
+  (tab.downloads().last() else panic("nothing was downloaded")).text()
+}
+
+fn choose_backup(tab: BrowserTab, text: Str) {
+  tab.click("Backup")
+  tab.add_file("box.json", "application/json", text.bytes)
+  tab.type(css("input[type=file]"), "box.json")
+}
+
+test "a backup brings back a box that was emptied" {
+  tab = open_recipe("Thịt kho trứng")
+  tab.click("Remove attempt 1")
+  tab.click("Backup")
+  tab.click("Download a backup")
+  tab.click("Empty the box")
+  tab.click("Replace the box")
+  expect tab.count(css(".tile")) == 0 and not tab.is_visible("Undo")
+
+  choose_backup(tab, last_download(tab))
+  expect tab.is_visible("Open this backup of 6 recipes and 4 attempts?")
+  tab.click("Replace the box")
+  tab.click("Thịt kho trứng")
+  expect ranges(tab)[1] == "over 28 g"
+}
+
+test "a file that isn't a backup changes nothing, and nor does saying no" {
+  tab = open_tab("/")
+  tab.click("Start your own")
+  tab.click("Cancel")
+  choose_backup(tab, `{"name": "something else"}`)
+  expect tab.has_text(css(".toast"), "isn't a backup")
+  tab.click("Recipes")
+  expect tab.count(css(".tile")) == 6
+}
+
+test "from an empty box, two attempts give a range" {
+  words = "half the blue bowl of fish sauce"
+  tab = open_tab("/")
+  tab.click("Start your own")
+  tab.click("Replace the box")
+  expect not tab.is_visible("Start your own")
+  for screen in ["Measures", "Ingredients", "Disagreements", "Recipes"] { tab.click(screen) }
+  tab.click("Write down a recipe")
+  tab.type("Her name for it", "Cá kho tộ")
+  tab.type("Her words, line 1", words)
+  tab.click("Save recipe")
+  cook(tab, words, "80", "Ba", "too little")
+  expect ranges(tab) == ["over 80 g"] and suggestions(tab) == ["100 g"]
+  cook(tab, words, "100", "Ba", "too much")
+  expect ranges(tab) == ["80–100 g"] and suggestions(tab) == ["90 g"]
+}
+
+test "a change that can't be saved is reported, and can still be downloaded" {
+  tab = open_recipe("Chè đậu xanh")
+  tab.set_storage_full(true)
+  cook(tab, "một nhúm muối cho đậm", "0,5", "Bà Ngoại", "just right")
+  tab.click("Download it")
+  expect last_download(tab).contains("Bà Ngoại")
+}
+
+test "a saved box that can't be read is offered as it is" {
+  tab = open_tab("/")
+  tab.store(:unsent, "recipe-box", "Phở, torn in ha")
+  tab.reload()
+  tab.click("Download it")
+  expect last_download(tab) == "Phở, torn in ha"
+}
