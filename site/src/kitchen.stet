@@ -11,6 +11,7 @@ import ./rules/cards {
   Amount, AttemptId, Ingredient, IngredientId, Measure, MeasureId, RecipeId, Source, WeighingId,
 }
 import ./rules/findings { Finding, findings_in }
+import ./rules/lesson { Shift, shifts_since }
 import ./rules/notes { Subject, subject_of }
 import ./rules/pantry
 import ./rules/problem { Problem }
@@ -29,6 +30,12 @@ pub live has_save_failed = @saved.has_failed
 live findings = findings_in(@box)
 pub live disputes = @findings.values().filter(finding => finding.is_disputed())
 pub live notes_set_aside = @findings.values().flat_map(finding => finding.set_aside)
+
+pub data Lesson { recipe: RecipeId, shifts: List<Shift>, box: RecipeBox }
+
+// What the last attempt changed. It's out of date as soon as the box changes again.
+var last_lesson: Lesson? = none
+pub live fresh_lesson: Lesson? = if @last_lesson?.box == @box { @last_lesson } else { none }
 
 pub fn finding_on(subject: Subject) -> Finding { @findings.get(subject) else Finding(subject, []) }
 pub fn finding_for(amount: Amount) -> Finding { finding_on(subject_of(@box, amount)) }
@@ -70,7 +77,10 @@ pub action remove_attempt(id: AttemptId) {
 
 // Without an id, it's a new attempt.
 pub fn save_attempt(id: AttemptId?, draft: AttemptDraft) {
+  earlier = copy @findings
   save(it => it.put_attempt(id else AttemptId(it.new_id()), draft.finish()))
+  shifts = shifts_since(earlier, @box, draft.recipe)
+  @last_lesson = Lesson { recipe: draft.recipe, shifts, box: @box }
 }
 
 pub fn today() -> Date { locale.local_date(Clock.now()) else time.date(Clock.now()) }

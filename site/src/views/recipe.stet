@@ -12,6 +12,7 @@ import ./disagreements { Disagreement }
 import ./form_parts { BatchPicker, RemoveButton }
 import ./gauge { Gauge }
 import ./layout { Layout, Missing }
+import ./news { News }
 import ./picture { Picture }
 
 view RecipeScreen(id: RecipeId, edit batch: Batch = :full) at "/recipes/{id}" in Layout {
@@ -36,6 +37,7 @@ view RecipeScreen(id: RecipeId, edit batch: Batch = :full) at "/recipes/{id}" in
         </a>
       </div>
     </header>
+    <News id={id}/>
     <div class="paper">
       <div class="card-top">
         <h2>"What goes in"</h2>

@@ -1,0 +1,30 @@
+// Says what the attempt that was just saved has changed.
+import ../kitchen
+import ../rules/cards { RecipeId }
+
+pub view News(id: RecipeId) {
+  lesson = kitchen.fresh_lesson else return
+
+  if lesson.recipe != id { return }
+
+  <div class="paper news" role="status">
+    <h2>"What that attempt taught us"</h2>
+    if lesson.shifts.is_empty() {
+      <p>
+        "It's saved, and no range has changed. A weight counts once someone has said how it tasted."
+      </p>
+    }
+    for shift in lesson.shifts {
+      <p>
+        <span class="hers">{shift.words}</span>
+        " was {shift.before}, and is now " <strong>{shift.after}</strong> ". "
+        if shift.is_disputed {
+          <span class="tag" data-tone="disputed">"Notes disagree"</span>
+        }
+        if not shift.also_in.is_empty() {
+          <small class="muted">"That also updates {shift.also_in.join(", ")}."</small>
+        }
+      </p>
+    }
+  </div>
+}
