@@ -59,8 +59,21 @@ pub fn RecipeBox.new(is_example: Bool = false) -> RecipeBox {
 
 // An id is never given out twice, so that Undo can put a card back under its old one.
 pub fn RecipeBox.new_id(edit self) -> Int {
-  @last_id += 1
-  @last_id
+  // A new card never takes another's place, even in a backup that was edited by hand.
+  claim not @has_card(result) and result > old @last_id
+
+  var id = @last_id + 1
+  while @has_card(id) { id += 1 }
+  @last_id = id
+  id
+}
+
+fn RecipeBox.has_card(self, id: Int) -> Bool {
+  @measures.has(MeasureId(id))
+    or @ingredients.has(IngredientId(id))
+    or @recipes.has(RecipeId(id))
+    or @attempts.has(AttemptId(id))
+    or @weighings.has(WeighingId(id))
 }
 
 pub fn RecipeBox.put_measure(edit self, id: MeasureId, measure: Measure) { @measures[id] = measure }

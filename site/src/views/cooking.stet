@@ -8,7 +8,7 @@ import ../rules/names { Name }
 import ../rules/notes { scale_of }
 import ../rules/scale { Batch, Grams, Verdict }
 import ../rules/wording { grams_text, number_text }
-import ./form_parts { BatchPicker, GramsField, NameField, ProblemLine }
+import ./form_parts { BatchPicker, GramsField, NameField, ProblemLine, changed_elsewhere }
 import ./layout { Layout, Missing }
 
 view NewAttempt(id: RecipeId, batch: Batch = :full) at "/recipes/{id}/cook" in Layout {
@@ -41,6 +41,11 @@ view AttemptForm(id: AttemptId?, start: Attempt, recipe: Recipe) {
   }
 
   fn save() {
+    if id is not none and AttemptDraft(start, recipe) != @untouched {
+      (@untouched, @problem) = (AttemptDraft(start, recipe), changed_elsewhere)
+      return
+    }
+
     kitchen.save_attempt(id, copy @draft) catch e {
       @problem = e.message
       return

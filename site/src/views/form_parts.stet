@@ -38,6 +38,9 @@ pub view GramsField(edit grams: Text, ...input) {
   </span>
 }
 
+pub const changed_elsewhere =
+  "This has been changed in another tab. Save again to replace those changes with yours."
+
 pub view ProblemLine(problem: Text?) {
   if problem is some(message) { <p class="alert danger" role="alert">{message}</p> }
 }

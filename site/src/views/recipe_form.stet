@@ -6,7 +6,7 @@ import ../kitchen
 import ../rules/cards { RecipeId }
 import ../rules/pantry { measure_names }
 import ../rules/recipe_draft { LineDraft, RecipeDraft }
-import ./form_parts { IngredientField, NameField, NamePair, ProblemLine }
+import ./form_parts { IngredientField, NameField, NamePair, ProblemLine, changed_elsewhere }
 import ./layout { Layout, Missing }
 
 view NewRecipe() at "/recipes/new" in Layout { <RecipeForm id={none} start={RecipeDraft {}}/> }
@@ -32,6 +32,11 @@ view RecipeForm(id: RecipeId?, start: RecipeDraft) {
   }
 
   fn save() {
+    if start != @untouched {
+      (@untouched, @problem) = (start, changed_elsewhere)
+      return
+    }
+
     saved = kitchen.save_recipe(id, copy @draft) catch e {
       @problem = e.message
       return

@@ -1,0 +1,61 @@
+import test_tabs { css, open_tab }
+import ./views/helpers { add_tasting, cook, open_recipe, problem, ranges }
+
+with test_tabs
+
+const ladle = "một vá nước mắm"
+
+test "attempts that are entered in two tabs at once are both kept" {
+  (tab, other) = (open_recipe("Canh chua cá lóc"), open_recipe("Canh chua cá lóc"))
+  tab.click("Note an attempt")
+  tab.type("Grams for {ladle}", "80")
+  add_tasting(tab, ladle, "Cậu Út", "too much")
+  cook(other, ladle, "60", "Cậu Út", "too little")
+  tab.click("Save attempt")
+  expect ranges(tab)[1] == "60–80 g" and ranges(other)[1] == "60–80 g"
+}
+
+test "a form doesn't overwrite another tab's change without saying so" {
+  (open, field, save) = each(
+    ("Edit attempt 1", "How did it go?", "Save attempt"),
+    ("Edit", "In English", "Save recipe"),
+  )
+  (tab, other) = (open_recipe("Canh chua cá lóc"), open_recipe("Canh chua cá lóc"))
+  tab.click(open)
+  tab.type(field, "Mine")
+  other.click(open)
+  other.type(field, "Theirs")
+  other.click(save)
+  tab.click(save)
+  expect problem(tab).contains("another tab") and other.is_visible("Theirs")
+  tab.click(save)
+  expect other.is_visible("Mine")
+}
+
+test "every screen survives the box being emptied in another tab" {
+  tab = open_recipe("Canh chua cá lóc")
+  tab.click(
+    each(
+      "Edit",
+      "Edit attempt 1",
+      "Note an attempt",
+      "the ladle",
+      "nắm me",
+      "Recipes",
+      "Measures",
+      "Ingredients",
+      "2 ×",
+    )
+  )
+  other = open_tab("/backup")
+  other.click("Empty the box")
+  other.click("Replace the box")
+  expect not tab.screen().contains("nước mắm")
+}
+
+test "random clicking and typing never makes the page panic" {
+  set_time_limit(4m)
+  tab = open_recipe("Canh chua cá lóc")
+  tab.click(each("Edit", "Edit attempt 2", "nắm me", "Ingredients", "2 ×"))
+  tab.run_random_steps(60)
+}
