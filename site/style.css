@@ -32,6 +32,7 @@ h1, h2, h3, p, q { overflow-wrap: anywhere }
 .brand svg { width: 2.2rem; height: 2.2rem }
 
 .paper {
+  --background: var(--paper);
   background: var(--paper);
   border: 1px solid var(--edge);
   border-radius: var(--radius);
@@ -77,4 +78,15 @@ form.paper { max-width: none }
   font-size: 0.8rem;
   font-weight: 600;
   white-space: nowrap;
+}
+
+@media (width < 48rem) {
+  nav a { position: relative }
+  nav .count { position: absolute; top: 0; left: calc(50% + 0.8rem); padding: 0 0.4rem }
+}
+
+@media print {
+  .actions, .slip button, .news { display: none }
+  .paper { box-shadow: none; print-color-adjust: exact }
+  .line, .attempt, .disagreement { break-inside: avoid }
 }

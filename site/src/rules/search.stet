@@ -1,7 +1,7 @@
 // Finds recipes without regard to accents or case. What's shown is always the original text.
 import text_search { Span }
 import ./box { RecipeBox }
-import ./cards { Line, Recipe, RecipeId }
+import ./cards { Amount, Line, Recipe, RecipeId }
 
 // A recipe has to have every word of the query. Those that have them all in their name come first.
 pub fn matching_recipes(box: RecipeBox, query: Str) -> List<RecipeId> {
@@ -9,11 +9,20 @@ pub fn matching_recipes(box: RecipeBox, query: Str) -> List<RecipeId> {
   found.sorted_by(id => not has_every_word(title_text(box.recipes[id]), query))
 }
 
-// Her lines and steps, with those that have the most of the query first.
-pub fn excerpts(box: RecipeBox, recipe: Recipe, query: Str) -> List<Text> {
-  lines = recipe.lines.map(line => (line.words, words_found(line_text(box, line), query)))
-  steps = recipe.method.lines().map(step => (Text(step), words_found(step, query)))
-  (lines + steps).filter(it => not it.0.is_blank()).sorted_by(it => -it.1).map(it => it.0)
+pub data Excerpt { words: Text, amount: Amount? = none, matches: Int }
+
+// Her lines and steps. Those with the most of the query come first, and then those with a measure.
+pub fn excerpts(box: RecipeBox, recipe: Recipe, query: Str) -> List<Excerpt> {
+  lines = recipe.lines.map(line => Excerpt {
+    words: line.words,
+    amount: line.amount,
+    matches: words_found(line_text(box, line), query),
+  })
+
+  steps =
+    recipe.method.lines().map(step => Excerpt { words: step, matches: words_found(step, query) })
+  written = (lines + steps).filter(it => not it.words.is_blank())
+  written.sorted_by(it => (-it.matches, it.amount is none))
 }
 
 pub data Piece { text: Text, is_match: Bool }

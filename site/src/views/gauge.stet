@@ -3,6 +3,7 @@ import ../rules/axis { Axis }
 import ../rules/findings { Finding }
 import ../rules/notes { Note }
 import ../rules/range { Range }
+import ../rules/scale { taste_leeway }
 
 pub view Gauge(finding: Finding) {
   live axis = Axis.fitting(finding.notes)
@@ -15,6 +16,15 @@ pub view Gauge(finding: Finding) {
       <i class="tried" data-tone={tone_of(note)} style.left="{@axis.percent(note.size)}%"></i>
     }
   </div>
+}
+
+pub view GaugeKey() {
+  <p class="legend muted">
+    <span><i class="tried" data-tone="too_little"></i>"too little"</span>
+    <span><i class="tried" data-tone="right"></i>"just right, give or take {taste_leeway}%"</span>
+    <span><i class="tried" data-tone="too_much"></i>"too much"</span>
+    <span><i class="tried" data-tone="weighed"></i>"weighed in the measure itself"</span>
+  </p>
 }
 
 // A bar across a range, which fades out at an end that's open.

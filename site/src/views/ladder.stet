@@ -18,7 +18,7 @@ pub view Ladder(finding: Finding) {
   <div class="ladder">
     <div class="rung">
       <small class="muted">
-        "Each bar is what one note allows. The shaded strip is what's left."
+        "Each bar is what one note allows, in {unit_of(finding.subject)}. The shaded strip is what's left."
       </small>
       <div class="ruler">
         for i in 0..=@axis.steps {
@@ -26,7 +26,6 @@ pub view Ladder(finding: Finding) {
           <small style.left="{@axis.percent(size)}%">{rounded_text(Scale {}.grams_of(size))}</small>
         }
       </div>
-      <small class="unit muted">{unit_of(finding.subject)}</small>
     </div>
     for note in @notes { <Rung note={note} finding={finding} axis={@axis}/> }
   </div>

@@ -1,6 +1,7 @@
-.portrait { --picture-size: clamp(5rem, 14vw, 8rem); display: flex; align-items: center; gap: 1.25rem }
+.portrait { --picture-size: clamp(5rem, 14vw, 8rem); flex: auto; display: flex; align-items: center; gap: 1.25rem }
 .portrait p, .subject h2 { margin: 0 }
 .portrait .story { font-family: var(--font-heading); font-style: italic; font-size: 1.1rem; white-space: pre-wrap }
+.size { display: inline-block }
 
 .uses li {
   display: grid;

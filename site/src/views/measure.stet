@@ -67,7 +67,9 @@ view SubjectCard(subject: Subject) {
     <div class="row">
       <h2>
         "One {subject_name(kitchen.box, subject)}"
-        if not @finding.readings.is_empty() { " is {size_text(subject, @finding.readings)}" }
+        if not @finding.readings.is_empty() {
+          " is " <span class="size">{size_text(subject, @finding.readings)}</span>
+        }
       </h2>
       <span class="tag" data-tone={@finding.progress()}>{@finding.progress().label}</span>
     </div>

@@ -21,6 +21,7 @@
   border-bottom: 1px solid var(--ruling);
 }
 
+.scaled { margin: 0.5rem 0 0 }
 .line p { margin: 0 }
 .words { grid-column: 2 }
 p.words { grid-column: 2 / -1 }

@@ -10,7 +10,7 @@ import ../rules/wording { grams_text, readings_text }
 import ./attempts { Attempts }
 import ./disagreements { Disagreement }
 import ./form_parts { BatchPicker, RemoveButton }
-import ./gauge { Gauge }
+import ./gauge { Gauge, GaugeKey }
 import ./layout { Layout, Missing }
 import ./news { News }
 import ./picture { Picture }
@@ -43,9 +43,15 @@ view RecipeScreen(id: RecipeId, edit batch: Batch = :full) at "/recipes/{id}" in
         <h2>"What goes in"</h2>
         <BatchPicker batch={edit @batch}/>
       </div>
+      if @batch != :full {
+        <p class="muted scaled">
+          "The grams are for a {@batch.label} batch. Her words are still for a whole one."
+        </p>
+      }
       <ul class="bare lines">
         for line in recipe.lines { <LineRow line={line} batch={@batch}/> }
       </ul>
+      <GaugeKey/>
       if not recipe.method.is_blank() {
         <h2 class="method-title">"How she told it"</h2>
         <p class="hers method">{recipe.method}</p>

@@ -1,7 +1,18 @@
 .tile hgroup { border-bottom: 2px solid var(--margin-line); padding-bottom: 0.5rem }
 .tile hgroup p { margin: 0; min-height: 1lh }
 .ruled { flex: 1; margin-top: -0.6rem }
-.ruled p { margin: 0; padding: 0.4rem 0 0.15rem; font-size: 1.1rem; border-bottom: 1px solid var(--ruling) }
+.ruled .hers { font-size: 1.05rem }
+.ruled .figure { color: var(--tone); font-size: 0.8rem }
+
+.ruled p {
+  display: flex;
+  align-items: baseline;
+  justify-content: space-between;
+  gap: 0.5rem;
+  margin: 0;
+  padding: 0.4rem 0 0.15rem;
+  border-bottom: 1px solid var(--ruling);
+}
 
 .tile footer { display: flex; align-items: center; justify-content: space-between; gap: 1rem }
 .measures, .dots { display: flex; flex-wrap: wrap; gap: 0.25rem }

@@ -2,7 +2,9 @@
 import icons { Icon }
 import ../kitchen
 import ../rules/cards { Recipe, RecipeId }
-import ../rules/search { excerpts, matching_recipes, pieces }
+import ../rules/notes { scale_of }
+import ../rules/search { Excerpt, excerpts, matching_recipes, pieces }
+import ../rules/wording { readings_text }
 import ./keeping { ExampleNotice }
 import ./layout { Layout }
 import ./picture { Picture }
@@ -23,15 +25,13 @@ view Recipes(edit query: Text = "") at "/" in Layout {
     <a class="button primary" href="/recipes/new"><Icon name={icons.plus}/>"Write down a recipe"</a>
   </header>
   <div class="row toolbar">
-    <span class="input search">
-      <Icon name={icons.search}/>
-      <input
-        type="search"
-        aria-label="Search the recipes"
-        placeholder="Search, with or without accents"
-        value={edit @query}
-      />
-    </span>
+    <input
+      type="search"
+      class="search"
+      aria-label="Search the recipes"
+      placeholder="Search, with or without accents"
+      value={edit @query}
+    />
     <ExampleNotice/>
   </div>
   if kitchen.box.recipes.is_empty() {
@@ -56,8 +56,8 @@ view RecipeCard(id: RecipeId, recipe: Recipe, query: Str) {
       <p><Marked text={recipe.english} query={query}/></p>
     </hgroup>
     <div class="ruled">
-      for i, words in excerpts(kitchen.box, recipe, query) key i {
-        if i < lines_on_a_card { <p class="hers"><Marked text={words} query={query}/></p> }
+      for i, excerpt in excerpts(kitchen.box, recipe, query) key i {
+        if i < lines_on_a_card { <CardLine excerpt={excerpt} query={query}/> }
       }
     </div>
     <footer>
@@ -77,6 +77,22 @@ view RecipeCard(id: RecipeId, recipe: Recipe, query: Str) {
       }
     </footer>
   </li>
+}
+
+view CardLine(excerpt: Excerpt, query: Str) {
+  <p>
+    <span class="hers"><Marked text={excerpt.words} query={query}/></span>
+    if excerpt.amount is some(amount) {
+      finding = kitchen.finding_for(amount)
+      <span class="figure" data-tone={finding.progress()}>
+        match finding.progress() {
+          :unknown => "? g"
+          :disputed => "disputed"
+          else => "{readings_text(finding.readings, scale_of(kitchen.box, amount))}"
+        }
+      </span>
+    }
+  </p>
 }
 
 view Marked(text: Str, query: Str) {

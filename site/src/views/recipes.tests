@@ -13,6 +13,12 @@ test "a first visit shows the example's recipes, and how close each one is" {
   ]
 }
 
+test "a card shows its first measured lines in grams" {
+  tab = open_tab("/")
+  expect tab.texts(css(".tile .figure"))[..6]
+    == ["137–148 g", "28–54 g", "686–740 g", "disputed", "over 48 g", "18.7–36 g"]
+}
+
 test "an unknown address leads back to the recipes" {
   tab = open_tab("/nowhere")
   tab.click("Back to the recipes")
