@@ -97,7 +97,7 @@ view Gloss(amount: Amount) {
 view Figures(amount: Amount, batch: Batch) {
   live finding = kitchen.finding_for(amount)
   live scale = scale_of(kitchen.box, amount, batch)
-  live next = @finding.suggestions(@scale).map(grams_text).join(" or ")
+  live next = @finding.suggestions(@scale)
 
   <div class="known">
     <div class="row">
@@ -110,10 +110,13 @@ view Figures(amount: Amount, batch: Batch) {
   </div>
   <div class="next">
     <span class="eyebrow">"Try next"</span>
-    if @next.is_empty() {
-      <span class="muted">"Your guess, weighed"</span>
+    if @finding.readings.is_empty() {
+      <span class="muted">"Guess, and weigh it"</span>
+    } else if @next.size == @finding.readings.size {
+      <strong>{@next.map(grams_text).join(" or ")}</strong>
     } else {
-      <strong>{@next}</strong>
+      // A range that's too narrow to hold a weight is its own answer.
+      <strong>{readings_text(@finding.readings, @scale)}</strong>
     }
   </div>
 }

@@ -1,5 +1,5 @@
 import test_tabs { css, open_tab }
-import ./helpers { open_recipe, ranges, suggestions }
+import ./helpers { cook, go_to_recipe, open_recipe, ranges, suggestions }
 
 with test_tabs
 
@@ -34,6 +34,18 @@ test "a line's gauge is drawn from its own range" {
   expect tab.attribute(css(".line:nth-child(3) .band"), "style") == "left: 36.6%; right: 29.4%;"
   expect tab.attribute(css(".line:nth-child(3) .tried[data-tone=too_much]"), "style")
     == "left: 70.6%;"
+}
+
+// The two notes leave exactly 99 g of fish sauce in the ladle, which is 82.5 ml.
+test "a range that has shrunk to a point still says what to try" {
+  tab = open_recipe("Canh chua cá lóc")
+  for grams in ["90", "110"] { cook(tab, "một vá nước mắm", grams, "Ba", "just right") }
+  expect suggestions(tab)[1] == "99 g"
+  go_to_recipe(tab, "Chè đậu xanh")
+  tab.click("Edit")
+  tab.type("How many, line 3", "1/8")
+  tab.click("Save recipe")
+  expect suggestions(tab)[2] == "about 10.3 g"
 }
 
 test "a recipe that has gone says so" {
