@@ -27,6 +27,13 @@ pub fn findings_in(box: RecipeBox) -> Findings {
 }
 
 pub fn Finding.new(subject: Subject, all: [Note]) -> Finding {
+  // A note counts unless it has been set aside, and then it's still kept.
+  claim result.notes.map(note => note.source)
+    == all.filter(note => not note.is_set_aside).map(note => note.source)
+  claim every note in all {
+    if note.is_set_aside { result.set_aside.has(note) }
+  }
+
   weigh_up(
     subject,
     all.filter(note => not note.is_set_aside),
