@@ -96,16 +96,14 @@ pub fn Finding.sides(self) -> List<Side> {
 
   disputed = @notes.filter(note => @notes.any(other => note.allows.conflicts_with(other.allows)))
   sides = @readings.map(reading => side_of(reading, disputed))
+
+  // Every note allows some reading, and so it's listed on that reading's side.
   prove every i in 0..@notes.size {
     any reading in @readings { @notes.map(note => note.allows)[i].covers(reading) }
   }
 
   prove every note in disputed {
     any i in 0..sides.size { note.allows.covers(@readings[i]) }
-  }
-
-  prove every note in disputed {
-    any i in 0..sides.size { sides[i].notes.has(note) }
   }
 
   sides

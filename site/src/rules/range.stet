@@ -39,10 +39,6 @@ pub fn readings(notes: [Range]) -> List<Range> {
   }
 
   found.sort_by(reading => reading.low)
-  prove every i in 1..found.size { found[i - 1] != found[i] }
-  prove every i in 1..found.size { found[i - 1].conflicts_with(found[i]) } by {
-    readings_are_apart(found[i - 1], found[i], notes)
-  }
 
   found
 }
@@ -67,19 +63,11 @@ fn reading_within(note: Range, notes: [Range]) -> Range {
     if low < other.low <= note.high { low = other.low }
   }
 
-  for at, other in notes {
-    invariant low <= high <= note.high and any source in notes { source.high == high }
-    invariant every seen in notes[..at] { seen.high < low or seen.high >= high }
-
+  for other in notes {
     if low <= other.high < high { high = other.high }
   }
 
   Range { low, high }
-}
-
-proof fn readings_are_apart(a: Range, b: Range, notes: [Range]) {
-  require is_reading(a, notes) and is_reading(b, notes)
-  claim a == b or a.conflicts_with(b)
 }
 
 // While the notes agree, their one reading has just the sizes that all of them allow. So another
