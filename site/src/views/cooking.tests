@@ -29,10 +29,15 @@ test "a double batch is suggested, and counted, at twice the weight" {
   tab.click("2 ×")
   tab.click("Note an attempt")
   expect tab.value("Grams for {sugar}") == ""
+  tab.type("Cooked on", "2026-12-25")
   tab.click("Use 82 g")
   add_tasting(tab, sugar, "Ba", "too little")
   tab.click("Save attempt")
   expect ranges(tab)[1] == "41–54 g"
+  expect tab.texts(css(".attempt .when"))[0] == "Dec 25, 2026, 2 × batch"
+  tab.click("the soup spoon")
+  expect tab.texts(css(".note small")).last()
+    == "3 muỗng canh đường in Thịt kho trứng, 2 × batch, Dec 25, 2026"
 }
 
 test "a form that's half filled says what it lacks, and keeps what's typed" {

@@ -17,3 +17,9 @@ test "an attempt that adds nothing new says so" {
   cook(tab, "một vá nước mắm", "30", "Ba", "too little")
   expect tab.has_text(css(".news"), "no range has changed")
 }
+
+test "an attempt that starts a disagreement says so" {
+  tab = open_recipe("Canh chua cá lóc")
+  cook(tab, "một vá nước mắm", "48", "Dì Tư", "just right")
+  expect tab.texts(css(".news strong, .news .tag")) == ["43–48 g or over 48 g", "Notes disagree"]
+}

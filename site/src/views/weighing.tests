@@ -20,6 +20,13 @@ test "a weighing can be removed, and brought back" {
   expect tab.texts(css(".subject h2")) == ["One lóng tay gừng is 8.5–11.5 g"]
 }
 
+test "a weighing that's set aside stays on the chart, but stops counting" {
+  tab = open_measure("chén xanh")
+  tab.click("Set aside: weighing, 235 g")
+  expect tab.texts(css(".subject h2")) == ["One chén xanh is 229–280 ml"]
+  expect tab.texts(css(".set-aside .claim")) == ["The scales · 235 g weighed"]
+}
+
 test "a weighing that's refused or canceled leaves nothing behind" {
   tab = open_measure("vá")
   weigh(tab, "some", "", "")
