@@ -81,11 +81,11 @@ form.paper { max-width: none }
 }
 
 /* On a tablet, the top bar has room for the links' words but not their icons. */
-@media (48rem <= width < 62rem) {
+@media (48rem < width < 62rem) {
   .shell nav svg { display: none }
 }
 
-@media (width < 48rem) {
+@media (width <= 48rem) {
   nav a { position: relative }
   nav .count { position: absolute; top: 0; left: calc(50% + 0.8rem); padding: 0 0.4rem }
 }
