@@ -1,5 +1,5 @@
 import test_tabs { BrowserTab, css, open_tab }
-import ./helpers { go_to_recipe, open_recipe, problem, ranges }
+import ./helpers { cook, go_to_recipe, open_recipe, problem, ranges }
 
 with test_tabs
 
@@ -9,6 +9,10 @@ fn start_recipe(name: Str, first_line: Str) -> BrowserTab {
   tab.type("Her name for it", name)
   tab.type("Her words, line 1", first_line)
   tab
+}
+
+fn parts(tab: BrowserTab, line: Int = 1) -> Text {
+  ["How many", "Measure", "Ingredient"].map(field => tab.value("{field}, line {line}")).join(" | ")
 }
 
 test "a new recipe has grams at once for a measure that's known" {
@@ -22,6 +26,34 @@ test "a new recipe has grams at once for a measure that's known" {
   expect ranges(tab) == ["137–148 g"] and tab.count(css(".line")) == 2
   tab.click("Measures")
   expect tab.texts(css(".tile h2")).last() == "ly"
+}
+
+test "a teaspoon and a soup spoon each have their own notes" {
+  (sauce, salt) = ("hai muỗng canh nước mắm", "một muỗng cà phê muối")
+  tab = open_tab("/")
+  tab.click("Start your own")
+  tab.click("Replace the box")
+  tab.click("Write down a recipe")
+  tab.type("Her name for it", "Cá kho")
+  tab.type("Her words, line 1", sauce)
+  tab.click("Add a line")
+  tab.type("Her words, line 2", salt)
+  expect parts(tab) == "2 | muỗng canh | nước mắm" and parts(tab, 2) == "1 | muỗng cà phê | muối"
+  tab.click("Save recipe")
+  cook(tab, sauce, "36", "Ba", "just right")
+  expect ranges(tab) == ["32–40 g"] and tab.texts(css(".line .tag")) == ["Close", "No notes yet"]
+  cook(tab, salt, "6", "Ba", "just right")
+  expect ranges(tab) == ["32–40 g", "5.4–6.6 g"]
+  tab.click("Disagreements")
+  expect tab.is_visible("No notes disagree at the moment.")
+}
+
+test "a small blue bowl isn't given the blue bowl's grams" {
+  tab = start_recipe("Chè", "một chén xanh nhỏ đường")
+  expect parts(tab) == "1 | chén xanh nhỏ | đường"
+  expect tab.texts(css(".hint")) == ["“chén xanh nhỏ” is a new measure."]
+  tab.click("Save recipe")
+  expect tab.texts(css(".line .tag")) == ["No notes yet"]
 }
 
 test "her spaces, capitals and separately typed accents come back unchanged" {
