@@ -1,7 +1,8 @@
 import ./fixtures { small_box }
+import ./pantry { measure_for }
 
-fn guessed(phrase: Str) -> Text {
-  parts = guess(small_box(), phrase)
+fn guessed(phrase: Str, box: RecipeBox = small_box()) -> Text {
+  parts = guess(box, phrase)
   "{parts.portion} | {parts.measure} | {parts.ingredient}"
 }
 
@@ -34,3 +35,62 @@ test "năm is five and nấm is a mushroom, and neither is a handful" {
 }
 
 test "no phrase makes the reader panic" (phrase: Text) { _ = guessed("{phrase} chén {phrase}") }
+
+// In these patterns, the parts of a measure's name go in place of the letters.
+table Vessel   | pattern: Str       | is_english: Bool {
+  chen         | "chén C S"         | false
+  nam          | "nắm S C"          | false
+  muong        | "muỗng C S"        | false
+  muong_canh   | "muỗng canh C S"   | false
+  muong_ca_phe | "muỗng cà phê S C" | false
+  thia_canh    | "thìa C canh S"    | false
+  thia_ca_phe  | "thìa cà phê C S"  | false
+  bowl         | "S C bowl"         | true
+  glass        | "C S glass"        | true
+  spoon        | "S C spoon"        | true
+  soup_spoon   | "S C soup spoon"   | true
+  coffee_spoon | "S coffee C spoon" | true
+}
+
+table Bulk | vietnamese: Str | english: Str {
+  unsaid   | ""              | ""
+  small    | "nhỏ"           | "small"
+  big      | "lớn"           | "big"
+  large    | "lớn"           | "large"
+}
+
+table Paint | vietnamese: Str | english: Str {
+  unsaid    | ""              | ""
+  blue      | "xanh"          | "blue"
+  wooden    | "gỗ"            | "wooden"
+}
+
+data Said { vessel: Vessel, bulk: Bulk, paint: Paint }
+
+fn Said.name(self) -> Text {
+  (bulk, paint) = if @vessel.is_english {
+    (@bulk.english, @paint.english)
+  } else {
+    (@bulk.vietnamese, @paint.vietnamese)
+  }
+
+  @vessel.pattern.replace("S", bulk).replace("C", paint).words().list().join(" ")
+}
+
+fn Said.unpainted(self) -> Text { Said { ..self, paint: :unsaid }.name() }
+
+test "whatever was saved before, a measure keeps its size words and shares with no other size" (
+  lines: List<Said>,
+) {
+  var box = RecipeBox()
+  var saved = List<(Text, Int)>()
+  for said in lines {
+    measure = guess(box, "2 {said.name()} đường").measure
+    has_size_word = said.unpainted().has(' ')
+    if has_size_word { expect measure == said.name() }
+
+    id = Int(measure_for(edit box, measure))
+    expect saved.all(((name, other)) => other != id or name == said.unpainted())
+    saved.push((said.unpainted(), id))
+  }
+}
