@@ -13,6 +13,7 @@ pub fn words_of(phrase: Str) -> List<Text> {
   key.words()
     .list()
     .map(word => Text(unicode.trim_where(word, c => c is ',' | '.' | ';' | ':' | '(' | ')' | '!')))
+    .filter(word => not word.is_empty())
 }
 
 expect words_of(" Nửa  chén (xanh), 1.5") == ["nửa", "chén", "xanh", "1.5"]

@@ -44,6 +44,16 @@ pub table color_named(word: Str) -> Color? {
   else                      => Color.from_name(word)
 }
 
+// These two also know colors that the page can't paint.
+pub fn is_vietnamese_color(word: Str) -> Bool {
+  word is "xanh" | "đỏ" | "vàng" | "nâu" | "gỗ" | "trắng" | "đen" | "xám" | "tím"
+}
+
+pub fn is_english_color(word: Str) -> Bool {
+  Color.from_name(word) is not none
+    or word is "wooden" | "white" | "black" | "gray" | "grey" | "pink" | "purple" | "orange"
+}
+
 pub fn measure_names(box: RecipeBox) -> List<Name> {
   box.measures.values().map(it => Name { hers: it.name, english: it.english })
 }

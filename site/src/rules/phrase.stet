@@ -2,45 +2,68 @@
 // sauce". The guess only fills in a form, where it can be corrected, and the phrase isn't touched.
 import ./box { RecipeBox }
 import ./names { Name, words_of }
-import ./pantry { color_named, ingredient_names, measure_names, shape_named }
+import ./pantry {
+  color_named, ingredient_names, is_english_color, is_vietnamese_color, measure_names, shape_named,
+}
 import ./portion
 
 // A part that couldn't be guessed is empty.
 pub data Parts { portion: Text = "", measure: Text = "", ingredient: Text = "" }
 
-// A name, and the words of the phrase that it covers.
-data Mention { name: Text, start: Size, end: Size }
+// A name, and the words of the phrase that it covers. `said` is the name in the phrase's language.
+data Mention { name: Text, said: List<Text>, start: Size, end: Size }
 
 pub fn guess(box: RecipeBox, phrase: Str) -> Parts {
   // What follows a comma is usually advice, such as "thắng cho vàng".
-  words = words_of(phrase.cut_text(", ").0).filter(word => not is_filler(word))
-  measure = find_name(words, measure_names(box)) else find_new_measure(words) else return Parts {}
+  words = words_of(phrase.cut_text(", ").0)
+  measure = find_measure(words, measure_names(box)) else return Parts {}
 
   // In Vietnamese, "and a half" comes after the measure.
   has_extra_half = words.get(measure.end) == "rưỡi"
   rest = words[measure.end + (if has_extra_half { 1 } else { 0 })..]
   Parts {
-    portion: guess_portion(words[..measure.start], has_extra_half),
+    portion: guess_portion(without_fillers(words[..measure.start]), has_extra_half),
     measure: measure.name,
-    ingredient: find_name(rest, ingredient_names(box))?.name else rest.join(" "),
+    ingredient: earliest(mentions_of(ingredient_names(box), rest))?.name
+      else without_fillers(rest).join(" "),
   }
 }
 
-fn is_filler(word: Str) -> Bool { word is "a" | "an" | "the" | "of" | "cái" | "" }
+fn is_filler(word: Str) -> Bool { word is "a" | "an" | "the" | "of" | "cái" }
+fn without_fillers(words: [Text]) -> List<Text> { words.filter(word => not is_filler(word)) }
 
-// Finds the earliest name. Of those that start together it takes the longest, so that "nước mắm"
-// isn't taken for "nước".
-fn find_name(words: [Text], names: [Name]) -> Mention? {
+// A name with size words is longer than the same name without them, and so wins. If the box has
+// that whole name too, it's listed first, and wins the tie.
+fn find_measure(words: [Text], names: [Name]) -> Mention? {
+  known = mentions_of(names, words)
+  shape = find_shape(words) else return earliest(known + sized(known, words))
+  earliest(known + sized([shape] + known, words)) else with_color(shape, words)
+}
+
+// Of the names that start together it takes the longest, so that "nước mắm" isn't taken for "nước".
+fn earliest(mentions: [Mention]) -> Mention? {
+  mentions.min_by(mention => (mention.start, -mention.end))
+}
+
+// Where each name first comes. Fillers don't count, in the name or in the phrase.
+fn mentions_of(names: [Name], words: [Text]) -> List<Mention> {
+  var places = List<Size>()
+  for at, word in words {
+    if not is_filler(word) { places.push(at) }
+  }
+
+  kept = without_fillers(words)
   var mentions = List<Mention>()
   for name in names {
     for spelling in [name.hers, name.english] {
-      wanted = words_of(spelling).filter(word => not is_filler(word))
-      start = position_of(wanted, words) else continue
-      mentions.push(Mention { name: name.hers, start, end: start + wanted.size })
+      said = without_fillers(words_of(spelling))
+      first = position_of(said, kept) else continue
+      (start, end) = (places[first], places[first + said.size - 1] + 1)
+      mentions.push(Mention { name: name.hers, said, start, end })
     }
   }
 
-  mentions.min_by(mention => (mention.start, -mention.end))
+  mentions
 }
 
 fn position_of(wanted: [Text], words: [Text]) -> Size? {
@@ -52,17 +75,66 @@ fn position_of(wanted: [Text], words: [Text]) -> Size? {
   none
 }
 
-// A word such as "bowl", with its color, which comes first in English and last in Vietnamese.
-fn find_new_measure(words: [Text]) -> Mention? {
+// The first word such as "bowl".
+fn find_shape(words: [Text]) -> Mention? {
   at = try words.find_where(word => shape_named(word) is not none)
-  start = if at > 0 and color_named(words[at - 1]) is not none { at - 1 } else { at }
-  end = if words.get(at + 1) is some(next) and color_named(next) is not none {
-    at + 2
-  } else {
-    at + 1
+  Mention { name: words[at], said: [words[at]], start: at, end: at + 1 }
+}
+
+// A new name, made of this one and the words on either side of it.
+fn Mention.widened(self, words: [Text], start: Size, end: Size) -> Mention {
+  said = words[start..@start] + @said + words[@end..end]
+  Mention { name: said.join(" "), said, start, end }
+}
+
+// A color comes first in English, and last in Vietnamese.
+fn with_color(shape: Mention, words: [Text]) -> Mention {
+  has_before = shape.start > 0 and color_named(words[shape.start - 1]) is not none
+  has_after = words.get(shape.end) is some(next) and color_named(next) is not none
+  shape.widened(
+    words,
+    if has_before { shape.start - 1 } else { shape.start },
+    if has_after { shape.end + 1 } else { shape.end },
+  )
+}
+
+// The whole name of each measure that has a size word next to it, or next to its color.
+fn sized(measures: [Mention], words: [Text]) -> List<Mention> {
+  measures.filter_map(measure => {
+    (start, end) = (start_of_name(measure, words), end_of_name(measure, words))
+    added = words[start..measure.start] + words[measure.end..end]
+    if added.all(word => is_english_color(word) or is_vietnamese_color(word)) { return none }
+    measure.widened(words, start, end)
+  })
+}
+
+fn start_of_name(measure: Mention, words: [Text]) -> Size {
+  var start = measure.start, is_at_spoon = measure.said.first() == "spoon"
+  while start > 0 {
+    match words[start - 1] {
+      "small" | "big" | "large" => is_at_spoon = false
+      "soup" | "coffee" if is_at_spoon => is_at_spoon = false
+      word => if not is_english_color(word) { break }
+    }
+
+    start -= 1
   }
 
-  Mention { name: words[start..end].join(" "), start, end }
+  start
+}
+
+// "canh" and "cà phê" are sizes only of a spoon. Anywhere else, they're soup and coffee.
+fn end_of_name(measure: Mention, words: [Text]) -> Size {
+  var end = measure.end, is_at_spoon = measure.said.last() is some("muỗng" | "thìa")
+  loop {
+    match words[end..] {
+      ["nhỏ" | "lớn", ..] => (end, is_at_spoon) = (end + 1, false)
+      ["canh", ..] if is_at_spoon => (end, is_at_spoon) = (end + 1, false)
+      ["cà", "phê", ..] if is_at_spoon => (end, is_at_spoon) = (end + 2, false)
+      [word, ..] if is_vietnamese_color(word) => end += 1
+      else => return end
+    }
+  }
 }
 
 // A vague word such as "lưng" or "few" leaves the portion empty, for the person to decide.

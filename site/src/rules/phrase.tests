@@ -1,9 +1,17 @@
+import ../example { example_box }
+import ./cards { Measure, MeasureId }
 import ./fixtures { small_box }
 import ./pantry { measure_for }
 
 fn guessed(phrase: Str, box: RecipeBox = small_box()) -> Text {
   parts = guess(box, phrase)
   "{parts.portion} | {parts.measure} | {parts.ingredient}"
+}
+
+fn box_with(name: Str, english: Str = "") -> RecipeBox {
+  var box = RecipeBox()
+  box.put_measure(MeasureId(box.new_id()), Measure { name, english })
+  box
 }
 
 test "a phrase is read in either language" {
@@ -36,6 +44,47 @@ test "năm is five and nấm is a mushroom, and neither is a handful" {
 
 test "no phrase makes the reader panic" (phrase: Text) { _ = guessed("{phrase} chén {phrase}") }
 
+test "a size word is part of a new measure's name" {
+  expect guessed("một chén nhỏ nước mắm", RecipeBox()) == "1 | chén nhỏ | nước mắm"
+  expect guessed("một thìa canh dầu mè", RecipeBox()) == "1 | thìa canh | dầu mè"
+  expect guessed("half a small bowl of sugar", RecipeBox()) == "½ | small bowl | đường"
+  expect guessed("Muỗng ( Canh ) rưỡi đường", RecipeBox()) == "1½ | muỗng canh | đường"
+}
+
+test "a size word makes a new measure, even where the box has the shorter name" {
+  expect guessed("nửa muỗng cà phê bột ngọt", box_with("muỗng")) == "½ | muỗng cà phê | bột ngọt"
+  expect guessed("một muỗng đường", box_with("muỗng")) == "1 | muỗng | đường"
+  expect guessed("một lon sữa bò nhỏ gạo", example_box()) == "1 | lon sữa bò nhỏ | gạo"
+  expect guessed("a large milk tin of rice", example_box()) == "1 | large milk tin | gạo"
+  expect guessed("a big scoop of rice", box_with("gáo", "the scoop")) == "1 | big scoop | gạo"
+}
+
+test "a whole name that's in the box is found in either language" {
+  expect guessed("a soup spoon of sugar", example_box()) == "1 | muỗng canh | đường"
+  expect guessed("a small bowl of salt", box_with("chén nhỏ", "the small bowl"))
+    == "1 | chén nhỏ | muối"
+  expect guessed("a soup spoon of salt", box_with("muỗng", "soup spoon")) == "1 | muỗng | muối"
+}
+
+test "a size word that's anywhere else is an ordinary word" {
+  expect guessed("một chén canh", RecipeBox()) == "1 | chén | canh"
+  expect guessed("một muỗng canh cà phê") == "1 | muỗng canh | cà phê"
+  expect guessed("một muỗng nhỏ cà phê") == "1 | muỗng nhỏ | cà phê"
+  expect guessed("a thìa of cà phê") == "1 | thìa | cà phê"
+  expect guessed("một muỗng cà chua") == "1 | muỗng | cà chua"
+  expect guessed("một chén tép nhỏ") == "1 | chén | tép nhỏ"
+  expect guessed("a cup of small shrimp") == "1 | cup | small shrimp"
+  expect guessed("a coffee cup of sugar") == " | cup | đường"
+}
+
+test "a sized measure isn't passed over for a name that comes later" {
+  expect guessed("một muỗng canh tép khô", box_with("tép")) == "1 | muỗng canh | tép khô"
+}
+
+test "a color with no size word doesn't make a new measure of one that's in the box" {
+  expect guessed("một chén đỏ đường", box_with("chén")) == "1 | chén | đường"
+}
+
 // In these patterns, the parts of a measure's name go in place of the letters.
 table Vessel   | pattern: Str       | is_english: Bool {
   chen         | "chén C S"         | false
@@ -62,6 +111,7 @@ table Bulk | vietnamese: Str | english: Str {
 table Paint | vietnamese: Str | english: Str {
   unsaid    | ""              | ""
   blue      | "xanh"          | "blue"
+  white     | "trắng"         | "white"
   wooden    | "gỗ"            | "wooden"
 }
 

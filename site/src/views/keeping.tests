@@ -29,6 +29,25 @@ test "a backup brings back a box that was emptied" {
   expect ranges(tab)[1] == "over 28 g"
 }
 
+// The page wrote this before it knew any size words, and so both lines are under "muỗng".
+const one_spoon_backup: Str = embed "one_spoon_backup.json"
+
+test "saved lines keep their measure until it's changed by hand" {
+  tab = open_tab("/")
+  choose_backup(tab, one_spoon_backup)
+  tab.click("Replace the box")
+  tab.click("Cá kho")
+  expect ranges(tab) == ["32–40 g", "16.2–19.8 g"]
+  tab.click("Edit")
+  tab.type("Her words, line 2", "một muỗng cà phê muối hột")
+  tab.click("Save recipe")
+  expect ranges(tab) == ["32–40 g", "16.2–19.8 g"]
+  tab.click("Edit")
+  tab.type("Measure, line 2", "muỗng cà phê")
+  tab.click("Save recipe")
+  expect ranges(tab) == ["32–40 g"] and tab.texts(css(".line .tag")) == ["Close", "No notes yet"]
+}
+
 test "a file that isn't a backup changes nothing, and nor does saying no" {
   tab = open_tab("/")
   tab.click("Start your own")
