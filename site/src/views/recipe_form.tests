@@ -56,6 +56,17 @@ test "a small blue bowl isn't given the blue bowl's grams" {
   expect tab.texts(css(".line .tag")) == ["No notes yet"]
 }
 
+test "a plural is guessed, and has its measure's grams" {
+  tab = start_recipe("Canh", "two handfuls of bean sprouts")
+  expect parts(tab) == "2 | nắm | giá"
+  tab.type("Her words, line 1", "2 teaspoons salt")
+  expect parts(tab) == "2 | teaspoon | muối"
+  tab.type("Her words, line 1", "three blue bowls of water")
+  expect parts(tab) == "3 | chén xanh | nước"
+  tab.click("Save recipe")
+  expect ranges(tab) == ["686–740 g"]
+}
+
 test "her spaces, capitals and separately typed accents come back unchanged" {
   words = " NỬA  chén xanh nu\u{31b}o\u{31b}\u{301}c mắm <ngon> "
   tab = start_recipe("Pho\u{31b}\u{309} ", words)
