@@ -144,3 +144,30 @@ test "whatever was saved before, a measure keeps its size words and shares with 
     saved.push((said.unpainted(), id))
   }
 }
+
+const shape_plurals: List<(Text, Text)> = [
+  ("bowl", "bowls"), ("cup", "cups"), ("glass", "glasses"), ("tin", "tins"), ("spoon", "spoons"),
+  ("teaspoon", "teaspoons"), ("tablespoon", "tablespoons"), ("ladle", "ladles"),
+  ("handful", "handfuls"), ("handful", "handsful"), ("pinch", "pinches"), ("piece", "pieces"),
+  ("thumb", "thumbs"), ("knuckle", "knuckles"), ("soup spoon", "soup spoons"),
+]
+
+// The page knows these only from the box.
+const other_plurals: List<(Text, Text)> = [
+  ("scoop", "scoops"), ("dash", "dashes"), ("box", "boxes"), ("caddy", "caddies"),
+  ("leaf", "leaves"), ("knife", "knives"), ("potato", "potatoes"), ("milk tin", "milk tins"),
+  ("jar of jam", "jars of jam"),
+]
+
+test "a plural is guessed just as its singular is, whether or not the box has it" {
+  for (one, many) in shape_plurals + other_plurals {
+    var boxes: List<RecipeBox> = [box_with(one), box_with("gáo", "the {one}")]
+    if shape_plurals.has((one, many)) { boxes += [RecipeBox(), example_box()] }
+    for box in boxes {
+      for before in ["two", "2 small", "three blue", "1 1/2 big blue"] {
+        expect guessed("{before} {many} of rice", box) == guessed("{before} {one} of rice", box)
+        expect guessed("{before} {many} of rice", box).ends_with(" | gạo")
+      }
+    }
+  }
+}
