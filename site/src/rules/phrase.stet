@@ -1,7 +1,7 @@
 // Guesses the amount in a phrase such as "nửa chén xanh nước mắm" or "half the blue bowl of fish
 // sauce". The guess only fills in a form, where it can be corrected, and the phrase isn't touched.
 import ./box { RecipeBox }
-import ./names { Name, words_of }
+import ./names { Name, singulars_of, words_of }
 import ./pantry {
   color_named, ingredient_names, is_english_color, is_vietnamese_color, measure_names, shape_named,
 }
@@ -35,8 +35,12 @@ fn without_fillers(words: [Text]) -> List<Text> { words.filter(word => not is_fi
 // A name with size words is longer than the same name without them, and so wins. If the box has
 // that whole name too, it's listed first, and wins the tie.
 fn find_measure(words: [Text], names: [Name]) -> Mention? {
-  known = mentions_of(names, words)
-  shape = find_shape(words) else return earliest(known + sized(known, words))
+  exact = mentions_of(names, words)
+  plural = mentions_of(names, words, may_be_plural: true)
+  shape = find_shape(words) else return earliest(exact + plural + sized(exact + plural, words))
+
+  // A plural that comes later is what's being measured, as in "a cup of chicken pieces".
+  known = exact + plural.filter(mention => mention.start <= shape.start)
   earliest(known + sized([shape] + known, words)) else with_color(shape, words)
 }
 
@@ -46,18 +50,18 @@ fn earliest(mentions: [Mention]) -> Mention? {
 }
 
 // Where each name first comes. Fillers don't count, in the name or in the phrase.
-fn mentions_of(names: [Name], words: [Text]) -> List<Mention> {
+fn mentions_of(names: [Name], words: [Text], may_be_plural: Bool = false) -> List<Mention> {
   var places = List<Size>()
   for at, word in words {
     if not is_filler(word) { places.push(at) }
   }
 
-  kept = without_fillers(words)
+  forms = places.map(at => if may_be_plural { singulars_of(words[at]) } else { [words[at]] })
   var mentions = List<Mention>()
   for name in names {
     for spelling in [name.hers, name.english] {
       said = without_fillers(words_of(spelling))
-      first = position_of(said, kept) else continue
+      first = position_of(said, forms) else continue
       (start, end) = (places[first], places[first + said.size - 1] + 1)
       mentions.push(Mention { name: name.hers, said, start, end })
     }
@@ -66,19 +70,25 @@ fn mentions_of(names: [Name], words: [Text]) -> List<Mention> {
   mentions
 }
 
-fn position_of(wanted: [Text], words: [Text]) -> Size? {
-  if wanted.is_empty() or wanted.size > words.size { return none }
-  for start in 0..=words.size - wanted.size {
-    if words[start..start + wanted.size] == wanted { return start }
+// `forms` has, for each word of the phrase, the words that it may stand for.
+fn position_of(wanted: [Text], forms: [List<Text>]) -> Size? {
+  if wanted.is_empty() or wanted.size > forms.size { return none }
+  for start in 0..=forms.size - wanted.size {
+    if every at in 0..wanted.size { forms[start + at].has(wanted[at]) } { return start }
   }
 
   none
 }
 
-// The first word such as "bowl".
+// The first word such as "bowl" or "bowls".
 fn find_shape(words: [Text]) -> Mention? {
-  at = try words.find_where(word => shape_named(word) is not none)
-  Mention { name: words[at], said: [words[at]], start: at, end: at + 1 }
+  for at, word in words {
+    forms = singulars_of(word)
+    name = forms.first_where(form => shape_named(form) is not none) else continue
+    return Mention { name, said: [name], start: at, end: at + 1 }
+  }
+
+  none
 }
 
 // A new name, made of this one and the words on either side of it.

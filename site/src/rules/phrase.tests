@@ -145,6 +145,17 @@ test "whatever was saved before, a measure keeps its size words and shares with 
   }
 }
 
+test "a word that only looks like a plural measure isn't taken for one" {
+  expect guessed("a cup of chicken pieces", box_with("piece")) == "1 | cup | chicken pieces"
+  expect guessed(each("whatever lies around", "fork tines")) == " |  | "
+}
+
+test "a measure that was saved under its plural is still found by it" {
+  var box = box_with("cup")
+  _ = measure_for(edit box, "cups")
+  expect guessed("two cups of rice", box) == "2 | cups | gạo"
+}
+
 const shape_plurals: List<(Text, Text)> = [
   ("bowl", "bowls"), ("cup", "cups"), ("glass", "glasses"), ("tin", "tins"), ("spoon", "spoons"),
   ("teaspoon", "teaspoons"), ("tablespoon", "tablespoons"), ("ladle", "ladles"),
