@@ -87,6 +87,16 @@ test "a part that's corrected by hand isn't guessed again" {
   expect tab.value("How many, line 1") == "3/4" and tab.value("Ingredient, line 1") == "đường"
 }
 
+test "a correction lasts though the guess agrees with it for a keystroke" {
+  tab = start_recipe("Chè", "một muỗng cà phe đường")
+  tab.type("Measure, line 1", "muỗng cà phê")
+  for words in ["một muỗng cà phê đường", "một muỗng cà đường", "một muỗng đường"] {
+    tab.type("Her words, line 1", words)
+  }
+
+  expect parts(tab) == "1 | muỗng cà phê | đường"
+}
+
 test "a recipe that's refused adds none of its new measures" {
   tab = start_recipe("Chè", "hai ly nước")
   tab.click("Add a line")
