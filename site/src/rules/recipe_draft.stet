@@ -6,12 +6,16 @@ import ./phrase { Parts, guess }
 import ./portion
 import ./problem { Problem }
 
+pub data Corrected { portion: Bool = false, measure: Bool = false, ingredient: Bool = false }
+
 // `number` tells the form's rows apart, since a new line has no id until it's saved.
 pub data LineDraft {
   key number: Int,
   id: LineId? = none,
   words: Text = "",
   parts: Parts = Parts {},
+  last_guess: Parts = Parts {},
+  corrected_earlier: Corrected = Corrected {},
 }
 
 pub data RecipeDraft {
@@ -45,14 +49,33 @@ pub fn RecipeDraft.add_line(edit self) -> Int {
   number
 }
 
+// A part has been corrected if it has ever differed from the guess, even if they agree now.
+fn LineDraft.corrected(self) -> Corrected {
+  Corrected {
+    portion: @corrected_earlier.portion or @parts.portion != @last_guess.portion,
+    measure: @corrected_earlier.measure or @parts.measure != @last_guess.measure,
+    ingredient: @corrected_earlier.ingredient or @parts.ingredient != @last_guess.ingredient,
+  }
+}
+
 // A new line's parts follow its words until they're changed by hand. A saved line's stay as they
 // are, so that mending a spelling can't move its notes to another measure.
 pub fn LineDraft.reword(edit self, box: RecipeBox, words: Str) {
+  claim @words == words
+  claim if @id is not none { @parts == old @parts }
+
+  // What's corrected stays as it is, and stays corrected.
+  claim @corrected() == old @corrected()
+  claim if @corrected().portion { @parts.portion == old @parts.portion }
+  claim if @corrected().measure { @parts.measure == old @parts.measure }
+  claim if @corrected().ingredient { @parts.ingredient == old @parts.ingredient }
+
   if @id is none {
-    (before, after) = (guess(box, @words), guess(box, words))
-    if @parts.portion == before.portion { @parts.portion = after.portion }
-    if @parts.measure == before.measure { @parts.measure = after.measure }
-    if @parts.ingredient == before.ingredient { @parts.ingredient = after.ingredient }
+    @corrected_earlier = @corrected()
+    @last_guess = guess(box, words)
+    if not @corrected_earlier.portion { @parts.portion = @last_guess.portion }
+    if not @corrected_earlier.measure { @parts.measure = @last_guess.measure }
+    if not @corrected_earlier.ingredient { @parts.ingredient = @last_guess.ingredient }
   }
 
   @words = words
