@@ -15,6 +15,8 @@ fn parts(tab: BrowserTab, line: Int = 1) -> Text {
   ["How many", "Measure", "Ingredient"].map(field => tab.value("{field}, line {line}")).join(" | ")
 }
 
+fn warnings(tab: BrowserTab) -> List<Text> { tab.texts(css(".left-out")) }
+
 test "a new recipe has grams at once for a measure that's known" {
   tab = start_recipe("Cá kho", "half the blue bowl of fish sauce")
   tab.press("enter")
@@ -65,6 +67,33 @@ test "a plural is guessed, and has its measure's grams" {
   expect parts(tab) == "3 | chén xanh | nước"
   tab.click("Save recipe")
   expect ranges(tab) == ["686–740 g"]
+}
+
+test "words that the guess leaves out are named, and the line can still be saved" {
+  check = "Check the measure and ingredient."
+  tab = start_recipe("Canh", "một chén xanh nước dùng")
+  expect parts(tab) == "1 | chén xanh | nước"
+  expect warnings(tab) == ["The guess left out “dùng”. {check}"]
+  tab.type("Her words, line 1", "half the blue bowl of rice vinegar")
+  expect warnings(tab) == ["The guess left out “vinegar”. {check}"]
+  tab.type("Her words, line 1", "a pinch of freshly ground pepper flakes")
+  expect warnings(tab) == ["The guess left out “freshly ground” and “flakes”. {check}"]
+  tab.type("Her words, line 1", "nửa chén xanh nước mắm ngon")
+  expect warnings(tab) == ["The guess left out “ngon”. {check}"]
+  tab.click("Save recipe")
+  expect ranges(tab) == ["137–148 g"]
+  tab.click("Edit")
+  tab.type("Her words, line 1", "nửa chén xanh nước mắm ngon nhất")
+  expect warnings(tab).is_empty()
+}
+
+test "advice, the portion and little words aren't named as left out" {
+  words = each(
+    "ba muỗng canh đường, thắng cho vàng",
+    "chén xanh rưỡi nước",
+    "half the blue bowl of fish sauce",
+  )
+  expect start_recipe("Canh", words).texts(css(".hint")) == [""]
 }
 
 test "her spaces, capitals and separately typed accents come back unchanged" {
