@@ -10,23 +10,29 @@ import ./portion
 // A part that couldn't be guessed is empty.
 pub data Parts { portion: Text = "", measure: Text = "", ingredient: Text = "" }
 
+// `left_out` has each run of her words, between the measure and the first comma, that no part
+// stands for. They're spelled as she wrote them.
+pub data Guess { parts: Parts = Parts {}, left_out: List<Text> = [] }
+
 // A name, and the words of the phrase that it covers. `said` is the name in the phrase's language.
 data Mention { name: Text, said: List<Text>, start: Size, end: Size }
 
-pub fn guess(box: RecipeBox, phrase: Str) -> Parts {
+pub fn guess(box: RecipeBox, phrase: Str) -> Guess {
   // What follows a comma is usually advice, such as "thắng cho vàng".
   words = words_of(phrase.cut_text(", ").0)
-  measure = find_measure(words, measure_names(box)) else return Parts {}
+  measure = find_measure(words, measure_names(box)) else return Guess {}
 
   // In Vietnamese, "and a half" comes after the measure.
   has_extra_half = words.get(measure.end) == "rưỡi"
   rest = words[measure.end + (if has_extra_half { 1 } else { 0 })..]
-  Parts {
+  parts = Parts {
     portion: guess_portion(without_fillers(words[..measure.start]), has_extra_half),
     measure: measure.name,
     ingredient: earliest(mentions_of(ingredient_names(box), rest))?.name
       else without_fillers(rest).join(" "),
   }
+
+  Guess { parts }
 }
 
 fn is_filler(word: Str) -> Bool { word is "a" | "an" | "the" | "of" | "cái" }

@@ -4,7 +4,7 @@ import ./fixtures { small_box }
 import ./pantry { measure_for }
 
 fn guessed(phrase: Str, box: RecipeBox = small_box()) -> Text {
-  parts = guess(box, phrase)
+  parts = guess(box, phrase).parts
   "{parts.portion} | {parts.measure} | {parts.ingredient}"
 }
 
@@ -135,7 +135,7 @@ test "whatever was saved before, a measure keeps its size words and shares with 
   var box = RecipeBox()
   var saved = List<(Text, Int)>()
   for said in lines {
-    measure = guess(box, "2 {said.name()} đường").measure
+    measure = guess(box, "2 {said.name()} đường").parts.measure
     has_size_word = said.unpainted().has(' ')
     if has_size_word { expect measure == said.name() }
 
@@ -179,6 +179,37 @@ test "a plural is guessed just as its singular is, whether or not the box has it
         expect guessed("{before} {many} of rice", box) == guessed("{before} {one} of rice", box)
         expect guessed("{before} {many} of rice", box).ends_with(" | gạo")
       }
+    }
+  }
+}
+
+table Piece     | text: Str  | is_little: Bool {
+  water         | "nước"     | false
+  fish_sauce    | "nước mắm" | false
+  rice          | "rice"     | false
+  vinegar       | "vinegar"  | false
+  broth         | "dùng"     | false
+  and_a_half    | "rưỡi"     | false
+  other_measure | "ly"       | false
+  of            | "of"       | true
+  the           | "the"      | true
+}
+
+test "each word between the measure and the comma is either in the guess or named, and never both" (
+  pieces: List<Piece>,
+  advice: List<Piece>,
+) {
+  box = example_box()
+  for measure in ["một chén xanh", "lưng chén xanh", "2 small cups"] {
+    for comma in [", ", ",", " , "] {
+      line = "{measure} {pieces.map(it => Text(it.text)).join(" ")}"
+      found = guess(box, "{line}{comma}{advice.map(it => Text(it.text)).join(" ")}")
+      half = if found.parts.portion.ends_with("½") { "rưỡi" } else { "" }
+      english = ingredient_names(box).first_where(it => it.hers == found.parts.ingredient)?.english
+      hers = pieces.filter(it => not it.is_little).flat_map(it => words_of(it.text))
+      expect [found.parts.ingredient, english else ""].any(
+        name => words_of("{half} {name} {found.left_out.join(" ")}").sorted() == hers.sorted()
+      )
     }
   }
 }

@@ -2,7 +2,7 @@
 import ./box { RecipeBox }
 import ./cards { Amount, Line, LineId, Recipe, RecipeId }
 import ./pantry { ingredient_for, measure_for }
-import ./phrase { Parts, guess }
+import ./phrase { Guess, Parts, guess }
 import ./portion
 import ./problem { Problem }
 
@@ -14,7 +14,7 @@ pub data LineDraft {
   id: LineId? = none,
   words: Text = "",
   parts: Parts = Parts {},
-  last_guess: Parts = Parts {},
+  last_guess: Guess = Guess {},
   corrected_earlier: Corrected = Corrected {},
 }
 
@@ -52,9 +52,9 @@ pub fn RecipeDraft.add_line(edit self) -> Int {
 // A part has been corrected if it has ever differed from the guess, even if they agree now.
 fn LineDraft.corrected(self) -> Corrected {
   Corrected {
-    portion: @corrected_earlier.portion or @parts.portion != @last_guess.portion,
-    measure: @corrected_earlier.measure or @parts.measure != @last_guess.measure,
-    ingredient: @corrected_earlier.ingredient or @parts.ingredient != @last_guess.ingredient,
+    portion: @corrected_earlier.portion or @parts.portion != @last_guess.parts.portion,
+    measure: @corrected_earlier.measure or @parts.measure != @last_guess.parts.measure,
+    ingredient: @corrected_earlier.ingredient or @parts.ingredient != @last_guess.parts.ingredient,
   }
 }
 
@@ -73,9 +73,9 @@ pub fn LineDraft.reword(edit self, box: RecipeBox, words: Str) {
   if @id is none {
     @corrected_earlier = @corrected()
     @last_guess = guess(box, words)
-    if not @corrected_earlier.portion { @parts.portion = @last_guess.portion }
-    if not @corrected_earlier.measure { @parts.measure = @last_guess.measure }
-    if not @corrected_earlier.ingredient { @parts.ingredient = @last_guess.ingredient }
+    if not @corrected_earlier.portion { @parts.portion = @last_guess.parts.portion }
+    if not @corrected_earlier.measure { @parts.measure = @last_guess.parts.measure }
+    if not @corrected_earlier.ingredient { @parts.ingredient = @last_guess.parts.ingredient }
   }
 
   @words = words
