@@ -7,14 +7,16 @@ pub fn is_same_name(first: Str, second: Str) -> Bool {
   not first.is_blank() and unicode.name_key(first) == unicode.name_key(second)
 }
 
-// The words of a phrase, in a form that can be compared, and without the punctuation round them.
-pub fn words_of(phrase: Str) -> List<Text> {
-  key = unicode.name_key(phrase)
-  key.words()
+// The words of a phrase, without the punctuation round them.
+pub fn typed_words(phrase: Str) -> List<Text> {
+  unicode.trim(phrase).words()
     .list()
     .map(word => Text(unicode.trim_where(word, c => c is ',' | '.' | ';' | ':' | '(' | ')' | '!')))
     .filter(word => not word.is_empty())
 }
+
+// The same, in a form that can be compared.
+pub fn words_of(phrase: Str) -> List<Text> { typed_words(phrase).map(word => unicode.name_key(word)) }
 
 const plural_endings: List<(Text, Text)> = [
   ("s", ""), ("ses", "s"), ("xes", "x"), ("ches", "ch"), ("shes", "sh"), ("oes", "o"),

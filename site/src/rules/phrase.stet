@@ -1,7 +1,8 @@
 // Guesses the amount in a phrase such as "nửa chén xanh nước mắm" or "half the blue bowl of fish
 // sauce". The guess only fills in a form, where it can be corrected, and the phrase isn't touched.
+import unicode
 import ./box { RecipeBox }
-import ./names { Name, singulars_of, words_of }
+import ./names { Name, singulars_of, typed_words, words_of }
 import ./pantry {
   color_named, ingredient_names, is_english_color, is_vietnamese_color, measure_names, shape_named,
 }
@@ -18,24 +19,39 @@ pub data Guess { parts: Parts = Parts {}, left_out: List<Text> = [] }
 data Mention { name: Text, said: List<Text>, start: Size, end: Size }
 
 pub fn guess(box: RecipeBox, phrase: Str) -> Guess {
-  // What follows a comma is usually advice, such as "thắng cho vàng".
-  words = words_of(phrase.cut_text(", ").0)
+  typed = typed_words(before_advice(phrase))
+  words = typed.map(word => unicode.name_key(word))
   measure = find_measure(words, measure_names(box)) else return Guess {}
 
   // In Vietnamese, "and a half" comes after the measure.
   has_extra_half = words.get(measure.end) == "rưỡi"
-  rest = words[measure.end + (if has_extra_half { 1 } else { 0 })..]
-  parts = Parts {
-    portion: guess_portion(without_fillers(words[..measure.start]), has_extra_half),
-    measure: measure.name,
-    ingredient: earliest(mentions_of(ingredient_names(box), rest))?.name
-      else without_fillers(rest).join(" "),
-  }
+  share = guess_portion(without_fillers(words[..measure.start]), has_extra_half)
+  from = measure.end + (if has_extra_half { 1 } else { 0 })
+  rest = without_fillers(words[from..])
+  ingredient = earliest(mentions_of(ingredient_names(box), words[from..]))
+    else Mention { name: rest.join(" "), said: rest, start: 0, end: words.size - from }
 
-  Guess { parts }
+  // If there's no portion, then "rưỡi" didn't go into one.
+  before = typed[(if share.is_empty() { measure.end } else { from })..from + ingredient.start]
+  after = typed[from + ingredient.end..]
+  Guess {
+    parts: Parts { portion: share, measure: measure.name, ingredient: ingredient.name },
+    left_out: [without_fillers(before).join(" "), without_fillers(after).join(" ")]
+      .filter(run => not run.is_empty()),
+  }
 }
 
-fn is_filler(word: Str) -> Bool { word is "a" | "an" | "the" | "of" | "cái" }
+// What follows a comma is usually advice, such as "thắng cho vàng". The comma in "1,5" isn't one.
+fn before_advice(phrase: Str) -> Str {
+  for at, byte in phrase.bytes {
+    is_in_number = 0 < at < phrase.size - 1 and phrase[at - 1].is_digit() and phrase[at + 1].is_digit()
+    if byte == ',' and not is_in_number { return phrase[..at] }
+  }
+
+  phrase
+}
+
+fn is_filler(word: Str) -> Bool { unicode.name_key(word) is "a" | "an" | "the" | "of" | "cái" }
 fn without_fillers(words: [Text]) -> List<Text> { words.filter(word => not is_filler(word)) }
 
 // A name with size words is longer than the same name without them, and so wins. If the box has

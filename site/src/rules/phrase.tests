@@ -183,6 +183,16 @@ test "a plural is guessed just as its singular is, whether or not the box has it
   }
 }
 
+test "left-out words are spelled as she wrote them" {
+  expect guess(example_box(), "Một chén xanh NƯỚC Du\u{300}ng!").left_out == ["Du\u{300}ng"]
+  expect guess(example_box(), "1,5 chén xanh Of The nước 37,5 độ, ấm").left_out == ["37,5 độ"]
+}
+
+test "a color or a size that isn't part of the measure is named as left out" {
+  expect guess(box_with("chén"), "một chén đỏ đường").left_out == ["đỏ"]
+  expect guess(example_box(), "một chén xanh to đường").left_out == ["to"]
+}
+
 table Piece     | text: Str  | is_little: Bool {
   water         | "nước"     | false
   fish_sauce    | "nước mắm" | false

@@ -1,7 +1,8 @@
 // A recipe while it's being typed. Its measures and ingredients are still only names.
 import ./box { RecipeBox }
 import ./cards { Amount, Line, LineId, Recipe, RecipeId }
-import ./pantry { ingredient_for, measure_for }
+import ./names { Name, is_same_name, words_of }
+import ./pantry { ingredient_for, ingredient_names, measure_for, measure_names }
 import ./phrase { Guess, Parts, guess }
 import ./portion
 import ./problem { Problem }
@@ -79,6 +80,25 @@ pub fn LineDraft.reword(edit self, box: RecipeBox, words: Str) {
   }
 
   @words = words
+}
+
+// The words that the guess left out, less any that a correction has put back, in either language.
+pub fn LineDraft.left_out(self, box: RecipeBox) -> List<Text> {
+  var put_back = List<Text>()
+  if @parts.measure != @last_guess.parts.measure {
+    put_back += words_in_both_languages(@parts.measure, measure_names(box))
+  }
+
+  if @parts.ingredient != @last_guess.parts.ingredient {
+    put_back += words_in_both_languages(@parts.ingredient, ingredient_names(box))
+  }
+
+  @last_guess.left_out.filter(run => not words_of(run).all(word => put_back.has(word)))
+}
+
+fn words_in_both_languages(typed: Str, names: [Name]) -> List<Text> {
+  english = names.first_where(name => is_same_name(name.hers, typed))?.english
+  words_of("{typed} {english else ""}")
 }
 
 fn LineDraft.is_used(self) -> Bool {

@@ -97,6 +97,7 @@ view RecipeForm(id: RecipeId?, start: RecipeDraft) {
 
 view LineFields(edit line: LineDraft, place: Int, on.next, on.remove) {
   live times_weighed = if @line.id is some(id) { kitchen.box.times_weighed(id) } else { 0 }
+  live left_out = @line.left_out(kitchen.box)
 
   <div class="line-fields">
     <label class="words">
@@ -143,7 +144,15 @@ view LineFields(edit line: LineDraft, place: Int, on.next, on.remove) {
     >
       <Icon name={icons.x}/>
     </button>
-    <small class="muted hint">{hint(@line, @times_weighed)}</small>
+    <small class="muted hint">
+      if not @left_out.is_empty() {
+        <strong class="left-out">
+          "The guess left out “{@left_out.join("” and “")}”. Check the measure and ingredient."
+        </strong>
+        " "
+      }
+      {hint(@line, @times_weighed)}
+    </small>
   </div>
 }
 

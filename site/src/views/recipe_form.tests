@@ -87,6 +87,16 @@ test "words that the guess leaves out are named, and the line can still be saved
   expect warnings(tab).is_empty()
 }
 
+test "a left-out word is named until a correction puts it back" {
+  tab = start_recipe("Canh", "half the blue bowl of rice vinegar")
+  tab.type("Ingredient, line 1", "bột gạo")
+  expect warnings(tab).size == 1
+  tab.type("Ingredient, line 1", each("rice vinegar", "giấm"))
+  expect warnings(tab).is_empty()
+  tab.type("Her words, line 1", "half the blue bowl of rice vinegar warmed")
+  expect warnings(tab).size == 1
+}
+
 test "advice, the portion and little words aren't named as left out" {
   words = each(
     "ba muỗng canh đường, thắng cho vàng",
