@@ -36,15 +36,17 @@ pub fn guess(box: RecipeBox, phrase: Str) -> Guess {
   after = typed[from + ingredient.end..]
   Guess {
     parts: Parts { portion: share, measure: measure.name, ingredient: ingredient.name },
-    left_out: [without_fillers(before).join(" "), without_fillers(after).join(" ")]
-      .filter(run => not run.is_empty()),
+    left_out: [without_fillers(before).join(" "), without_fillers(after).join(" ")].filter(
+      run => not run.is_empty()
+    ),
   }
 }
 
 // What follows a comma is usually advice, such as "thắng cho vàng". The comma in "1,5" isn't one.
 fn before_advice(phrase: Str) -> Str {
   for at, byte in phrase.bytes {
-    is_in_number = 0 < at < phrase.size - 1 and phrase[at - 1].is_digit() and phrase[at + 1].is_digit()
+    is_in_number =
+      0 < at < phrase.size - 1 and phrase[at - 1].is_digit() and phrase[at + 1].is_digit()
     if byte == ',' and not is_in_number { return phrase[..at] }
   }
 

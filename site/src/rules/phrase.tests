@@ -38,6 +38,10 @@ test "names that the box doesn't have are guessed too" {
   expect guessed("the red cup of stock") == "1 | red cup | stock"
 }
 
+test "the brown in brown sugar isn't the cup's" {
+  expect guessed(each("2 cup brown sugar", "2 cups brown sugar")) == "2 | cup | đường"
+}
+
 test "năm is five and nấm is a mushroom, and neither is a handful" {
   expect guessed("năm tai nấm") == " |  | "
 }
