@@ -1,5 +1,5 @@
 import ../example { example_box }
-import ./cards { Measure, MeasureId }
+import ./cards { Color, Measure, MeasureId }
 import ./fixtures { small_box }
 import ./pantry { measure_for }
 
@@ -158,6 +158,13 @@ test "a measure that was saved under its plural is still found by it" {
   var box = box_with("cup")
   _ = measure_for(edit box, "cups")
   expect guessed("two cups of rice", box) == "2 | cups | gạo"
+}
+
+test "no English color after a measure changes which measure it is" (said: Said, color: Color) {
+  for box in [RecipeBox(), example_box()] {
+    expect guess(box, "2 {said.name()} {color.name} beans").parts.measure
+      == guess(box, "2 {said.name()} beans").parts.measure
+  }
 }
 
 const shape_plurals: List<(Text, Text)> = [
