@@ -124,7 +124,9 @@ fn Mention.widened(self, words: [Text], start: Size, end: Size) -> Mention {
 // A color comes first in English, and last in Vietnamese.
 fn with_color(shape: Mention, words: [Text]) -> Mention {
   has_before = shape.start > 0 and color_named(words[shape.start - 1]) is not none
-  has_after = words.get(shape.end) is some(next) and color_named(next) is not none
+  has_after = words.get(shape.end) is some(next)
+    and color_named(next) is not none
+    and is_vietnamese_color(next)
   shape.widened(
     words,
     if has_before { shape.start - 1 } else { shape.start },
