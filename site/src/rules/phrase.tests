@@ -29,6 +29,10 @@ test "portions are read from words and from figures" {
   expect guessed("three quarters of the blue bowl of sugar") == "¾ | chén xanh | đường"
 }
 
+test "a portion may start with its decimal point" {
+  expect guessed(each(".5 cup sugar", "(.5 cup) sugar")) == "½ | cup | đường"
+}
+
 test "a vague portion is left for the person to fill in" {
   expect guessed("lưng chén xanh đường") == " | chén xanh | đường"
 }
