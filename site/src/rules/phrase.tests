@@ -33,6 +33,23 @@ test "a portion may start with its decimal point" {
   expect guessed(each(".5 cup sugar", "(.5 cup) sugar")) == "½ | cup | đường"
 }
 
+test "figures in a phrase mean what they would in the How many field" {
+  for wholes in ["", "0", "1", "12"] {
+    for part in ["", ".5", ".25", ".125", ",5", "½", " ¾", " 1/3"] {
+      figures = "{wholes}{part}"
+
+      // A comma that comes first ends the phrase, so there's no guess.
+      meant = if figures.starts_with(",") {
+        ""
+      } else {
+        portion.text(portion.parse(figures) else continue)
+      }
+
+      expect guess(small_box(), "{figures} chén xanh đường").parts.portion == meant
+    }
+  }
+}
+
 test "a vague portion is left for the person to fill in" {
   expect guessed("lưng chén xanh đường") == " | chén xanh | đường"
 }
