@@ -9,11 +9,18 @@ pub fn is_same_name(first: Str, second: Str) -> Bool {
 
 // The words of a phrase, without the punctuation round them.
 pub fn typed_words(phrase: Str) -> List<Text> {
-  unicode.trim(phrase).words()
-    .list()
-    .map(word => Text(unicode.trim_where(word, c => c is ',' | '.' | ';' | ':' | '(' | ')' | '!')))
-    .filter(word => not word.is_empty())
+  unicode.trim(phrase).words().list().map(without_punctuation).filter(word => not word.is_empty())
 }
+
+// The point in ".5" is part of the number.
+fn without_punctuation(word: Str) -> Text {
+  (leading, rest) = unicode.split_prefix_where(word, is_punctuation)
+  bare = unicode.trim_where(rest, is_punctuation)
+  has_point = leading.ends_with(".") and not leading.ends_with("..")
+  if has_point and bare.bytes.first() is some('0'..='9') { ".{bare}" } else { bare }
+}
+
+fn is_punctuation(c: Char) -> Bool { c is ',' | '.' | ';' | ':' | '(' | ')' | '!' }
 
 // The same, in a form that can be compared.
 pub fn words_of(phrase: Str) -> List<Text> { typed_words(phrase).map(word => unicode.name_key(word)) }
@@ -35,6 +42,7 @@ pub fn singulars_of(word: Str) -> List<Text> {
 }
 
 expect words_of(" Nửa  chén (xanh), 1.5") == ["nửa", "chén", "xanh", "1.5"]
+expect words_of("(.5 ...5 .a") == [".5", "5", "a"]
 expect is_same_name("Dừa", " du\u{31b}\u{300}a ")
 expect not is_same_name("dừa", each("dứa", "dua"))
 expect not is_same_name("", "")
