@@ -63,8 +63,9 @@ fn find_measure(words: [Text], names: [Name]) -> Mention? {
   plural = mentions_of(names, words, may_be_plural: true)
   shape = find_shape(words) else return earliest(exact + plural + sized(exact + plural, words))
 
-  // A plural that comes later is what's being measured, as in "a cup of chicken pieces".
-  known = exact + plural.filter(mention => mention.start <= shape.start)
+  // A plural is the measure in "two tin ladles", but further on it's what's being measured, as in
+  // "a cup of chicken pieces".
+  known = exact + plural.filter(mention => mention.start <= shape.end)
   earliest(known + sized([shape] + known, words)) else with_color(shape, words)
 }
 

@@ -175,6 +175,11 @@ test "a word that only looks like a plural measure isn't taken for one" {
   expect guessed(each("whatever lies around", "fork tines")) == " |  | "
 }
 
+test "a plural that's in the box is found after what it's made of, as its singular is" {
+  expect guessed(each("2 tin ladle of water", "2 tin ladles of water"), example_box())
+    == " | vá | nước"
+}
+
 test "a measure that was saved under its plural is still found by it" {
   var box = box_with("cup")
   _ = measure_for(edit box, "cups")
