@@ -18,5 +18,6 @@ h2 { margin: 0.5rem 0 0; padding-bottom: 0.5rem; border-bottom: 2px solid var(--
 @media (width < 56rem) {
   .line-fields { grid-template-columns: 5rem minmax(0, 1fr) auto }
   .words { grid-column: 1 / -1 }
+  .measure { grid-column: 2 / -1 }
   .ingredient { grid-column: 1 / 3 }
 }

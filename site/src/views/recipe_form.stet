@@ -123,7 +123,7 @@ view LineFields(edit line: LineDraft, place: Int, on.next, on.remove) {
         value={edit @line.parts.portion}
       />
     </label>
-    <label>
+    <label class="measure">
       "Measure"
       <NameField
         aria-label="Measure, line {place}"
