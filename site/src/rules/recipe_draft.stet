@@ -52,6 +52,10 @@ pub fn RecipeDraft.add_line(edit self) -> Int {
 
 // A part has been corrected if it has ever differed from the guess, even if they agree now.
 fn LineDraft.corrected(self) -> Corrected {
+  claim result.portion or @parts.portion == @last_guess.parts.portion
+  claim result.measure or @parts.measure == @last_guess.parts.measure
+  claim result.ingredient or @parts.ingredient == @last_guess.parts.ingredient
+
   Corrected {
     portion: @corrected_earlier.portion or @parts.portion != @last_guess.parts.portion,
     measure: @corrected_earlier.measure or @parts.measure != @last_guess.parts.measure,
