@@ -23,7 +23,9 @@ fn without_punctuation(word: Str) -> Text {
 fn is_punctuation(c: Char) -> Bool { c is ',' | '.' | ';' | ':' | '(' | ')' | '!' }
 
 // The same, in a form that can be compared.
-pub fn words_of(phrase: Str) -> List<Text> { typed_words(phrase).map(word => unicode.name_key(word)) }
+pub fn words_of(phrase: Str) -> List<Text> {
+  typed_words(phrase).map(word => unicode.name_key(word))
+}
 
 const plural_endings: List<(Text, Text)> = [
   ("s", ""), ("ses", "s"), ("xes", "x"), ("ches", "ch"), ("shes", "sh"), ("oes", "o"),
