@@ -1,5 +1,5 @@
 import test_tabs { css, open_tab }
-import ./views/helpers { add_tasting, cook, open_recipe, problem, ranges }
+import ./views/helpers { add_tasting, cook, go_to_recipe, open_recipe, problem, ranges }
 
 with test_tabs
 
@@ -30,6 +30,39 @@ test "a form doesn't overwrite another tab's change without saying so" {
   expect problem(tab).contains("another tab") and other.is_visible("Theirs")
   tab.click(save)
   expect other.is_visible("Mine")
+}
+
+test "a dialog warns of each change in another tab before it overwrites one" {
+  (address, open, save, name) = each(
+    ("/measures/1", "Edit", "Save measure", "chén xanh"),
+    ("/ingredients", "Edit đường", "Save ingredient", "đường"),
+  )
+  (tab, other) = (open_tab(address), open_tab(address))
+  tab.click(open)
+  tab.type("In English", "Mine")
+  for theirs in ["Theirs", "Theirs again"] {
+    other.click(open)
+    other.type("In English", theirs)
+    other.click(save)
+    tab.click(save)
+    expect problem(tab).contains("another tab") and other.is_visible(theirs)
+    expect tab.value("In English") == "Mine"
+  }
+
+  tab.click(save)
+  expect other.is_visible("Mine") and other.is_visible(name)
+}
+
+test "a dialog saves at once if the other tab changed a different card, and both are kept" {
+  (tab, other) = (open_tab("/measures/1"), open_tab("/ingredients"))
+  tab.click("Edit")
+  tab.type("In English", "the chipped bowl")
+  other.click("Edit đường")
+  other.type("In English", "palm sugar")
+  tab.click("Save measure")
+  other.click("Save ingredient")
+  go_to_recipe(tab, "Nước mắm pha")
+  expect tab.texts(css(".gloss"))[1] == "½ × the chipped bowl of palm sugar"
 }
 
 test "every screen survives the box being emptied in another tab" {

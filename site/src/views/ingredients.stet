@@ -5,7 +5,7 @@ import extra/data_table
 import ../kitchen
 import ../rules/cards { Ingredient, IngredientId }
 import ../rules/scale { Density }
-import ./form_parts { FormDialog, NamePair, RemoveButton }
+import ./form_parts { FormDialog, NamePair, RemoveButton, changed_elsewhere }
 import ./layout { Layout }
 
 data Row { id: Int, name: Text, english: Text, density: Density?, recipes: Int }
@@ -96,10 +96,16 @@ view RowButtons(id: IngredientId, name: Str, on.open) {
 }
 
 view IngredientDialog(id: IngredientId?, start: Ingredient, on.close) {
+  var untouched = start
   var draft = start
   var problem: Text? = none
 
   fn save() {
+    if start != @untouched {
+      (@untouched, @problem) = (start, changed_elsewhere)
+      return
+    }
+
     kitchen.save_ingredient(id, copy @draft) catch e {
       @problem = e.message
       return

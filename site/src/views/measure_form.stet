@@ -1,14 +1,20 @@
 // The dialog for adding a measure, or changing one.
 import ../kitchen
 import ../rules/cards { Color, Measure, MeasureId, Shape }
-import ./form_parts { FormDialog, NamePair }
+import ./form_parts { FormDialog, NamePair, changed_elsewhere }
 import ./picture { Picture }
 
 pub view MeasureDialog(id: MeasureId?, start: Measure, on.close) {
+  var untouched = start
   var draft = start
   var problem: Text? = none
 
   fn save() {
+    if start != @untouched {
+      (@untouched, @problem) = (start, changed_elsewhere)
+      return
+    }
+
     kitchen.save_measure(id, copy @draft) catch e {
       @problem = e.message
       return
