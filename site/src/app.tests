@@ -65,6 +65,26 @@ test "a dialog saves at once if the other tab changed a different card, and both
   expect tab.texts(css(".gloss"))[1] == "½ × the chipped bowl of palm sugar"
 }
 
+test "Undo doesn't overwrite a card in a box that another tab has put in this one's place" {
+  (address, name, remove) = each(
+    ("/", "Thịt kho trứng", "Remove attempt 1"),
+    ("/measures", "chén xanh", "Remove: weighing, 235 g"),
+  )
+  (tab, other) = (open_tab(address), open_tab("/backup"))
+  tab.click(name)
+  tab.click(remove)
+  other.click("Open the example")
+  other.click("Replace the box")
+  other.visit("/measures/1")
+  other.click("Set aside: weighing, 235 g")
+  other.click("Set aside: Ba, 100 g")
+  tab.click("Undo")
+  expect other.count(css(".rung.set-aside")) == 2
+  expect tab.is_visible(
+    "That couldn't be undone, because the box has been replaced in another tab."
+  )
+}
+
 test "every screen survives the box being emptied in another tab" {
   set_time_limit(4m)
   tab = open_recipe("Canh chua cá lóc")

@@ -63,6 +63,7 @@ fn change(make_change: pure fn(edit RecipeBox) fails Refusal) -> ignorable Bool 
 table explain(refusal: Refusal) -> Str {
   :missing => "That couldn't be saved, because something that it needs has been removed."
   :in_use  => "That couldn't be done, because a recipe or a note still needs it."
+  :taken   => "That couldn't be undone, because the box has been replaced in another tab."
 }
 
 pub action remove_attempt(id: AttemptId) {
@@ -71,7 +72,7 @@ pub action remove_attempt(id: AttemptId) {
   attempt = copy (@box.attempts.get(id) else return)
   change(it => it.remove_attempt(id))
   if await toasts.show_with_button("The attempt was removed.", "Undo") {
-    change(it => it.put_attempt(id, attempt))
+    change(it => it.restore_attempt(id, attempt))
   }
 }
 
@@ -103,7 +104,7 @@ pub action remove_weighing(id: WeighingId) {
   weighing = copy (@box.weighings.get(id) else return)
   change(it => it.remove_weighing(id))
   if await toasts.show_with_button("The weighing was removed.", "Undo") {
-    change(it => it.put_weighing(id, weighing))
+    change(it => it.restore_weighing(id, weighing))
   }
 }
 

@@ -26,8 +26,9 @@ pub type RecipeBox {
 
 pub RecipeBox is Json
 
-// Either the change refers to something that has gone, or it removes something that's still needed.
-pub type Refusal = missing | in_use
+// The change refers to something that has gone, removes something that's still needed, or would put
+// a card back in another's place.
+pub type Refusal = missing | in_use | taken
 
 fn is_known(
   amount: Amount,
@@ -125,6 +126,23 @@ pub fn RecipeBox.remove_attempt(edit self, id: AttemptId) {
 
 pub fn RecipeBox.remove_weighing(edit self, id: WeighingId) {
   @weighings.retain((other, _) => other != id)
+}
+
+// These two are for Undo. The id is free unless another tab has replaced the whole box meanwhile.
+pub fn RecipeBox.restore_attempt(edit self, id: AttemptId, attempt: Attempt) {
+  claim if succeeds { @attempts.get(id) == attempt }
+  claim every other, kept in old @attempts { @attempts.get(other) == kept }
+
+  if @attempts.has(id) { fail Refusal.taken }
+  @put_attempt(id, attempt)
+}
+
+pub fn RecipeBox.restore_weighing(edit self, id: WeighingId, weighing: Weighing) {
+  claim if succeeds { @weighings.get(id) == weighing }
+  claim every other, kept in old @weighings { @weighings.get(other) == kept }
+
+  if @weighings.has(id) { fail Refusal.taken }
+  @put_weighing(id, weighing)
 }
 
 // The recipe's attempts go with it.
