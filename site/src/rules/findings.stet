@@ -64,13 +64,17 @@ pub fn Finding.suggestions(self, scale: Scale) -> List<Grams> {
     any reading in @readings { reading.has(scale.size_of(grams)) }
   }
 
-  var weights = List<Grams>()
-  for reading in @readings {
-    liked = @notes.last_where(note => note.says(:right) and reading.has(note.size))?.size
-    if suggest(reading, scale, liked) is some(grams) { weights.push(grams) }
-  }
+  @readings.filter_map(reading => @suggestion(reading, scale))
+}
 
-  weights
+pub fn Finding.suggestion(self, reading: Range, scale: Scale) -> Grams? {
+  claim if result is some(grams) { reading.has(scale.size_of(grams)) }
+
+  liked = @notes.last_where(note => note.says(:right) and reading.has(note.size))
+
+  // A weight that means the same here as where it was liked isn't converted, and so isn't rounded.
+  if liked is some(note) and scale.size_of(note.grams) == note.size { return note.grams }
+  suggest(reading, scale, liked?.size)
 }
 
 pub fn Finding.is_disputed(self) -> Bool { @readings.size > 1 }

@@ -1,11 +1,12 @@
 // What the things in a box are called on the page.
 import ./box { RecipeBox }
 import ./cards { Amount }
+import ./findings { Finding }
 import ./notes { Subject }
 import ./portion
 import ./range { Range }
 import ./scale { Scale }
-import ./wording { readings_text }
+import ./wording { grams_text, range_text, readings_text }
 
 pub fn subject_name(box: RecipeBox, subject: Subject) -> Text {
   measure = box.measures[subject.measure].name
@@ -31,4 +32,12 @@ pub fn size_text(subject: Subject, readings: [Range]) -> Text {
 
 pub fn unit_of(subject: Subject) -> Text {
   if subject.ingredient is none { "ml" } else { "g" }
+}
+
+// What to try for each reading. One that's too narrow to hold a weight is its own answer.
+pub fn next_text(finding: Finding, scale: Scale) -> Text {
+  sides = finding.readings.map(
+    reading => finding.suggestion(reading, scale).map(grams_text) else range_text(reading, scale)
+  )
+  sides.join(" or ")
 }

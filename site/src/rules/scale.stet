@@ -7,6 +7,7 @@ pub const size_per_unit = 1_000_000
 
 pub type Weight = Decimal(2)
 pub type Grams = Weight where 0.01 <= it <= 50_000.00, "Enter from 0.01 to 50,000 grams."
+pub const heaviest: Grams = 50_000.00
 
 // The grams in 100 ml.
 pub type Density = Int where 1 <= it <= 300, "Enter from 1 to 300 grams."
@@ -42,7 +43,18 @@ pub fn Scale.size_of(self, grams: Grams, percent: u8 = 100) -> Int {
   grams.units * Int(percent) * (size_per_centigram / 100) / @divisor()
 }
 
-// This is approximate, so it's for showing and proposing, and never for comparing notes.
+// The lightest weight that comes to at least this size, or none if even the heaviest falls short.
+pub fn Scale.weight_reaching(self, size: Int) -> Grams? {
+  claim every grams: Grams {
+    (@size_of(grams) >= size) == (result is some(least) and grams >= least)
+  }
+
+  if size > @size_of(heaviest) { return none }
+  if size <= 0 { return 0.01 }
+  Weight.units((size * @divisor()).ceil_div(size_per_centigram))
+}
+
+// This is approximate, so it's for showing, and never for comparing notes.
 pub fn Scale.grams_of(self, size: Int) -> F64 {
   F64(size) * F64(@divisor()) / F64(size_per_centigram * 100)
 }

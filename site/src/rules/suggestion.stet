@@ -1,42 +1,40 @@
 // Chooses the weight to try next.
-import ./range { Range }
-import ./scale { Grams, Scale, Weight }
+import ./range { Range, unbounded }
+import ./scale { Grams, Scale, Weight, heaviest }
 
-// `liked` is a size that someone found right, which is worth trying again. The result is none if
-// the range is too narrow or too far out to weigh.
+// `liked` is a size that someone found right, which is worth trying again while it's in the range.
+// The result is none if the range is too narrow or too far out to weigh.
 pub fn suggest(range: Range, scale: Scale, liked: Int? = none) -> Grams? {
   claim if result is some(grams) { range.has(scale.size_of(grams)) }
 
-  if liked is some(size) and weight_near(scale.grams_of(size), range, scale) is some(grams) {
-    return grams
-  }
-
-  weight_near(aim_for(range, scale), range, scale)
+  aim = if liked is some(size) and range.has(size) { size } else { aim_for(range) }
+  weight_near(aim, range, scale)
 }
 
-fn weight_near(aim: F64, range: Range, scale: Scale) -> Grams? {
+fn weight_near(aim: Int, range: Range, scale: Scale) -> Grams? {
   claim if result is some(grams) { range.has(scale.size_of(grams)) }
 
-  for step in round_steps(aim) {
-    steps = (aim * 100.0 / F64(step)).round().to_int() else continue
-    grams = Grams.of(Weight.units(steps * step)) else continue
+  exact = scale.weight_reaching(aim) else heaviest
+  for step in round_steps(exact) {
+    grams = Grams.of(Weight.units((exact.units + step / 2) / step * step)) else continue
     if range.has(scale.size_of(grams)) { return grams }
   }
 
-  none
+  // The aim may be at the very top of the range, and then the weight that reaches it is over.
+  lighter = try Grams.of(exact - 0.01)
+  if range.has(scale.size_of(lighter)) { lighter } else { none }
 }
 
 // The middle halves what's left, whichever way the tasting goes. With one end open, it steps a
 // quarter away from the other.
-fn aim_for(range: Range, scale: Scale) -> F64 {
-  (low, high) = (scale.grams_of(range.low), scale.grams_of(range.high))
-  if not range.has_ceiling() { return low * 1.25 }
-  if not range.has_floor() { return high * 0.75 }
-  (low + high) / 2.0
+fn aim_for(range: Range) -> Int {
+  if not range.has_ceiling() { return min(range.low + range.low / 4, unbounded) }
+  if not range.has_floor() { return range.high - range.high / 4 }
+  range.low + (range.high - range.low) / 2
 }
 
 // The steps to round to, in hundredths of a gram, with the easiest to weigh first.
-fn round_steps(grams: F64) -> List<Int> {
+fn round_steps(grams: Grams) -> List<Int> {
   if grams >= 200.0 { [500, 100, 10, 1] } else if grams >= 10.0 { [100, 10, 1] } else { [10, 1] }
 }
 

@@ -3,10 +3,11 @@ import icons { Icon }
 import router
 import ../kitchen
 import ../rules/cards { Amount, Line, RecipeId }
+import ../rules/labels { next_text }
 import ../rules/notes { depends_on, scale_of }
 import ../rules/portion
 import ../rules/scale { Batch }
-import ../rules/wording { grams_text, readings_text }
+import ../rules/wording { readings_text }
 import ./attempts { Attempts }
 import ./disagreements { Disagreement }
 import ./form_parts { BatchPicker, RemoveButton }
@@ -97,7 +98,6 @@ view Gloss(amount: Amount) {
 view Figures(amount: Amount, batch: Batch) {
   live finding = kitchen.finding_for(amount)
   live scale = scale_of(kitchen.box, amount, batch)
-  live next = @finding.suggestions(@scale)
 
   <div class="known">
     <div class="row">
@@ -112,11 +112,8 @@ view Figures(amount: Amount, batch: Batch) {
     <span class="eyebrow">"Try next"</span>
     if @finding.readings.is_empty() {
       <span class="muted">"Guess, and weigh it"</span>
-    } else if @next.size == @finding.readings.size {
-      <strong>{@next.map(grams_text).join(" or ")}</strong>
     } else {
-      // A range that's too narrow to hold a weight is its own answer.
-      <strong>{readings_text(@finding.readings, @scale)}</strong>
+      <strong>{next_text(@finding, @scale)}</strong>
     }
   </div>
 }

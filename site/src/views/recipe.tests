@@ -1,5 +1,5 @@
 import test_tabs { css, open_tab }
-import ./helpers { cook, go_to_recipe, open_recipe, ranges, suggestions }
+import ./helpers { add_tasting, cook, go_to_recipe, open_recipe, ranges, suggestions }
 
 with test_tabs
 
@@ -46,6 +46,42 @@ test "a range that has shrunk to a point still says what to try" {
   tab.type("How many, line 3", "1/8")
   tab.click("Save recipe")
   expect suggestions(tab)[2] == "about 10.3 g"
+}
+
+// 200 g of fish sauce in three ladles is 55.56 ml, so two ladles of coconut milk are 111.111 g.
+// That's the very floor of its side, since someone else found it too much.
+test "what was found right is suggested even where it's at the edge of its range" {
+  tab = open_recipe("Canh chua cá lóc")
+  tab.click("3 ×")
+  tab.click("Note an attempt")
+  tab.type("Grams for một vá nước mắm", "200")
+  add_tasting(tab, "một vá nước mắm", "Ba", "just right")
+  add_tasting(tab, "một vá nước mắm", "Dì Tư", "too much")
+  tab.click("Save attempt")
+  go_to_recipe(tab, "Chè đậu xanh")
+  expect ranges(tab)[2] == "80–111 g or 111–122 g"
+  expect suggestions(tab)[2] == "96 g or 111.12 g"
+}
+
+test "a weight that was found right is suggested for the same pot just as it was weighed" {
+  tab = open_recipe("Canh chua cá lóc")
+  cook(tab, "một vá nước mắm", "212", "Ba", "just right")
+  expect suggestions(tab)[1] == "212 g"
+}
+
+// Three verdicts on 200 g leave the middle side no room at all, and 111.111 g can't be weighed.
+test "a side that's too narrow to weigh doesn't cost the others their suggestions" {
+  tab = open_recipe("Canh chua cá lóc")
+  tab.click("3 ×")
+  tab.click("Note an attempt")
+  tab.type("Grams for một vá nước mắm", "200")
+  for verdict in ["too little", "just right", "too much"] {
+    add_tasting(tab, "một vá nước mắm", "Ba", verdict)
+  }
+
+  tab.click("Save attempt")
+  go_to_recipe(tab, "Chè đậu xanh")
+  expect suggestions(tab)[2] == "96 g or about 111 g or 139 g"
 }
 
 test "a recipe that has gone says so" {
