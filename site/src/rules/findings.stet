@@ -3,8 +3,8 @@ import ./box { RecipeBox }
 import ./contradiction { contradicts, without_compromise }
 import ./notes { Note, Subject, all_notes }
 import ./range { Range, readings }
-import ./scale { Grams, Scale }
-import ./suggestion { suggest }
+import ./scale { Grams, Scale, Verdict }
+import ./suggestion { best_guess, can_be_weighed, is_about, suggest }
 
 // `notes` are the ones that count, with the oldest first.
 pub type Finding {
@@ -64,11 +64,32 @@ pub fn Finding.suggestions(self, scale: Scale) -> List<Grams> {
     any reading in @readings { reading.has(scale.size_of(grams)) }
   }
 
+  claim every reading in @readings {
+    if @suggestion(reading, scale) is some(grams) { result.has(grams) }
+  }
+
   @readings.filter_map(reading => @suggestion(reading, scale))
 }
 
 pub fn Finding.suggestion(self, reading: Range, scale: Scale) -> Grams? {
+  claim (result is not none) == can_be_weighed(reading, scale)
   claim if result is some(grams) { reading.has(scale.size_of(grams)) }
+
+  // It's one that was found right, if the reading has any, and otherwise the best guess.
+  spec found_right =
+    @notes.filter(note => note.opinion?.verdict == Verdict.right and reading.has(note.size))
+  claim if result is some(grams) {
+    if found_right.last() is some(note) {
+      is_about(grams, note.size, scale)
+    } else {
+      is_about(grams, best_guess(reading), scale)
+    }
+  }
+
+  // The same pot is given the very weight that was right for it.
+  claim if found_right.last() is some(note) and scale.size_of(note.grams) == note.size {
+    result == note.grams
+  }
 
   liked = @notes.last_where(note => note.says(:right) and reading.has(note.size))
 

@@ -3,16 +3,46 @@ import ./range { Range, unbounded }
 import ./scale { Grams, Scale, Weight, heaviest }
 
 // `liked` is a size that someone found right, which is worth trying again while it's in the range.
-// The result is none if the range is too narrow or too far out to weigh.
 pub fn suggest(range: Range, scale: Scale, liked: Int? = none) -> Grams? {
+  claim (result is not none) == can_be_weighed(range, scale)
   claim if result is some(grams) { range.has(scale.size_of(grams)) }
+  claim if result is some(grams) {
+    is_about(
+      grams,
+      if liked is some(size) and range.has(size) { size } else { best_guess(range) },
+      scale,
+    )
+  }
 
   aim = if liked is some(size) and range.has(size) { size } else { aim_for(range) }
   weight_near(aim, range, scale)
 }
 
+// A range may be too narrow for any weight, or too far out.
+pub spec fn can_be_weighed(range: Range, scale: Scale) -> Bool {
+  any grams: Grams { range.has(scale.size_of(grams)) }
+}
+
+// The weight is what the size comes to, give or take rounding: 2.5 g from 200 g up, 0.5 g from 10 g
+// up, and 0.05 g below that.
+pub spec fn is_about(grams: Grams, size: Int, scale: Scale) -> Bool {
+  exact = (scale.weight_reaching(size) else heaviest).units
+  slack = if exact >= 20_000 { 250 } else if exact >= 1_000 { 50 } else { 5 }
+  exact - slack <= grams.units <= exact + slack
+}
+
+// The middle of the range, or else a quarter past its only end.
+pub spec fn best_guess(range: Range) -> Int {
+  if range.high == unbounded { return min(range.low * 5 / 4, unbounded) }
+  if range.low == 0 { (range.high * 3).ceil_div(4) } else { (range.low + range.high) / 2 }
+}
+
 fn weight_near(aim: Int, range: Range, scale: Scale) -> Grams? {
-  claim if result is some(grams) { range.has(scale.size_of(grams)) }
+  proved require range.has(aim)
+  claim (result is not none) == can_be_weighed(range, scale)
+  claim if result is some(grams) {
+    range.has(scale.size_of(grams)) and is_about(grams, aim, scale)
+  }
 
   exact = scale.weight_reaching(aim) else heaviest
   for step in round_steps(exact) {
@@ -20,9 +50,27 @@ fn weight_near(aim: Int, range: Range, scale: Scale) -> Grams? {
     if range.has(scale.size_of(grams)) { return grams }
   }
 
+  prove not range.has(scale.size_of(exact))
+  prove every grams: Grams {
+    if range.has(scale.size_of(grams)) { grams < exact and scale.size_of(exact) > range.high }
+  } by {
+    heavier_is_larger(scale, exact, grams)
+    heavier_is_larger(scale, grams, exact)
+  }
+
   // The aim may be at the very top of the range, and then the weight that reaches it is over.
   lighter = try Grams.of(exact - 0.01)
+  prove every grams: Grams {
+    if range.has(scale.size_of(grams)) { range.has(scale.size_of(lighter)) }
+  } by {
+    heavier_is_larger(scale, grams, lighter)
+  }
+
   if range.has(scale.size_of(lighter)) { lighter } else { none }
+}
+
+proof fn heavier_is_larger(scale: Scale, lighter: Grams, heavier: Grams) {
+  claim if lighter <= heavier { scale.size_of(lighter) <= scale.size_of(heavier) }
 }
 
 // The middle halves what's left, whichever way the tasting goes. With one end open, it steps a
