@@ -14,6 +14,17 @@ pub fn contradicts(stronger: Note, weaker: Note) -> Bool {
 pub fn without_compromise(note: Note, others: [Note]) -> Note {
   claim identical(result, Note { ..note, allows: result.allows })
     and note.allows.covers(result.allows)
+
+  // Nothing else costs a note its leeway, so that no conflict is made up.
+  claim result.allows.low == note.allows.low
+    or (note.says(:right)
+      and result.allows.low == note.size
+      and others.any(other => contradicts(other, note)))
+  claim result.allows.high == note.allows.high
+    or (note.says(:right)
+      and result.allows.high == note.size
+      and others.any(other => contradicts(note, other)))
+
   claim every other in others {
     if note.says(:right) and (contradicts(other, note) or contradicts(note, other)) {
       result.allows.conflicts_with(other.allows)

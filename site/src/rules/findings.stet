@@ -18,11 +18,17 @@ pub type Finding {
 pub type Findings = Map<Subject, Finding>
 
 pub fn findings_in(box: RecipeBox) -> Findings {
-  var by_subject = Map<Subject, List<Note>>()
-  for note in all_notes(box) { by_subject.get_or_insert(note.subject, []).push(note) }
+  // Each note goes to the finding on its own subject, and to no other.
+  claim every note in all_notes(box) { result.has(note.subject) }
+  claim every subject, finding in result {
+    finding == Finding(subject, all_notes(box).filter(note => note.subject == subject))
+  }
 
   var found = Findings()
-  for subject, notes in by_subject { found[subject] = Finding(subject, notes) }
+  for subject, notes in all_notes(box).group_by(note => note.subject) {
+    found[subject] = Finding(subject, notes)
+  }
+
   found
 }
 

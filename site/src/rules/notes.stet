@@ -7,6 +7,7 @@ import ./cards {
 }
 import ./range { Range }
 import ./scale { Batch, Grams, Scale, Verdict, water }
+import ./written { has_tastings, is_tasting, is_weighing, is_written_in }
 
 // What a range is kept for. Ingredients with a density share the measure's own range, which has no
 // ingredient here. Each of the others has a range to itself, in grams.
@@ -59,6 +60,18 @@ pub fn scale_of(box: RecipeBox, amount: Amount, batch: Batch = :full) -> Scale {
 
 // Every note in the box, with the oldest first.
 pub fn all_notes(box: RecipeBox) -> List<Note> {
+  // None is lost.
+  claim every id, weighing in box.weighings {
+    any note in result { is_weighing(note, box, id, weighing) }
+  }
+
+  claim every id, attempt in box.attempts {
+    every trial in attempt.trials { has_tastings(result, box, id, attempt, trial) }
+  }
+
+  // None is made up.
+  claim every note in result { is_written_in(note, box) }
+
   var notes = List<Note>()
   for id, weighing in box.weighings { notes.push(weighing_note(box, id, weighing)) }
   for id, attempt in box.attempts {
@@ -70,6 +83,8 @@ pub fn all_notes(box: RecipeBox) -> List<Note> {
 }
 
 fn weighing_note(box: RecipeBox, id: WeighingId, weighing: Weighing) -> Note {
+  claim is_weighing(result, box, id, weighing)
+
   leeway = box.measures[weighing.amount.measure].shape.leeway
   scale = scale_of(box, weighing.amount)
   Note {
@@ -90,6 +105,9 @@ fn weighing_note(box: RecipeBox, id: WeighingId, weighing: Weighing) -> Note {
 // A tasting is about a line of the recipe. So if the line is corrected, say from a half to a third,
 // its notes follow it.
 fn tasting_notes(box: RecipeBox, id: AttemptId, attempt: Attempt, trial: Trial) -> List<Note> {
+  claim has_tastings(result, box, id, attempt, trial)
+  claim every position, note in result { is_tasting(note, box, id, attempt, trial, position) }
+
   amount = box.recipes[attempt.recipe].line(trial.line)?.amount else return []
   scale = scale_of(box, amount, attempt.batch)
   var notes = List<Note>()
