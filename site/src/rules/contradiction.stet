@@ -5,9 +5,23 @@ import ./range { Range }
 
 // The first found it stronger than the second did, although there was no more of it in the pot.
 pub fn contradicts(stronger: Note, weaker: Note) -> Bool {
+  // The verdicts are declared from the weakest to the strongest.
+  claim result
+    == (stronger.size <= weaker.size
+      and stronger.opinion is some(first)
+      and weaker.opinion is some(second)
+      and Int(first.verdict) > Int(second.verdict))
+
   stronger.size <= weaker.size
     and ((stronger.says(:too_much) and (weaker.says(:right) or weaker.says(:too_little)))
       or (stronger.says(:right) and weaker.says(:too_little)))
+}
+
+// Both notes count, and they can't both be true.
+pub spec fn disagree(first: Note, second: Note) -> Bool {
+  not first.is_set_aside
+    and not second.is_set_aside
+    and (first.allows.conflicts_with(second.allows) or contradicts(first, second))
 }
 
 // A note loses its leeway on any side where that would overlap a note that it contradicts.

@@ -1,10 +1,11 @@
 // What the notes say about each measure, and where they disagree.
 import ./box { RecipeBox }
-import ./contradiction { contradicts, without_compromise }
+import ./contradiction { contradicts, disagree, without_compromise }
 import ./notes { Note, Subject, all_notes }
-import ./range { Range, readings }
+import ./range { Range, conflicts_are_noticed, readings }
 import ./scale { Grams, Scale, Verdict }
 import ./suggestion { best_guess, can_be_weighed, is_about, suggest }
+import ./written { is_written_in }
 
 // `notes` are the ones that count, with the oldest first.
 pub type Finding {
@@ -24,6 +25,26 @@ pub fn findings_in(box: RecipeBox) -> Findings {
     finding == Finding(subject, all_notes(box).filter(note => note.subject == subject))
   }
 
+  // So no conflict in the box is hidden.
+  claim every first: Note {
+    every second: Note {
+      if is_conflict_in(box, first, second) {
+        result.get(first.subject) is some(finding) and finding.is_disputed()
+      }
+    }
+  }
+
+  // And none is made up.
+  claim every subject, finding in result {
+    if finding.is_disputed() {
+      any first: Note {
+        any second: Note {
+          first.subject == subject and is_conflict_in(box, first, second)
+        }
+      }
+    }
+  }
+
   var found = Findings()
   for subject, notes in all_notes(box).group_by(note => note.subject) {
     found[subject] = Finding(subject, notes)
@@ -32,12 +53,29 @@ pub fn findings_in(box: RecipeBox) -> Findings {
   found
 }
 
+pub spec fn is_conflict_in(box: RecipeBox, first: Note, second: Note) -> Bool {
+  is_written_in(first, box)
+    and is_written_in(second, box)
+    and first.subject == second.subject
+    and disagree(first, second)
+}
+
 pub fn Finding.new(subject: Subject, all: [Note]) -> Finding {
   // A note counts unless it has been set aside, and then it's still kept.
   claim result.notes.map(note => note.source)
     == all.filter(note => not note.is_set_aside).map(note => note.source)
+  claim result.set_aside == all.filter(note => note.is_set_aside) and result.subject == subject
+
+  // A note that counts is kept as it is, apart from its leeway, and allows one of the readings.
   claim every note in all {
-    if note.is_set_aside { result.set_aside.has(note) }
+    if not note.is_set_aside {
+      (any kept in result.notes { is_kept_as(note, kept) })
+        and any reading in result.readings { note.allows.covers(reading) }
+    }
+  }
+
+  claim result.is_disputed() == any first in all {
+    any second in all { disagree(first, second) }
   }
 
   weigh_up(
@@ -47,9 +85,15 @@ pub fn Finding.new(subject: Subject, all: [Note]) -> Finding {
   )
 }
 
+pub spec fn is_kept_as(note: Note, kept: Note) -> Bool {
+  note.allows.covers(kept.allows)
+    and (kept.source, kept.size, kept.grams, kept.opinion, kept.remark)
+      == (note.source, note.size, note.grams, note.opinion, note.remark)
+}
+
 fn weigh_up(subject: Subject, counted: [Note], take set_aside: List<Note>) -> Finding {
   claim result.notes.size == counted.size
-  claim every i in 0..counted.size { result.notes[i].source == counted[i].source }
+  claim every i in 0..counted.size { result.notes[i] == without_compromise(counted[i], counted) }
 
   // Two people who contradict each other are never made to look as if they agree.
   claim every i in 0..counted.size {
@@ -60,7 +104,23 @@ fn weigh_up(subject: Subject, counted: [Note], take set_aside: List<Note>) -> Fi
     }
   }
 
+  // Notes that agree are never made to look as if they don't.
+  claim if result.is_disputed() {
+    any first in counted {
+      any second in counted {
+        first.allows.conflicts_with(second.allows) or contradicts(first, second)
+      }
+    }
+  }
+
   notes = counted.map(note => without_compromise(note, counted))
+  prove every i in 0..counted.size {
+    notes[i].allows == counted[i].allows or any other in counted {
+      contradicts(other, counted[i]) or contradicts(counted[i], other)
+    }
+  }
+
+  proof conflicts_are_noticed(notes.map(note => note.allows))
   Finding { subject, readings: readings(notes.map(note => note.allows)), notes, set_aside }
 }
 

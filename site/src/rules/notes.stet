@@ -72,6 +72,10 @@ pub fn all_notes(box: RecipeBox) -> List<Note> {
   // None is made up.
   claim every note in result { is_written_in(note, box) }
 
+  claim every note: Note {
+    if is_written_in(note, box) { result.has(note) }
+  }
+
   var notes = List<Note>()
   for id, weighing in box.weighings { notes.push(weighing_note(box, id, weighing)) }
   for id, attempt in box.attempts {
