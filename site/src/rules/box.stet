@@ -62,6 +62,7 @@ pub fn RecipeBox.new(is_example: Bool = false) -> RecipeBox {
 pub fn RecipeBox.new_id(edit self) -> Int {
   // A new card never takes another's place, even in a backup that was edited by hand.
   claim not @has_card(result) and result > old @last_id
+  claim identical(self, RecipeBox { ..old self, last_id: result })
 
   var id = @last_id + 1
   while @has_card(id) { id += 1 }

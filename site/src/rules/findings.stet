@@ -21,6 +21,10 @@ pub type Findings = Map<Subject, Finding>
 pub fn findings_in(box: RecipeBox) -> Findings {
   // Each note goes to the finding on its own subject, and to no other.
   claim every note in all_notes(box) { result.has(note.subject) }
+  claim every subject, _ in result {
+    any note in all_notes(box) { note.subject == subject }
+  }
+
   claim every subject, finding in result {
     finding == Finding(subject, all_notes(box).filter(note => note.subject == subject))
   }
@@ -45,9 +49,38 @@ pub fn findings_in(box: RecipeBox) -> Findings {
     }
   }
 
+  notes = all_notes(box)
+  found = by_subject(notes)
+  prove every subject, finding in found {
+    finding.is_disputed() == any first in notes {
+      any second in notes {
+        first.subject == subject and second.subject == subject and disagree(first, second)
+      }
+    }
+  }
+
+  found
+}
+
+fn by_subject(notes: [Note]) -> Findings {
+  claim every note in notes { result.has(note.subject) }
+  claim every subject, _ in result {
+    any note in notes { note.subject == subject }
+  }
+
+  claim every subject, finding in result {
+    finding == Finding(subject, notes.filter(note => note.subject == subject))
+  }
+
+  groups = notes.group_by(note => note.subject)
   var found = Findings()
-  for subject, notes in all_notes(box).group_by(note => note.subject) {
-    found[subject] = Finding(subject, notes)
+  for subject, group in groups {
+    invariant every key, _ in groups { found.has(key) or _rest.has(key) }
+    invariant every key, finding in found {
+      groups.get(key) is some(it) and finding == Finding(key, it)
+    }
+
+    found[subject] = Finding(subject, group)
   }
 
   found

@@ -24,12 +24,23 @@ pub fn readings(notes: [Range]) -> List<Range> {
   // Nothing is averaged, and each reading is as narrow as the notes can make it.
   claim every reading in result { is_reading(reading, notes) }
 
+  // No side is left out.
+  claim every reading: Range {
+    if is_reading(reading, notes) { result.has(reading) }
+  }
+
   // The sides are kept apart, with the smallest first.
   claim every i in 1..result.size { result[i - 1].high < result[i].low }
 
   var found = List<Range>()
-  for note in notes {
+  for at, note in notes {
     invariant every reading in found { is_reading(reading, notes) }
+    invariant every reading: Range {
+      every seen in notes[..at] {
+        if is_reading(reading, notes) and reading.high == seen.high { found.has(reading) }
+      }
+    }
+
     invariant every j in 0..found.size {
       every i in 0..j { found[i] != found[j] }
     }
@@ -54,6 +65,9 @@ pub spec fn is_reading(reading: Range, notes: [Range]) -> Bool {
 fn reading_within(note: Range, notes: [Range]) -> Range {
   proved require notes.has(note)
   claim note.covers(result) and is_reading(result, notes)
+  claim every other: Range {
+    if is_reading(other, notes) and other.high == note.high { result == other }
+  }
 
   var low = note.low, high = note.high
   for at, other in notes {
@@ -81,5 +95,16 @@ pub proof fn agreement_narrows(notes: [Range], size: Int) {
 pub proof fn conflicts_are_noticed(notes: [Range]) {
   claim (readings(notes).size > 1) == any a in notes {
     any b in notes { a.conflicts_with(b) }
+  }
+}
+
+// Neither the order of the notes nor how often one is repeated makes any difference.
+pub proof fn only_the_notes_matter(ours: [Range], theirs: [Range]) {
+  require every note: Range { ours.has(note) == theirs.has(note) }
+  claim if readings(ours) returns first and readings(theirs) returns second { first == second }
+
+  if readings(ours) returns first and readings(theirs) returns second {
+    prove every reading: Range { is_reading(reading, ours) == is_reading(reading, theirs) }
+    same_members_sorted(first, second, (a, b) => a.low < b.low)
   }
 }
