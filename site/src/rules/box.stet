@@ -78,15 +78,33 @@ fn RecipeBox.has_card(self, id: Int) -> Bool {
     or @weighings.has(WeighingId(id))
 }
 
-pub fn RecipeBox.put_measure(edit self, id: MeasureId, measure: Measure) { @measures[id] = measure }
+pub fn RecipeBox.put_measure(edit self, id: MeasureId, measure: Measure) {
+  claim @measures.get(id) == measure
+  claim identical(self, RecipeBox { ..old self, measures: @measures })
+  claim every other: MeasureId {
+    other == id or @measures.get(other) == (old @measures).get(other)
+  }
+
+  @measures[id] = measure
+}
 
 pub fn RecipeBox.put_ingredient(edit self, id: IngredientId, ingredient: Ingredient) {
+  claim @ingredients.get(id) == ingredient
+  claim identical(self, RecipeBox { ..old self, ingredients: @ingredients })
+  claim every other: IngredientId {
+    other == id or @ingredients.get(other) == (old @ingredients).get(other)
+  }
+
   @ingredients[id] = ingredient
 }
 
 // A line that an attempt has weighed can be corrected, but can't be dropped.
 pub fn RecipeBox.put_recipe(edit self, id: RecipeId, recipe: Recipe) {
   claim if succeeds { @recipes.get(id) == recipe } else { identical(self, old self) }
+  claim identical(self, RecipeBox { ..old self, recipes: @recipes })
+  claim every other: RecipeId {
+    other == id or @recipes.get(other) == (old @recipes).get(other)
+  }
 
   if not is_stocked(recipe, @measures, @ingredients) { fail Refusal.missing }
   if @attempts.any((_, attempt) => attempt.recipe == id and not attempt.fits(recipe)) {
@@ -98,6 +116,10 @@ pub fn RecipeBox.put_recipe(edit self, id: RecipeId, recipe: Recipe) {
 
 pub fn RecipeBox.put_attempt(edit self, id: AttemptId, attempt: Attempt) {
   claim if succeeds { @attempts.get(id) == attempt } else { identical(self, old self) }
+  claim succeeds
+    == (@recipes.get(attempt.recipe) is some(cooked) and every trial in attempt.trials {
+      any line in cooked.lines { line.id == trial.line }
+    })
 
   // Entering or correcting an attempt leaves no mark anywhere else in the box.
   claim identical(self, RecipeBox { ..old self, attempts: @attempts })
@@ -111,6 +133,14 @@ pub fn RecipeBox.put_attempt(edit self, id: AttemptId, attempt: Attempt) {
 }
 
 pub fn RecipeBox.put_weighing(edit self, id: WeighingId, weighing: Weighing) {
+  claim if succeeds { @weighings.get(id) == weighing } else { identical(self, old self) }
+  claim succeeds
+    == (@measures.has(weighing.amount.measure) and @ingredients.has(weighing.amount.ingredient))
+  claim identical(self, RecipeBox { ..old self, weighings: @weighings })
+  claim every other: WeighingId {
+    other == id or @weighings.get(other) == (old @weighings).get(other)
+  }
+
   if not is_known(weighing.amount, @measures, @ingredients) { fail Refusal.missing }
   @weighings[id] = weighing
 }
@@ -126,6 +156,12 @@ pub fn RecipeBox.remove_attempt(edit self, id: AttemptId) {
 }
 
 pub fn RecipeBox.remove_weighing(edit self, id: WeighingId) {
+  claim not @weighings.has(id)
+  claim identical(self, RecipeBox { ..old self, weighings: @weighings })
+  claim every other: WeighingId {
+    other == id or @weighings.get(other) == (old @weighings).get(other)
+  }
+
   @weighings.retain((other, _) => other != id)
 }
 
@@ -148,6 +184,9 @@ pub fn RecipeBox.restore_weighing(edit self, id: WeighingId, weighing: Weighing)
 
 // The recipe's attempts go with it.
 pub fn RecipeBox.remove_recipe(edit self, id: RecipeId) {
+  claim not @recipes.has(id)
+  claim identical(self, RecipeBox { ..old self, recipes: @recipes, attempts: @attempts })
+  claim every other, recipe in old @recipes { other == id or @recipes.get(other) == recipe }
   claim every other, attempt in old @attempts {
     attempt.recipe == id or @attempts.get(other) == attempt
   }
@@ -157,11 +196,21 @@ pub fn RecipeBox.remove_recipe(edit self, id: RecipeId) {
 }
 
 pub fn RecipeBox.remove_measure(edit self, id: MeasureId) {
+  claim identical(self, RecipeBox { ..old self, measures: @measures })
+  claim every other: MeasureId {
+    other == id or @measures.get(other) == (old @measures).get(other)
+  }
+
   if @has_amount(amount => amount.measure == id) { fail Refusal.in_use }
   @measures.retain((other, _) => other != id)
 }
 
 pub fn RecipeBox.remove_ingredient(edit self, id: IngredientId) {
+  claim identical(self, RecipeBox { ..old self, ingredients: @ingredients })
+  claim every other: IngredientId {
+    other == id or @ingredients.get(other) == (old @ingredients).get(other)
+  }
+
   if @has_amount(amount => amount.ingredient == id) { fail Refusal.in_use }
   @ingredients.retain((other, _) => other != id)
 }
@@ -180,6 +229,22 @@ pub fn RecipeBox.times_weighed(self, line: LineId) -> Int {
 
 // A note that's set aside stays in the box, but no longer counts toward a range.
 pub fn RecipeBox.set_aside(edit self, source: Source, is_set_aside: Bool) {
+  claim if fails { identical(self, old self) }
+  claim if succeeds and source is :weighing(id) {
+    identical(self, RecipeBox { ..old self, weighings: @weighings })
+      and every other, was in old @weighings {
+        @weighings.get(other) == if other == id { Weighing { ..was, is_set_aside } } else { was }
+      }
+  }
+
+  claim if succeeds and source is :tasting(id, line, position) {
+    identical(self, RecipeBox { ..old self, attempts: @attempts })
+      and every other, was in old @attempts {
+        @attempts.get(other)
+          == if other == id { with_mark(was, line, position, is_set_aside) } else { was }
+      }
+  }
+
   match source {
     :weighing(id) => {
       weighing = @weighings.get(id) else fail Refusal.missing
@@ -190,9 +255,26 @@ pub fn RecipeBox.set_aside(edit self, source: Source, is_set_aside: Bool) {
       edit trial = attempt.trials.first_where(it => it.line == line) else fail Refusal.missing
       edit tasting = trial.tastings.get(position) else fail Refusal.missing
       tasting.is_set_aside = is_set_aside
+      spec marked = with_mark(@attempts[id], line, position, is_set_aside)
+      prove every i in 0..attempt.trials.size {
+        attempt.trials[i].tastings == marked.trials[i].tastings
+      }
+
+      prove attempt == marked
       @put_attempt(id, attempt)
     }
   }
+}
+
+// The attempt with one tasting marked as set aside or not, and all else as it was.
+spec fn with_mark(attempt: Attempt, line: LineId, position: Size, is_set_aside: Bool) -> Attempt {
+  at = attempt.trials.find_where(trial => trial.line == line) else return attempt
+  var marked = attempt
+  if position < marked.trials[at].tastings.size {
+    marked.trials[at].tastings[position].is_set_aside = is_set_aside
+  }
+
+  marked
 }
 
 pub fn RecipeBox.measure_named(self, typed: Str) -> MeasureId? {
