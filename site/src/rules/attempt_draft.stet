@@ -36,6 +36,27 @@ pub fn AttemptDraft.new(attempt: Attempt, recipe: Recipe) -> AttemptDraft {
 }
 
 pub fn AttemptDraft.finish(self) -> Attempt {
+  claim if succeeds {
+    result.recipe == @recipe
+      and @date == result.date
+      and result.batch == @batch
+      and result.remark == @remark
+  }
+
+  // Each row that has anything in it is saved, with its weight and all that was said about it.
+  claim if succeeds {
+    every row in @trials {
+      (row.grams.is_blank() and row.tastings.is_empty())
+        or any trial in result.trials { is_saved_as(row, trial) }
+    }
+  }
+
+  claim if succeeds {
+    every trial in result.trials {
+      any row in @trials { is_saved_as(row, trial) }
+    }
+  }
+
   date = @date else fail Problem { message: "Say which day you cooked it." }
   var trials = List<Trial>()
   for draft in @trials {
@@ -49,8 +70,22 @@ pub fn AttemptDraft.finish(self) -> Attempt {
   Attempt { recipe: @recipe, date, batch: @batch, trials, remark: @remark }
 }
 
+spec fn is_saved_as(row: TrialDraft, trial: Trial) -> Bool {
+  trial.line == row.line.id
+    and parse_grams(row.grams) == trial.grams
+    and trial.tastings == row.tastings
+}
+
 // A row that was left empty isn't part of the attempt.
 fn TrialDraft.finish(self) -> Trial? {
+  claim if succeeds {
+    if result is some(trial) {
+      is_saved_as(self, trial)
+    } else {
+      @grams.is_blank() and @tastings.is_empty()
+    }
+  }
+
   if @grams.is_blank() and @tastings.is_empty() { return none }
   grams = parse_grams(@grams)
     else fail Problem { message: "Enter a weight for “{@line.words}”, {grams_hint}." }

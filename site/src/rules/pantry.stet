@@ -71,6 +71,10 @@ pub fn ingredient_names(box: RecipeBox) -> List<Name> {
 }
 
 pub fn measure_for(edit box: RecipeBox, name: Str) -> MeasureId {
+  // A new name is kept just as it was typed, and no card that was in the box changes.
+  claim (old box).measures.has(result) or box.measures.get(result)?.name == name
+  claim every id, measure in (old box).measures { box.measures.get(id) == measure }
+
   if box.measure_named(name) is some(known) { return known }
 
   words = words_of(name)
@@ -83,6 +87,9 @@ pub fn measure_for(edit box: RecipeBox, name: Str) -> MeasureId {
 }
 
 pub fn ingredient_for(edit box: RecipeBox, name: Str) -> IngredientId {
+  claim (old box).ingredients.has(result) or box.ingredients.get(result)?.name == name
+  claim every id, ingredient in (old box).ingredients { box.ingredients.get(id) == ingredient }
+
   if box.ingredient_named(name) is some(known) { return known }
 
   var ingredient = Ingredient { name }
@@ -98,11 +105,25 @@ pub fn ingredient_for(edit box: RecipeBox, name: Str) -> IngredientId {
 
 // Without an id, it's a new one. Recipes find measures by name, so no two may share one.
 pub fn save_measure(edit box: RecipeBox, id: MeasureId?, measure: Measure) {
+  claim if succeeds {
+    any _, saved in box.measures { saved == measure }
+  }
+
+  claim every other, kept in (old box).measures { id == other or box.measures.get(other) == kept }
+
   check_name(measure.name, box.measure_named(measure.name) is some(holder) and id != holder)
   box.put_measure(id else MeasureId(box.new_id()), measure)
 }
 
 pub fn save_ingredient(edit box: RecipeBox, id: IngredientId?, ingredient: Ingredient) {
+  claim if succeeds {
+    any _, saved in box.ingredients { saved == ingredient }
+  }
+
+  claim every other, kept in (old box).ingredients {
+    id == other or box.ingredients.get(other) == kept
+  }
+
   check_name(
     ingredient.name,
     box.ingredient_named(ingredient.name) is some(holder) and id != holder,

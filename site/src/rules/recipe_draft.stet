@@ -115,27 +115,31 @@ pub fn RecipeDraft.save_in(self, edit box: RecipeBox, id: RecipeId?) -> RecipeId
   claim if succeeds {
     box.recipes.get(result) is some(saved)
       and saved.name == @name
+      and saved.english == @english
       and saved.method == @method
       and saved.lines.map(line => line.words)
-        == @lines.filter(line => line.is_used()).map(line => line.words)
+        == @lines.filter(line => not line.words.is_blank()).map(line => line.words)
   }
 
   if @name.is_blank() { fail Problem { message: "Enter what she called the dish." } }
   used = @lines.filter(line => line.is_used())
   var lines = List<Line>()
   for at, draft in used {
-    invariant lines.size == at and every i in 0..at { lines[i].words == used[i].words }
+    invariant lines.size == at and every i in 0..at {
+      lines[i].words == used[i].words and not used[i].words.is_blank()
+    }
 
     lines.push(draft.finish(edit box))
   }
 
+  proof filter_same(@lines, line => line.is_used(), line => not line.words.is_blank())
   saved_id = id else RecipeId(box.new_id())
   box.put_recipe(saved_id, Recipe { name: @name, english: @english, lines, method: @method })
   saved_id
 }
 
 fn LineDraft.finish(self, edit box: RecipeBox) -> Line {
-  claim if succeeds { result.words == @words }
+  claim if succeeds { result.words == @words and not @words.is_blank() }
 
   if @words.is_blank() {
     fail Problem { message: "A line has no words. Write hers, or remove it." }

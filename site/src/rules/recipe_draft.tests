@@ -1,4 +1,5 @@
-import ./fixtures { small_box }
+import ./cards { Ingredient, Measure }
+import ./fixtures { bowl, fish_sauce, half_of_sauce, small_box, stew, sugar }
 
 // There are few enough that a guess often agrees with a correction.
 table Phrase | words: Str                | portion: Str | measure: Str | ingredient: Str {
@@ -36,4 +37,22 @@ test "a part follows her words until it's corrected, and never afterward" (steps
       ingredient: ingredient else written.ingredient,
     }
   }
+}
+
+// The form finds a line's measure and ingredient again by name, so the names here are awkward ones.
+test "a recipe that's opened and saved again leaves the box as it was" (
+  share: portion.Portion,
+  name: Text,
+) {
+  var box = small_box()
+  box.put_measure(bowl, Measure { name: " Chén {name}" })
+  box.put_ingredient(fish_sauce, Ingredient { name: "du\u{31b}\u{300}a", english: "dứa" })
+  box.put_ingredient(sugar, Ingredient { name: "dứa", english: "dừa" })
+  var recipe = copy box.recipes[stew]
+  recipe.lines[0].amount = Amount { ..half_of_sauce, portion: share }
+  box.put_recipe(stew, recipe)
+
+  before = copy box
+  expect RecipeDraft.from(before, recipe).save_in(edit box, stew) == stew
+  expect box == before
 }

@@ -17,6 +17,19 @@ pub data WeighingDraft {
 }
 
 pub fn WeighingDraft.save_in(self, edit box: RecipeBox) {
+  claim if succeeds {
+    any id, saved in box.weighings {
+      not (old box).weighings.has(id)
+        and saved.amount.measure == @measure
+        and portion.parse(@portion) == saved.amount.portion
+        and parse_grams(@grams) == saved.grams
+        and saved.remark == @remark
+        and not saved.is_set_aside
+    }
+  }
+
+  claim every id, weighing in (old box).weighings { box.weighings.get(id) == weighing }
+
   share = portion.parse(@portion) else fail Problem { message: "Say how many, {portion.hint}." }
   if @ingredient.is_blank() { fail Problem { message: "Say what you filled it with." } }
   grams = parse_grams(@grams) else fail Problem { message: "Enter the weight, {grams_hint}." }
