@@ -5,22 +5,65 @@ import ./cards { Amount, Line, Recipe, RecipeId }
 
 // A recipe has to have every word of the query. Those that have them all in their name come first.
 pub fn matching_recipes(box: RecipeBox, query: Str) -> List<RecipeId> {
-  found = box.recipes.keys().filter(id => has_every_word(all_text(box, box.recipes[id]), query))
-  found.sorted_by(id => not has_every_word(title_text(box.recipes[id]), query))
+  claim every id, recipe in box.recipes {
+    result.has(id)
+      == every word in text_search.fold(query).word_list() { mentions(box, recipe, word) }
+  }
+
+  claim every id in result { box.recipes.has(id) }
+
+  words = plain_words(query)
+  found =
+    box.recipes.keys().filter(id => words.all(word => is_in_recipe(box, box.recipes[id], word)))
+  found.sorted_by(id => not words.all(word => is_in_title(box.recipes[id], word)))
+}
+
+// With its accents and capitals taken off, the text has a word that starts this way.
+pub spec fn says(text: Str, word: [u8]) -> Bool {
+  plain = text_search.fold(text).bytes
+  any at in 0..plain.size {
+    appears_at(plain, word, at) and (at == 0 or not ('a' <= plain[at - 1] <= 'z'))
+  }
+}
+
+pub spec fn mentions(box: RecipeBox, recipe: Recipe, word: [u8]) -> Bool {
+  says(recipe.name, word)
+    or says(recipe.english, word)
+    or says(recipe.method, word)
+    or any line in recipe.lines {
+      says(line.words, word) or (line.amount is some(amount) and names(box, amount, word))
+    }
+}
+
+spec fn names(box: RecipeBox, amount: Amount, word: [u8]) -> Bool {
+  (box.measures.get(amount.measure) is some(measure)
+      and (says(measure.name, word) or says(measure.english, word)))
+    or (box.ingredients.get(amount.ingredient) is some(ingredient)
+      and (says(ingredient.name, word) or says(ingredient.english, word)))
+}
+
+// Typing the accents or leaving them out finds the same recipes, in the same order.
+pub proof fn accents_make_no_difference(box: RecipeBox, typed: Str, retyped: Str) {
+  require text_search.fold(typed) == text_search.fold(retyped)
+  claim if matching_recipes(box, typed) returns first
+      and matching_recipes(box, retyped) returns second {
+    first == second
+  }
 }
 
 pub data Excerpt { words: Text, amount: Amount? = none, matches: Int }
 
 // Her lines and steps. Those with the most of the query come first, and then those with a measure.
 pub fn excerpts(box: RecipeBox, recipe: Recipe, query: Str) -> List<Excerpt> {
+  words = plain_words(query)
   lines = recipe.lines.map(line => Excerpt {
     words: line.words,
     amount: line.amount,
-    matches: words_found(line_text(box, line), query),
+    matches: words.count(word => is_in_line(box, line, word)),
   })
 
-  steps =
-    recipe.method.lines().map(step => Excerpt { words: step, matches: words_found(step, query) })
+  steps = recipe.method.lines()
+    .map(step => Excerpt { words: step, matches: words.count(word => is_in(step, word)) })
   written = (lines + steps).filter(it => not it.words.is_blank())
   written.sorted_by(it => (-it.matches, it.amount is none))
 }
@@ -29,7 +72,7 @@ pub data Piece { text: Text, is_match: Bool }
 
 // Cuts a text up for highlighting.
 pub fn pieces(text: Str, query: Str) -> List<Piece> {
-  spans = query.words().list().flat_map(word => spans_of(text, word))
+  spans = plain_words(query).flat_map(word => spans_of(text, word))
   var cut = List<Piece>(), done = 0
   for span in spans.sorted_by(it => it.start) {
     if span.end <= done { continue }
@@ -45,30 +88,47 @@ pub fn pieces(text: Str, query: Str) -> List<Piece> {
   cut
 }
 
-// Vietnamese words are short, so a match has to start one. Otherwise "ga" would find "sugar".
 fn spans_of(text: Str, word: Str) -> List<Span> {
   text_search.find_all(text, word).filter(span => not ends_in_letter(text[..span.start]))
 }
 
 fn ends_in_letter(text: Str) -> Bool { text_search.fold(text).bytes.last() is some('a'..='z') }
 
-fn words_found(text: Str, query: Str) -> Int {
-  query.words().list().count(word => not spans_of(text, word).is_empty())
+fn plain_words(query: Str) -> List<Text> {
+  text_search.fold(query).words().list().map(word => Text(word))
 }
 
-fn has_every_word(text: Str, query: Str) -> Bool {
-  query.words().list().all(word => text.lines().any(line => not spans_of(line, word).is_empty()))
+// Vietnamese words are short, so a match has to start one. Otherwise "ga" would find "sugar".
+fn is_in(text: Str, word: Str) -> Bool {
+  claim result == says(text, word.bytes)
+
+  plain = text_search.fold(text)
+  for at in 0..plain.size {
+    if at > 0 and plain[at - 1] is 'a'..='z' { continue }
+    if plain.bytes[at..].starts_with(word) { return true }
+  }
+
+  false
 }
 
-fn title_text(recipe: Recipe) -> Text { "{recipe.name} {recipe.english}" }
-
-fn all_text(box: RecipeBox, recipe: Recipe) -> Text {
-  lines = recipe.lines.map(line => line_text(box, line)).join("\n")
-  "{title_text(recipe)}\n{lines}\n{recipe.method}"
+fn is_in_title(recipe: Recipe, word: Str) -> Bool {
+  is_in(recipe.name, word) or is_in(recipe.english, word)
 }
 
-fn line_text(box: RecipeBox, line: Line) -> Text {
-  amount = line.amount else return line.words
+fn is_in_recipe(box: RecipeBox, recipe: Recipe, word: Str) -> Bool {
+  claim result == mentions(box, recipe, word.bytes)
+
+  is_in_title(recipe, word)
+    or recipe.lines.any(line => is_in_line(box, line, word))
+    or is_in(recipe.method, word)
+}
+
+fn is_in_line(box: RecipeBox, line: Line, word: Str) -> Bool {
+  if is_in(line.words, word) { return true }
+  amount = line.amount else return false
   (measure, ingredient) = (box.measures[amount.measure], box.ingredients[amount.ingredient])
-  "{line.words} {measure.name} {measure.english} {ingredient.name} {ingredient.english}"
+  is_in(measure.name, word)
+    or is_in(measure.english, word)
+    or is_in(ingredient.name, word)
+    or is_in(ingredient.english, word)
 }

@@ -1,4 +1,6 @@
 import unicode
+import ./cards { Ingredient, Measure }
+import ./fixtures { bowl, half_of_sauce, fish_sauce, sauce_line, small_box, stew }
 
 const letters: List<(Text, Text)> = [
   ("a", "àáảãạăằắẳẵặâầấẩẫậ"),
@@ -15,12 +17,71 @@ test "every Vietnamese letter is found by its plain one, in either case and howe
     for letter in accented.chars {
       for word in ["{letter}n", unicode.upper("{letter}n"), unicode.nfd("{letter}n")] {
         expect pieces(word, "{plain}n") == [Piece { text: word, is_match: true }]
+        expect is_found(word, "{plain}n") and is_found("{plain}n", word)
       }
     }
   }
 }
 
-expect has_every_word("“Cháo gà”", "GA chao") and not has_every_word("sugar", "ga")
+fn is_found(name: Str, query: Str) -> Bool {
+  var box = RecipeBox()
+  box.put_recipe(stew, Recipe { name }) catch _ { panic("it needs nothing") }
+  matching_recipes(box, query) == [stew]
+}
+
+expect is_found("“Cháo gà”", "GA chao") and not is_found("sugar", "ga")
+
+test "a stray accent or a no-break space in the query hides nothing" {
+  expect is_found("Cháo gà", each("chao \u{301}", "ga\u{a0}", "ga\u{a0}chao"))
+}
+
+test "a match inside a word doesn't hide one that overlaps it and starts the next" {
+  expect is_found("la-a-a", "a-a")
+}
+
+// Each is short enough to turn up at the start of another, or inside it.
+table Word | hers: Str           | plain: Str {
+  chicken  | "gà"                | "ga"
+  rice     | "gạo"               | "gao"
+  swan     | "Ngan"              | "ngan"
+  eat      | "ăn"                | "an"
+  sugar    | "ĐƯỜNG"             | "duong"
+  coconut  | "du\u{31b}\u{300}a" | "dua"
+}
+
+type Place =
+  | name
+  | english
+  | words
+  | method
+  | measure
+  | measure_english
+  | ingredient
+  | ingredient_english
+
+type Query = List<Word> where it.size <= 2
+
+test "a word is found and marked wherever it's written, with or without its accents" (
+  written: List<(Place, Word)>,
+  asked: Query,
+) {
+  var texts = List.filled(Place.all.size, Text())
+  for (place, word) in written { texts[Int(place)].add("({word.hers})\n") }
+  var box = small_box()
+  box.put_measure(bowl, Measure { name: texts[4], english: texts[5] })
+  box.put_ingredient(fish_sauce, Ingredient { name: texts[6], english: texts[7] })
+  lines = [Line { id: sauce_line, words: texts[2], amount: half_of_sauce }]
+  box.put_recipe(stew, Recipe { name: texts[0], english: texts[1], lines, method: texts[3] })
+
+  is_there = asked.all(word => written.any(it => it.1.plain.starts_with(word.plain)))
+  for query in [asked.map(word => word.plain).join(" "), asked.map(word => word.hers).join(" ")] {
+    expect matching_recipes(box, query).has(stew) == is_there
+    for (_, word) in written {
+      is_marked = pieces("({word.hers})", query).any(piece => piece.is_match)
+      expect is_marked == asked.any(it => word.plain.starts_with(it.plain))
+    }
+  }
+}
 
 test "highlighting never changes the text" (before: Text, query: Text) {
   text = "{before} nước mắm"
