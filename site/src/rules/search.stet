@@ -51,10 +51,44 @@ pub proof fn accents_make_no_difference(box: RecipeBox, typed: Str, retyped: Str
   }
 }
 
+// A dish is never missed by someone who types its name, with whatever accents and capitals.
+pub proof fn a_name_finds_its_recipe(box: RecipeBox, id: RecipeId, query: Str) {
+  require box.recipes.has(id) and text_search.fold(query) == text_search.fold(box.recipes[id].name)
+  claim if matching_recipes(box, query) returns found { found.has(id) }
+
+  words_start_after_spaces(text_search.fold(query).bytes, 0)
+}
+
+proof fn words_start_after_spaces(text: [u8], from: Int) {
+  require 0 <= from <= text.size and (from == 0 or from == text.size or text[from].is_space())
+  decreases text.size - from
+  claim every word in text[from..].word_list() {
+    any at in 0..text.size {
+      appears_at(text, word, at) and (at == 0 or text[at - 1].is_space())
+    }
+  }
+
+  rest = text[from..]
+  start = rest.word_start(0)
+  if start == rest.size { return }
+  end = rest.word_end(start + 1)
+  prove appears_at(text, rest[start..end], from + start)
+  prove from + start == 0 or text[from + start - 1].is_space()
+  prove rest[end..] == text[from + end..]
+  words_start_after_spaces(text, from + end)
+}
+
 pub data Excerpt { words: Text, amount: Amount? = none, matches: Int }
 
 // Her lines and steps. Those with the most of the query come first, and then those with a measure.
 pub fn excerpts(box: RecipeBox, recipe: Recipe, query: Str) -> List<Excerpt> {
+  // An excerpt is one of her lines or steps as she wrote it, and a line keeps its own amount.
+  claim every excerpt in result {
+    (any line in recipe.lines {
+      line.words == excerpt.words and line.amount == excerpt.amount
+    }) or (recipe.method.lines().has(excerpt.words) and excerpt.amount is none)
+  }
+
   words = plain_words(query)
   lines = recipe.lines.map(line => Excerpt {
     words: line.words,
@@ -72,9 +106,14 @@ pub data Piece { text: Text, is_match: Bool }
 
 // Cuts a text up for highlighting.
 pub fn pieces(text: Str, query: Str) -> List<Piece> {
+  // The pieces join up to just what she wrote.
+  claim joined(result) == text.bytes
+
   spans = plain_words(query).flat_map(word => spans_of(text, word))
   var cut = List<Piece>(), done = 0
   for span in spans.sorted_by(it => it.start) {
+    invariant 0 <= done <= text.size and joined(cut) == text.bytes[..done]
+
     if span.end <= done { continue }
     if span.start > done {
       cut.push(Piece { text: text[done..span.start], is_match: false })
@@ -87,6 +126,8 @@ pub fn pieces(text: Str, query: Str) -> List<Piece> {
   if done < text.size { cut.push(Piece { text: text[done..], is_match: false }) }
   cut
 }
+
+spec fn joined(cut: [Piece]) -> [u8] { cut.flat_map(piece => piece.text.bytes) }
 
 fn spans_of(text: Str, word: Str) -> List<Span> {
   text_search.find_all(text, word).filter(span => not ends_in_letter(text[..span.start]))
