@@ -203,6 +203,12 @@ pub fn Finding.is_disputed(self) -> Bool { @readings.size > 1 }
 pub data Side { key reading: Range, notes: List<Note> }
 
 pub fn Finding.sides(self) -> List<Side> {
+  // Each reading has its side, and a note is listed only on a side that it allows.
+  claim result.map(side => side.reading) == @readings
+  claim every side in result {
+    every note in side.notes { @notes.has(note) and note.allows.covers(side.reading) }
+  }
+
   // A note that conflicts with another is always listed, and the two are never on the same side.
   claim every note in @notes {
     every other in @notes {
@@ -248,6 +254,11 @@ pub table Progress | label: Str {
 
 // A range is close once its top is within a quarter of its bottom.
 pub fn Finding.progress(self) -> Progress {
+  claim (result == :unknown) == @notes.is_empty()
+  claim (result == :disputed) == @is_disputed()
+  claim (result == :close)
+    == (@readings.size == 1 and @readings[0].high * 4 <= @readings[0].low * 5)
+
   match @readings {
     [] => :unknown
     [only] if only.high - only.low <= only.low / 4 => :close

@@ -40,6 +40,12 @@ const size_per_centigram = size_per_unit * whole * 4
 
 // The size that the measure has if `percent` of this weight is just what the pot needs.
 pub fn Scale.size_of(self, grams: Grams, percent: u8 = 100) -> Int {
+  // Filled to that size, the measure puts that weight in the pot, to a millionth of a milliliter.
+  // Both sides are multiplied out: by 120ths, quarters, 100 ml and millionths.
+  spec in_pot = @portion * @batch.quarters * @density
+  spec wanted = grams.units * Int(percent) * 120 * 4 * 100 * 1_000_000 / (100 * 100)
+  claim result * in_pot <= wanted < (result + 1) * in_pot
+
   grams.units * Int(percent) * (size_per_centigram / 100) / @divisor()
 }
 
@@ -70,8 +76,14 @@ pub fn Scale.around(self, grams: Grams, leeway: Leeway) -> Range {
 // The sizes that a verdict on this weight allows.
 pub fn Scale.allowed_by(self, verdict: Verdict, grams: Grams) -> Range {
   claim result.has(@size_of(grams)) == (verdict == :right)
-  claim if verdict == :too_much { result.high < @size_of(grams) }
-  claim if verdict == :too_little { result.low > @size_of(grams) }
+  claim if verdict == :too_much { result.low == 0 and result.high == @size_of(grams) - 1 }
+  claim if verdict == :too_little {
+    result.low == @size_of(grams) + 1 and result.high == unbounded
+  }
+
+  claim if verdict == :right {
+    result.low == @size_of(grams, 90) and result.high == @size_of(grams, 110)
+  }
 
   match verdict {
     :too_little => Range { low: @size_of(grams) + 1, high: unbounded }

@@ -16,9 +16,13 @@ pub spec fn is_written_in(note: Note, box: RecipeBox) -> Bool {
 
 pub spec fn is_weighing(note: Note, box: RecipeBox, id: WeighingId, weighing: Weighing) -> Bool {
   measure = box.measures.get(weighing.amount.measure) else return false
+  is_by_hand = measure.shape is :handful | :pinch | :piece
   note.source == :weighing(id)
     and is_filed_as(note, box, weighing.amount, :full, weighing.grams)
-    and note.allows == scale_for(note, box).around(weighing.grams, measure.shape.leeway)
+    and note.allows.low
+      == scale_for(note, box).size_of(weighing.grams, if is_by_hand { 85 } else { 95 })
+    and note.allows.high
+      == scale_for(note, box).size_of(weighing.grams, if is_by_hand { 115 } else { 105 })
     and note.opinion is none
     and (note.date, note.remark, note.is_set_aside)
       == (weighing.date, weighing.remark, weighing.is_set_aside)
