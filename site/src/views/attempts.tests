@@ -29,3 +29,20 @@ test "Undo puts an attempt back in its place, and keeps another tab's change" {
   expect tab.texts(css(".attempt .when")) == ["Oct 4, 2026", "Sep 13, 2026"]
   expect ranges(tab) == ["134–148 g", "28–54 g", "670–740 g"]
 }
+
+test "a tasting whose line has lost its measure is kept, and counts again once it has one" {
+  tab = open_recipe("Nước mắm pha")
+  tab.click("Remove attempt 1")
+  tab.click("Edit")
+  tab.type("Measure, line 2", "")
+  tab.click("Save recipe")
+  tab.click("Undo")
+  expect tab.texts(css(".tasting")) == ["just right Dì Tư Đó, vậy đó!"]
+  expect ranges(tab)[0] == "134–148 g"
+  tab.click("Edit")
+  tab.type("How many, line 2", "½")
+  tab.type("Measure, line 2", "chén xanh")
+  tab.type("Ingredient, line 2", "đường")
+  tab.click("Save recipe")
+  expect ranges(tab)[0] == "137–148 g"
+}

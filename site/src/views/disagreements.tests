@@ -32,6 +32,38 @@ test "a conflict between two dishes is pointed out in a third that uses the same
   expect tab.texts(css("nav .count")) == ["2"]
 }
 
+test "every disagreement is shown with all of its sides, on just the screens that it bears on" {
+  ladle = "một vá nước mắm"
+  tab = open_recipe("Canh chua cá lóc")
+  for verdict in ["too little", "just right", "too much"] {
+    cook(tab, ladle, "120", "Cậu Út", verdict)
+  }
+
+  tamarind: List<Text> = ["36–44 g", "65–72 g"]
+  ladles: List<Text> = ["40–100 ml", "about 100 ml", "over 100 ml"]
+  expect tab.texts(css(".camp h3")) == tamarind + ladles
+  tab.click(css("nav a[href='/disagreements']"))
+  expect tab.texts(css(".camp h3")) == tamarind + ladles
+  tab.click("vá")
+  expect tab.texts(css(".camp .claim"))
+    == ["Cậu Út · 120 g too much", "Cậu Út · 120 g just right", "Cậu Út · 120 g too little"]
+  tab.visit("/measures")
+  tab.click("nắm")
+  expect tab.texts(css(".camp h3")) == tamarind
+  go_to_recipe(tab, "Chè đậu xanh")
+  expect tab.texts(css(".camp h3")) == ladles
+
+  // It has a handful too, but not of tamarind.
+  go_to_recipe(tab, "Bánh xèo")
+  expect tab.count(css(".camp")) == 0
+}
+
+test "a new attempt is offered a weight for each side" {
+  tab = open_recipe("Canh chua cá lóc")
+  tab.click("Note an attempt")
+  expect tab.texts(css(".trial-row:first-child .link")) == ["Use 40 g", "Use 65 g"]
+}
+
 test "a note that's set aside is kept, and can be counted again" {
   tab = open_recipe("Canh chua cá lóc")
   tab.click("Set aside: Dì Tư, 65 g")

@@ -1,5 +1,5 @@
 import test_tabs { BrowserTab, css, open_tab }
-import ./helpers { cook, open_recipe, ranges, suggestions }
+import ./helpers { add_tasting, cook, open_measure, open_recipe, ranges, suggestions, weigh }
 
 with test_tabs
 
@@ -27,6 +27,61 @@ test "a backup brings back a box that was emptied" {
   tab.click("Replace the box")
   tab.click("Thịt kho trứng")
   expect ranges(tab)[1] == "over 28 g"
+}
+
+test "an Undo for a weighing doesn't outlast its box" {
+  tab = open_measure("chén xanh")
+  tab.click("Remove: weighing, 235 g")
+  tab.click("Backup")
+  expect tab.is_visible("Undo")
+  tab.click("Empty the box")
+  tab.click("Replace the box")
+  expect not tab.is_visible("Undo")
+}
+
+// Each has capitals, and an accent that was typed apart from its letter.
+fn hers(what: Str) -> Text { "{what} Cu\u{309}a MẸ" }
+
+test "whatever is typed is shown as it was, after a reload and a backup" {
+  (line, measure, filling) = (hers("Line"), hers("Measure"), hers("Filling"))
+  tab = open_tab("/recipes/new")
+  tab.type("Her name for it", hers("Dish"))
+  tab.type("Her words, line 1", line)
+  tab.type("How many, line 1", "1")
+  tab.type("Measure, line 1", measure)
+  tab.type("Ingredient, line 1", hers("Herb"))
+  tab.type("How she told it", hers("Method"))
+  tab.click("Save recipe")
+  tab.click("Note an attempt")
+  tab.type("Grams for {line}", "10")
+  add_tasting(tab, line, hers("Aunt"), "just right")
+  tab.type("What they said", hers("Said"))
+  tab.type("How did it go?", hers("Remark"))
+  tab.click("Save attempt")
+  tab.click(measure)
+  weigh(tab, "1", filling, "20")
+
+  tab.reload()
+  tab.click("Backup")
+  tab.click("Download a backup")
+  other = open_tab("/", browser: "her sister's")
+  choose_backup(other, last_download(tab))
+  other.click("Replace the box")
+  other.click(hers("Dish"))
+  expect other.texts(css("h1, .line .hers, .method, .remark, .tasting")) == [
+    hers("Dish"),
+    line,
+    hers("Method"),
+    hers("Remark"),
+    "just right {hers("Aunt")} {hers("Said")}",
+  ]
+  other.click(measure)
+  expect other.texts(css("h1, .subject h2, .note q")) == [
+    measure,
+    "One {measure} {hers("Herb")} is 9–11 g",
+    hers("Said"),
+    "One {measure} {filling} is 19–21 g",
+  ]
 }
 
 // The page wrote this before it knew any size words, and so both lines are under "muỗng".

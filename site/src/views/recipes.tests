@@ -32,6 +32,14 @@ test "a search without accents shows what it found with them" {
   expect tab.texts(css("mark")) == ["đừng", "đậy", "nắp"]
 }
 
+test "marking a match leaves her words whole, in the name and in the lines" {
+  tab = open_tab("/")
+  tab.type("Search the recipes", each("thit TRUNG eggs mam", "thịt trứng eggs ma\u{306}\u{301}m"))
+  expect tab.texts(css(".tile hgroup > *")) == ["Thịt kho trứng", "Braised pork and eggs"]
+  expect tab.texts(css(".tile hgroup mark")) == ["Thịt", "trứng", "eggs"]
+  expect tab.texts(css(".tile .hers"))[0] == "Ướp thịt với nước mắm, để đó đi chợ về là vừa."
+}
+
 test "a search finds ingredients in English, and puts a matching name first" {
   tab = open_tab("/")
   tab.type("Search the recipes", "fish")
