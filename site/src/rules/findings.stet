@@ -111,11 +111,9 @@ pub fn Finding.new(subject: Subject, all: [Note]) -> Finding {
     any second in all { disagree(first, second) }
   }
 
-  weigh_up(
-    subject,
-    all.filter(note => not note.is_set_aside),
-    all.filter(note => note.is_set_aside),
-  )
+  counted = all.filter(note => not note.is_set_aside)
+  prove every note in counted { all.has(note) and not note.is_set_aside }
+  weigh_up(subject, counted, all.filter(note => note.is_set_aside))
 }
 
 pub spec fn is_kept_as(note: Note, kept: Note) -> Bool {
@@ -230,10 +228,6 @@ pub fn Finding.sides(self) -> List<Side> {
   // Every note allows some reading, and so it's listed on that reading's side.
   prove every i in 0..@notes.size {
     any reading in @readings { @notes.map(note => note.allows)[i].covers(reading) }
-  }
-
-  prove every note in disputed {
-    any i in 0..sides.size { note.allows.covers(@readings[i]) }
   }
 
   sides

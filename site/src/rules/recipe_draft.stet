@@ -132,7 +132,6 @@ pub fn RecipeDraft.save_in(self, edit box: RecipeBox, id: RecipeId?) -> RecipeId
     lines.push(draft.finish(edit box))
   }
 
-  proof filter_same(@lines, line => line.is_used(), line => not line.words.is_blank())
   saved_id = id else RecipeId(box.new_id())
   box.put_recipe(saved_id, Recipe { name: @name, english: @english, lines, method: @method })
   saved_id

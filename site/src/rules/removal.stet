@@ -68,9 +68,6 @@ proof fn same_notes_give_same_ranges(subject: Subject, ours: [Note], theirs: [No
   if Finding(subject, ours) returns first and Finding(subject, theirs) returns second {
     counted = ours.filter(note => not note.is_set_aside)
     also_counted = theirs.filter(note => not note.is_set_aside)
-    prove every note: Note { counted.has(note) == also_counted.has(note) }
-    prove first.notes == counted.map(note => without_compromise(note, counted))
-    prove second.notes == also_counted.map(note => without_compromise(note, also_counted))
     same_ranges_are_allowed(counted, also_counted, first.notes, second.notes)
     same_ranges_are_allowed(also_counted, counted, second.notes, first.notes)
     only_the_notes_matter(
@@ -94,9 +91,7 @@ proof fn same_ranges_are_allowed(
   }
 
   prove every i in 0..ours.size { their_kept.map(note => note.allows).has(our_kept[i].allows) } by {
-    j = theirs.find(ours[i]) else never
     same_leeway_is_lost(ours[i], ours, theirs)
-    prove their_kept.map(note => note.allows)[j] == our_kept[i].allows
   }
 }
 

@@ -73,8 +73,6 @@ proof fn words_start_after_spaces(text: [u8], from: Int) {
   if start == rest.size { return }
   end = rest.word_end(start + 1)
   prove appears_at(text, rest[start..end], from + start)
-  prove from + start == 0 or text[from + start - 1].is_space()
-  prove rest[end..] == text[from + end..]
   words_start_after_spaces(text, from + end)
 }
 

@@ -50,27 +50,15 @@ fn weight_near(aim: Int, range: Range, scale: Scale) -> Grams? {
     if range.has(scale.size_of(grams)) { return grams }
   }
 
+  // The last step is no rounding at all, so any weight that's in the range is lighter than `exact`.
   prove not range.has(scale.size_of(exact))
   prove every grams: Grams {
     if range.has(scale.size_of(grams)) { grams < exact and scale.size_of(exact) > range.high }
-  } by {
-    heavier_is_larger(scale, exact, grams)
-    heavier_is_larger(scale, grams, exact)
   }
 
   // The aim may be at the very top of the range, and then the weight that reaches it is over.
   lighter = try Grams.of(exact - 0.01)
-  prove every grams: Grams {
-    if range.has(scale.size_of(grams)) { range.has(scale.size_of(lighter)) }
-  } by {
-    heavier_is_larger(scale, grams, lighter)
-  }
-
   if range.has(scale.size_of(lighter)) { lighter } else { none }
-}
-
-proof fn heavier_is_larger(scale: Scale, lighter: Grams, heavier: Grams) {
-  claim if lighter <= heavier { scale.size_of(lighter) <= scale.size_of(heavier) }
 }
 
 // The middle halves what's left, whichever way the tasting goes. With one end open, it steps a
