@@ -196,6 +196,8 @@ pub fn RecipeBox.remove_recipe(edit self, id: RecipeId) {
 }
 
 pub fn RecipeBox.remove_measure(edit self, id: MeasureId) {
+  claim fails == (old self).has_amount(amount => amount.measure == id)
+  claim if succeeds { not @measures.has(id) } else { identical(self, old self) }
   claim identical(self, RecipeBox { ..old self, measures: @measures })
   claim every other: MeasureId {
     other == id or @measures.get(other) == (old @measures).get(other)
@@ -206,6 +208,8 @@ pub fn RecipeBox.remove_measure(edit self, id: MeasureId) {
 }
 
 pub fn RecipeBox.remove_ingredient(edit self, id: IngredientId) {
+  claim fails == (old self).has_amount(amount => amount.ingredient == id)
+  claim if succeeds { not @ingredients.has(id) } else { identical(self, old self) }
   claim identical(self, RecipeBox { ..old self, ingredients: @ingredients })
   claim every other: IngredientId {
     other == id or @ingredients.get(other) == (old @ingredients).get(other)

@@ -87,6 +87,10 @@ pub fn excerpts(box: RecipeBox, recipe: Recipe, query: Str) -> List<Excerpt> {
     }) or (recipe.method.lines().has(excerpt.words) and excerpt.amount is none)
   }
 
+  claim every line in recipe.lines {
+    line.words.is_blank() or any excerpt in result { excerpt.words == line.words }
+  }
+
   words = plain_words(query)
   lines = recipe.lines.map(line => Excerpt {
     words: line.words,
