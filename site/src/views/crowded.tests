@@ -1,0 +1,29 @@
+// A box that's been used for years has many notes on each measure, and they disagree in many ways.
+import json
+import test_tabs { BrowserTab, css, open_tab }
+import ../rules/cards { AttemptId, Tasting }
+import ../rules/fixtures { sauce_line, small_box, tasted }
+import ../rules/scale { Weight }
+
+with test_tabs
+
+// Each pot has 2 g more than the last, and one person finds it too little and another too much.
+fn open_after(quarrels: Int, address: Str) -> BrowserTab {
+  var box = small_box()
+  for i in 0..quarrels {
+    var attempt = tasted(sauce_line, Weight.units(10_000 + 200 * i), :too_little)
+    attempt.trials[0].tastings.push(Tasting { taster: "Dì Tư", verdict: :too_much })
+    box.put_attempt(AttemptId(box.new_id()), attempt)
+  }
+
+  tab = open_tab("/backup")
+  tab.store(:unsent, "recipe-box", json.encode(box))
+  tab.visit(address)
+  tab
+}
+
+test "a long disagreement shows every side and every note, without repeating them all" {
+  tab = open_after(12, "/disagreements")
+  expect tab.count(css(".camp")) == 13
+  expect tab.count(css(".slip")) == 24 and Set.of(tab.texts(css(".slip .claim"))).size == 24
+}
