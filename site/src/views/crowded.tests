@@ -27,3 +27,18 @@ test "a long disagreement shows every side and every note, without repeating the
   expect tab.count(css(".camp")) == 13
   expect tab.count(css(".slip")) == 24 and Set.of(tab.texts(css(".slip .claim"))).size == 24
 }
+
+test "twice as many notes never draw more than twice as much" {
+  address = each(
+    "/",
+    "/recipes/5",
+    "/recipes/5/cook",
+    "/recipes/5/edit",
+    "/measures",
+    "/measures/1",
+    "/ingredients",
+    "/disagreements",
+  )
+  few = open_after(10, address).count(css("main *"))
+  expect open_after(20, address).count(css("main *")) <= 2 * few
+}
