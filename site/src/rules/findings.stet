@@ -200,6 +200,14 @@ pub fn Finding.is_disputed(self) -> Bool { @readings.size > 1 }
 // One side of a disagreement, with the notes that speak for it.
 pub data Side { key reading: Range, notes: List<Note> }
 
+// The notes that set a side's ends. Sides don't overlap, so a note sets the ends of two at most.
+pub fn Side.deciding(self) -> List<Note> {
+  @notes.filter(
+    note => (@reading.has_floor() and note.allows.low == @reading.low)
+      or (@reading.has_ceiling() and note.allows.high == @reading.high)
+  )
+}
+
 pub fn Finding.sides(self) -> List<Side> {
   // Each reading has its side, and a note is listed only on a side that it allows.
   claim result.map(side => side.reading) == @readings

@@ -132,3 +132,15 @@ test "after any history, removing an attempt is the same as never entering it" (
   box.remove_attempt(AttemptId(-unwanted))
   expect findings_in(box).values() == findings_in(played(steps, unwanted)).values()
 }
+
+test "the notes that decide two sides are enough to show that they disagree" (steps: List<Step>) {
+  for _, finding in findings_in(played(steps, none)) {
+    sides = finding.sides()
+    for i, side in sides {
+      for other in sides[..i] {
+        expect side.deciding()
+          .any(note => other.deciding().any(it => it.allows.conflicts_with(note.allows)))
+      }
+    }
+  }
+}

@@ -28,6 +28,20 @@ test "a long disagreement shows every side and every note, without repeating the
   expect tab.count(css(".slip")) == 24 and Set.of(tab.texts(css(".slip .claim"))).size == 24
 }
 
+test "a long side opens to show all of its notes" {
+  tab = open_after(12, "/disagreements")
+  expect tab.texts(css(".camp:nth-child(2) .claim"))
+    == ["Ba · 100 g too little", "Dì Tư · 102 g too much"]
+  tab.click(css(".camp:nth-child(2) button", text: "Show all 12 notes"))
+  expect tab.count(css(".camp:nth-child(2) .slip")) == 12 and tab.count(css(".slip")) == 34
+  tab.click("Show fewer")
+  expect tab.count(css(".slip")) == 24
+}
+
+test "a chart with many sides still shades each one" {
+  expect open_after(12, "/measures/1").count(css(".strip")) == 13
+}
+
 test "twice as many notes never draw more than twice as much" {
   address = each(
     "/",

@@ -12,6 +12,7 @@
 .sides { display: grid; grid-auto-flow: column; grid-auto-columns: minmax(9.5rem, 1fr); gap: clamp(0.5rem, 2vw, 1.5rem); overflow-x: auto }
 .camp h3 { font-family: var(--font-heading); font-size: 1.6rem; margin: 0 }
 .camp ul { display: grid; gap: 0.5rem; margin-top: 0.5rem }
+.camp > button { margin-top: 0.5rem }
 
 .slip { display: flex; align-items: start; justify-content: space-between; gap: 0.4rem; margin: 0; padding: 0.75rem; box-shadow: none }
 .set-aside { grid-template-columns: repeat(auto-fill, minmax(min(26rem, 100%), 1fr)) }

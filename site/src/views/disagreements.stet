@@ -1,10 +1,12 @@
 // Notes that can't all be true, side by side.
 import ../kitchen
-import ../rules/findings { Finding }
+import ../rules/findings { Finding, Side }
 import ../rules/labels { size_text, subject_in_english, subject_name }
-import ../rules/notes { Note }
+import ../rules/notes { Note, Subject }
 import ./layout { Layout }
 import ./note { NoteText, SetAsideButton }
+
+const short_side = 5
 
 view Disagreements() at "/disagreements" in Layout {
   <title>"Disagreements"</title>
@@ -45,18 +47,32 @@ pub view Disagreement(finding: Finding) {
     </p>
     <div class="sides">
       for i, side in finding.sides() {
-        <div class="camp">
-          <span class="eyebrow">
-            if i == 0 { "Either a full one is" } else { "Or it is" }
-          </span>
-          <h3>{size_text(@subject, [side.reading])}</h3>
-          <ul class="bare">
-            for note in side.notes { <NoteSlip note={note}/> }
-          </ul>
-        </div>
+        <Camp subject={@subject} side={side} is_first={i == 0}/>
       }
     </div>
   </article>
+}
+
+// A note may allow many sides, so a long side shows only the notes that decide it until it's
+// opened.
+view Camp(subject: Subject, side: Side, is_first: Bool) {
+  var is_open = false
+  live at_first = if side.notes.size <= short_side { side.notes } else { side.deciding() }
+
+  <div class="camp">
+    <span class="eyebrow">
+      if is_first { "Either a full one is" } else { "Or it is" }
+    </span>
+    <h3>{size_text(subject, [side.reading])}</h3>
+    <ul class="bare">
+      for note in (if @is_open { side.notes } else { @at_first }) { <NoteSlip note={note}/> }
+    </ul>
+    if @at_first.size < side.notes.size {
+      <button class="link" aria-expanded={@is_open} on.click={@is_open = not @is_open}>
+        if @is_open { "Show fewer" } else { "Show all {side.notes.size} notes" }
+      </button>
+    }
+  </div>
 }
 
 view NoteSlip(note: Note) {

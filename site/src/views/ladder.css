@@ -4,7 +4,7 @@
 .ruler, .track { position: relative; min-height: 1.6rem }
 .ruler small { position: absolute; bottom: 0.2rem; translate: -50%; color: var(--muted-foreground) }
 .track { border-inline: 1px solid var(--ruling) }
-.track .strip { inset-block: -1px 0; border-radius: 0; opacity: 0.2 }
+.rung .strip { inset-block: -1px 0; border-radius: 0; opacity: 0.2 }
 .allowed { top: calc(50% - 0.3rem); height: 0.6rem }
 .set-aside .allowed { opacity: 0.25 }
 .set-aside :global(.claim) { text-decoration: line-through }

@@ -11,6 +11,9 @@ import ../rules/wording { rounded_text }
 import ./gauge { Band, tone_of }
 import ./note { NoteText, SetAsideButton, short_name }
 
+// With more readings than this, they're drawn once on the ruler, and not again on each rung.
+const max_strips = 5
+
 pub view Ladder(finding: Finding) {
   live notes = finding.notes + finding.set_aside
   live axis = Axis.fitting(if finding.notes.is_empty() { finding.set_aside } else { finding.notes })
@@ -21,6 +24,7 @@ pub view Ladder(finding: Finding) {
         "Each bar is what one note allows, in {unit_of(finding.subject)}. The shaded strip is what's left."
       </small>
       <div class="ruler">
+        if finding.readings.size > max_strips { <Strips finding={finding} axis={@axis}/> }
         for i in 0..=@axis.steps {
           size = i * @axis.step
           <small style.left="{@axis.percent(size)}%">{rounded_text(Scale {}.grams_of(size))}</small>
@@ -31,13 +35,17 @@ pub view Ladder(finding: Finding) {
   </div>
 }
 
+view Strips(finding: Finding, axis: Axis) {
+  for reading in finding.readings key reading.low {
+    <Band class="strip" axis={axis} range={reading} data-tone={finding.progress()}/>
+  }
+}
+
 view Rung(note: Note, finding: Finding, axis: Axis) {
   <div class="rung" class.set-aside={note.is_set_aside}>
     <NoteText note={note}/>
     <div class="track" role="img" aria-label="Allows {size_text(note.subject, [note.allows])}">
-      for reading in finding.readings key reading.low {
-        <Band class="strip" axis={axis} range={reading} data-tone={finding.progress()}/>
-      }
+      if finding.readings.size <= max_strips { <Strips finding={finding} axis={axis}/> }
       <Band class="allowed" axis={axis} range={note.allows} data-tone={tone_of(note)}/>
     </div>
     <div class="actions">
