@@ -56,3 +56,14 @@ test "twice as many notes never draw more than twice as much" {
   few = open_after(10, address).count(css("main *"))
   expect open_after(20, address).count(css("main *")) <= 2 * few
 }
+
+test "each note stays inside its own side, however many sides there are" {
+  set_time_limit(2m)
+  tab = open_after(8, "/disagreements")
+  for width in [340, 800, 1280] {
+    tab.resize(width, 800)
+    for side in 1..=9 {
+      expect not tab.overflows_horizontally(css(".camp:nth-child({side})"))
+    }
+  }
+}
