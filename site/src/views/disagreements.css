@@ -14,9 +14,10 @@
 .camp ul { display: grid; gap: 0.5rem; margin-top: 0.5rem }
 .camp > button { margin-top: 0.5rem }
 
-.slip { display: flex; align-items: start; justify-content: space-between; gap: 0.4rem; margin: 0; padding: 0.75rem; box-shadow: none }
+.slip { display: flex; flex-wrap: wrap; align-items: start; justify-content: space-between; gap: 0.4rem; margin: 0; padding: 0.75rem; box-shadow: none }
+.slip > :global(.note) { flex: 1 1 9rem }
 .set-aside { grid-template-columns: repeat(auto-fill, minmax(min(26rem, 100%), 1fr)) }
 
 @media (width < 48rem) {
-  .slip { flex-direction: column; padding: 0.55rem }
+  .slip { padding: 0.55rem }
 }
