@@ -63,6 +63,12 @@ test "the brown in brown sugar isn't the cup's" {
   expect guessed(each("2 cup brown sugar", "2 cups brown sugar")) == "2 | cup | đường"
 }
 
+test "a white bowl and a black bowl are two measures, as a red one and a blue one are" {
+  expect guessed("một chén trắng đường", RecipeBox()) == "1 | chén trắng | đường"
+  expect guessed("một chén đen rau om", RecipeBox()) == "1 | chén đen | rau om"
+  expect guessed("half the white bowl of sugar", example_box()) == "½ | white bowl | đường"
+}
+
 test "năm is five and nấm is a mushroom, and neither is a handful" {
   expect guessed("năm tai nấm") == " |  | "
 }
