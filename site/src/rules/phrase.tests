@@ -176,6 +176,10 @@ test "whatever was saved before, a measure keeps its size words and shares with 
   }
 }
 
+test "a new measure is named just as she said it, with any color that the page knows" (said: Said) {
+  expect guessed("2 {said.name()} đường", RecipeBox()) == "2 | {said.name()} | đường"
+}
+
 test "a word that only looks like a plural measure isn't taken for one" {
   expect guessed("a cup of chicken pieces", box_with("piece")) == "1 | cup | chicken pieces"
   expect guessed(each("whatever lies around", "fork tines")) == " |  | "
