@@ -4,7 +4,7 @@ import unicode
 import ./box { RecipeBox }
 import ./names { Name, singulars_of, typed_words, words_of }
 import ./pantry {
-  color_named, ingredient_names, is_english_color, is_vietnamese_color, measure_names, shape_named,
+  ingredient_names, is_english_color, is_vietnamese_color, measure_names, shape_named,
 }
 import ./portion
 
@@ -124,10 +124,8 @@ fn Mention.widened(self, words: [Text], start: Size, end: Size) -> Mention {
 
 // A color comes first in English, and last in Vietnamese.
 fn with_color(shape: Mention, words: [Text]) -> Mention {
-  has_before = shape.start > 0 and color_named(words[shape.start - 1]) is not none
-  has_after = words.get(shape.end) is some(next)
-    and color_named(next) is not none
-    and is_vietnamese_color(next)
+  has_before = shape.start > 0 and is_english_color(words[shape.start - 1])
+  has_after = words.get(shape.end) is some(next) and is_vietnamese_color(next)
   shape.widened(
     words,
     if has_before { shape.start - 1 } else { shape.start },
