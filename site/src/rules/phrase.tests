@@ -112,6 +112,11 @@ test "a sized measure isn't passed over for a name that comes later" {
   expect guessed("một muỗng canh tép khô", box_with("tép")) == "1 | muỗng canh | tép khô"
 }
 
+test "a bowl of radish isn't guessed in the bulbs that another line counted onions in" {
+  expect guessed("một chén củ cải", box_with("củ")) == "1 | chén | củ cải"
+  expect guessed("một muỗng đường cho vào chén xanh") == "1 | muỗng | đường"
+}
+
 test "a color with no size word doesn't make a new measure of one that's in the box" {
   expect guessed("một chén đỏ đường", box_with("chén")) == "1 | chén | đường"
 }
