@@ -185,6 +185,15 @@ test "a new measure is named just as she said it, with any color that the page k
   expect guessed("2 {said.name()} đường", RecipeBox()) == "2 | {said.name()} | đường"
 }
 
+test "no measure that's named later in a line takes the place of the one that's counted" (
+  said: Said,
+  later: Said,
+) {
+  box = box_with(later.name())
+  alone = guess(box, "2 {said.name()} đường").parts
+  expect guess(box, "2 {said.name()} đường vô {later.name()}").parts == alone
+}
+
 test "a word that only looks like a plural measure isn't taken for one" {
   expect guessed("a cup of chicken pieces", box_with("piece")) == "1 | cup | chicken pieces"
   expect guessed(each("whatever lies around", "fork tines")) == " |  | "
