@@ -65,8 +65,20 @@ fn find_measure(words: [Text], names: [Name]) -> Mention? {
 
   // A plural is the measure in "two tin ladles", but further on it's what's being measured, as in
   // "a cup of chicken pieces".
-  known = exact + plural.filter(mention => mention.start <= shape.end)
+  known = (exact + plural.filter(mention => mention.start <= shape.end)).filter(
+    mention => not is_outranked(mention, shape, words)
+  )
   earliest(known + sized([shape] + known, words)) else with_color(shape, words)
+}
+
+// What she counted is the measure, as in "một chén củ cải", unless it's what the measure is made
+// of.
+fn is_outranked(mention: Mention, shape: Mention, words: [Text]) -> Bool {
+  before = words[..with_color(shape, words).start]
+  is_counted =
+    not before.is_empty() and not guess_portion(without_fillers(before), false).is_empty()
+  is_material = shape.name is "tin" | "glass" and mention.start == shape.end
+  is_counted and mention.start >= shape.end and not is_material
 }
 
 // Of the names that start together it takes the longest, so that "nước mắm" isn't taken for "nước".
