@@ -82,6 +82,12 @@ test "a size word is part of a new measure's name" {
   expect guessed("Muỗng ( Canh ) rưỡi đường", RecipeBox()) == "1½ | muỗng canh | đường"
 }
 
+test "a pasted line is read the same, whichever of its spaces are no-break ones" {
+  space = each("\u{a0}", "\u{202f}")
+  expect guessed("một muỗng canh{space}đường") == "1 | muỗng canh | đường"
+  expect guessed("nửa chén xanh nước mắm".replace(" ", space)) == "½ | chén xanh | nước mắm"
+}
+
 test "a size word makes a new measure, even where the box has the shorter name" {
   expect guessed("nửa muỗng cà phê bột ngọt", box_with("muỗng")) == "½ | muỗng cà phê | bột ngọt"
   expect guessed("một muỗng đường", box_with("muỗng")) == "1 | muỗng | đường"
