@@ -9,7 +9,7 @@ pub fn is_same_name(first: Str, second: Str) -> Bool {
 
 // The words of a phrase, without the punctuation round them.
 pub fn typed_words(phrase: Str) -> List<Text> {
-  unicode.trim(phrase).words().list().map(without_punctuation).filter(word => not word.is_empty())
+  unicode.words(phrase).map(without_punctuation).filter(word => not word.is_empty())
 }
 
 // The point in ".5" is part of the number.
