@@ -33,6 +33,10 @@ test "a portion may start with its decimal point" {
   expect guessed(each(".5 cup sugar", "(.5 cup) sugar")) == "½ | cup | đường"
 }
 
+test "the and that starts a last line isn't another cup" {
+  expect guessed("and ½ cup sugar") == "½ | cup | đường"
+}
+
 test "figures in a phrase mean what they would in the How many field" {
   for wholes in ["", "0", "1", "12"] {
     for part in ["", ".5", ".25", ".125", ",5", "½", " ¾", " 1/3"] {
