@@ -54,6 +54,16 @@ test "figures in a phrase mean what they would in the How many field" {
   }
 }
 
+test "a word that leads into a line never turns its portion into another" {
+  for lead in ["and", "And then", "plus", "about", "và", "rồi", "thêm"] {
+    for share in ["½", "1/2", "2", "1 1/2", "a", "half a", "one and a quarter", "nửa", "hai"] {
+      found = guess(small_box(), "{lead} {share} blue bowl đường").parts.portion
+      expect found.is_empty()
+        or found == guess(small_box(), "{share} blue bowl đường").parts.portion
+    }
+  }
+}
+
 test "a vague portion is left for the person to fill in" {
   expect guessed("lưng chén xanh đường") == " | chén xanh | đường"
 }
