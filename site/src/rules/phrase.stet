@@ -186,8 +186,10 @@ fn end_of_name(measure: Mention, words: [Text]) -> Size {
 
 // A vague word such as "lưng" or "few" leaves the portion empty, for the person to decide.
 fn guess_portion(words: [Text], has_extra_half: Bool) -> Text {
+  // An "and" that comes first only joins this line to the one before.
+  said = if words.first() == "and" { words[1..] } else { words }
   var typed =
-    words.map(word => Text(numeral(word) else word)).join(" ").replace(" /", "/").replace("/ ", "/")
+    said.map(word => Text(numeral(word) else word)).join(" ").replace(" /", "/").replace("/ ", "/")
   if typed.is_empty() or typed.starts_with("/") { typed = "1{typed}" }
   if has_extra_half { typed += " ½" }
   portion.text(portion.parse(typed) else return "")
