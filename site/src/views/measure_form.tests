@@ -26,3 +26,12 @@ test "a measure needs a name, and can be removed while nothing uses it" {
   tab.click("Remove")
   expect tab.count(css(".tile")) == 7
 }
+
+test "going back asks before it loses a story that's being typed" {
+  tab = open_measure("vá")
+  tab.click("Edit")
+  tab.type("Its story", "Bà Ngoại carved it.")
+  tab.set_allowed(:dialogs, false)
+  tab.back()
+  expect tab.address() == "/measures/5" and tab.value("Its story") == "Bà Ngoại carved it."
+}
