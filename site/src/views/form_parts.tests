@@ -1,0 +1,32 @@
+// What every form has to do, so that nothing that's typed into one is lost by accident.
+import test_tabs { BrowserTab, open_tab }
+
+with test_tabs
+
+// `way` has what's pressed to reach the form, in the example box.
+table Form       | way: Str                              | field: Str          | saves: Str {
+  new_recipe     | "Recipes/Write down a recipe"         | "Her name for it"   | "recipe"
+  recipe         | "Recipes/Cháo gà/Edit"                | "In English"        | "recipe"
+  new_attempt    | "Recipes/Cháo gà/Note an attempt"     | "How did it go?"    | "attempt"
+  attempt        | "Recipes/Nước mắm pha/Edit attempt 1" | "How did it go?"    | "attempt"
+  new_measure    | "Measures/Add a measure"              | "Her name for it"   | "measure"
+  measure        | "Measures/chén xanh/Edit"             | "Its story"         | "measure"
+  weighing       | "Measures/chén xanh/Weigh it"         | "How it was filled" | "weighing"
+  new_ingredient | "Ingredients/Add an ingredient"       | "Her name for it"   | "ingredient"
+  ingredient     | "Ingredients/Edit đường"              | "In English"        | "ingredient"
+}
+
+fn Form.open(self) -> BrowserTab {
+  tab = open_tab("/backup")
+  for label in @way.split('/') { tab.click(label) }
+  tab
+}
+
+test "every form asks before Back leaves it, but only once something has been typed" {
+  (form, is_typed_in) = (each(Form.all), each(true, false))
+  tab = form.open()
+  if is_typed_in { tab.type(form.field, "Của mẹ") }
+  tab.set_allowed(:dialogs, false)
+  tab.back()
+  expect tab.is_visible("Save {form.saves}") == is_typed_in
+}
