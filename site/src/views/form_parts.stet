@@ -1,5 +1,6 @@
 // Parts that several forms share.
 import icons { Icon }
+import router
 import text_search
 import widgets/combobox
 import widgets/dialog
@@ -62,11 +63,18 @@ pub view BatchPicker(edit batch: Batch) {
 pub view FormDialog(
   title: Str,
   save_label: Str,
+  has_typing: Bool,
   problem: Text?,
   on.save,
   on.close,
   children: view(),
 ) {
+  task guard_typing {
+    run while has_typing
+
+    await router.ask_before_leaving("Leave without saving?")
+  }
+
   <dialog.AlertDialog aria-label={title} on.close={on.close()}>
     <form on.submit={on.save()}>
       <h2>{title}</h2>

@@ -117,6 +117,7 @@ view IngredientDialog(id: IngredientId?, start: Ingredient, on.close) {
   <FormDialog
     title={if id is none { "A new ingredient" } else { "Edit the ingredient" }}
     save_label="Save ingredient"
+    has_typing={@draft != @untouched}
     problem={@problem}
     on.save={save()}
     on.close={on.close()}

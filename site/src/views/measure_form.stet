@@ -26,6 +26,7 @@ pub view MeasureDialog(id: MeasureId?, start: Measure, on.close) {
   <FormDialog
     title={if id is none { "A new measure" } else { "Edit the measure" }}
     save_label="Save measure"
+    has_typing={@draft != @untouched}
     problem={@problem}
     on.save={save()}
     on.close={on.close()}

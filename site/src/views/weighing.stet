@@ -5,7 +5,8 @@ import ../rules/weighing_draft { WeighingDraft }
 import ./form_parts { FormDialog, GramsField, IngredientField }
 
 pub view WeighingDialog(id: MeasureId, measure: Measure, on.close) {
-  var draft = WeighingDraft { measure: id, date: kitchen.today() }
+  var untouched = WeighingDraft { measure: id, date: kitchen.today() }
+  var draft = @untouched
   var problem: Text? = none
 
   fn save() {
@@ -20,6 +21,7 @@ pub view WeighingDialog(id: MeasureId, measure: Measure, on.close) {
   <FormDialog
     title="Weigh {measure.name}"
     save_label="Save weighing"
+    has_typing={@draft != @untouched}
     problem={@problem}
     on.save={save()}
     on.close={on.close()}
