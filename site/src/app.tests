@@ -65,6 +65,18 @@ test "a dialog saves at once if the other tab changed a different card, and both
   expect tab.texts(css(".gloss"))[1] == "½ × the chipped bowl of palm sugar"
 }
 
+test "what's typed into an attempt outlasts its removal in another tab, and can be saved" {
+  (tab, other) = (open_recipe("Nước mắm pha"), open_recipe("Nước mắm pha"))
+  tab.click("Edit attempt 1")
+  tab.type("How did it go?", "Ba cried.")
+  other.click("Remove attempt 1")
+  expect tab.is_visible("Save attempt")
+  tab.click("Save attempt")
+  expect problem(tab).contains("removed in another tab") and other.count(css(".attempt")) == 0
+  tab.click("Save attempt")
+  expect other.texts(css(".remark, .tasting")) == ["Ba cried.", "just right Dì Tư Đó, vậy đó!"]
+}
+
 test "Undo doesn't overwrite a card in a box that another tab has put in this one's place" {
   (address, name, remove) = each(
     ("/", "Thịt kho trứng", "Remove attempt 1"),
