@@ -30,3 +30,12 @@ test "every form asks before Back leaves it, but only once something has been ty
   tab.back()
   expect tab.is_visible("Save {form.saves}") == is_typed_in
 }
+
+test "every form keeps what's typed when another tab removes all that it's about" {
+  form = each(Form.all)
+  (tab, other) = (form.open(), open_tab("/backup"))
+  tab.type(form.field, "Của mẹ")
+  other.click("Empty the box")
+  other.click("Replace the box")
+  expect tab.is_visible("Save {form.saves}") and tab.value(form.field) == "Của mẹ"
+}
