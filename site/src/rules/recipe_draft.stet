@@ -44,6 +44,11 @@ fn parts_of(box: RecipeBox, amount: Amount) -> Parts {
   }
 }
 
+// For saving a recipe that has been removed meanwhile, whose lines need new ids as well.
+pub fn RecipeDraft.as_new(self) -> RecipeDraft {
+  RecipeDraft { ..self, lines: @lines.map(line => LineDraft { ..line, id: none }) }
+}
+
 pub fn RecipeDraft.add_line(edit self) -> Int {
   number = (@lines.map(line => line.number).max() else 0) + 1
   @lines.push(LineDraft { number })

@@ -8,13 +8,15 @@ import ../rules/names { Name }
 import ../rules/notes { scale_of }
 import ../rules/scale { Batch, Grams, Verdict }
 import ../rules/wording { grams_text, number_text }
-import ./form_parts { BatchPicker, GramsField, NameField, ProblemLine, changed_elsewhere }
+import ./form_parts { BatchPicker, GramsField, NameField, ProblemLine }
 import ./layout { Layout, Missing }
+import ./watching { first_seen, watch }
 
 view NewAttempt(id: RecipeId, batch: Batch = :full) at "/recipes/{id}/cook" in Layout {
   var today = kitchen.today()
+  live opened = first_seen(kitchen.box.recipes.get(id))
 
-  if kitchen.box.recipes.get(id) is some(recipe) {
+  if @opened.value is some(recipe) {
     <AttemptForm id={none} start={Attempt { recipe: id, date: @today, batch }} recipe={recipe}/>
   } else {
     <Missing thing="recipe"/>
@@ -22,8 +24,11 @@ view NewAttempt(id: RecipeId, batch: Batch = :full) at "/recipes/{id}/cook" in L
 }
 
 view EditAttempt(id: AttemptId) at "/attempts/{id}" in Layout {
-  if kitchen.box.attempts.get(id) is some(attempt) {
-    <AttemptForm id={id} start={attempt} recipe={kitchen.box.recipes[attempt.recipe]}/>
+  live opened =
+    first_seen(kitchen.box.attempts.get(id).map(it => (it, kitchen.box.recipes[it.recipe])))
+
+  if @opened.value is some((attempt, recipe)) {
+    <AttemptForm id={id} start={attempt} recipe={recipe}/>
   } else {
     <Missing thing="attempt"/>
   }
@@ -33,6 +38,8 @@ view AttemptForm(id: AttemptId?, start: Attempt, recipe: Recipe) {
   var untouched = AttemptDraft(start, recipe)
   var draft = AttemptDraft(start, recipe)
   var problem: Text? = none
+  live card = watch(if id is some(saved) { kitchen.box.attempts.get(saved) } else { none })
+  live dish = watch(kitchen.box.recipes.get(start.recipe))
 
   task guard_typing {
     run while @draft != @untouched
@@ -41,12 +48,15 @@ view AttemptForm(id: AttemptId?, start: Attempt, recipe: Recipe) {
   }
 
   fn save() {
-    if id is not none and AttemptDraft(start, recipe) != @untouched {
-      (@untouched, @problem) = (AttemptDraft(start, recipe), changed_elsewhere)
+    if @dish.is_gone {
+      @problem = "This can't be saved, because its recipe has been removed in another tab."
       return
     }
 
-    kitchen.save_attempt(id, copy @draft) catch e {
+    @problem = @card.take_warning()
+    if @problem is not none { return }
+
+    kitchen.save_attempt(if @card.is_gone { none } else { id }, copy @draft) catch e {
       @problem = e.message
       return
     }
@@ -54,6 +64,10 @@ view AttemptForm(id: AttemptId?, start: Attempt, recipe: Recipe) {
     router.replace("/recipes/{start.recipe}")
   }
 
+  if (@card.is_gone or @dish.is_gone) and @draft == @untouched {
+    <Missing thing={if id is none { "recipe" } else { "attempt" }}/>
+    return
+  }
   <title>"Cooking {recipe.name}"</title>
   <header>
     <hgroup>

@@ -39,9 +39,6 @@ pub view GramsField(edit grams: Text, ...input) {
   </span>
 }
 
-pub const changed_elsewhere =
-  "This has been changed in another tab. Save again to replace those changes with yours."
-
 pub view ProblemLine(problem: Text?) {
   if problem is some(message) { <p class="alert danger" role="alert">{message}</p> }
 }
@@ -64,6 +61,7 @@ pub view FormDialog(
   title: Str,
   save_label: Str,
   has_typing: Bool,
+  is_gone: Bool,
   problem: Text?,
   on.save,
   on.close,
@@ -73,6 +71,12 @@ pub view FormDialog(
     run while has_typing
 
     await router.ask_before_leaving("Leave without saving?")
+  }
+
+  task close_if_gone {
+    run while is_gone and not has_typing
+
+    on.close()
   }
 
   <dialog.AlertDialog aria-label={title} on.close={on.close()}>

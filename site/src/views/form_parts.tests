@@ -1,5 +1,6 @@
 // What every form has to do, so that nothing that's typed into one is lost by accident.
 import test_tabs { BrowserTab, open_tab }
+import ./helpers { problem }
 
 with test_tabs
 
@@ -29,6 +30,32 @@ test "every form asks before Back leaves it, but only once something has been ty
   tab.set_allowed(:dialogs, false)
   tab.back()
   expect tab.is_visible("Save {form.saves}") == is_typed_in
+}
+
+test "a card that another tab removes is added again by saving twice, and by no less" {
+  (form, address, shown) = each(
+    (Form.recipe, "/", "Cháo gà"),
+    (Form.measure, "/measures", "chén xanh"),
+    (Form.ingredient, "/ingredients", "đường"),
+  )
+  (tab, other) = (form.open(), open_tab("/backup"))
+  tab.type(form.field, "Của mẹ")
+  other.click("Empty the box")
+  other.click("Replace the box")
+  other.visit(address)
+  tab.click("Save {form.saves}")
+  expect problem(tab).contains("removed in another tab") and not other.is_visible(shown)
+  tab.click("Save {form.saves}")
+  expect other.is_visible(shown) and not tab.is_visible("Save {form.saves}")
+}
+
+test "a form that has no typing goes with its card" {
+  form =
+    each(Form.recipe, Form.new_attempt, Form.attempt, Form.measure, Form.weighing, Form.ingredient)
+  (tab, other) = (form.open(), open_tab("/backup"))
+  other.click("Empty the box")
+  other.click("Replace the box")
+  expect not tab.is_visible("Save {form.saves}")
 }
 
 test "every form keeps what's typed when another tab removes all that it's about" {

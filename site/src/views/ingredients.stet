@@ -5,8 +5,9 @@ import extra/data_table
 import ../kitchen
 import ../rules/cards { Ingredient, IngredientId }
 import ../rules/scale { Density }
-import ./form_parts { FormDialog, NamePair, RemoveButton, changed_elsewhere }
+import ./form_parts { FormDialog, NamePair, RemoveButton }
 import ./layout { Layout }
+import ./watching { watch }
 
 data Row { id: Int, name: Text, english: Text, density: Density?, recipes: Int }
 pub Row is Fields
@@ -29,11 +30,13 @@ live columns = [
   data_table.actions_column("Actions", width: 104),
 ]
 
-type Editing = nothing | new | existing(IngredientId)
+type Editing = nothing | new | existing(IngredientId, Ingredient)
 
 view Ingredients() at "/ingredients" in Layout {
   var editing = Editing.nothing
   live table = data_table.table(@rows, row => "{row.id}", @columns, default_sort: "name")
+
+  fn open(id: IngredientId) { @editing = :existing(id, kitchen.box.ingredients[id]) }
 
   <title>"Ingredients"</title>
   <header>
@@ -65,7 +68,7 @@ view Ingredients() at "/ingredients" in Layout {
           "actions" => <RowButtons
             id={IngredientId(row.id)}
             name={row.name}
-            on.open={@editing = :existing(IngredientId(row.id))}
+            on.open={open(IngredientId(row.id))}
           />
           else => "{@table.cell_text(row, field)}"
         }
@@ -80,9 +83,7 @@ view Ingredients() at "/ingredients" in Layout {
       start={Ingredient { name: "" }}
       on.close={@editing = :nothing}
     />
-    :existing(id) => if kitchen.box.ingredients.get(id) is some(start) {
-      <IngredientDialog id={id} start={start} on.close={@editing = :nothing}/>
-    }
+    :existing(id, start) => <IngredientDialog id={id} start={start} on.close={@editing = :nothing}/>
   }
 }
 
@@ -96,17 +97,15 @@ view RowButtons(id: IngredientId, name: Str, on.open) {
 }
 
 view IngredientDialog(id: IngredientId?, start: Ingredient, on.close) {
-  var untouched = start
   var draft = start
   var problem: Text? = none
+  live card = watch(if id is some(saved) { kitchen.box.ingredients.get(saved) } else { none })
 
   fn save() {
-    if start != @untouched {
-      (@untouched, @problem) = (start, changed_elsewhere)
-      return
-    }
+    @problem = @card.take_warning()
+    if @problem is not none { return }
 
-    kitchen.save_ingredient(id, copy @draft) catch e {
+    kitchen.save_ingredient(if @card.is_gone { none } else { id }, copy @draft) catch e {
       @problem = e.message
       return
     }
@@ -117,7 +116,8 @@ view IngredientDialog(id: IngredientId?, start: Ingredient, on.close) {
   <FormDialog
     title={if id is none { "A new ingredient" } else { "Edit the ingredient" }}
     save_label="Save ingredient"
-    has_typing={@draft != @untouched}
+    has_typing={@draft != start}
+    is_gone={@card.is_gone}
     problem={@problem}
     on.save={save()}
     on.close={on.close()}

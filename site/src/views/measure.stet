@@ -2,7 +2,7 @@
 import icons { Icon }
 import router
 import ../kitchen
-import ../rules/cards { MeasureId }
+import ../rules/cards { Measure, MeasureId }
 import ../rules/labels { size_text, subject_name }
 import ../rules/notes { Subject, scale_of, subject_of, subjects_of }
 import ../rules/wording { readings_text }
@@ -15,8 +15,9 @@ import ./picture { Picture }
 import ./weighing { WeighingDialog }
 
 view MeasureScreen(id: MeasureId) at "/measures/{id}" in Layout {
-  var is_editing = false
-  var is_weighing = false
+  // Each has the measure as it was when its dialog opened, and outlasts the measure itself.
+  var editing: Measure? = none
+  var weighing: Measure? = none
 
   if kitchen.box.measures.get(id) is some(measure) {
     <title>{measure.name}</title>
@@ -36,20 +37,14 @@ view MeasureScreen(id: MeasureId) at "/measures/{id}" in Layout {
             on.remove={if kitchen.remove_measure(id) { router.replace("/measures") }}
           />
         }
-        <button class="ghost" on.click={@is_editing = true}>
+        <button class="ghost" on.click={@editing = measure}>
           <Icon name={icons.pencil}/>"Edit"
         </button>
-        <button class="primary" on.click={@is_weighing = true}>
+        <button class="primary" on.click={@weighing = measure}>
           <Icon name={icons.scale}/>"Weigh it"
         </button>
       </div>
     </header>
-    if @is_editing {
-      <MeasureDialog id={id} start={measure} on.close={@is_editing = false}/>
-    }
-    if @is_weighing {
-      <WeighingDialog id={id} measure={measure} on.close={@is_weighing = false}/>
-    }
     subjects = subjects_of(kitchen.box, id)
     if subjects.is_empty() {
       <p class="paper empty">"No recipe uses it, and it hasn't been weighed."</p>
@@ -57,6 +52,12 @@ view MeasureScreen(id: MeasureId) at "/measures/{id}" in Layout {
     for subject in subjects key subject { <SubjectCard subject={subject}/> }
   } else {
     <Missing thing="measure"/>
+  }
+  if @editing is some(start) {
+    <MeasureDialog id={id} start={start} on.close={@editing = none}/>
+  }
+  if @weighing is some(start) {
+    <WeighingDialog id={id} start={start} on.close={@weighing = none}/>
   }
 }
 

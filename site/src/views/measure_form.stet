@@ -1,21 +1,20 @@
 // The dialog for adding a measure, or changing one.
 import ../kitchen
 import ../rules/cards { Color, Measure, MeasureId, Shape }
-import ./form_parts { FormDialog, NamePair, changed_elsewhere }
+import ./form_parts { FormDialog, NamePair }
 import ./picture { Picture }
+import ./watching { watch }
 
 pub view MeasureDialog(id: MeasureId?, start: Measure, on.close) {
-  var untouched = start
   var draft = start
   var problem: Text? = none
+  live card = watch(if id is some(saved) { kitchen.box.measures.get(saved) } else { none })
 
   fn save() {
-    if start != @untouched {
-      (@untouched, @problem) = (start, changed_elsewhere)
-      return
-    }
+    @problem = @card.take_warning()
+    if @problem is not none { return }
 
-    kitchen.save_measure(id, copy @draft) catch e {
+    kitchen.save_measure(if @card.is_gone { none } else { id }, copy @draft) catch e {
       @problem = e.message
       return
     }
@@ -26,7 +25,8 @@ pub view MeasureDialog(id: MeasureId?, start: Measure, on.close) {
   <FormDialog
     title={if id is none { "A new measure" } else { "Edit the measure" }}
     save_label="Save measure"
-    has_typing={@draft != @untouched}
+    has_typing={@draft != start}
+    is_gone={@card.is_gone}
     problem={@problem}
     on.save={save()}
     on.close={on.close()}

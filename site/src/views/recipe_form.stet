@@ -6,14 +6,17 @@ import ../kitchen
 import ../rules/cards { RecipeId }
 import ../rules/pantry { measure_names }
 import ../rules/recipe_draft { LineDraft, RecipeDraft }
-import ./form_parts { IngredientField, NameField, NamePair, ProblemLine, changed_elsewhere }
+import ./form_parts { IngredientField, NameField, NamePair, ProblemLine }
 import ./layout { Layout, Missing }
+import ./watching { first_seen, watch }
 
 view NewRecipe() at "/recipes/new" in Layout { <RecipeForm id={none} start={RecipeDraft {}}/> }
 
 view EditRecipe(id: RecipeId) at "/recipes/{id}/edit" in Layout {
-  if kitchen.box.recipes.get(id) is some(recipe) {
-    <RecipeForm id={id} start={RecipeDraft.from(kitchen.box, recipe)}/>
+  live opened = first_seen(kitchen.box.recipes.get(id).map(it => RecipeDraft.from(kitchen.box, it)))
+
+  if @opened.value is some(start) {
+    <RecipeForm id={id} start={start}/>
   } else {
     <Missing thing="recipe"/>
   }
@@ -23,6 +26,7 @@ view RecipeForm(id: RecipeId?, start: RecipeDraft) {
   var untouched = start
   var draft = start
   var problem: Text? = none
+  live card = watch(if id is some(saved) { kitchen.box.recipes.get(saved) } else { none })
   live title = if id is none { "Write down a recipe" } else { "Edit {start.name}" }
 
   task guard_typing {
@@ -32,12 +36,11 @@ view RecipeForm(id: RecipeId?, start: RecipeDraft) {
   }
 
   fn save() {
-    if start != @untouched {
-      (@untouched, @problem) = (start, changed_elsewhere)
-      return
-    }
+    @problem = @card.take_warning()
+    if @problem is not none { return }
 
-    saved = kitchen.save_recipe(id, copy @draft) catch e {
+    typed = if @card.is_gone { @draft.as_new() } else { copy @draft }
+    saved = kitchen.save_recipe(if @card.is_gone { none } else { id }, typed) catch e {
       @problem = e.message
       return
     }
@@ -47,6 +50,10 @@ view RecipeForm(id: RecipeId?, start: RecipeDraft) {
 
   fn add_line() { Window.focus("words-{@draft.add_line()}") }
 
+  if @card.is_gone and @draft == @untouched {
+    <Missing thing="recipe"/>
+    return
+  }
   <title>{@title}</title>
   <header>
     <hgroup>

@@ -3,13 +3,21 @@ import ../kitchen
 import ../rules/cards { Measure, MeasureId }
 import ../rules/weighing_draft { WeighingDraft }
 import ./form_parts { FormDialog, GramsField, IngredientField }
+import ./watching { watch }
 
-pub view WeighingDialog(id: MeasureId, measure: Measure, on.close) {
+pub view WeighingDialog(id: MeasureId, start: Measure, on.close) {
   var untouched = WeighingDraft { measure: id, date: kitchen.today() }
   var draft = @untouched
   var problem: Text? = none
+  live card = watch(kitchen.box.measures.get(id))
+  live measure: Measure = @card.current else start
 
   fn save() {
+    if @card.is_gone {
+      @problem = "This can't be saved, because its measure has been removed in another tab."
+      return
+    }
+
     kitchen.save_weighing(copy @draft) catch e {
       @problem = e.message
       return
@@ -19,15 +27,16 @@ pub view WeighingDialog(id: MeasureId, measure: Measure, on.close) {
   }
 
   <FormDialog
-    title="Weigh {measure.name}"
+    title="Weigh {@measure.name}"
     save_label="Save weighing"
     has_typing={@draft != @untouched}
+    is_gone={@card.is_gone}
     problem={@problem}
     on.save={save()}
     on.close={on.close()}
   >
     <p class="muted">
-      "Fill it as she would, and weigh only what's in it. No two fillings are alike, so this counts as right to within {measure.shape.leeway}%."
+      "Fill it as she would, and weigh only what's in it. No two fillings are alike, so this counts as right to within {@measure.shape.leeway}%."
     </p>
     <label>
       "Filled with" <IngredientField name={edit @draft.ingredient} aria-label="Filled with"/>
