@@ -77,6 +77,18 @@ test "what's typed into an attempt outlasts its removal in another tab, and can 
   expect other.texts(css(".remark, .tasting")) == ["Ba cried.", "just right Dì Tư Đó, vậy đó!"]
 }
 
+test "a recipe's form keeps to a measure that another tab renames" {
+  (tab, other) = (open_recipe("Thịt kho trứng"), open_tab("/measures/2"))
+  tab.click("Edit")
+  tab.type("In English", "Mine")
+  other.click("Edit")
+  other.type("Her name for it", "muỗng sành")
+  other.click("Save measure")
+  tab.click("Save recipe")
+  expect other.texts(css(".uses strong")) == ["28–54 g", "18.7–36 g", "44–85 g"]
+  expect tab.is_visible("Mine")
+}
+
 test "Undo doesn't overwrite a card in a box that another tab has put in this one's place" {
   (address, name, remove) = each(
     ("/", "Thịt kho trứng", "Remove attempt 1"),
