@@ -185,3 +185,25 @@ test "removing a recipe asks first, and takes its notes out of the ranges" {
   tab.click("Thịt kho trứng")
   expect ranges(tab)[0] == "134–148 g"
 }
+
+test "no rename in another tab changes what a line in an open form means" {
+  // The last of these gives each card the other's old name.
+  renames: List<(Text, Text)> = each([("A", "x")], [("A", "x"), ("B", "A"), ("x", "B")])
+  (first, second, is_measure) = each(("chén xanh", "lon sữa bò", true), ("nước", "gạo", false))
+  (tab, other) = (open_recipe("Cháo gà"), open_tab("/"))
+  tab.click("Edit")
+  tab.click("Add a line")
+  tab.type("Her words, line 6", "một chén xanh nước")
+  for (from, to) in renames {
+    name = from.replace("A", first).replace("B", second)
+    other.click(if is_measure { "Measures" } else { "Ingredients" })
+    if is_measure { other.click(name) }
+    other.click(if is_measure { "Edit" } else { "Edit {name}" })
+    other.type("Her name for it", to.replace("A", first).replace("B", second))
+    other.press("enter")
+  }
+
+  tab.click("Save recipe")
+  expect ranges(tab) == ["121–134 g", "1830–1974 g", "229–247 g"]
+  expect tab.texts(css(".gloss"))[..2] == ["½ × the milk tin of rice", "8 × the blue bowl of water"]
+}
