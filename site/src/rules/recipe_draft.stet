@@ -44,6 +44,30 @@ fn parts_of(box: RecipeBox, amount: Amount) -> Parts {
   }
 }
 
+// Lines find their cards by name, so they have to follow any that another tab has renamed.
+pub fn RecipeDraft.follow_renames(edit self, earlier: RecipeBox, now: RecipeBox) {
+  for edit line in @lines {
+    line.parts = renamed(line.parts, earlier, now)
+    line.last_guess.parts = renamed(line.last_guess.parts, earlier, now)
+  }
+}
+
+fn renamed(take parts: Parts, earlier: RecipeBox, now: RecipeBox) -> Parts {
+  if earlier.measure_named(parts.measure) is some(id)
+      and now.measure_named(parts.measure) != id
+      and now.measures.get(id) is some(measure) {
+    parts.measure = measure.name
+  }
+
+  if earlier.ingredient_named(parts.ingredient) is some(id)
+      and now.ingredient_named(parts.ingredient) != id
+      and now.ingredients.get(id) is some(ingredient) {
+    parts.ingredient = ingredient.name
+  }
+
+  parts
+}
+
 // For saving a recipe that has been removed meanwhile, whose lines need new ids as well.
 pub fn RecipeDraft.as_new(self) -> RecipeDraft {
   RecipeDraft { ..self, lines: @lines.map(line => LineDraft { ..line, id: none }) }

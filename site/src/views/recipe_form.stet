@@ -26,6 +26,7 @@ view RecipeForm(id: RecipeId?, start: RecipeDraft) {
   var untouched = start
   var draft = start
   var problem: Text? = none
+  var named_in = kitchen.box
   live card = watch(if id is some(saved) { kitchen.box.recipes.get(saved) } else { none })
   live title = if id is none { "Write down a recipe" } else { "Edit {start.name}" }
 
@@ -33,6 +34,14 @@ view RecipeForm(id: RecipeId?, start: RecipeDraft) {
     run while @draft != @untouched
 
     await router.ask_before_leaving("Leave without saving this recipe?")
+  }
+
+  task follow_renames {
+    restart on kitchen.box
+
+    @draft.follow_renames(@named_in, kitchen.box)
+    @untouched.follow_renames(@named_in, kitchen.box)
+    @named_in = kitchen.box
   }
 
   fn save() {

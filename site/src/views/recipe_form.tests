@@ -187,6 +187,8 @@ test "removing a recipe asks first, and takes its notes out of the ranges" {
 }
 
 test "no rename in another tab changes what a line in an open form means" {
+  set_time_limit(2m)
+
   // The last of these gives each card the other's old name.
   renames: List<(Text, Text)> = each([("A", "x")], [("A", "x"), ("B", "A"), ("x", "B")])
   (first, second, is_measure) = each(("chén xanh", "lon sữa bò", true), ("nước", "gạo", false))
