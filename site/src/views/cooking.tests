@@ -91,3 +91,12 @@ test "leaving a form asks first, but only once something has been typed" {
   tab.click("Cancel")
   expect tab.count(css(".attempt")) == 2
 }
+
+test "an open form offers the weight for a line as another tab has corrected it" {
+  (tab, other) = (open_recipe("Cháo gà"), open_recipe("Cháo gà"))
+  tab.click("Note an attempt")
+  other.click("Edit")
+  other.type("How many, line 2", "4")
+  other.click("Save recipe")
+  expect tab.texts(css(".weight .link")) == ["Use 128 g", "Use 950 g"]
+}
