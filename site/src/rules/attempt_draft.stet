@@ -35,6 +35,20 @@ pub fn AttemptDraft.new(attempt: Attempt, recipe: Recipe) -> AttemptDraft {
   }
 }
 
+// Brings the rows up to date with a recipe that another tab has changed.
+pub fn AttemptDraft.follow(edit self, recipe: Recipe) {
+  var rows = List<TrialDraft>()
+  for line in recipe.lines {
+    row = @trials.first_where(it => it.line.id == line.id) else TrialDraft { line }
+    if line.amount is not none or row.has_typing() { rows.push(TrialDraft { ..row, line }) }
+  }
+
+  // A row whose line has gone stays while anything is typed in it.
+  @trials = rows + @trials.filter(row => row.has_typing() and not recipe.has_line(row.line.id))
+}
+
+fn TrialDraft.has_typing(self) -> Bool { not @grams.is_blank() or not @tastings.is_empty() }
+
 pub fn AttemptDraft.finish(self) -> Attempt {
   claim if succeeds {
     result.recipe == @recipe
@@ -86,7 +100,7 @@ fn TrialDraft.finish(self) -> Trial? {
     }
   }
 
-  if @grams.is_blank() and @tastings.is_empty() { return none }
+  if not @has_typing() { return none }
   grams = parse_grams(@grams)
     else fail Problem { message: "Enter a weight for “{@line.words}”, {grams_hint}." }
   if @tastings.any(tasting => tasting.taster.is_blank()) {

@@ -40,11 +40,20 @@ view AttemptForm(id: AttemptId?, start: Attempt, recipe: Recipe) {
   var problem: Text? = none
   live card = watch(if id is some(saved) { kitchen.box.attempts.get(saved) } else { none })
   live dish = watch(kitchen.box.recipes.get(start.recipe))
+  live name: Text = @dish.current?.name else recipe.name
 
   task guard_typing {
     run while @draft != @untouched
 
     await router.ask_before_leaving("Leave without saving this attempt?")
+  }
+
+  task follow_recipe {
+    restart on @dish.current
+
+    current = @dish.current else return
+    @draft.follow(current)
+    @untouched.follow(current)
   }
 
   fn save() {
@@ -68,10 +77,10 @@ view AttemptForm(id: AttemptId?, start: Attempt, recipe: Recipe) {
     <Missing thing={if id is none { "recipe" } else { "attempt" }}/>
     return
   }
-  <title>"Cooking {recipe.name}"</title>
+  <title>"Cooking {@name}"</title>
   <header>
     <hgroup>
-      <h1>"Cooking {recipe.name}"</h1>
+      <h1>"Cooking {@name}"</h1>
       <p>"Note what you weighed. You can save now, and add what everyone said after dinner."</p>
     </hgroup>
   </header>
@@ -82,8 +91,12 @@ view AttemptForm(id: AttemptId?, start: Attempt, recipe: Recipe) {
     </div>
     <div>
       for i, trial in @draft.trials key trial.line.id {
-        // allow(old-index): the rows are fixed when the form opens.
-        <TrialRow trial={edit @draft.trials[i]} batch={@draft.batch}/>
+        // allow(old-index): a row never waits before it writes.
+        <TrialRow
+          trial={edit @draft.trials[i]}
+          batch={@draft.batch}
+          is_in_recipe={@dish.current is some(it) and it.has_line(trial.line.id)}
+        />
       }
     </div>
     <label>"How did it go?" <textarea value={edit @draft.remark}></textarea></label>
@@ -95,7 +108,7 @@ view AttemptForm(id: AttemptId?, start: Attempt, recipe: Recipe) {
   </form>
 }
 
-view TrialRow(edit trial: TrialDraft, batch: Batch) {
+view TrialRow(edit trial: TrialDraft, batch: Batch, is_in_recipe: Bool) {
   live words = @trial.line.words
 
   <div class="trial-row" role="group" aria-label={@words}>
@@ -103,7 +116,9 @@ view TrialRow(edit trial: TrialDraft, batch: Batch) {
       <p class="hers">{@words}</p>
       <div class="row">
         <GramsField grams={edit @trial.grams} aria-label="Grams for {@words}"/>
-        if @trial.line.amount is some(amount) {
+        if not is_in_recipe {
+          <small class="muted">"Another tab has removed this line, so it can't be saved."</small>
+        } else if @trial.line.amount is some(amount) {
           <Suggested amount={amount} batch={batch} on.use={@trial.grams = number_text(value)}/>
         }
       </div>

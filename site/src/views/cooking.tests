@@ -123,3 +123,18 @@ test "whatever another tab does to the recipe, an open form matches a fresh one"
   tab.click("Save attempt")
   expect tab.texts(css(".trial > *")) == ["nửa lon sữa bò gạo", "130 g", "Nobody said"]
 }
+
+test "a row whose line another tab removes keeps its typing, and says why it can't be saved" {
+  (tab, other) = (open_recipe("Cháo gà"), open_recipe("Cháo gà"))
+  tab.click("Note an attempt")
+  tab.type("Grams for hai nhúm muối", "2")
+  tab.type("How did it go?", "Well")
+  other.click("Edit")
+  other.click("Remove line 4")
+  other.click("Save recipe")
+  tab.click("Save attempt")
+  expect tab.value("Grams for hai nhúm muối") == "2" and tab.count(css(".weight small")) == 1
+  tab.type("Grams for hai nhúm muối", "")
+  tab.click("Save attempt")
+  expect other.texts(css(".remark")) == ["Well"]
+}

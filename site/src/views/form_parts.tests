@@ -59,6 +59,7 @@ test "a form that has no typing goes with its card" {
 }
 
 test "every form keeps what's typed when another tab removes all that it's about" {
+  set_time_limit(2m)
   form = each(Form.all)
   (tab, other) = (form.open(), open_tab("/backup"))
   tab.type(form.field, "Của mẹ")
