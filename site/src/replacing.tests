@@ -1,7 +1,7 @@
 // Every box numbers its cards from 1, so after another tab has replaced the box, a number that this
 // tab is still holding may belong to some other card.
 import test_tabs { BrowserTab, css, open_tab }
-import ./views/helpers { weigh }
+import ./views/helpers { cook, weigh }
 
 with test_tabs
 
@@ -27,4 +27,35 @@ test "Undo doesn't put a bowl of fish sauce into another box as a pinch of peppe
   start_over(other, "Cháo", "một nhúm tiêu")
   tab.click("Undo")
   expect other.texts(css(".line .range")).is_empty()
+}
+
+// Each is started by pressing the labels in `way`, and finished by pressing `button`.
+table Pending | way: Str                    | field: Str       | button: Str {
+  undo        | "Remove attempt 1"          | ""               | "Undo"
+  removal     | "Remove Cá kho"             | ""               | "Remove"
+  recipe      | "Edit"                      | "In English"     | "Save recipe"
+  new_attempt | "Note an attempt"           | "How did it go?" | "Save attempt"
+  attempt     | "Edit attempt 1"            | "How did it go?" | "Save attempt"
+  measure     | "chén/Edit"                 | "In English"     | "Save measure"
+  weighing    | "chén/Weigh it"             | "Weight"         | "Save weighing"
+  ingredient  | "Ingredients/Edit nước mắm" | "In English"     | "Save ingredient"
+}
+
+test "nothing that was started in one box touches a card of the box that replaces it" {
+  set_time_limit(2m)
+  pending = each(Pending.all)
+  (tab, other) = (open_tab("/backup"), open_tab("/backup"))
+  start_over(tab, "Cá kho", sauce)
+  cook(tab, sauce, "280", "Ba", "just right")
+  for label in pending.way.split('/') { tab.click(label) }
+  if pending == :weighing { tab.type("Filled with", "tiêu") }
+  if not pending.field.is_empty() { tab.type(pending.field, "280") }
+
+  start_over(other, "Cháo", "một nhúm tiêu")
+  before = other.texts(css("main"))
+  for _ in 0..2 {
+    if tab.is_visible(pending.button) { tab.click(pending.button) }
+  }
+
+  expect other.texts(css("main")) == before
 }
