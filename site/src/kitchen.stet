@@ -63,16 +63,17 @@ fn change(make_change: pure fn(edit RecipeBox) fails Refusal) -> ignorable Bool 
 table explain(refusal: Refusal) -> Str {
   :missing => "That couldn't be saved, because something that it needs has been removed."
   :in_use  => "That couldn't be done, because a recipe or a note still needs it."
-  :taken   => "That couldn't be undone, because the box has been replaced in another tab."
+  :replaced => "That couldn't be undone, because the box has been replaced in another tab."
 }
 
 pub action remove_attempt(id: AttemptId) {
   overlap if running
 
   attempt = copy (@box.attempts.get(id) else return)
+  edition = copy @box.edition
   change(it => it.remove_attempt(id))
   if await toasts.show_with_button("The attempt was removed.", "Undo") {
-    change(it => it.restore_attempt(id, attempt))
+    change(it => it.restore_attempt(edition, id, attempt))
   }
 }
 
@@ -102,9 +103,10 @@ pub action remove_weighing(id: WeighingId) {
   overlap if running
 
   weighing = copy (@box.weighings.get(id) else return)
+  edition = copy @box.edition
   change(it => it.remove_weighing(id))
   if await toasts.show_with_button("The weighing was removed.", "Undo") {
-    change(it => it.restore_weighing(id, weighing))
+    change(it => it.restore_weighing(edition, id, weighing))
   }
 }
 
@@ -136,5 +138,5 @@ pub fn replace_box(other: RecipeBox) {
   // An Undo that's still on offer belongs to the old box.
   remove_attempt.stop()
   remove_weighing.stop()
-  @saved.set(other)
+  @saved.change(it => it.replace_with(other))
 }

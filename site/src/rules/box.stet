@@ -15,6 +15,8 @@ pub type RecipeBox {
   pub readonly weighings: Map<WeighingId, Weighing>,
   pub readonly is_example: Bool,
   last_id: Int,
+  // It goes up whenever the whole box is replaced. An id means nothing in another edition.
+  pub readonly edition: Int = 0,
 }
   // Nothing in the box refers to something that isn't there.
   // allow(slow-guard): the inner loops are over one recipe's lines, which are few.
@@ -26,9 +28,9 @@ pub type RecipeBox {
 
 pub RecipeBox is Json
 
-// The change refers to something that has gone, removes something that's still needed, or would put
-// a card back in another's place.
-pub type Refusal = missing | in_use | taken
+// The change refers to something that has gone, removes something that's still needed, or was meant
+// for a box that has since been replaced.
+pub type Refusal = missing | in_use | replaced
 
 fn is_known(
   amount: Amount,
@@ -56,6 +58,12 @@ pub fn RecipeBox.new(is_example: Bool = false) -> RecipeBox {
     is_example,
     last_id: 0,
   }
+}
+
+pub fn RecipeBox.replace_with(edit self, other: RecipeBox) {
+  claim identical(self, RecipeBox { ..other, edition: @edition }) and @edition > old @edition
+
+  self = RecipeBox { ..other, edition: @edition + 1 }
 }
 
 // An id is never given out twice, so that Undo can put a card back under its old one.
@@ -165,20 +173,20 @@ pub fn RecipeBox.remove_weighing(edit self, id: WeighingId) {
   @weighings.retain((other, _) => other != id)
 }
 
-// These two are for Undo. The id is free unless another tab has replaced the whole box meanwhile.
-pub fn RecipeBox.restore_attempt(edit self, id: AttemptId, attempt: Attempt) {
-  claim if succeeds { @attempts.get(id) == attempt }
+// These two are for Undo, which puts a card back only into the edition that it was removed from.
+pub fn RecipeBox.restore_attempt(edit self, edition: Int, id: AttemptId, attempt: Attempt) {
+  claim if succeeds { @attempts.get(id) == attempt and edition == @edition }
   claim every other, kept in old @attempts { @attempts.get(other) == kept }
 
-  if @attempts.has(id) { fail Refusal.taken }
+  if edition != @edition or @attempts.has(id) { fail Refusal.replaced }
   @put_attempt(id, attempt)
 }
 
-pub fn RecipeBox.restore_weighing(edit self, id: WeighingId, weighing: Weighing) {
-  claim if succeeds { @weighings.get(id) == weighing }
+pub fn RecipeBox.restore_weighing(edit self, edition: Int, id: WeighingId, weighing: Weighing) {
+  claim if succeeds { @weighings.get(id) == weighing and edition == @edition }
   claim every other, kept in old @weighings { @weighings.get(other) == kept }
 
-  if @weighings.has(id) { fail Refusal.taken }
+  if edition != @edition or @weighings.has(id) { fail Refusal.replaced }
   @put_weighing(id, weighing)
 }
 

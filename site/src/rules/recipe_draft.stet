@@ -46,6 +46,7 @@ fn parts_of(box: RecipeBox, amount: Amount) -> Parts {
 
 // Lines find their cards by name, so they have to follow any that another tab has renamed.
 pub fn RecipeDraft.follow_renames(edit self, earlier: RecipeBox, now: RecipeBox) {
+  if now.edition != earlier.edition { return }
   for edit line in @lines {
     line.parts = renamed(line.parts, earlier, now)
     line.last_guess.parts = renamed(line.last_guess.parts, earlier, now)

@@ -4,6 +4,7 @@ import router
 import text_search
 import widgets/combobox
 import widgets/dialog
+import widgets/toasts
 import ../kitchen
 import ../rules/names { Name }
 import ../rules/pantry { ingredient_names }
@@ -105,8 +106,15 @@ pub view RemoveButton(name: Str, detail: Str = "", on.remove) {
   action ask() {
     skip if running
 
-    if await dialog.confirm("Remove {name}?", detail, accept: "Remove", is_destructive: true) {
+    edition = copy kitchen.box.edition
+    if not await dialog.confirm("Remove {name}?", detail, accept: "Remove", is_destructive: true) {
+      return
+    }
+
+    if kitchen.box.edition == edition {
       await on.remove()
+    } else {
+      toasts.show("Nothing was removed, because the box has been replaced in another tab.", kind: :error)
     }
   }
 

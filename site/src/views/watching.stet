@@ -1,4 +1,5 @@
 // How a form copes with what another tab does to the card that it was opened on.
+import ../kitchen
 
 // A form is drawn for this, so that it stays, with its typing, if the card then goes.
 pub helper first_seen<T: Equal + Copy + Owned>(card: T?) {
@@ -16,7 +17,10 @@ pub helper first_seen<T: Equal + Copy + Owned>(card: T?) {
 pub helper watch<T: Equal + Copy + Owned>(card: T?) {
   var was_there = card is not none
   var known = card
-  pub live current: T? = card
+  var edition = kitchen.box.edition
+
+  // Once the whole box has been replaced, a card with the same id is some other card.
+  pub live current: T? = if kitchen.box.edition == @edition { card } else { none }
   pub live is_gone = @was_there and @current is none
 
   // Gives each change's warning just once, so that saving again goes ahead.
