@@ -61,8 +61,8 @@ fn change(make_change: pure fn(edit RecipeBox) fails Refusal) -> ignorable Bool 
 // The screens only offer what's allowed, so a refusal means that the box has changed meanwhile,
 // perhaps in another tab.
 table explain(refusal: Refusal) -> Str {
-  :missing => "That couldn't be saved, because something that it needs has been removed."
-  :in_use  => "That couldn't be done, because a recipe or a note still needs it."
+  :missing  => "That couldn't be saved, because something that it needs has been removed."
+  :in_use   => "That couldn't be done, because a recipe or a note still needs it."
   :replaced => "That couldn't be undone, because the box has been replaced in another tab."
 }
 

@@ -178,6 +178,10 @@ fn LineDraft.finish(self, edit box: RecipeBox) -> Line {
 }
 
 fn LineDraft.amount(self, edit box: RecipeBox) -> Amount? {
+  // A line loses its amount only if its measure is left empty, and has the portion that's shown.
+  claim if succeeds { (result is none) == @parts.measure.is_blank() }
+  claim if succeeds and result is some(amount) { portion.parse(@parts.portion) == amount.portion }
+
   if @parts.measure.is_blank() {
     if @id is some(id) and box.times_weighed(id) > 0 {
       fail Problem { message: "“{@words}” has been weighed, so it needs its measure." }

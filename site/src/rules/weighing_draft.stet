@@ -23,6 +23,7 @@ pub fn WeighingDraft.save_in(self, edit box: RecipeBox) {
         and saved.amount.measure == @measure
         and portion.parse(@portion) == saved.amount.portion
         and parse_grams(@grams) == saved.grams
+        and @date == saved.date
         and saved.remark == @remark
         and not saved.is_set_aside
     }

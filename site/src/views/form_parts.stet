@@ -114,7 +114,10 @@ pub view RemoveButton(name: Str, detail: Str = "", on.remove) {
     if kitchen.box.edition == edition {
       await on.remove()
     } else {
-      toasts.show("Nothing was removed, because the box has been replaced in another tab.", kind: :error)
+      toasts.show(
+        "Nothing was removed, because the box has been replaced in another tab.",
+        kind: :error,
+      )
     }
   }
 
