@@ -65,14 +65,13 @@ fn find_measure(words: [Text], names: [Name]) -> Mention? {
 
   // A plural is the measure in "two tin ladles", but further on it's what's being measured, as in
   // "a cup of chicken pieces".
-  known = (exact + plural.filter(mention => mention.start <= shape.end)).filter(
-    mention => not is_outranked(mention, shape, words)
-  )
+  named = exact + plural.filter(mention => mention.start <= shape.end)
+  known = named.filter(mention => not is_outranked(mention, shape, words))
   earliest(known + sized([shape] + known, words)) else with_color(shape, words)
 }
 
-// What she counted is the measure, as in "một chén củ cải", unless it's what the measure is made
-// of.
+// The shape that she counted comes before any later name, as in "một chén củ cải". But in "two tin
+// ladles" it only says what the measure is made of.
 fn is_outranked(mention: Mention, shape: Mention, words: [Text]) -> Bool {
   before = words[..with_color(shape, words).start]
   is_counted =
