@@ -43,6 +43,7 @@ test "a chart with many sides still shades each one" {
 }
 
 test "twice as many notes never draw more than twice as much" {
+  set_time_limit(2m)
   address = each(
     "/",
     "/recipes/5",

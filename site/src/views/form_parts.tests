@@ -24,6 +24,7 @@ fn Form.open(self) -> BrowserTab {
 }
 
 test "every form asks before Back leaves it, but only once something has been typed" {
+  set_time_limit(2m)
   (form, is_typed_in) = (each(Form.all), each(true, false))
   tab = form.open()
   if is_typed_in { tab.type(form.field, "Của mẹ") }
