@@ -3,8 +3,9 @@ import time { Date }
 import ./box { RecipeBox }
 import ./cards {
   Amount, Attempt, Ingredient, IngredientId, Line, LineId, Measure, MeasureId, Recipe, RecipeId,
-  Tasting, Trial,
+  Tasting, Trial, Weighing, WeighingId,
 }
+import ./portion { Portion, whole }
 import ./scale { Grams, Verdict }
 
 pub const bowl = MeasureId(1)
@@ -42,6 +43,26 @@ pub fn small_box() -> RecipeBox {
       Line { id: herb_line, words: "một chén rau răm", amount: bowl_of_herbs },
     ],
   })
+
+  box
+}
+
+// A box with only this measure, which holds 240 g of water, and a recipe for each of `lines`.
+pub fn water_box(measure: Measure, lines: [(Text, Portion)] = []) -> RecipeBox {
+  var box = RecipeBox()
+  one = Amount {
+    portion: whole,
+    measure: MeasureId(box.new_id()),
+    ingredient: IngredientId(box.new_id()),
+  }
+
+  box.put_measure(one.measure, measure)
+  box.put_ingredient(one.ingredient, Ingredient { name: "nước", english: "water", density: 100 })
+  box.put_weighing(WeighingId(box.new_id()), Weighing { amount: one, date: march(1), grams: 240.0 })
+  for (words, portion) in lines {
+    line = Line { id: LineId(box.new_id()), words, amount: Amount { ..one, portion } }
+    box.put_recipe(RecipeId(box.new_id()), Recipe { name: "Cháo", lines: [line] })
+  }
 
   box
 }

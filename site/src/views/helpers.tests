@@ -1,5 +1,14 @@
 // Steps and questions that the page tests share.
+import json
 import test_tabs { BrowserTab, css, open_tab }
+import ../rules/box { RecipeBox }
+
+pub fn open_box(box: RecipeBox) -> BrowserTab {
+  tab = open_tab("/")
+  tab.store(:unsent, "recipe-box", json.encode(box))
+  tab.reload()
+  tab
+}
 
 pub fn go_to_recipe(tab: BrowserTab, name: Str) {
   tab.click("Recipes")

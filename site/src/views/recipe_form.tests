@@ -1,5 +1,8 @@
 import test_tabs { BrowserTab, css, open_tab }
-import ./helpers { cook, go_to_recipe, open_recipe, problem, ranges }
+import ../rules/cards { Measure }
+import ../rules/fixtures { water_box }
+import ../rules/portion { whole }
+import ./helpers { cook, go_to_recipe, open_box, open_recipe, problem, ranges, suggestions }
 
 with test_tabs
 
@@ -208,4 +211,40 @@ test "no rename in another tab changes what a line in an open form means" {
   tab.click("Save recipe")
   expect ranges(tab) == ["121–134 g", "1830–1974 g", "229–247 g"]
   expect tab.texts(css(".gloss"))[..2] == ["½ × the milk tin of rice", "8 × the blue bowl of water"]
+}
+
+fn open_eight_bowls() -> BrowserTab {
+  open_box(water_box(Measure { name: "chén", english: "bowl" }, [("tám chén nước", 8 * whole)]))
+}
+
+fn reword_eight_bowls(words: Str) -> BrowserTab {
+  tab = open_eight_bowls()
+  tab.click("Cháo")
+  tab.click("Edit")
+  tab.type("Her words, line 1", words)
+  tab
+}
+
+fn hint_under(tab: BrowserTab, line: Int = 1) -> Text { tab.texts(css(".hint"))[line - 1] }
+
+test "eight bowls that are reworded to four are pointed out, until How many is changed" {
+  tab = reword_eight_bowls("bốn chén nước")
+  expect hint_under(tab) == "The words have changed, but How many is still 8. Check it."
+  tab.type("How many, line 1", "4")
+  expect hint_under(tab) == ""
+  tab.click("Save recipe")
+  expect ranges(tab) == ["912–1008 g"] and suggestions(tab) == ["960 g"]
+}
+
+test "a reworded line can be saved with the amount that it had" {
+  tab = reword_eight_bowls("bốn chén nước")
+  tab.click("Save recipe")
+  expect tab.texts(css(".line .hers")) == ["bốn chén nước"] and ranges(tab) == ["1824–2016 g"]
+}
+
+test "only the parts that a rewording is about are pointed out" {
+  tab = reword_eight_bowls("tám chén nước, âm ấm")
+  expect hint_under(tab) == ""
+  tab.type("Her words, line 1", "tám chén nước mắm")
+  expect hint_under(tab) == "The words have changed, but Ingredient is still “nước”. Check it."
 }
