@@ -1,7 +1,10 @@
 import test_tabs { BrowserTab, css, open_tab }
+import ../example { example_box }
 import ../rules/cards { Measure }
 import ../rules/fixtures { water_box }
+import ../rules/phrase { Parts }
 import ../rules/portion { whole }
+import ../rules/recipe_draft { LineDraft, RecipeDraft }
 import ./helpers { cook, go_to_recipe, open_box, open_recipe, problem, ranges, suggestions }
 
 with test_tabs
@@ -247,4 +250,62 @@ test "only the parts that a rewording is about are pointed out" {
   expect hint_under(tab) == ""
   tab.type("Her words, line 1", "tám chén nước mắm")
   expect hint_under(tab) == "The words have changed, but Ingredient is still “nước”. Check it."
+}
+
+// Each has its guess, worked out by hand. The example's bowl is "chén xanh".
+table Wording | words: Str                  | portion: Str | measure: Str | ingredient: Str {
+  eight       | "tám chén xanh nước"        | "8"          | "chén xanh"  | "nước"
+  in_english  | "eight blue bowls of water" | "8"          | "chén xanh"  | "nước"
+  four        | "bốn chén xanh nước"        | "4"          | "chén xanh"  | "nước"
+  vague       | "lưng chén xanh nước mắm"   | ""           | "chén xanh"  | "nước mắm"
+  ladles      | "bốn vá nước mắm"           | "4"          | "vá"         | "nước mắm"
+  eggs        | "sáu quả trứng"             | ""           | ""           | ""
+}
+
+fn Wording.guess(self) -> List<Text> { [@portion, @measure, @ingredient] }
+
+const part_labels: List<Text> = ["How many", "Measure", "Ingredient"]
+
+type Place = Int where 0 <= it < 3
+type Edit = reword(Wording) | fill(Place, Wording)
+type Edits = List<Edit> where it.size <= 5
+
+test "whatever a saved line is reworded to, no part changes, and each that's left behind is named" (
+  saved: Wording,
+  amount: Wording,
+  edits: Edits,
+) {
+  set_time_limit(2m)
+
+  // Its amount may have been corrected before it was saved, and so needn't be the guess.
+  var fields = (if amount == :vague { Wording.ladles } else { amount }).guess()
+  var box = example_box()
+  parts = Parts { portion: fields[0], measure: fields[1], ingredient: fields[2] }
+  lines = [LineDraft { number: 0, words: saved.words, parts }]
+  id = RecipeDraft { name: "Canh", lines }.save_in(edit box, none)
+  tab = open_box(box)
+  tab.visit("/recipes/{id}/edit")
+
+  var written = saved, was_changed = [false; 3]
+  for step in edits {
+    match step {
+      :reword(wording) => {
+        tab.type("Her words, line 1", wording.words)
+        written = wording
+      }
+      :fill(at, wording) => if wording.guess()[at] != fields[at] {
+        (fields[at], was_changed[at]) = (wording.guess()[at], true)
+        tab.type("{part_labels[at]}, line 1", fields[at])
+      }
+    }
+
+    hint = hint_under(tab)
+    for at, label in part_labels {
+      guessed = written.guess()[at]
+      is_left_behind =
+        guessed != saved.guess()[at] and guessed != fields[at] and not was_changed[at]
+      expect hint.contains("{label} is still") == is_left_behind
+      expect tab.value("{label}, line 1") == fields[at]
+    }
+  }
 }
