@@ -11,6 +11,20 @@ import ./portion
 // A part that couldn't be guessed is empty.
 pub data Parts { portion: Text = "", measure: Text = "", ingredient: Text = "" }
 
+pub table Part | label: Str {
+  portion      | "How many"
+  measure      | "Measure"
+  ingredient   | "Ingredient"
+}
+
+pub fn Parts.get(self, part: Part) -> Str {
+  match part {
+    :portion => @portion
+    :measure => @measure
+    :ingredient => @ingredient
+  }
+}
+
 // `left_out` has each run of her words, between the measure and the first comma, that no part
 // stands for. They're spelled as she wrote them.
 pub data Guess { parts: Parts = Parts {}, left_out: List<Text> = [] }

@@ -3,7 +3,7 @@ import ./box { RecipeBox }
 import ./cards { Amount, Line, LineId, Recipe, RecipeId }
 import ./names { Name, is_same_name, words_of }
 import ./pantry { ingredient_for, ingredient_names, measure_for, measure_names }
-import ./phrase { Guess, Parts, guess }
+import ./phrase { Guess, Part, Parts, guess }
 import ./portion
 import ./problem { Problem }
 
@@ -13,6 +13,7 @@ pub data Corrected { portion: Bool = false, measure: Bool = false, ingredient: B
 pub data LineDraft {
   key number: Int,
   id: LineId? = none,
+  saved_words: Text = "",
   words: Text = "",
   parts: Parts = Parts {},
   last_guess: Guess = Guess {},
@@ -30,7 +31,7 @@ pub fn RecipeDraft.from(box: RecipeBox, recipe: Recipe) -> RecipeDraft {
   var lines = List<LineDraft>()
   for number, line in recipe.lines {
     parts = if line.amount is some(amount) { parts_of(box, amount) } else { Parts {} }
-    lines.push(LineDraft { number, id: line.id, words: line.words, parts })
+    lines.push(LineDraft { number, id: line.id, saved_words: line.words, words: line.words, parts })
   }
 
   RecipeDraft { name: recipe.name, english: recipe.english, lines, method: recipe.method }
@@ -98,6 +99,7 @@ fn LineDraft.corrected(self) -> Corrected {
 pub fn LineDraft.reword(edit self, box: RecipeBox, words: Str) {
   claim @words == words
   claim if @id is not none { @parts == old @parts }
+  claim @id == old @id and @saved_words == old @saved_words
 
   // What's corrected stays as it is, and stays corrected.
   claim @corrected() == old @corrected()
@@ -114,6 +116,31 @@ pub fn LineDraft.reword(edit self, box: RecipeBox, words: Str) {
   }
 
   @words = words
+}
+
+// The parts of a saved line that its new words no longer seem to say.
+pub fn LineDraft.left_behind(self, box: RecipeBox, changed_by_hand: Set<Part>) -> List<Part> {
+  claim every part in result {
+    @id is not none and @words != @saved_words and not changed_by_hand.has(part)
+  }
+
+  // A part never stops fitting her words unnoticed.
+  claim if @id is not none and guess(box, @saved_words) returns before
+      and guess(box, @words) returns now {
+    every part: Part {
+      if @parts.get(part) == before.parts.get(part) and not changed_by_hand.has(part) {
+        result.has(part) == (@parts.get(part) != now.parts.get(part))
+      }
+    }
+  }
+
+  if @id is none or @words == @saved_words { return [] }
+  (saved, reworded) = (guess(box, @saved_words).parts, guess(box, @words).parts)
+  Part.all.filter(
+    part => reworded.get(part) != saved.get(part)
+      and reworded.get(part) != @parts.get(part)
+      and not changed_by_hand.has(part)
+  )
 }
 
 // The words that the guess left out, less any that a correction has put back, in either language.

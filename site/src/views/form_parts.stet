@@ -11,7 +11,13 @@ import ../rules/pantry { ingredient_names }
 import ../rules/scale { Batch }
 
 // A field that offers the names already in the box, and takes any other just as it's typed.
-pub view NameField(edit name: Text, known: List<Name>, ...combobox.Combobox) {
+pub view NameField(edit name: Text, known: List<Name>, on.edit, ...combobox.Combobox) {
+  fn enter(entered: Str) {
+    if entered == @name { return }
+    @name = entered
+    on.edit()
+  }
+
   <div class="name-field">
     <combobox.Combobox
       text={@name}
@@ -19,8 +25,8 @@ pub view NameField(edit name: Text, known: List<Name>, ...combobox.Combobox) {
         option => text_search.contains("{option.hers} {option.english}", @name)
       )}
       no_options=""
-      on.input={@name = value}
-      on.pick={@name = value.hers}
+      on.input={enter(value)}
+      on.pick={enter(value.hers)}
       ...
     >
       view row(option) {
@@ -30,8 +36,8 @@ pub view NameField(edit name: Text, known: List<Name>, ...combobox.Combobox) {
   </div>
 }
 
-pub view IngredientField(edit name: Text, ...NameField) {
-  <NameField name={edit @name} known={ingredient_names(kitchen.box)} .../>
+pub view IngredientField(edit name: Text, on.edit, ...NameField) {
+  <NameField name={edit @name} known={ingredient_names(kitchen.box)} on.edit={on.edit()} .../>
 }
 
 pub view GramsField(edit grams: Text, ...input) {

@@ -5,6 +5,7 @@ import extra/sortable { Sortable }
 import ../kitchen
 import ../rules/cards { RecipeId }
 import ../rules/pantry { measure_names }
+import ../rules/phrase { Part, Parts }
 import ../rules/recipe_draft { LineDraft, RecipeDraft }
 import ./form_parts { IngredientField, NameField, NamePair, ProblemLine }
 import ./layout { Layout, Missing }
@@ -112,8 +113,11 @@ view RecipeForm(id: RecipeId?, start: RecipeDraft) {
 }
 
 view LineFields(edit line: LineDraft, place: Int, on.next, on.remove) {
+  // This isn't in the draft, since a part that's changed and changed back leaves nothing to save.
+  var changed_by_hand = Set<Part>()
   live times_weighed = if @line.id is some(id) { kitchen.box.times_weighed(id) } else { 0 }
   live left_out = @line.left_out(kitchen.box)
+  live left_behind = @line.left_behind(kitchen.box, @changed_by_hand)
 
   <div class="line-fields">
     <label class="words">
@@ -137,6 +141,7 @@ view LineFields(edit line: LineDraft, place: Int, on.next, on.remove) {
         aria-label="How many, line {place}"
         autocomplete="off"
         value={edit @line.parts.portion}
+        on.input={@changed_by_hand.add(:portion)}
       />
     </label>
     <label class="measure">
@@ -145,11 +150,16 @@ view LineFields(edit line: LineDraft, place: Int, on.next, on.remove) {
         aria-label="Measure, line {place}"
         name={edit @line.parts.measure}
         known={measure_names(kitchen.box)}
+        on.edit={@changed_by_hand.add(:measure)}
       />
     </label>
     <label class="ingredient">
       "Ingredient"
-      <IngredientField aria-label="Ingredient, line {place}" name={edit @line.parts.ingredient}/>
+      <IngredientField
+        aria-label="Ingredient, line {place}"
+        name={edit @line.parts.ingredient}
+        on.edit={@changed_by_hand.add(:ingredient)}
+      />
     </label>
     <button
       type="button"
@@ -167,9 +177,25 @@ view LineFields(edit line: LineDraft, place: Int, on.next, on.remove) {
         </strong>
         " "
       }
+      if not @left_behind.is_empty() {
+        <strong class="left-behind">{left_behind_text(@left_behind, @line.parts)}</strong>
+        " "
+      }
       {hint(@line, @times_weighed)}
     </small>
   </div>
+}
+
+fn left_behind_text(left_behind: [Part], parts: Parts) -> Text {
+  stills = left_behind.map(part => {
+    held = parts.get(part)
+    shown = if held.is_empty() { "empty" } else if part == :portion { "{held}" } else { "“{held}”" }
+    "{part.label} is still {shown}"
+  })
+
+  last = stills.size - 1
+  if last == 0 { return "The words have changed, but {stills[0]}. Check it." }
+  "The words have changed, but {stills[..last].join(", ")} and {stills[last]}. Check them."
 }
 
 fn hint(line: LineDraft, times_weighed: Int) -> Text {

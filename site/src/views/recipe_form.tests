@@ -1,5 +1,4 @@
 import test_tabs { BrowserTab, css, open_tab }
-import ../example { example_box }
 import ../rules/cards { Measure }
 import ../rules/fixtures { water_box }
 import ../rules/phrase { Parts }
@@ -252,7 +251,48 @@ test "only the parts that a rewording is about are pointed out" {
   expect hint_under(tab) == "The words have changed, but Ingredient is still “nước”. Check it."
 }
 
-// Each has its guess, worked out by hand. The example's bowl is "chén xanh".
+test "a line that was saved as words alone is pointed out once it has an amount in it" {
+  tab = start_recipe("Bánh flan", "sáu quả trứng")
+  tab.click("Save recipe")
+  tab.click("Edit")
+  tab.type("Her words, line 1", "một chén xanh trứng")
+  expect hint_under(tab).starts_with(
+    "The words have changed, but How many is still empty, Measure is still empty and Ingredient is still empty. Check them."
+  )
+}
+
+test "a part that's changed and changed back isn't pointed out, and leaves nothing to save" {
+  tab = reword_eight_bowls("bốn chén nước")
+  for typed in ["4", "8"] { tab.type("How many, line 1", typed) }
+  expect hint_under(tab) == ""
+  tab.type("Her words, line 1", "tám chén nước")
+  tab.set_allowed(:dialogs, false)
+  tab.click("Cancel")
+  expect ranges(tab) == ["1824–2016 g"]
+}
+
+test "a name that's picked from the list is a change by hand, and stays with a line that's moved" {
+  tab = open_recipe("Cháo gà")
+  tab.click("Edit")
+  tab.type("Her words, line 1", "hai lon sữa bò đường")
+  tab.press_in("Ingredient, line 1", "down")
+  tab.click(css("[role=option]", text: "bột gạo rice flour"))
+  tab.press_in(css(".drafts > li:first-child > button"), "space")
+  tab.press("down")
+  tab.press("space")
+  expect parts(tab, 2) == "½ | lon sữa bò | bột gạo"
+  expect hint_under(tab, 2) == "The words have changed, but How many is still ½. Check it."
+}
+
+test "a measure that another tab renames is still pointed out, by its new name" {
+  (tab, other) = (reword_eight_bowls("tám ly nước"), open_tab("/measures/1"))
+  other.click("Edit")
+  other.type("Her name for it", "bát")
+  other.click("Save measure")
+  expect hint_under(tab) == "The words have changed, but Measure is still “bát”. Check it."
+}
+
+// Each has its guess, worked out by hand.
 table Wording | words: Str                  | portion: Str | measure: Str | ingredient: Str {
   eight       | "tám chén xanh nước"        | "8"          | "chén xanh"  | "nước"
   in_english  | "eight blue bowls of water" | "8"          | "chén xanh"  | "nước"
@@ -266,46 +306,35 @@ fn Wording.guess(self) -> List<Text> { [@portion, @measure, @ingredient] }
 
 const part_labels: List<Text> = ["How many", "Measure", "Ingredient"]
 
-type Place = Int where 0 <= it < 3
-type Edit = reword(Wording) | fill(Place, Wording)
-type Edits = List<Edit> where it.size <= 5
-
-test "whatever a saved line is reworded to, no part changes, and each that's left behind is named" (
-  saved: Wording,
-  amount: Wording,
-  edits: Edits,
-) {
+test "whatever a saved line is reworded to, no part changes, and each that's left behind is named" {
   set_time_limit(2m)
+  saved = each(Wording.eight, Wording.vague, Wording.eggs)
 
   // Its amount may have been corrected before it was saved, and so needn't be the guess.
-  var fields = (if amount == :vague { Wording.ladles } else { amount }).guess()
-  var box = example_box()
+  var fields = each(Wording.eight, Wording.ladles, Wording.eggs).guess()
+  var box = water_box(Measure { name: "chén xanh", english: "the blue bowl" })
   parts = Parts { portion: fields[0], measure: fields[1], ingredient: fields[2] }
   lines = [LineDraft { number: 0, words: saved.words, parts }]
   id = RecipeDraft { name: "Canh", lines }.save_in(edit box, none)
   tab = open_box(box)
   tab.visit("/recipes/{id}/edit")
 
-  var written = saved, was_changed = [false; 3]
-  for step in edits {
-    match step {
-      :reword(wording) => {
-        tab.type("Her words, line 1", wording.words)
-        written = wording
-      }
-      :fill(at, wording) => if wording.guess()[at] != fields[at] {
-        (fields[at], was_changed[at]) = (wording.guess()[at], true)
-        tab.type("{part_labels[at]}, line 1", fields[at])
+  // Each round ends with one more part being changed by hand.
+  for changed in 0..=3 {
+    for written in Wording.all {
+      tab.type("Her words, line 1", written.words)
+      hint = hint_under(tab)
+      for at, label in part_labels {
+        guessed = written.guess()[at]
+        is_left_behind = guessed != saved.guess()[at] and guessed != fields[at] and at >= changed
+        expect hint.contains("{label} is still") == is_left_behind
+        expect tab.value("{label}, line 1") == fields[at]
       }
     }
 
-    hint = hint_under(tab)
-    for at, label in part_labels {
-      guessed = written.guess()[at]
-      is_left_behind =
-        guessed != saved.guess()[at] and guessed != fields[at] and not was_changed[at]
-      expect hint.contains("{label} is still") == is_left_behind
-      expect tab.value("{label}, line 1") == fields[at]
+    if changed < 3 {
+      fields[changed] = "3"
+      tab.type("{part_labels[changed]}, line 1", "3")
     }
   }
 }
