@@ -292,6 +292,28 @@ test "a measure that another tab renames is still pointed out, by its new name" 
   expect hint_under(tab) == "The words have changed, but Measure is still “bát”. Check it."
 }
 
+test "a red bowl isn't given the plain bowl's grams" {
+  tab = open_eight_bowls()
+  tab.click("Write down a recipe")
+  tab.type("Her name for it", "Canh")
+  tab.type("Her words, line 1", "half the red bowl of water")
+  tab.click("Add a line")
+  tab.type("Her words, line 2", "nửa chén đỏ nước")
+  expect parts(tab) == "½ | red bowl | nước" and parts(tab, 2) == "½ | chén đỏ | nước"
+  expect warnings(tab).is_empty()
+  tab.click("Save recipe")
+  expect tab.texts(css(".line .tag")) == ["No notes yet", "No notes yet"]
+  go_to_recipe(tab, "Cháo")
+  expect ranges(tab) == ["1824–2016 g"]
+}
+
+test "red beans and brown sugar go in the plain bowl" {
+  tab = open_eight_bowls()
+  tab.click("Write down a recipe")
+  tab.type("Her words, line 1", each("một chén đậu đỏ", "a bowl of brown sugar"))
+  expect tab.value("Measure, line 1") == "chén"
+}
+
 // Each has its guess, worked out by hand.
 table Wording | words: Str                  | portion: Str | measure: Str | ingredient: Str {
   eight       | "tám chén xanh nước"        | "8"          | "chén xanh"  | "nước"
