@@ -183,21 +183,47 @@ fn Said.name(self) -> Text {
   @vessel.pattern.replace("S", bulk).replace("C", paint).words().list().join(" ")
 }
 
-fn Said.unpainted(self) -> Text { Said { ..self, paint: :unsaid }.name() }
-
-test "whatever was saved before, a measure keeps its size words and shares with no other size" (
+test "whatever was saved before, a measure keeps its size and color, and shares with no other" (
   lines: List<Said>,
 ) {
   var box = RecipeBox()
   var saved = List<(Text, Int)>()
   for said in lines {
-    measure = guess(box, "2 {said.name()} đường").parts.measure
-    has_size_word = said.unpainted().has(' ')
-    if has_size_word { expect measure == said.name() }
+    expect guessed("2 {said.name()} đường", box) == "2 | {said.name()} | đường"
 
-    id = Int(measure_for(edit box, measure))
-    expect saved.all(((name, other)) => other != id or name == said.unpainted())
-    saved.push((said.unpainted(), id))
+    id = Int(measure_for(edit box, said.name()))
+    expect saved.all(((name, other)) => (other == id) == (name == said.name()))
+    saved.push((said.name(), id))
+  }
+}
+
+const english_colors: List<Text> = [
+  "blue", "green", "red", "yellow", "brown", "steel", "wooden", "white", "black", "gray", "grey",
+  "pink", "purple", "orange",
+]
+
+const vietnamese_colors: List<Text> = [
+  "xanh", "đỏ", "vàng", "nâu", "gỗ", "trắng", "đen", "xám", "tím",
+]
+
+// The page knows the last two only from the box.
+const plain_measures: List<(Text, Text)> = [
+  ("chén", "bowl"), ("muỗng canh", "soup spoon"), ("lon sữa bò", "milk tin"), ("gáo", "scoop"),
+]
+
+test "every color makes a new measure of a plain one, until the box has that whole name" {
+  (hers, english) = each(plain_measures)
+  painted = vietnamese_colors.map(color => ("{hers} {color}", "{hers} {color}"))
+    + english_colors.map(color => ("{color} {english}", "{color} {english}"))
+    + english_colors.map(color => ("{color} {english}s", "{color} {english}"))
+  for (said, name) in painted {
+    var box = box_with(hers, "the {english}")
+    expect guess(box, "2 {said} gạo")
+      == Guess { parts: Parts { portion: "2", measure: name, ingredient: "gạo" } }
+
+    box.put_measure(MeasureId(box.new_id()), Measure { name: "của Ngoại", english: name })
+    expect guessed("2 {said} gạo", box) == "2 | của Ngoại | gạo"
+    expect guessed("2 {hers} gạo", box) == "2 | {hers} | gạo"
   }
 }
 
