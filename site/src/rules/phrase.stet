@@ -70,24 +70,24 @@ fn before_advice(phrase: Str) -> Str {
 fn is_filler(word: Str) -> Bool { unicode.name_key(word) is "a" | "an" | "the" | "of" | "cái" }
 fn without_fillers(words: [Text]) -> List<Text> { words.filter(word => not is_filler(word)) }
 
-// A name with size words is longer than the same name without them, and so wins. If the box has
-// that whole name too, it's listed first, and wins the tie.
+// A name with a size or a color is longer than the same name without it, and so wins. If the box
+// has that whole name too, it's listed first, and wins the tie.
 fn find_measure(words: [Text], names: [Name]) -> Mention? {
   exact = mentions_of(names, words)
   plural = mentions_of(names, words, may_be_plural: true)
-  shape = find_shape(words) else return earliest(exact + plural + sized(exact + plural, words))
+  shape = find_shape(words) else return earliest(exact + plural + described(exact + plural, words))
 
   // A plural is the measure in "two tin ladles", but further on it's what's being measured, as in
   // "a cup of chicken pieces".
   named = exact + plural.filter(mention => mention.start <= shape.end)
   known = named.filter(mention => not is_outranked(mention, shape, words))
-  earliest(known + sized([shape] + known, words)) else with_color(shape, words)
+  earliest(known + described([shape] + known, words)) else shape
 }
 
 // The shape that she counted comes before any later name, as in "một chén củ cải". But in "two tin
 // ladles" it only says what the measure is made of.
 fn is_outranked(mention: Mention, shape: Mention, words: [Text]) -> Bool {
-  before = words[..with_color(shape, words).start]
+  before = words[..shape.start]
   is_counted =
     not before.is_empty() and not guess_portion(without_fillers(before), false).is_empty()
   is_material = shape.name is "tin" | "glass" and mention.start == shape.end
@@ -141,30 +141,14 @@ fn find_shape(words: [Text]) -> Mention? {
   none
 }
 
-// A new name, made of this one and the words on either side of it.
-fn Mention.widened(self, words: [Text], start: Size, end: Size) -> Mention {
-  said = words[start..@start] + @said + words[@end..end]
-  Mention { name: said.join(" "), said, start, end }
-}
-
-// A color comes first in English, and last in Vietnamese.
-fn with_color(shape: Mention, words: [Text]) -> Mention {
-  has_before = shape.start > 0 and is_english_color(words[shape.start - 1])
-  has_after = words.get(shape.end) is some(next) and is_vietnamese_color(next)
-  shape.widened(
-    words,
-    if has_before { shape.start - 1 } else { shape.start },
-    if has_after { shape.end + 1 } else { shape.end },
-  )
-}
-
-// The whole name of each measure that has a size word next to it, or next to its color.
-fn sized(measures: [Mention], words: [Text]) -> List<Mention> {
+// The whole name of each measure that has a size word or a color next to it. Those come first in
+// English, and last in Vietnamese.
+fn described(measures: [Mention], words: [Text]) -> List<Mention> {
   measures.filter_map(measure => {
     (start, end) = (start_of_name(measure, words), end_of_name(measure, words))
-    added = words[start..measure.start] + words[measure.end..end]
-    if added.all(word => is_english_color(word) or is_vietnamese_color(word)) { return none }
-    measure.widened(words, start, end)
+    if start == measure.start and end == measure.end { return none }
+    said = words[start..measure.start] + measure.said + words[measure.end..end]
+    Mention { name: said.join(" "), said, start, end }
   })
 }
 

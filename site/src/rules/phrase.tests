@@ -137,8 +137,8 @@ test "a bowl of radish isn't guessed in the bulbs that another line counted onio
   expect guessed("một muỗng đường cho vào chén xanh") == "1 | muỗng | đường"
 }
 
-test "a color with no size word doesn't make a new measure of one that's in the box" {
-  expect guessed("một chén đỏ đường", box_with("chén")) == "1 | chén | đường"
+test "a color with no size word makes a new measure of one that's in the box" {
+  expect guessed("một chén đỏ đường", box_with("chén")) == "1 | chén đỏ | đường"
 }
 
 // In these patterns, the parts of a measure's name go in place of the letters.
@@ -296,7 +296,7 @@ test "left-out words are spelled as she wrote them" {
 }
 
 test "a color or a size that isn't part of the measure is named as left out" {
-  expect guess(box_with("chén"), "một chén đỏ đường").left_out == ["đỏ"]
+  expect guess(box_with("chén"), "một chén đường đỏ").left_out == ["đỏ"]
   expect guess(example_box(), "một chén xanh to đường").left_out == ["to"]
 }
 
