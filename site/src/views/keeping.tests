@@ -1,4 +1,6 @@
+import json
 import test_tabs { BrowserTab, css, open_tab }
+import ../rules/box { RecipeBox }
 import ./helpers { add_tasting, cook, open_measure, open_recipe, ranges, suggestions, weigh }
 
 with test_tabs
@@ -144,4 +146,44 @@ test "a saved box that can't be read is offered as it is" {
   tab.reload()
   tab.click("Download it")
   expect last_download(tab) == "Phở, torn in ha"
+}
+
+fn open_unreadable(text: Str) -> BrowserTab {
+  tab = open_tab("/")
+  tab.store(:unsent, "recipe-box", text)
+  tab.reload()
+  tab
+}
+
+fn write_down(tab: BrowserTab, name: Str) {
+  tab.click("Recipes")
+  tab.click("Write down a recipe")
+  tab.type("Her name for it", name)
+  tab.click("Save recipe")
+}
+
+fn recipes_in_backup(tab: BrowserTab) -> List<Text> {
+  tab.click("Backup")
+  tab.click("Download a backup")
+  box = json.try_decode<RecipeBox>(last_download(tab)) else panic("the backup isn't a box")
+  box.recipes.values().map(recipe => recipe.name)
+}
+
+test "an unreadable box stays on offer beside a new one, until it's discarded" {
+  tab = open_unreadable("\{broken")
+  tab.click("Start your own")
+  tab.click("Replace the box")
+  write_down(tab, "Phở")
+  tab.reload()
+  tab.click("Download it")
+  expect last_download(tab) == "\{broken" and recipes_in_backup(tab) == ["Phở"]
+
+  tab.click("Discard it")
+  tab.click("Cancel")
+  expect tab.count(css(".alert")) == 1
+  tab.click("Discard it")
+  tab.click("Discard")
+  expect tab.count(css(".alert")) == 0
+  tab.reload()
+  expect tab.count(css(".alert")) == 0 and recipes_in_backup(tab) == ["Phở"]
 }
