@@ -187,3 +187,55 @@ test "an unreadable box stays on offer beside a new one, until it's discarded" {
   tab.reload()
   expect tab.count(css(".alert")) == 0 and recipes_in_backup(tab) == ["Phở"]
 }
+
+// What each warning's download holds.
+fn on_offer(tab: BrowserTab) -> List<Text> {
+  var texts = List<Text>()
+  for place in 1..=tab.count(css(".alert")) {
+    tab.click(css(".alert:nth-child({place}) button", text: "Download it"))
+    texts.push(last_download(tab))
+  }
+
+  texts.sorted()
+}
+
+// In `spoil`, the other tab saves a box that this version of the page can't read.
+type Event = write | empty | open_backup | open_example | reload | spoil | decline | discard
+
+test "whatever happens next, every tab offers just the unreadable boxes that weren't discarded" {
+  set_time_limit(2m)
+  first = each(Event.all)
+  (tab, other) = (open_unreadable(" Phở, torn in ha\n"), open_tab("/"))
+  var kept: List<Text> = [" Phở, torn in ha\n"]
+
+  // Each run begins with a different event, and goes round them all.
+  for step in 0..=Event.all.size {
+    event = Event.all[(Int(first) + step * 3) % Event.all.size]
+    match event {
+      :write => write_down(tab, "Bún")
+      :empty | :open_example => {
+        tab.click("Backup")
+        tab.click(if event == :empty { "Empty the box" } else { "Open the example" })
+        tab.click("Replace the box")
+      }
+      :open_backup => {
+        choose_backup(tab, one_spoon_backup)
+        tab.click("Replace the box")
+      }
+      :reload => tab.reload()
+      :spoil => {
+        write_down(other, "Cơm")
+        kept.push(`{"recipes": ` + "{step}")
+        tab.store(:unsent, "recipe-box", kept.last())
+      }
+      :decline | :discard => if not kept.is_empty() {
+        tab.click(css(".alert:first-child button", text: "Download it"))
+        tab.click(css(".alert:first-child button", text: "Discard it"))
+        tab.click(if event == :discard { "Discard" } else { "Cancel" })
+        if event == :discard { kept.retain(text => text != last_download(tab)) }
+      }
+    }
+
+    expect on_offer(tab) == kept.sorted() and on_offer(other) == kept.sorted()
+  }
+}
