@@ -20,11 +20,13 @@ import ./rules/weighing_draft { WeighingDraft }
 
 const storage_key = "recipe-box"
 
+// Before the slot saves over a text that it can't read, it copies it to a key that starts this way.
+const unread_prefix = "{storage_key}.unread"
+
 // The area `:unsent` is the one that outlasts a crash of the browser.
 live saved = storage.slot(storage_key, example_box(), area: :unsent)
 
 pub live box = @saved.value
-pub live is_unreadable = @saved.is_unreadable
 pub live has_save_failed = @saved.has_failed
 
 live findings = findings_in(@box)
@@ -128,15 +130,53 @@ pub fn save_recipe(id: RecipeId?, draft: RecipeDraft) -> RecipeId {
 
 pub fn remove_recipe(id: RecipeId) { change(it => it.remove_recipe(id)) }
 
-// If what's saved can't be read, this is that text, so that it can be rescued.
-pub fn backup_text() -> Text {
-  if @saved.is_unreadable and Storage.get(:unsent, storage_key) is some(text) { return text }
-  json.encode(@box)
-}
+pub fn backup_text() -> Text { json.encode(@box) }
 
 pub fn replace_box(other: RecipeBox) {
   // An Undo that's still on offer belongs to the old box.
   remove_attempt.stop()
   remove_weighing.stop()
   @saved.change(it => it.replace_with(other))
+}
+
+// The text of each saved box that couldn't be read, and hasn't been discarded.
+pub var unreadable_boxes = Set<Text>()
+live other_tabs = storage.watch(storage_key, on.outside_change: find_unreadable())
+
+task follow_slot {
+  restart on @saved.is_unreadable
+
+  find_unreadable()
+}
+
+fn find_unreadable() {
+  @unreadable_boxes = Set.of(unreadable_keys().filter_map(key => Storage.get(:unsent, key)))
+}
+
+fn unreadable_keys() -> List<Text> {
+  var keys = Storage.keys(:unsent).filter(key => key.starts_with(unread_prefix))
+
+  // The slot may not have heard yet that another tab has saved a good box over the text.
+  if @saved.is_unreadable
+      and Storage.get(:unsent, storage_key) is some(text)
+      and json.try_decode<RecipeBox>(text) is none {
+    keys.push(storage_key)
+  }
+
+  keys
+}
+
+pub fn discard_unreadable(text: Str) {
+  shown = copy @box
+  for key in unreadable_keys() {
+    if Storage.get(:unsent, key) != text { continue }
+    if not Storage.set(:unsent, key, none) {
+      toasts.show("This browser wouldn't discard it.", kind: :error)
+    } else if key == storage_key {
+      // The box that's showing isn't saved, and may have changes that there was no room for.
+      @saved.set(shown)
+    }
+  }
+
+  find_unreadable()
 }

@@ -125,7 +125,8 @@ pub fn LineDraft.left_behind(self, box: RecipeBox, changed_by_hand: Set<Part>) -
   }
 
   // A part never stops fitting her words unnoticed.
-  claim if @id is not none and guess(box, @saved_words) returns before
+  claim if @id is not none
+      and guess(box, @saved_words) returns before
       and guess(box, @words) returns now {
     every part: Part {
       if @parts.get(part) == before.parts.get(part) and not changed_by_hand.has(part) {

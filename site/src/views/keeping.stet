@@ -11,9 +11,11 @@ import ../kitchen
 import ../rules/box { RecipeBox }
 import ./layout { Layout }
 
-fn download() {
-  Files.download(File([kitchen.backup_text()], "mothers-measures-{kitchen.today()}.json"))
+fn download(text: Str, name: Str) {
+  Files.download(File([text], "{name}-{kitchen.today()}.json"))
 }
+
+fn download_backup() { download(kitchen.backup_text(), "mothers-measures") }
 
 fn contents(box: RecipeBox) -> Text {
   "{box.recipes.size.with_noun("recipe", "recipes")} and {box.attempts.size.with_noun("attempt", "attempts")}"
@@ -54,7 +56,7 @@ view Keeping() at "/backup" in Layout {
       <h2>"Make a copy"</h2>
       <p>"One file holds everything. Keep it somewhere safe, or send it to a sister."</p>
       <div>
-        <button class="primary" on.click={download()}>
+        <button class="primary" on.click={download_backup()}>
           <Icon name={icons.download}/>"Download a backup"
         </button>
       </div>
@@ -98,16 +100,32 @@ pub view ExampleNotice() {
   }
 }
 
-pub view StorageWarning() {
-  if kitchen.is_unreadable {
-    <Warning text="Your saved box couldn't be read, so this is the example. Download yours before you change anything."/>
-  } else if kitchen.has_save_failed {
-    <Warning text="This browser couldn't save your last change. Download a backup before you close the page."/>
+action offer_to_discard(text: Text) {
+  skip if running
+
+  detail = "It may be the only copy of her recipes, so download it first. The box that you see won't change."
+  if await dialog.confirm(
+    "Discard the unreadable box?",
+    detail,
+    accept: "Discard",
+    is_destructive: true,
+  ) {
+    kitchen.discard_unreadable(text)
   }
 }
 
-view Warning(text: Str) {
-  <div class="alert danger row" role="alert">
-    {text} <button on.click={download()}>"Download it"</button>
-  </div>
+pub view StorageWarning() {
+  for text in kitchen.unreadable_boxes key text {
+    <div class="alert danger row" role="alert">
+      "A saved box couldn't be read. It's kept apart from the box that you see, and isn't in its backups."
+      <button on.click={download(text, "mothers-measures-unreadable")}>"Download it"</button>
+      <button on.click={offer_to_discard(text)}>"Discard it"</button>
+    </div>
+  }
+  if kitchen.has_save_failed {
+    <div class="alert danger row" role="alert">
+      "This browser couldn't save your last change. Download a backup before you close the page."
+      <button on.click={download_backup()}>"Download it"</button>
+    </div>
+  }
 }

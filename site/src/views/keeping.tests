@@ -1,5 +1,5 @@
 import json
-import test_tabs { BrowserTab, css, open_tab }
+import test_tabs { BrowserTab, css, open_tab, wait }
 import ../rules/box { RecipeBox }
 import ./helpers { add_tasting, cook, open_measure, open_recipe, ranges, suggestions, weigh }
 
@@ -190,6 +190,8 @@ test "an unreadable box stays on offer beside a new one, until it's discarded" {
 
 // What each warning's download holds.
 fn on_offer(tab: BrowserTab) -> List<Text> {
+  // A browser drops a tab's downloads after the tenth in quick succession.
+  wait(2s)
   var texts = List<Text>()
   for place in 1..=tab.count(css(".alert")) {
     tab.click(css(".alert:nth-child({place}) button", text: "Download it"))
@@ -237,5 +239,46 @@ test "whatever happens next, every tab offers just the unreadable boxes that wer
     }
 
     expect on_offer(tab) == kept.sorted() and on_offer(other) == kept.sorted()
+  }
+}
+
+test "while a box is unreadable, the ordinary backup is the box that's showing" {
+  expect recipes_in_backup(open_unreadable("\{broken")).size == 6
+}
+
+test "a box that an earlier version put aside is offered, even if it's empty" {
+  (tab, text) = (open_tab("/"), each("\{broken", ""))
+  tab.store(:unsent, "recipe-box.unread", text)
+  tab.reload()
+  expect on_offer(tab) == [text]
+}
+
+test "a change that there's no room for is reported too, and outlasts the unreadable box" {
+  tab = open_unreadable("\{broken")
+  tab.set_storage_full(true)
+  write_down(tab, "Phở")
+  [backup, "\{broken"] = on_offer(tab) else panic("there should be two warnings")
+  expect backup.contains("Phở")
+
+  is_still_full = each(true, false)
+  tab.set_storage_full(is_still_full)
+  tab.click("Discard it")
+  tab.click("Discard")
+  if not is_still_full { tab.reload() }
+  expect on_offer(tab) == if is_still_full { [backup] } else { [] }
+  expect recipes_in_backup(tab).has("Phở")
+}
+
+test "a yes discards only the box that was asked about, whatever another tab has saved meanwhile" {
+  (tab, other) = (open_unreadable("\{broken"), open_tab("/"))
+  tab.click("Discard it")
+  write_down(other, "Phở")
+  is_spoiled = each(false, true)
+  if is_spoiled { other.store(:unsent, "recipe-box", "\{torn") }
+  tab.click("Discard")
+  if is_spoiled {
+    expect on_offer(tab) == ["\{torn"] and on_offer(other) == ["\{torn"]
+  } else {
+    expect on_offer(other).is_empty() and recipes_in_backup(tab).has("Phở")
   }
 }
