@@ -35,3 +35,22 @@ test "going back asks before it loses a story that's being typed" {
   tab.back()
   expect tab.address() == "/measures/5" and tab.value("Its story") == "Bà Ngoại carved it."
 }
+
+test "Escape and Cancel ask before they lose a story, and not otherwise" {
+  tab = open_measure("vá")
+  before = tab.texts(css("main"))
+  tab.click("Edit")
+  tab.type("Its story", "Bà Ngoại carved it.")
+  tab.press("escape")
+  expect tab.is_visible("Leave without saving?")
+  tab.click("Keep typing")
+  expect tab.value("Its story") == "Bà Ngoại carved it."
+
+  tab.click("Cancel")
+  tab.click("Leave")
+  expect tab.count(css("dialog")) == 0 and tab.texts(css("main")) == before
+  tab.click("Edit")
+  expect tab.value("Its story") == "Lost in the move, so we can only go by taste."
+  tab.press("escape")
+  expect tab.count(css("dialog")) == 0
+}
