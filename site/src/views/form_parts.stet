@@ -63,7 +63,10 @@ pub view BatchPicker(edit batch: Batch) {
   </div>
 }
 
-// A form in a dialog. A click outside doesn't close it, so that a slip loses nothing.
+const leave_question = "Leave without saving?"
+
+// A form in a dialog. So that a slip loses nothing, a click outside doesn't close it, and the other
+// ways out ask first if there's typing.
 pub view FormDialog(
   title: Str,
   save_label: Str,
@@ -77,7 +80,7 @@ pub view FormDialog(
   task guard_typing {
     run while has_typing
 
-    await router.ask_before_leaving("Leave without saving?")
+    await router.ask_before_leaving(leave_question)
   }
 
   task close_if_gone {
@@ -86,14 +89,39 @@ pub view FormDialog(
     on.close()
   }
 
-  <dialog.AlertDialog aria-label={title} on.close={on.close()}>
+  action leave() {
+    skip if running
+
+    if has_typing
+        and not await dialog.confirm(
+          leave_question,
+          accept: "Leave",
+          decline: "Keep typing",
+          is_destructive: true,
+        ) {
+      return
+    }
+
+    await on.close()
+  }
+
+  // After a few Escapes in a row, a browser sends each to both dialogs, and this one would ask
+  // again.
+  task take_escape_as_no {
+    run while leave.running
+
+    await Window.wait_for_key("Escape")
+    leave.stop()
+  }
+
+  <dialog.AlertDialog aria-label={title} on.close={leave()}>
     <form on.submit={on.save()}>
       <h2>{title}</h2>
       children()
       <ProblemLine problem={problem}/>
       <footer>
         <button class="primary">{save_label}</button>
-        <button type="button" class="ghost" on.click={on.close()}>"Cancel"</button>
+        <button type="button" class="ghost" on.click={leave()}>"Cancel"</button>
       </footer>
     </form>
   </dialog.AlertDialog>

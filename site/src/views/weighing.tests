@@ -38,6 +38,31 @@ test "a weighing that's refused or canceled leaves nothing behind" {
   tab.click("Save weighing")
   expect problem(tab) == "Enter the weight, in grams, such as 1200 or 2.5."
   tab.click("Cancel")
+  tab.click("Leave")
   tab.click("Weigh it")
   expect tab.value("Filled with") == "" and tab.stored(:unsent, "recipe-box") is none
+}
+
+test "an Escape that only closes the suggestions asks nothing, and the next one does" {
+  tab = open_measure("vá")
+  tab.click("Weigh it")
+  tab.type("Filled with", "nuoc")
+  expect tab.count(css("[role=option]")) > 0
+  tab.press("escape")
+  expect tab.count(css("[role=option]")) == 0 and not tab.is_visible("Leave without saving?")
+  expect tab.value("Filled with") == "nuoc"
+  tab.press("escape")
+  expect tab.is_visible("Leave without saving?")
+}
+
+test "Escape asks at once if there are no suggestions, and however often it's pressed, loses nothing" {
+  tab = open_measure("vá")
+  tab.click("Weigh it")
+  tab.type("Filled with", "nước lèo")
+  for presses in 1..=6 {
+    tab.press("escape")
+    expect tab.is_visible("Leave without saving?") == (presses % 2 == 1)
+  }
+
+  expect tab.value("Filled with") == "nước lèo" and tab.is_focused("Filled with")
 }
