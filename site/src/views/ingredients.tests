@@ -31,3 +31,19 @@ test "names that differ by an accent are different, and only an unused ingredien
   tab.click("Remove")
   expect tab.count(css("tbody tr")) == 15
 }
+
+test "a density that isn't a number yet is typing too" {
+  tab = open_tab("/ingredients")
+  tab.click(each("Add an ingredient", "Edit đường", "Edit tiêu"))
+  before = tab.value("Grams in 100 ml")
+  tab.type("Grams in 100 ml", "about 90")
+  tab.press("escape")
+  tab.click("Keep typing")
+  expect tab.value("Grams in 100 ml") == "about 90"
+  tab.click("Cancel")
+  tab.click("Keep typing")
+  expect tab.value("Grams in 100 ml") == "about 90"
+  tab.type("Grams in 100 ml", before)
+  tab.press("escape")
+  expect tab.count(css("dialog")) == 0
+}
