@@ -1,6 +1,6 @@
 // Puts weights and ranges into words.
 import ./range { Range }
-import ./scale { Grams, Scale, Weight }
+import ./scale { Density, Grams, Scale, Weight }
 
 // A weight that was entered is shown in full.
 pub fn grams_text(grams: Grams) -> Text { "{number_text(grams)} g" }
@@ -15,6 +15,12 @@ pub fn parse_grams(typed: Str) -> Grams? {
 }
 
 pub const grams_hint = "in grams, such as 1200 or 2.5"
+
+pub fn density_text(density: Density?) -> Text {
+  if density is some(grams) { "{grams}" } else { "" }
+}
+
+pub fn parse_density(typed: Str) -> Density? { Density.of(try typed.trim().to_int()) }
 
 pub fn range_text(range: Range, scale: Scale, unit: Str = "g") -> Text {
   (low, high) = (rounded_text(scale.grams_of(range.low)), rounded_text(scale.grams_of(range.high)))
@@ -50,4 +56,8 @@ expect range_text(Scale {}.around(30.0, 1), Scale {}) == "about 30 g"
 
 test "a weight reads back from how it's shown" (grams: Grams) {
   expect parse_grams(number_text(grams)) == grams
+}
+
+test "a density reads back from how it's shown" (density: Density?) {
+  expect parse_density(density_text(density)) == density
 }

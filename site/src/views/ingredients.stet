@@ -5,6 +5,7 @@ import extra/data_table
 import ../kitchen
 import ../rules/cards { Ingredient, IngredientId }
 import ../rules/scale { Density }
+import ../rules/wording { density_text, parse_density }
 import ./form_parts { FormDialog, NamePair, RemoveButton }
 import ./layout { Layout }
 import ./watching { watch }
@@ -98,14 +99,24 @@ view RowButtons(id: IngredientId, name: Str, on.open) {
 
 view IngredientDialog(id: IngredientId?, start: Ingredient, on.close) {
   var draft = start
+
+  // It's held as text, so that what doesn't read as a density yet is kept like any other typing.
+  var density = density_text(start.density)
   var problem: Text? = none
   live card = watch(if id is some(saved) { kitchen.box.ingredients.get(saved) } else { none })
 
   fn save() {
+    density_read = parse_density(@density)
+    if density_read is none and not @density.is_blank() {
+      @problem = "Enter from 1 to 300 grams in 100 ml, as a whole number, or leave it empty."
+      return
+    }
+
     @problem = @card.take_warning()
     if @problem is not none { return }
 
-    kitchen.save_ingredient(if @card.is_gone { none } else { id }, copy @draft) catch e {
+    typed = Ingredient { ..@draft, density: density_read }
+    kitchen.save_ingredient(if @card.is_gone { none } else { id }, typed) catch e {
       @problem = e.message
       return
     }
@@ -116,7 +127,7 @@ view IngredientDialog(id: IngredientId?, start: Ingredient, on.close) {
   <FormDialog
     title={if id is none { "A new ingredient" } else { "Edit the ingredient" }}
     save_label="Save ingredient"
-    has_typing={@draft != start}
+    has_typing={@draft != start or @density != density_text(start.density)}
     is_gone={@card.is_gone}
     problem={@problem}
     on.save={save()}
@@ -125,7 +136,7 @@ view IngredientDialog(id: IngredientId?, start: Ingredient, on.close) {
     <NamePair name={edit @draft.name} english={edit @draft.english}/>
     <label>
       "Grams in 100 ml"
-      <input aria-label="Grams in 100 ml" inputmode="numeric" value={edit @draft.density}/>
+      <input aria-label="Grams in 100 ml" inputmode="numeric" value={edit @density}/>
       <small>
         "Water is 100, fish sauce about 120, and sugar about 85. You can leave it empty."
       </small>

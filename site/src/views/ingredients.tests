@@ -47,3 +47,18 @@ test "a density that isn't a number yet is typing too" {
   tab.press("escape")
   expect tab.count(css("dialog")) == 0
 }
+
+test "a density is saved only once it's a whole number from 1 to 300" {
+  tab = open_tab("/ingredients")
+  tab.type(css("main input"), "duong")
+  tab.click("Edit đường")
+  for typed in ["about 90", "0", "301", "85,5"] {
+    tab.type("Grams in 100 ml", typed)
+    tab.click("Save ingredient")
+    expect problem(tab).starts_with("Enter from 1 to 300 grams")
+  }
+
+  tab.type("Grams in 100 ml", " 90 ")
+  tab.click("Save ingredient")
+  expect tab.texts(css("tbody td"))[..3] == ["đường", "sugar", "90 g"]
+}
