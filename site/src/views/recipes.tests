@@ -47,3 +47,17 @@ test "a search finds ingredients in English, and puts a matching name first" {
   tab.type("Search the recipes", "pizza")
   expect tab.is_visible("No recipe mentions “pizza”.")
 }
+
+test "punctuation round a word doesn't spoil a search" {
+  tab = open_tab("/")
+  for (query, name) in [
+    ("kho, trung", "Thịt kho trứng"), ("thit kho?", "Thịt kho trứng"), ("(banh xeo)", "Bánh xèo"),
+  ] {
+    tab.type("Search the recipes", query)
+    expect tab.texts(css(".tile h2")) == [name]
+  }
+
+  expect tab.texts(css(".tile h2 mark")) == ["Bánh", "xèo"]
+  tab.type("Search the recipes", "?")
+  expect tab.count(css(".tile")) == 6 and tab.count(css("mark")) == 0
+}
