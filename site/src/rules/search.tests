@@ -83,6 +83,41 @@ test "a word is found and marked wherever it's written, with or without its acce
   }
 }
 
+const marks: List<Text> = [",", ".", ";", ":", "!", "?", "(", ")", "\"", "'", "“", "”", "‘", "’"]
+
+type Mark = Int where 0 <= it < marks.size
+
+fn spelled(run: [Mark]) -> Text { run.map(mark => marks[mark]).join("") }
+
+test "punctuation at the ends of a query's words changes nothing that's found, shown or marked" (
+  asked: List<(List<Mark>, Word?, List<Mark>)>,
+) {
+  plain = asked.map(((_, word, _)) => Text(word?.hers else "")).join(" ")
+  punctuated = asked
+    .map(((before, word, after)) => "{spelled(before)}{word?.hers else ""}{spelled(after)}")
+    .join(" ")
+  var box = small_box()
+  for word in Word.all {
+    box.put_recipe(RecipeId(box.new_id()), Recipe {
+      name: word.hers,
+      method: "Gà\năn (gạo), đường!",
+    })
+  }
+
+  expect matching_recipes(box, punctuated) == matching_recipes(box, plain)
+  for _, recipe in box.recipes {
+    expect excerpts(box, recipe, punctuated) == excerpts(box, recipe, plain)
+    expect pieces(recipe.method, punctuated) == pieces(recipe.method, plain)
+  }
+}
+
+test "punctuation inside a word still counts, and so does any other sign at its ends" {
+  mark = each(marks)
+  expect is_found("1{mark}5 chén", "{mark}1{mark}5{mark}")
+  expect not is_found(each("15 chén", "1 5 chén"), "1{mark}5")
+  expect not is_found("gà", each("gà-", "[gà]", "/gà"))
+}
+
 test "highlighting never changes the text" (before: Text, query: Text) {
   text = "{before} nước mắm"
   expect pieces(text, "nuoc nu {query}").map(piece => piece.text).join("") == text
