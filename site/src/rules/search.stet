@@ -6,8 +6,9 @@ import ./cards { Amount, Line, Recipe, RecipeId }
 // A recipe has to have every word of the query. Those that have them all in their name come first.
 pub fn matching_recipes(box: RecipeBox, query: Str) -> List<RecipeId> {
   claim every id, recipe in box.recipes {
-    result.has(id)
-      == every word in text_search.fold(query).word_list() { mentions(box, recipe, word) }
+    result.has(id) == every word in text_search.fold(query).word_list() {
+      bare(word).is_empty() or mentions(box, recipe, bare(word))
+    }
   }
 
   claim every id in result { box.recipes.has(id) }
@@ -15,12 +16,22 @@ pub fn matching_recipes(box: RecipeBox, query: Str) -> List<RecipeId> {
   words = plain_words(query)
   found =
     box.recipes.keys().filter(id => words.all(word => is_in_recipe(box, box.recipes[id], word)))
+  prove every id, recipe in box.recipes {
+    found.has(id) == every word in words { mentions(box, recipe, word.bytes) }
+  }
+
   found.sorted_by(id => not words.all(word => is_in_title(box.recipes[id], word)))
 }
 
+// A query's word without the punctuation at its ends.
+pub spec fn bare(word: [u8]) -> [u8] { word.trim_chars(ascii_set(",.;:!?()\"'")) }
+
 // With its accents and capitals taken off, the text has a word that starts this way.
 pub spec fn says(text: Str, word: [u8]) -> Bool {
-  plain = text_search.fold(text).bytes
+  starts_a_word(text_search.fold(text).bytes, word)
+}
+
+spec fn starts_a_word(plain: [u8], word: [u8]) -> Bool {
   any at in 0..plain.size {
     appears_at(plain, word, at) and (at == 0 or not ('a' <= plain[at - 1] <= 'z'))
   }
@@ -56,7 +67,31 @@ pub proof fn a_name_finds_its_recipe(box: RecipeBox, id: RecipeId, query: Str) {
   require box.recipes.has(id) and text_search.fold(query) == text_search.fold(box.recipes[id].name)
   claim if matching_recipes(box, query) returns found { found.has(id) }
 
-  words_start_after_spaces(text_search.fold(query).bytes, 0)
+  plain = text_search.fold(query).bytes
+  words_start_after_spaces(plain, 0)
+  prove every word in plain.word_list() {
+    bare(word).is_empty() or starts_a_word(plain, bare(word))
+  } by {
+    bare_word_starts_a_word(plain, word)
+  }
+}
+
+// No punctuation is a letter, so what follows some starts a word too.
+proof fn bare_word_starts_a_word(text: [u8], word: [u8]) {
+  require any at in 0..text.size {
+    appears_at(text, word, at) and (at == 0 or text[at - 1].is_space())
+  }
+
+  claim bare(word).is_empty() or starts_a_word(text, bare(word))
+
+  marks = ascii_set(",.;:!?()\"'")
+  skipped = word.trim_end_chars(marks).skip(0, marks)
+  prove every at in 0..text.size {
+    if appears_at(text, word, at) and (at == 0 or text[at - 1].is_space()) {
+      appears_at(text, bare(word), at + skipped)
+        and (at + skipped == 0 or not ('a' <= text[at + skipped - 1] <= 'z'))
+    }
+  }
 }
 
 proof fn words_start_after_spaces(text: [u8], from: Int) {
@@ -137,8 +172,29 @@ fn spans_of(text: Str, word: Str) -> List<Span> {
 
 fn ends_in_letter(text: Str) -> Bool { text_search.fold(text).bytes.last() is some('a'..='z') }
 
+// Curly quotation marks aren't here, since folding straightens them.
+const punctuation = ascii_set(",.;:!?()\"'")
+
+fn without_punctuation(word: Str) -> Text {
+  claim result.bytes == bare(word.bytes)
+
+  word.trim_chars(punctuation)
+}
+
 fn plain_words(query: Str) -> List<Text> {
-  text_search.fold(query).words().list().map(word => Text(word))
+  spec typed = text_search.fold(query).word_list()
+  claim every word in typed {
+    bare(word).is_empty() or any plain in result { plain.bytes == bare(word) }
+  }
+
+  claim every plain in result {
+    not plain.is_empty() and any word in typed { plain.bytes == bare(word) }
+  }
+
+  words = text_search.fold(query).words().list().map(without_punctuation)
+  prove words.size == typed.size
+  prove every i in 0..words.size { words[i].bytes == bare(typed[i]) }
+  words.filter(word => not word.is_empty())
 }
 
 // Vietnamese words are short, so a match has to start one. Otherwise "ga" would find "sugar".
