@@ -1,4 +1,5 @@
 // Finds a measure or an ingredient by the name that was typed, and adds it to the box if it's new.
+import unicode
 import ./box { RecipeBox }
 import ./cards { Color, Ingredient, IngredientId, Measure, MeasureId, Shape }
 import ./names { Name, is_same_name, words_of }
@@ -70,10 +71,21 @@ pub fn ingredient_names(box: RecipeBox) -> List<Name> {
   names
 }
 
+// A name's key keeps its accents. This doesn't use `is_same_name`, so that it checks that too.
+spec fn is_called(hers: Str, english: Str, name: Str) -> Bool {
+  unicode.name_key(name) == unicode.name_key(hers)
+    or unicode.name_key(name) == unicode.name_key(english)
+}
+
 pub fn measure_for(edit box: RecipeBox, name: Str) -> MeasureId {
   // A new name is kept just as it was typed, and no card that was in the box changes.
   claim (old box).measures.has(result) or box.measures.get(result)?.name == name
   claim every id, measure in (old box).measures { box.measures.get(id) == measure }
+
+  // It's never taken for a measure that's called something else, if only by an accent or a color.
+  claim if (old box).measures.get(result) is some(known) {
+    is_called(known.name, known.english, name)
+  }
 
   if box.measure_named(name) is some(known) { return known }
 
@@ -89,6 +101,9 @@ pub fn measure_for(edit box: RecipeBox, name: Str) -> MeasureId {
 pub fn ingredient_for(edit box: RecipeBox, name: Str) -> IngredientId {
   claim (old box).ingredients.has(result) or box.ingredients.get(result)?.name == name
   claim every id, ingredient in (old box).ingredients { box.ingredients.get(id) == ingredient }
+  claim if (old box).ingredients.get(result) is some(known) {
+    is_called(known.name, known.english, name)
+  }
 
   if box.ingredient_named(name) is some(known) { return known }
 

@@ -87,6 +87,15 @@ test "năm is five and nấm is a mushroom, and neither is a handful" {
   expect guessed("năm tai nấm") == " |  | "
 }
 
+test "a measure in the box is never guessed for a word that's an accent away from it" {
+  names: List<Text> = ["to", "tô", "tộ", "tố", "chén đỏ", "chén đo", "chen đỏ"]
+  (saved, said) = (each(names), each(names))
+  for box in [box_with(saved), box_with("của Ngoại", saved)] {
+    measure = guess(box, "một {said} nước").parts.measure
+    expect (box.measure_named(measure) is not none) == (said == saved)
+  }
+}
+
 test "no phrase makes the reader panic" (phrase: Text) { _ = guessed("{phrase} chén {phrase}") }
 
 test "a size word is part of a new measure's name" {

@@ -314,6 +314,20 @@ test "red beans and brown sugar go in the plain bowl" {
   expect tab.value("Measure, line 1") == "chén"
 }
 
+test "a clay pot isn't given the grams of a soup bowl that's an accent away" {
+  tab = open_box(water_box(Measure { name: "tô" }))
+  tab.click("Write down a recipe")
+  tab.type("Her name for it", "Cá kho")
+  tab.type("Her words, line 1", "một tộ nước")
+  tab.type("How many, line 1", "1")
+  tab.type("Measure, line 1", "tộ")
+  tab.type("Ingredient, line 1", "nước")
+  tab.click("Save recipe")
+  expect tab.texts(css(".line .tag")) == ["No notes yet"] and ranges(tab).is_empty()
+  tab.click("Measures")
+  expect tab.texts(css(".tile h2")) == ["tô", "tộ"]
+}
+
 // Each has its guess, worked out by hand.
 table Wording | words: Str                  | portion: Str | measure: Str | ingredient: Str {
   eight       | "tám chén xanh nước"        | "8"          | "chén xanh"  | "nước"
