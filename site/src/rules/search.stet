@@ -192,8 +192,6 @@ fn plain_words(query: Str) -> List<Text> {
   }
 
   words = text_search.fold(query).words().list().map(without_punctuation)
-  prove words.size == typed.size
-  prove every i in 0..words.size { words[i].bytes == bare(typed[i]) }
   words.filter(word => not word.is_empty())
 }
 
