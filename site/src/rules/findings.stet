@@ -155,7 +155,39 @@ fn weigh_up(subject: Subject, counted: [Note], take set_aside: List<Note>) -> Fi
   Finding { subject, readings: readings(notes.map(note => note.allows)), notes, set_aside }
 }
 
-// There's a weight for each reading, unless one is too narrow to weigh.
+// How many of the notes allow this reading.
+pub fn Finding.support(self, reading: Range) -> Int {
+  claim result
+    == @notes.count(it => it.allows.low <= reading.low and reading.high <= it.allows.high)
+
+  @notes.count(note => note.allows.covers(reading))
+}
+
+// The reading to cook by. In a tie it's the lowest, since more can be added to a pot but none can
+// be taken out.
+pub fn Finding.leading(self) -> Range? {
+  claim (result is none) == @notes.is_empty()
+  claim if result is some(leader) { @readings.has(leader) }
+  claim if result is some(leader) {
+    every other in @readings {
+      other == leader
+        or @support(other) < @support(leader)
+        or (@support(other) == @support(leader) and leader.high < other.low)
+    }
+  }
+
+  @readings.max_by(reading => @support(reading))
+}
+
+// The readings that don't lead, with the lowest first.
+pub fn Finding.trailing(self) -> List<Range> {
+  claim result == @readings.filter(reading => @leading() != reading)
+
+  leader = @leading()
+  @readings.filter(reading => leader != reading)
+}
+
+// There's a weight for each reading, unless one is too narrow to weigh. The leading one's is first.
 pub fn Finding.suggestions(self, scale: Scale) -> List<Grams> {
   claim every grams in result {
     any reading in @readings { reading.has(scale.size_of(grams)) }
@@ -165,7 +197,14 @@ pub fn Finding.suggestions(self, scale: Scale) -> List<Grams> {
     if @suggestion(reading, scale) is some(grams) { result.has(grams) }
   }
 
-  @readings.filter_map(reading => @suggestion(reading, scale))
+  claim if @leading() is some(leader) and @suggestion(leader, scale) is some(grams) {
+    result.first() == grams
+  }
+
+  leader = @leading() else return []
+  var weights = @trailing().filter_map(reading => @suggestion(reading, scale))
+  if @suggestion(leader, scale) is some(grams) { weights.insert(0, grams) }
+  weights
 }
 
 pub fn Finding.suggestion(self, reading: Range, scale: Scale) -> Grams? {

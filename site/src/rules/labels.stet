@@ -34,10 +34,7 @@ pub fn unit_of(subject: Subject) -> Text {
   if subject.ingredient is none { "ml" } else { "g" }
 }
 
-// What to try for each reading. One that's too narrow to hold a weight is its own answer.
-pub fn next_text(finding: Finding, scale: Scale) -> Text {
-  sides = finding.readings.map(
-    reading => finding.suggestion(reading, scale).map(grams_text) else range_text(reading, scale)
-  )
-  sides.join(" or ")
+// What to try for a reading. One that's too narrow to hold a weight is its own answer.
+pub fn next_text(finding: Finding, reading: Range, scale: Scale) -> Text {
+  finding.suggestion(reading, scale).map(grams_text) else range_text(reading, scale)
 }

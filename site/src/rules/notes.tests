@@ -147,6 +147,16 @@ test "the ranges and the suggestions are those of a slow model" (cards: Cards, b
     expect finding.readings.any(reading => reading.has(size * 100_000)) == not is_beaten
   }
 
+  // The leading range has the lowest of the sizes that please the most notes.
+  fits = pleased.map(notes => notes.count(it => it))
+  if finding.leading() is some(leader) {
+    expect finding.support(leader) == fits.max()
+    best = sizes.filter(size => counted.count(said => allows(said, size, counted)) == fits.max())
+    expect leader.has((best.min() else panic("no size is best")) * 100_000)
+  } else {
+    expect counted.is_empty()
+  }
+
   // What was last found right on each side is tried again, whichever line and batch it was for.
   for reading in finding.readings {
     liked = counted.last_where(

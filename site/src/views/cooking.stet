@@ -7,7 +7,7 @@ import ../rules/cards { Amount, Attempt, AttemptId, Recipe, RecipeId, Tasting }
 import ../rules/names { Name }
 import ../rules/notes { scale_of }
 import ../rules/scale { Batch, Grams, Verdict }
-import ../rules/wording { grams_text, number_text }
+import ../rules/wording { grams_text, number_text, range_text }
 import ./form_parts { BatchPicker, GramsField, NameField, ProblemLine }
 import ./layout { Layout, Missing }
 import ./watching { first_seen, watch }
@@ -149,8 +149,16 @@ view TrialRow(edit trial: TrialDraft, batch: Batch, is_in_recipe: Bool) {
 view Suggested(amount: Amount, batch: Batch, on.use: Grams) {
   // Another tab may have removed the ingredient since this form was opened.
   if not kitchen.box.ingredients.has(amount.ingredient) { return }
-  for grams in kitchen.finding_for(amount).suggestions(scale_of(kitchen.box, amount, batch))
-      key grams.units {
+
+  (finding, scale) = (kitchen.finding_for(amount), scale_of(kitchen.box, amount, batch))
+
+  // A leading range that's too narrow to weigh has no button, and the next mustn't seem to lead.
+  if finding.is_disputed()
+      and finding.leading() is some(leader)
+      and finding.suggestion(leader, scale) is none {
+    <span class="unweighable">"Try {range_text(leader, scale)}"</span>
+  }
+  for grams in finding.suggestions(scale) key grams.units {
     <button type="button" class="link" on.click={on.use(grams)}>"Use {grams_text(grams)}"</button>
   }
 }

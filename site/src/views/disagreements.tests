@@ -1,5 +1,5 @@
 import test_tabs { BrowserTab, css, open_tab }
-import ./helpers { cook, go_to_recipe, open_recipe, ranges, suggestions }
+import ./helpers { cook, go_to_recipe, open_recipe, ranges, small_print, suggestions }
 
 with test_tabs
 
@@ -28,7 +28,7 @@ test "a conflict between two dishes is pointed out in a third that uses the same
   go_to_recipe(tab, "Nước mắm pha")
   expect side(tab, 1) == ["11–21 ml", "Ba · 54 g too much"]
   expect side(tab, 2) == ["over 21 ml", "Cậu Út · 36 g too little"]
-  expect suggestions(tab)[3] == "64 g or 106 g"
+  expect suggestions(tab)[3] == "64 g" and small_print(tab) == ["fits 2 of 3 notes", "or 106 g"]
   expect tab.texts(css("nav .count")) == ["2"]
 }
 

@@ -24,6 +24,9 @@ pub fn open_recipe(name: Str) -> BrowserTab {
 pub fn ranges(tab: BrowserTab) -> List<Text> { tab.texts(css(".line .range")) }
 pub fn suggestions(tab: BrowserTab) -> List<Text> { tab.texts(css(".line .next strong")) }
 
+// For each line whose notes disagree, how many of them the leading range fits, and the other weights.
+pub fn small_print(tab: BrowserTab) -> List<Text> { tab.texts(css(".line .next small")) }
+
 pub fn problem(tab: BrowserTab) -> Text { tab.texts(css("form .alert")).join("") }
 
 // Adds a note to the attempt that's being entered. The new row's name field has the focus.

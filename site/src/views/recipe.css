@@ -35,5 +35,6 @@ p.words { grid-column: 2 / -1 }
 @media (width < 48rem) {
   .line { --picture-size: 2.2rem; grid-template-columns: var(--picture-size) minmax(0, 1fr); column-gap: 0.75rem }
   .known, .next { grid-column: 2 }
-  .next { display: flex; align-items: baseline; gap: 0.6rem; text-align: start }
+  .next { display: flex; flex-wrap: wrap; align-items: baseline; gap: 0 0.6rem; text-align: start }
+  .other-weights { width: 100% }
 }

@@ -110,10 +110,17 @@ view Figures(amount: Amount, batch: Batch) {
   </div>
   <div class="next">
     <span class="eyebrow">"Try next"</span>
-    if @finding.readings.is_empty() {
-      <span class="muted">"Guess, and weigh it"</span>
+    if @finding.leading() is some(leader) {
+      <strong>{next_text(@finding, leader, @scale)}</strong>
+      if @finding.is_disputed() {
+        others = @finding.trailing().map(reading => next_text(@finding, reading, @scale))
+        <small class="muted fits">
+          "fits {@finding.support(leader)} of {@finding.notes.size} notes"
+        </small>
+        <small class="other-weights">"or {others.join(" or ")}"</small>
+      }
     } else {
-      <strong>{next_text(@finding, @scale)}</strong>
+      <span class="muted">"Guess, and weigh it"</span>
     }
   </div>
 }

@@ -1,5 +1,5 @@
 import test_tabs { css, open_tab }
-import ./helpers { add_tasting, cook, go_to_recipe, open_recipe, ranges, suggestions }
+import ./helpers { add_tasting, cook, go_to_recipe, open_recipe, ranges, small_print, suggestions }
 
 with test_tabs
 
@@ -23,9 +23,11 @@ test "a recipe that was never cooked gets its ranges from the others" {
 test "a half batch halves the figures, and both sides of a disagreement" {
   tab = open_recipe("Canh chua cá lóc")
   expect ranges(tab) == ["36–44 g or 65–72 g", "over 48 g", "18.7–36 g", "99–121 g"]
-  expect suggestions(tab) == ["40 g or 65 g", "60 g", "27 g", "110 g"]
+  expect suggestions(tab) == ["40 g", "60 g", "27 g", "110 g"]
+  expect small_print(tab) == ["fits 2 of 3 notes", "or 65 g"]
   tab.click("½ ×")
-  expect suggestions(tab) == ["20 g or 33 g", "30 g", "14 g", "55 g"]
+  expect suggestions(tab) == ["20 g", "30 g", "14 g", "55 g"]
+  expect small_print(tab) == ["fits 2 of 3 notes", "or 33 g"]
 }
 
 // The spoon is between 10.98 and 21.18 ml, on a ruler of 30.
@@ -60,7 +62,7 @@ test "what was found right is suggested even where it's at the edge of its range
   tab.click("Save attempt")
   go_to_recipe(tab, "Chè đậu xanh")
   expect ranges(tab)[2] == "80–111 g or 111–122 g"
-  expect suggestions(tab)[2] == "96 g or 111.12 g"
+  expect suggestions(tab)[2] == "96 g" and small_print(tab) == ["fits 2 of 3 notes", "or 111.12 g"]
 }
 
 test "a weight that was found right is suggested for the same pot just as it was weighed" {
@@ -81,7 +83,39 @@ test "a side that's too narrow to weigh doesn't cost the others their suggestion
 
   tab.click("Save attempt")
   go_to_recipe(tab, "Chè đậu xanh")
-  expect suggestions(tab)[2] == "96 g or about 111 g or 139 g"
+  expect suggestions(tab)[2] == "96 g"
+  expect small_print(tab) == ["fits 2 of 4 notes", "or about 111 g or 139 g"]
+}
+
+test "a side that's too narrow to weigh can lead, and no other weight takes its place" {
+  tab = open_recipe("Canh chua cá lóc")
+  tab.click("3 ×")
+  tab.click("Note an attempt")
+  tab.type("Grams for một vá nước mắm", "200")
+  for verdict in ["too little", "just right", "just right", "too much"] {
+    add_tasting(tab, "một vá nước mắm", "Ba", verdict)
+  }
+
+  tab.click("Save attempt")
+  go_to_recipe(tab, "Chè đậu xanh")
+  expect suggestions(tab)[2] == "about 111 g"
+  expect small_print(tab) == ["fits 3 of 5 notes", "or 96 g or 139 g"]
+  tab.click("Note an attempt")
+  expect tab.texts(css(".trial-row:nth-child(3) :is(.unweighable, .link)"))
+    == ["Try about 111 g", "Use 96 g", "Use 139 g"]
+}
+
+test "the side that the most notes allow leads, even if it's the highest" {
+  tab = open_recipe("Canh chua cá lóc")
+  line = "một nắm me chín"
+  cook(tab, line, "50", "Cậu Út", "too little")
+  expect suggestions(tab)[0] == "40 g"
+  expect small_print(tab) == ["fits 2 of 4 notes", "or 58 g or 65 g"]
+  for taster in ["Cậu Út", "Bà Ngoại"] { cook(tab, line, "70", taster, "just right") }
+  expect suggestions(tab)[0] == "70 g"
+  expect small_print(tab) == ["fits 4 of 6 notes", "or 40 g or 58 g"]
+  tab.click("Note an attempt")
+  expect tab.texts(css(".trial-row:first-child .link")) == ["Use 70 g", "Use 40 g", "Use 58 g"]
 }
 
 test "a recipe that has gone says so" {
