@@ -62,7 +62,7 @@ pub fn findings_in(box: RecipeBox) -> Findings {
   found
 }
 
-fn by_subject(notes: [Note]) -> Findings {
+pub fn by_subject(notes: [Note]) -> Findings {
   claim every note in notes { result.has(note.subject) }
   claim every subject, _ in result {
     any note in notes { note.subject == subject }
