@@ -5,11 +5,13 @@ import storage
 import time { Date }
 import widgets/toasts
 import ./example { example_box }
+import ./rules/advice { Advice, advice_on, findings_for }
 import ./rules/attempt_draft { AttemptDraft }
 import ./rules/box { RecipeBox, Refusal }
 import ./rules/cards {
   Amount, AttemptId, Ingredient, IngredientId, Measure, MeasureId, RecipeId, Source, WeighingId,
 }
+import ./rules/diners { Diners, people }
 import ./rules/findings { Finding, findings_in }
 import ./rules/lesson { Shift, shifts_since }
 import ./rules/notes { Subject, subject_of }
@@ -33,6 +35,24 @@ live findings = findings_in(@box)
 pub live disputes = @findings.values().filter(finding => finding.is_disputed())
 pub live notes_set_aside = @findings.values().flat_map(finding => finding.set_aside)
 
+// The choice has a slot of its own, which keeps it out of the box and its backups.
+live saved_diners = storage.slot("cooking-for", Diners {}, area: :unsent)
+
+pub live diners = @saved_diners.value
+live their_findings = findings_for(@box, @diners)
+
+pub live people_listed = alphabetical(people(@box, @diners))
+pub live cooking_for: Text =
+  if @diners.is_everyone() { "Everyone" } else { locale.list(@people_listed.filter(name => @diners.has(name))) }
+
+fn alphabetical(take names: List<Text>) -> List<Text> {
+  locale.sort_by(edit names, name => name)
+  names
+}
+
+pub fn choose(name: Str, is_eating: Bool) { @saved_diners.change(it => it.choose(name, is_eating)) }
+pub fn choose_everyone() { @saved_diners.set(Diners {}) }
+
 pub data Lesson { recipe: RecipeId, shifts: List<Shift>, box: RecipeBox }
 
 // What the last attempt changed. It's out of date as soon as the box changes again.
@@ -41,6 +61,10 @@ pub live fresh_lesson: Lesson? = if @last_lesson?.box == @box { @last_lesson } e
 
 pub fn finding_on(subject: Subject) -> Finding { @findings.get(subject) else Finding(subject, []) }
 pub fn finding_for(amount: Amount) -> Finding { finding_on(subject_of(@box, amount)) }
+
+pub fn advice_for(amount: Amount) -> Advice {
+  advice_on(subject_of(@box, amount), @diners, @findings, @their_findings)
+}
 
 // Makes all of a change or none of it, and fails with a problem for the form to show.
 fn save<R: Owned>(make_change: pure fn(edit RecipeBox) -> R fails Refusal | Problem) -> R
@@ -137,6 +161,7 @@ pub fn replace_box(other: RecipeBox) {
   remove_attempt.stop()
   remove_weighing.stop()
   @saved.change(it => it.replace_with(other))
+  choose_everyone()
 }
 
 // The text of each saved box that couldn't be read, and hasn't been discarded.

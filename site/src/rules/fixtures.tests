@@ -2,8 +2,8 @@
 import time { Date }
 import ./box { RecipeBox }
 import ./cards {
-  Amount, Attempt, Ingredient, IngredientId, Line, LineId, Measure, MeasureId, Recipe, RecipeId,
-  Tasting, Trial, Weighing, WeighingId,
+  Amount, Attempt, AttemptId, Ingredient, IngredientId, Line, LineId, Measure, MeasureId, Recipe,
+  RecipeId, Tasting, Trial, Weighing, WeighingId,
 }
 import ./portion { Portion, whole }
 import ./scale { Grams, Verdict }
@@ -75,4 +75,50 @@ pub fn tasted(line: LineId, grams: Grams, verdict: Verdict, day: Int = 1) -> Att
     date: march(day),
     trials: [Trial { line, grams, tastings: [Tasting { taster: "Ba", verdict }] }],
   }
+}
+
+// Ba and Minh like 200 g of water in the Canh, and Dì Tư likes 260 g. Only she has tasted its "me".
+pub fn family_box() -> RecipeBox {
+  var box = RecipeBox()
+  for _ in 1..=12 { _ = box.new_id() }
+  (chen, nam) = (MeasureId(1), MeasureId(2))
+  (water, me, duong) = (IngredientId(3), IngredientId(4), IngredientId(5))
+  (canh, water_line, me_line) = (RecipeId(6), LineId(7), LineId(8))
+  box.put_measure(chen, Measure { name: "chén" })
+  box.put_measure(nam, Measure { name: "nắm", shape: :handful })
+  box.put_ingredient(water, Ingredient { name: "nước", density: 100 })
+  box.put_ingredient(me, Ingredient { name: "me" })
+  box.put_ingredient(duong, Ingredient { name: "đường", density: 85 })
+  box.put_recipe(canh, Recipe {
+    name: "Canh",
+    lines: [
+      Line {
+        id: water_line,
+        words: "một chén nước",
+        amount: Amount { portion: whole, measure: chen, ingredient: water },
+      },
+      Line {
+        id: me_line,
+        words: "một nắm me",
+        amount: Amount { portion: whole, measure: nam, ingredient: me },
+      },
+    ],
+  })
+
+  two_bowls = Amount { portion: 2 * whole, measure: chen, ingredient: duong }
+  box.put_recipe(RecipeId(9), Recipe {
+    name: "Chè",
+    lines: [Line { id: LineId(10), words: "hai chén đường", amount: two_bowls }],
+  })
+
+  first = trial(water_line, 200.0, [("Ba", :right), ("Minh", :right), ("Dì Tư", :too_little)])
+  second = trial(water_line, 260.0, [("Dì Tư", :right), ("Ba", :too_much)])
+  sour = trial(me_line, 40.0, [("Dì Tư", :right)])
+  box.put_attempt(AttemptId(11), Attempt { recipe: canh, date: march(1), trials: [first] })
+  box.put_attempt(AttemptId(12), Attempt { recipe: canh, date: march(2), trials: [second, sour] })
+  box
+}
+
+pub fn trial(line: LineId, grams: Grams, said: [(Text, Verdict)]) -> Trial {
+  Trial { line, grams, tastings: said.map(((taster, verdict)) => Tasting { taster, verdict }) }
 }

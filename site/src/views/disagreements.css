@@ -7,6 +7,7 @@
 
 .disagreement h2, .disagreement h2 a { color: var(--dispute); margin: 0 }
 .disagreement > p { margin: 0.3rem 0 1rem; max-width: 44rem }
+.disagreement > .whose { margin-bottom: 0; font-weight: 600 }
 
 /* The sides stay beside each other even on a phone, and scroll if there are many. */
 .sides { display: grid; grid-auto-flow: column; grid-auto-columns: minmax(9.5rem, 1fr); gap: clamp(0.5rem, 2vw, 1.5rem); overflow-x: auto }

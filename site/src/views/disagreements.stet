@@ -33,15 +33,21 @@ view Disagreements() at "/disagreements" in Layout {
   }
 }
 
-pub view Disagreement(finding: Finding) {
+// What a link calls the sides on this subject.
+pub fn sides_key(subject: Subject) -> Text {
+  if subject.ingredient is some(id) { "{subject.measure}-{id}" } else { "{subject.measure}" }
+}
+
+pub view Disagreement(finding: Finding, says_whose: Bool = false) {
   live subject = finding.subject
 
-  <article class="disagreement">
+  <article class="disagreement" id="sides-{sides_key(@subject)}">
     <h2>
       "The notes on "
       <a href="/measures/{@subject.measure}">{subject_name(kitchen.box, @subject)}</a>
       " disagree"
     </h2>
+    if says_whose { <p class="whose">"These are everyone's notes, whoever you're cooking for."</p> }
     <p>
       "They can't all be true of {subject_in_english(kitchen.box, @subject)}. Cook it each way for the same table, and then set aside any note that you no longer trust."
     </p>

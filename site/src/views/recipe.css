@@ -26,6 +26,7 @@
 .words { grid-column: 2 }
 p.words { grid-column: 2 / -1 }
 .known { --gap: 0.2rem 0.6rem; display: grid; gap: 0.4rem }
+.others { color: var(--dispute); font-size: 0.85rem; font-weight: 600; padding-block: 0.3rem }
 .range { font-weight: 600 }
 .next { display: grid; text-align: end }
 .next strong { font-family: var(--font-heading); font-size: 1.6rem; line-height: 1.15 }

@@ -9,7 +9,8 @@ import ../rules/portion
 import ../rules/scale { Batch }
 import ../rules/wording { readings_text }
 import ./attempts { Attempts }
-import ./disagreements { Disagreement }
+import ./diners { DinerPicker, FallbackNote }
+import ./disagreements { Disagreement, sides_key }
 import ./form_parts { BatchPicker, RemoveButton }
 import ./gauge { Gauge, GaugeKey }
 import ./layout { Layout, Missing }
@@ -38,6 +39,7 @@ view RecipeScreen(id: RecipeId, edit batch: Batch = :full) at "/recipes/{id}" in
         </a>
       </div>
     </header>
+    <DinerPicker/>
     <News id={id}/>
     <div class="paper">
       <div class="card-top">
@@ -59,7 +61,9 @@ view RecipeScreen(id: RecipeId, edit batch: Batch = :full) at "/recipes/{id}" in
       }
     </div>
     for finding in kitchen.disputes key finding.subject {
-      if depends_on(kitchen.box, recipe, finding.subject) { <Disagreement finding={finding}/> }
+      if depends_on(kitchen.box, recipe, finding.subject) {
+        <Disagreement finding={finding} says_whose={not kitchen.diners.is_everyone()}/>
+      }
     }
     <Attempts id={id} recipe={recipe}/>
   } else {
@@ -96,7 +100,8 @@ view Gloss(amount: Amount) {
 }
 
 view Figures(amount: Amount, batch: Batch) {
-  live finding = kitchen.finding_for(amount)
+  live advice = kitchen.advice_for(amount)
+  live finding = @advice.finding
   live scale = scale_of(kitchen.box, amount, batch)
 
   <div class="known">
@@ -105,6 +110,10 @@ view Figures(amount: Amount, batch: Batch) {
         <span class="range">{readings_text(@finding.readings, @scale)}</span>
       }
       <span class="tag" data-tone={@finding.progress()}>{@finding.progress().label}</span>
+      if @advice.basis == :others_disagree {
+        <a class="others" href="#sides-{sides_key(@finding.subject)}">"Others disagree"</a>
+      }
+      <FallbackNote basis={@advice.basis}/>
     </div>
     if not @finding.readings.is_empty() { <Gauge finding={@finding}/> }
   </div>

@@ -1,0 +1,149 @@
+import test_tabs { BrowserTab, css, open_tab }
+import ../rules/fixtures { family_box }
+import ./helpers { add_tasting, go_to_recipe, open_box, ranges, small_print, suggestions, weigh }
+
+with test_tabs
+
+const water = "một chén nước"
+const three_sides = "180–200 g or 200–260 g or 260–286 g"
+const by_everyone = "Goes by everyone's notes"
+
+// Presses each of these in the menu of an open recipe.
+fn tick(tab: BrowserTab, names: [Text]) {
+  tab.click("Cooking for")
+  for name in names { tab.click(name) }
+  if tab.count(css("[role=menu]")) > 0 { tab.press("escape") }
+}
+
+fn canh_for(names: [Text]) -> BrowserTab {
+  tab = open_box(family_box())
+  tab.click("Canh")
+  tick(tab, names)
+  tab
+}
+
+fn listed(tab: BrowserTab) -> List<Text> {
+  tab.click("Cooking for")
+  names = tab.texts(css("[role=menuitemcheckbox]"))
+  tab.press("escape")
+  names
+}
+
+fn chosen(tab: BrowserTab) -> Text { tab.texts(css("#cooking-for")).join("") }
+
+// All that a line says: its ranges, its tag, whose notes they are, and what to try.
+fn line(tab: BrowserTab, number: Int) -> List<Text> {
+  tab.texts(css(".line:nth-child({number}) :is(.known .row > *, .next > :not(.eyebrow))"))
+}
+
+test "for Everyone, the range that the most notes allow leads" {
+  tab = canh_for([])
+  expect chosen(tab) == "Everyone" and listed(tab) == ["Ba", "Dì Tư", "Minh"]
+  expect line(tab, 1)
+    == [three_sides, "Notes disagree", "200 g", "fits 3 of 5 notes", "or 230 g or 260 g"]
+  expect line(tab, 2) == ["36–44 g", "Close", "40 g"]
+  expect tab.count(css(".whose")) == 0
+  go_to_recipe(tab, "Chè")
+  expect suggestions(tab) == ["340 g"]
+    and small_print(tab) == ["fits 3 of 5 notes", "or 390 g or 442 g"]
+}
+
+test "for Ba, a line goes by his tastings, or says that it goes by everyone's" {
+  tab = canh_for(["Ba"])
+  expect chosen(tab) == "Ba"
+  expect line(tab, 1) == ["180–220 g", "Close", "Others disagree", "200 g"]
+  expect line(tab, 2) == ["36–44 g", "Close", by_everyone, "40 g"]
+  expect tab.count(css(".line:first-child .band")) == 1
+    and tab.count(css(".line:first-child .tried")) == 2
+  go_to_recipe(tab, "Chè")
+  expect ranges(tab) == ["306–374 g"]
+}
+
+test "for Dì Tư, a line that nobody disputes says nothing of everyone or of others" {
+  tab = canh_for(["Dì Tư"])
+  expect line(tab, 1) == ["234–286 g", "Close", "Others disagree", "260 g"]
+  expect line(tab, 2) == ["36–44 g", "Close", "40 g"]
+  go_to_recipe(tab, "Chè")
+  tab.click("½ ×")
+  expect ranges(tab) == ["199–243 g"] and suggestions(tab) == ["220 g"]
+}
+
+test "where the chosen people disagree, the most notes lead, and in a tie the lowest range does" {
+  tab = canh_for(["Minh", "Dì Tư"])
+  expect chosen(tab) == "Dì Tư and Minh"
+  expect line(tab, 1)
+    == ["180–200 g or 234–286 g", "Notes disagree", "260 g", "fits 2 of 3 notes", "or 200 g"]
+  tick(tab, ["Minh", "Ba"])
+  expect line(tab, 1)
+    == [three_sides, "Notes disagree", "200 g", "fits 2 of 4 notes", "or 230 g or 260 g"]
+}
+
+test "a weighing counts for whoever is chosen" {
+  tab = canh_for(["Dì Tư"])
+  tab.visit("/measures/1")
+  weigh(tab, "1", "nước", "240")
+  go_to_recipe(tab, "Canh")
+  expect line(tab, 1) == ["234–252 g", "Close", "Others disagree", "245 g"]
+  tick(tab, ["Dì Tư", "Ba"])
+  expect line(tab, 1)
+    == ["180–220 g or 228–252 g", "Notes disagree", "200 g", "fits 2 of 3 notes", "or 240 g"]
+}
+
+test "ba is Ba but Bà isn't, and she stays chosen when her last tasting goes" {
+  tab = canh_for([])
+  tab.click("Note an attempt")
+  tab.type("Grams for {water}", "190")
+  add_tasting(tab, water, "ba", "too little")
+  add_tasting(tab, water, "Bà", "too much")
+  tab.click("Save attempt")
+  expect listed(tab) == ["Ba", "Bà", "Dì Tư", "Minh"]
+  expect tab.texts(css(".tasting"))[..2] == ["too little ba", "too much Bà"]
+  tick(tab, ["Ba"])
+  expect ranges(tab)[0] == "190–220 g"
+  tick(tab, ["Ba", "Bà"])
+  expect ranges(tab)[0] == "under 190 g" and suggestions(tab)[0] == "143 g"
+
+  tab.click("Remove attempt 3")
+  expect chosen(tab) == "Bà" and listed(tab) == ["Ba", "Bà", "Dì Tư", "Minh"]
+  expect line(tab, 1) == [
+    three_sides,
+    "Notes disagree",
+    by_everyone,
+    "200 g",
+    "fits 3 of 5 notes",
+    "or 230 g or 260 g",
+  ]
+  tab.click("Undo")
+  expect ranges(tab)[0] == "under 190 g"
+
+  tab.click("Remove attempt 3")
+  tick(tab, ["Bà"])
+  expect chosen(tab) == "Everyone" and listed(tab) == ["Ba", "Dì Tư", "Minh"]
+}
+
+test "a chosen person's note doesn't count while it's set aside" {
+  tab = canh_for(["Ba"])
+  tab.click("Set aside: Ba, 200 g")
+  expect ranges(tab)[0] == "under 260 g" and suggestions(tab)[0] == "195 g"
+  tab.visit("/disagreements")
+  tab.click("Count again: Ba, 200 g")
+  go_to_recipe(tab, "Canh")
+  expect ranges(tab)[0] == "180–220 g"
+}
+
+test "choosing people changes no note, and no screen that shows everyone's" {
+  tab = canh_for([])
+  (box, under) = (tab.stored(:unsent, "recipe-box"), tab.texts(css(".camp, .attempt, nav")))
+  other = open_tab(each("/disagreements", "/measures", "/measures/1"))
+  screen = other.screen()
+  tick(tab, ["Ba"])
+  expect other.screen() == screen and tab.stored(:unsent, "recipe-box") == box
+  expect tab.texts(css(".camp, .attempt, nav")) == under
+  expect tab.count(css(".camp")) == 3 and tab.texts(css("nav .count")) == ["1"]
+  expect tab.texts(css(".whose")) == ["These are everyone's notes, whoever you're cooking for."]
+}
+
+test "Everyone unticks them all" {
+  tab = canh_for(["Ba", "Minh", "Everyone"])
+  expect chosen(tab) == "Everyone" and ranges(tab)[0] == three_sides
+}
