@@ -14,12 +14,14 @@ pub view DinerPicker() {
       <menus.RadioItem checked={kitchen.diners.is_everyone()} on.click={kitchen.choose_everyone()}>
         "Everyone"
       </menus.RadioItem>
-      for name in kitchen.people_listed key name {
-        is_eating = kitchen.diners.has(name)
-        <menus.CheckboxItem checked={is_eating} on.click={kitchen.choose(name, not is_eating)}>
-          {name}
-        </menus.CheckboxItem>
-      }
+      <div class="people" role="group" aria-label="People">
+        for name in kitchen.people_listed key name {
+          is_eating = kitchen.diners.has(name)
+          <menus.CheckboxItem checked={is_eating} on.click={kitchen.choose(name, not is_eating)}>
+            {name}
+          </menus.CheckboxItem>
+        }
+      </div>
     </menus.Menu>
     <strong id="cooking-for" role="status">{kitchen.cooking_for}</strong>
   </div>

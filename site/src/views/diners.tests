@@ -1,6 +1,9 @@
-import test_tabs { BrowserTab, css, open_tab }
-import ../rules/fixtures { family_box }
-import ./helpers { add_tasting, go_to_recipe, open_box, ranges, small_print, suggestions, weigh }
+import test_tabs { BrowserTab, css, open_tab, wait }
+import ../rules/cards { Attempt, AttemptId, LineId, RecipeId }
+import ../rules/fixtures { family_box, march, trial }
+import ./helpers {
+  add_tasting, cook, go_to_recipe, open_box, open_recipe, ranges, small_print, suggestions, weigh,
+}
 
 with test_tabs
 
@@ -146,4 +149,66 @@ test "choosing people changes no note, and no screen that shows everyone's" {
 test "Everyone unticks them all" {
   tab = canh_for(["Ba", "Minh", "Everyone"])
   expect chosen(tab) == "Everyone" and ranges(tab)[0] == three_sides
+}
+
+fn open_with_a_dozen() -> BrowserTab {
+  var box = family_box()
+  names: List<Text> = [
+    "Bà Ngoại",
+    "Ông Nội",
+    "Cậu Út",
+    "Mợ Út",
+    "Chị Hai",
+    "Anh Ba",
+    "Bé Na",
+    "Thím Sáu",
+    "Cô Nguyễn Thị Phương Thảo ở Cần Thơ",
+  ]
+  trials = [trial(LineId(7), 230.0, names.map(name => (name, :right)))]
+  box.put_attempt(AttemptId(box.new_id()), Attempt { recipe: RecipeId(6), date: march(3), trials })
+  tab = open_box(box)
+  tab.resize(340, 640)
+  tab
+}
+
+test "on a small phone, a dozen people can be ticked in a menu that stays put" {
+  set_time_limit(2m)
+  tab = open_with_a_dozen()
+  tab.click("Canh")
+  names = listed(tab)
+  tab.click("Cooking for")
+  menu = tab.bounding_box(css("[role=menu]"))
+  expect menu.x >= 0.0
+    and menu.x + menu.width <= 340.0
+    and menu.y >= 0.0
+    and menu.y + menu.height <= 640.0
+  for name in names {
+    expect tab.bounding_box(name).height >= 44.0
+    tab.click(name)
+    expect tab.bounding_box(css("[role=menu]")) == menu
+  }
+
+  expect tab.count(css("[aria-checked=true]")) == 12
+  tab.press("escape")
+  for link in ["Note an attempt", "Recipes", "Chè"] {
+    tab.click(link)
+    expect not tab.overflows_horizontally(css("html"))
+  }
+}
+
+test "Others disagree leads to its own line's sides, and keeps the batch" {
+  tab = open_recipe("Canh chua cá lóc")
+  tab.resize(390, 640)
+  cook(tab, "một vá nước mắm", "48", "Dì Tư", "just right")
+  tick(tab, ["Ba"])
+  tab.click("½ ×")
+  for (number, name) in [(2, "nắm me"), (3, "vá"), (3, "vá")] {
+    tab.click(css(".line:nth-child({number}) .others"))
+    wait(1s)
+    title = tab.bounding_box(css(".disagreement h2", text: "The notes on {name} disagree"))
+    bar = tab.bounding_box(css(".shell > header"))
+    expect max(0.0, bar.y + bar.height) <= title.y <= 160.0
+  }
+
+  expect suggestions(tab)[0] == "20 g"
 }
