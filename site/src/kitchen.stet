@@ -60,7 +60,6 @@ var last_lesson: Lesson? = none
 pub live fresh_lesson: Lesson? = if @last_lesson?.box == @box { @last_lesson } else { none }
 
 pub fn finding_on(subject: Subject) -> Finding { @findings.get(subject) else Finding(subject, []) }
-pub fn finding_for(amount: Amount) -> Finding { finding_on(subject_of(@box, amount)) }
 
 pub fn advice_for(amount: Amount) -> Advice {
   advice_on(subject_of(@box, amount), @diners, @findings, @their_findings)

@@ -8,6 +8,7 @@ import ../rules/names { Name }
 import ../rules/notes { scale_of }
 import ../rules/scale { Batch, Grams, Verdict }
 import ../rules/wording { grams_text, number_text, range_text }
+import ./diners { DinerNotice, FallbackNote }
 import ./form_parts { BatchPicker, GramsField, NameField, ProblemLine }
 import ./layout { Layout, Missing }
 import ./watching { first_seen, watch }
@@ -84,6 +85,7 @@ view AttemptForm(id: AttemptId?, start: Attempt, recipe: Recipe) {
       <p>"Note what you weighed. You can save now, and add what everyone said after dinner."</p>
     </hgroup>
   </header>
+  <DinerNotice what="The suggested weights"/>
   <form class="paper" on.submit={save()}>
     <div class="row top">
       <label>"Cooked on" <input type="date" value={edit @draft.date}/></label>
@@ -150,7 +152,8 @@ view Suggested(amount: Amount, batch: Batch, on.use: Grams) {
   // Another tab may have removed the ingredient since this form was opened.
   if not kitchen.box.ingredients.has(amount.ingredient) { return }
 
-  (finding, scale) = (kitchen.finding_for(amount), scale_of(kitchen.box, amount, batch))
+  advice = kitchen.advice_for(amount)
+  (finding, scale) = (advice.finding, scale_of(kitchen.box, amount, batch))
 
   // A leading range that's too narrow to weigh has no button, and the next mustn't seem to lead.
   if finding.is_disputed()
@@ -161,6 +164,7 @@ view Suggested(amount: Amount, batch: Batch, on.use: Grams) {
   for grams in finding.suggestions(scale) key grams.units {
     <button type="button" class="link" on.click={on.use(grams)}>"Use {grams_text(grams)}"</button>
   }
+  if not finding.readings.is_empty() { <FallbackNote basis={advice.basis}/> }
 }
 
 view TastingRow(edit tasting: Tasting, on.remove) {

@@ -27,6 +27,16 @@ pub view DinerPicker() {
   </div>
 }
 
+// For a screen that has figures but no picker. `what` names those figures.
+pub view DinerNotice(what: Str) {
+  if not kitchen.diners.is_everyone() {
+    <p class="for-whom">
+      <Icon name={icons.users}/>
+      <span>"{what} are for " <strong>{kitchen.cooking_for}</strong> "."</span>
+    </p>
+  }
+}
+
 pub view FallbackNote(basis: Basis) {
   if basis == :fallback {
     <small class="muted fallback">"Goes by everyone's notes"</small>

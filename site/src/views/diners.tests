@@ -151,6 +151,119 @@ test "Everyone unticks them all" {
   expect chosen(tab) == "Everyone" and ranges(tab)[0] == three_sides
 }
 
+fn offers(tab: BrowserTab) -> List<Text> { tab.texts(css(".weight :is(.link, .fallback)")) }
+fn notice(tab: BrowserTab) -> List<Text> { tab.texts(css(".for-whom")) }
+
+test "the attempt form offers the chosen people's weights, and says whose they are" {
+  tab = canh_for(["Minh", "Dì Tư"])
+  tab.click("Note an attempt")
+  expect offers(tab) == ["Use 260 g", "Use 200 g", "Use 40 g"]
+  expect notice(tab) == ["The suggested weights are for Dì Tư and Minh."]
+  go_to_recipe(tab, "Chè")
+  tick(tab, ["Minh"])
+  tab.click("½ ×")
+  tab.click("Note an attempt")
+  expect offers(tab) == ["Use 220 g"]
+}
+
+test "an open form follows another tab's choice, keeps its typing and takes anybody's verdict" {
+  (tab, other) = (canh_for([]), open_tab("/recipes/6"))
+  tab.click("Note an attempt")
+  expect offers(tab) == ["Use 200 g", "Use 230 g", "Use 260 g", "Use 40 g"]
+    and notice(tab).is_empty()
+  tab.type("Grams for {water}", "210")
+  add_tasting(tab, water, "Minh", "too much")
+  tick(other, ["Ba"])
+  expect offers(tab) == ["Use 200 g", "Use 40 g", by_everyone]
+  expect notice(tab) == ["The suggested weights are for Ba."]
+  tab.click("Save attempt")
+  expect other.texts(css(".trial"))[0].contains("210 g")
+    and other.texts(css(".tasting"))[0] == "too much Minh"
+  expect ranges(tab)[0] == "180–220 g"
+}
+
+test "two tabs that have the menu open both keep their ticks" {
+  (tab, other) = (canh_for([]), open_tab("/recipes/9"))
+  tab.click("Cooking for")
+  other.click("Cooking for")
+  tab.click("Ba")
+  other.click("Minh")
+  expect chosen(tab) == "Ba and Minh" and chosen(other) == "Ba and Minh"
+}
+
+fn card_lines(tab: BrowserTab) -> List<Text> { tab.texts(css(".tile .amount > *")) }
+
+test "the cards show the chosen people's ranges, and mark where others disagree" {
+  tab = canh_for(["Ba"])
+  other = open_tab("/")
+  expect notice(other) == ["The grams on these cards are for Ba."]
+  expect card_lines(other) == [
+    "180–220 g", "others disagree", "36–44 g", "everyone's notes", "306–374 g", "others disagree",
+  ]
+  expect other.texts(css(".progress small"))
+    == ["2 of 2 close", "Others disagree on 1 line", "1 of 1 close", "Others disagree on 1 line"]
+  tick(tab, ["Dì Tư"])
+  expect card_lines(other) == ["disputed", "36–44 g", "disputed"]
+  tick(tab, ["Everyone"])
+  expect card_lines(other) == ["disputed", "36–44 g", "disputed"] and notice(other).is_empty()
+}
+
+test "a card marks a disagreement on a line that it has no room for" {
+  tab = open_recipe("Canh chua cá lóc")
+  cook(tab, tab.texts(css(".line .hers"))[4], "110", "Ba", "too much")
+  tick(tab, ["Ba"])
+  tab.click("Recipes")
+  expect tab.texts(css(".tile:nth-child(2) .contested"))
+    == ["others disagree", "Others disagree on 2 lines"]
+}
+
+fn backup(tab: BrowserTab) -> Text {
+  tab.click("Backup")
+  tab.click("Download a backup")
+  (tab.downloads().last() else panic("nothing was downloaded")).text()
+}
+
+test "the choice outlasts a reload, isn't in a backup, and goes when the box is replaced" {
+  tab = open_box(family_box())
+  first = backup(tab)
+  go_to_recipe(tab, "Canh")
+  tick(tab, ["Dì Tư"])
+  tab.reload()
+  other = open_tab("/")
+  expect chosen(tab) == "Dì Tư" and notice(other) == ["The grams on these cards are for Dì Tư."]
+  expect other.texts(css(".tile:last-child .figure")) == ["398–486 g"]
+  other.click("Chè")
+  expect chosen(other) == "Dì Tư" and backup(tab) == first
+
+  tab.add_file("box.json", "application/json", first.bytes)
+  tab.type(css("input[type=file]"), "box.json")
+  tab.click("Cancel")
+  expect chosen(other) == "Dì Tư"
+  tab.type(css("input[type=file]"), "box.json")
+  tab.click("Replace the box")
+  tab.click("Canh")
+  expect chosen(tab) == "Everyone" and chosen(other) == "Everyone"
+}
+
+test "starting again puts the choice back to Everyone" {
+  tab = canh_for(["Ba"])
+  tab.click("Backup")
+  tab.click(each("Empty the box", "Open the example"))
+  tab.click("Replace the box")
+  tab.reload()
+  expect tab.is_visible("Her recipes, in her words") and notice(tab).is_empty()
+}
+
+test "a saved choice that can't be read is Everyone, and isn't taken for an unreadable box" {
+  tab = canh_for([])
+  tab.store(:unsent, "cooking-for", "\{broken")
+  tab.reload()
+  expect chosen(tab) == "Everyone"
+  tick(tab, ["Ba"])
+  tab.reload()
+  expect chosen(tab) == "Ba" and tab.count(css(".alert")) == 0
+}
+
 fn open_with_a_dozen() -> BrowserTab {
   var box = family_box()
   names: List<Text> = [

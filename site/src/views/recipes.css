@@ -3,6 +3,9 @@
 .ruled { flex: 1; margin-top: -0.6rem }
 .ruled .hers { font-size: 1.05rem }
 .ruled .figure { color: var(--tone); font-size: 0.8rem }
+.amount { display: grid; justify-items: end; white-space: nowrap }
+.amount small { font-size: 0.75rem; line-height: 1.2 }
+.contested { color: var(--dispute) }
 
 .ruled p {
   display: flex;

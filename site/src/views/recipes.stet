@@ -5,6 +5,7 @@ import ../rules/cards { Recipe, RecipeId }
 import ../rules/notes { scale_of }
 import ../rules/search { Excerpt, excerpts, matching_recipes, pieces }
 import ../rules/wording { readings_text }
+import ./diners { DinerNotice }
 import ./keeping { ExampleNotice }
 import ./layout { Layout }
 import ./picture { Picture }
@@ -34,6 +35,7 @@ view Recipes(edit query: Text = "") at "/" in Layout {
     />
     <ExampleNotice/>
   </div>
+  <DinerNotice what="The grams on these cards"/>
   if kitchen.box.recipes.is_empty() {
     <p class="paper empty">"The box is empty. Begin with the dish that you miss the most."</p>
   } else if @found.is_empty() {
@@ -47,7 +49,9 @@ view Recipes(edit query: Text = "") at "/" in Layout {
 }
 
 view RecipeCard(id: RecipeId, recipe: Recipe, query: Str) {
-  live progress = recipe.amounts().map(amount => kitchen.finding_for(amount).progress())
+  live advice = recipe.amounts().map(amount => kitchen.advice_for(amount))
+  live progress = @advice.map(it => it.finding.progress())
+  live contested = @advice.count(it => it.basis == :others_disagree)
   live measures = Set.of(recipe.amounts().map(amount => amount.measure))
 
   <li class="paper tile">
@@ -73,6 +77,12 @@ view RecipeCard(id: RecipeId, recipe: Recipe, query: Str) {
             for i, state in @progress key i { <i data-tone={state}></i> }
           </span>
           <small>"{@progress.count(state => state == :close)} of {@progress.size} close"</small>
+          // The card may have no room for those lines.
+          if @contested > 0 {
+            <small class="contested">
+              "Others disagree on {@contested.with_noun("line", "lines")}"
+            </small>
+          }
         </span>
       }
     </footer>
@@ -83,12 +93,20 @@ view CardLine(excerpt: Excerpt, query: Str) {
   <p>
     <span class="hers"><Marked text={excerpt.words} query={query}/></span>
     if excerpt.amount is some(amount) {
-      finding = kitchen.finding_for(amount)
-      <span class="figure" data-tone={finding.progress()}>
-        match finding.progress() {
-          :unknown => "? g"
-          :disputed => "disputed"
-          else => "{readings_text(finding.readings, scale_of(kitchen.box, amount))}"
+      advice = kitchen.advice_for(amount)
+      finding = advice.finding
+      <span class="amount">
+        <span class="figure" data-tone={finding.progress()}>
+          match finding.progress() {
+            :unknown => "? g"
+            :disputed => "disputed"
+            else => "{readings_text(finding.readings, scale_of(kitchen.box, amount))}"
+          }
+        </span>
+        match advice.basis {
+          :others_disagree => <small class="contested">"others disagree"</small>
+          :fallback => <small class="muted">"everyone's notes"</small>
+          :everyone | :chosen => {}
         }
       </span>
     }
