@@ -13,7 +13,6 @@ import ./rules/cards {
 }
 import ./rules/diners { Diners, people }
 import ./rules/findings { Finding, findings_in }
-import ./rules/lesson { Shift, shifts_since }
 import ./rules/notes { Subject, subject_of }
 import ./rules/pantry
 import ./rules/problem { Problem }
@@ -53,7 +52,8 @@ fn alphabetical(take names: List<Text>) -> List<Text> {
 pub fn choose(name: Str, is_eating: Bool) { @saved_diners.change(it => it.choose(name, is_eating)) }
 pub fn choose_everyone() { @saved_diners.set(Diners {}) }
 
-pub data Lesson { recipe: RecipeId, shifts: List<Shift>, box: RecipeBox }
+// It has the box from before and after, since what changed depends on who's being cooked for.
+pub data Lesson { recipe: RecipeId, earlier: RecipeBox, box: RecipeBox }
 
 // What the last attempt changed. It's out of date as soon as the box changes again.
 var last_lesson: Lesson? = none
@@ -104,10 +104,9 @@ pub action remove_attempt(id: AttemptId) {
 
 // Without an id, it's a new attempt.
 pub fn save_attempt(id: AttemptId?, draft: AttemptDraft) {
-  earlier = copy @findings
+  earlier = copy @box
   save(it => it.put_attempt(id else AttemptId(it.new_id()), draft.finish()))
-  shifts = shifts_since(earlier, @box, draft.recipe)
-  @last_lesson = Lesson { recipe: draft.recipe, shifts, box: @box }
+  @last_lesson = Lesson { recipe: draft.recipe, earlier, box: @box }
 }
 
 pub fn today() -> Date { locale.local_date(Clock.now()) else time.date(Clock.now()) }

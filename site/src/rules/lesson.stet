@@ -1,8 +1,11 @@
 // What an attempt changed, for telling the cook once it's saved.
+import ./advice { Advice, advice_on, findings_for }
 import ./box { RecipeBox }
 import ./cards { LineId, RecipeId }
-import ./findings { Findings, findings_in }
+import ./diners { Diners }
+import ./findings { findings_in }
 import ./notes { depends_on, scale_of, subject_of }
+import ./scale { Scale }
 import ./wording { readings_text }
 
 // `before` and `after` are the line's range, in words. `also_in` names the other recipes that
@@ -16,26 +19,33 @@ pub data Shift {
   also_in: List<Text>,
 }
 
-pub fn shifts_since(earlier: Findings, box: RecipeBox, id: RecipeId) -> List<Shift> {
-  now = findings_in(box)
+pub fn shifts_since(earlier: RecipeBox, box: RecipeBox, id: RecipeId, diners: Diners) -> List<Shift> {
+  (everyones_then, theirs_then) = (findings_in(earlier), findings_for(earlier, diners))
+  (everyones_now, theirs_now) = (findings_in(box), findings_for(box, diners))
   var shifts = List<Shift>()
   for line in box.recipes[id].lines {
     amount = line.amount else continue
     (subject, scale) = (subject_of(box, amount), scale_of(box, amount))
-    before = earlier.get(subject)?.readings else []
-    after = now.get(subject)?.readings else []
-    if before == after { continue }
+    before = advice_on(subject, diners, everyones_then, theirs_then)
+    after = advice_on(subject, diners, everyones_now, theirs_now)
+    if before.finding.readings == after.finding.readings { continue }
 
     others = box.recipes.keys().filter(it => it != id and depends_on(box, box.recipes[it], subject))
     shifts.push(Shift {
       line: line.id,
       words: line.words,
-      before: if before.is_empty() { "unknown" } else { readings_text(before, scale) },
-      after: if after.is_empty() { "unknown" } else { readings_text(after, scale) },
-      is_disputed: after.size > 1,
+      before: in_words(before, scale),
+      after: in_words(after, scale),
+      is_disputed: after.finding.is_disputed(),
       also_in: others.map(it => box.recipes[it].name),
     })
   }
 
   shifts
+}
+
+fn in_words(advice: Advice, scale: Scale) -> Text {
+  if advice.finding.readings.is_empty() { return "unknown" }
+  ranges = readings_text(advice.finding.readings, scale)
+  if advice.basis == :fallback { "{ranges} by everyone's notes" } else { ranges }
 }

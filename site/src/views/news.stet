@@ -1,20 +1,27 @@
 // Says what the attempt that was just saved has changed.
 import ../kitchen
 import ../rules/cards { RecipeId }
+import ../rules/lesson { shifts_since }
+import ./diners { DinerNotice }
 
 pub view News(id: RecipeId) {
   lesson = kitchen.fresh_lesson else return
 
   if lesson.recipe != id { return }
 
+  shifts = shifts_since(lesson.earlier, lesson.box, id, kitchen.diners)
+
   <div class="paper news" role="status">
     <h2>"What that attempt taught us"</h2>
-    if lesson.shifts.is_empty() {
+    if not shifts.is_empty() { <DinerNotice what="These ranges"/> }
+    if shifts.is_empty() and not kitchen.diners.is_everyone() {
+      <p>"It's saved, and none of this recipe's ranges has changed for {kitchen.cooking_for}."</p>
+    } else if shifts.is_empty() {
       <p>
         "It's saved, and no range has changed. A weight counts once someone has said how it tasted."
       </p>
     }
-    for shift in lesson.shifts {
+    for shift in shifts {
       <p>
         <span class="hers">{shift.words}</span>
         " was {shift.before}, and is now " <strong>{shift.after}</strong> ". "
