@@ -17,6 +17,13 @@ claim before kitchen.replace_box(_) { dialog.confirm returned true }
 
 // Nor is an unreadable box discarded without one. All else that's stored goes through a slot.
 claim before kitchen.discard_unreadable(_) { dialog.confirm returned true }
-claim never uses Storage.set except [kitchen.discard_unreadable, kitchen.save, kitchen.replace_box, kitchen.choose, kitchen.choose_everyone]
+
+claim never uses Storage.set except [
+  kitchen.discard_unreadable,
+  kitchen.save,
+  kitchen.replace_box,
+  kitchen.choose,
+  kitchen.choose_everyone,
+]
 
 view UnknownAddress() at else in Layout { <Missing thing="page"/> }

@@ -41,8 +41,12 @@ pub live diners = @saved_diners.value
 live their_findings = findings_for(@box, @diners)
 
 pub live people_listed = alphabetical(people(@box, @diners))
-pub live cooking_for: Text =
-  if @diners.is_everyone() { "Everyone" } else { locale.list(@people_listed.filter(name => @diners.has(name))) }
+
+pub live cooking_for: Text = if @diners.is_everyone() {
+  "Everyone"
+} else {
+  locale.list(@people_listed.filter(name => @diners.has(name)))
+}
 
 fn alphabetical(take names: List<Text>) -> List<Text> {
   locale.sort_by(edit names, name => name)

@@ -197,6 +197,11 @@ pub fn Finding.suggestions(self, scale: Scale) -> List<Grams> {
     if @suggestion(reading, scale) is some(grams) { result.has(grams) }
   }
 
+  // No weight is made by blending sides.
+  claim every grams in result {
+    any reading in @readings { @suggestion(reading, scale) == grams }
+  }
+
   claim if @leading() is some(leader) and @suggestion(leader, scale) is some(grams) {
     result.first() == grams
   }

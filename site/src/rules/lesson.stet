@@ -19,7 +19,12 @@ pub data Shift {
   also_in: List<Text>,
 }
 
-pub fn shifts_since(earlier: RecipeBox, box: RecipeBox, id: RecipeId, diners: Diners) -> List<Shift> {
+pub fn shifts_since(
+  earlier: RecipeBox,
+  box: RecipeBox,
+  id: RecipeId,
+  diners: Diners,
+) -> List<Shift> {
   (everyones_then, theirs_then) = (findings_in(earlier), findings_for(earlier, diners))
   (everyones_now, theirs_now) = (findings_in(box), findings_for(box, diners))
   var shifts = List<Shift>()

@@ -47,7 +47,9 @@ pub view Disagreement(finding: Finding, says_whose: Bool = false) {
       <a href="/measures/{@subject.measure}">{subject_name(kitchen.box, @subject)}</a>
       " disagree"
     </h2>
-    if says_whose { <p class="whose">"These are everyone's notes, whoever you're cooking for."</p> }
+    if says_whose {
+      <p class="whose">"These are everyone's notes, whoever you're cooking for."</p>
+    }
     <p>
       "They can't all be true of {subject_in_english(kitchen.box, @subject)}. Cook it each way for the same table, and then set aside any note that you no longer trust."
     </p>

@@ -24,7 +24,8 @@ pub fn open_recipe(name: Str) -> BrowserTab {
 pub fn ranges(tab: BrowserTab) -> List<Text> { tab.texts(css(".line .range")) }
 pub fn suggestions(tab: BrowserTab) -> List<Text> { tab.texts(css(".line .next strong")) }
 
-// For each line whose notes disagree, how many of them the leading range fits, and the other weights.
+// For each line whose notes disagree, how many of them the leading range fits, and the other
+// weights.
 pub fn small_print(tab: BrowserTab) -> List<Text> { tab.texts(css(".line .next small")) }
 
 pub fn problem(tab: BrowserTab) -> Text { tab.texts(css("form .alert")).join("") }
