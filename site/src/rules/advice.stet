@@ -104,13 +104,9 @@ pub proof fn a_line_goes_by_the_chosen(box: RecipeBox, diners: Diners, subject: 
 
   if findings_for(box, diners) returns theirs {
     notes = notes_for(box, diners)
-    prove if has_a_tasting(notes, subject) { theirs.has(subject) }
     if not theirs.has(subject) { return }
     heard = notes.filter(note => note.subject == subject)
-    prove theirs[subject] == Finding(subject, heard)
     a_tasting_is_kept(subject, notes, heard)
-    prove has_a_tasting(notes, subject)
-      == theirs[subject].notes.any(note => note.opinion is not none)
   }
 }
 
@@ -125,10 +121,10 @@ pub proof fn choosing_hides_no_disagreement(box: RecipeBox, diners: Diners, subj
       and not (advice.finding.is_disputed() and advice.basis == :others_disagree)
   }
 
+  // Two of the chosen people's notes that disagree are both in the box, and so disagree there too.
   if findings_in(box) returns everyones and findings_for(box, diners) returns theirs {
     if not theirs.has(subject) or not theirs[subject].is_disputed() { return }
     heard = notes_for(box, diners).filter(note => note.subject == subject)
-    prove theirs[subject] == Finding(subject, heard)
     prove every note in heard { all_notes(box).has(note) and note.subject == subject }
     prove any first in heard {
       any second in heard { disagree(first, second) }
