@@ -5,6 +5,7 @@
 
 /* Two columns of rows that are tall enough for a thumb put a dozen people on a phone's screen. */
 :global(.diners) { width: min(22rem, 100vw - 2rem) }
+.nobody { margin: 0.4rem 0.6rem }
 .people { columns: 2; column-gap: 0.25rem }
 
 :global(.diners button) {

@@ -22,6 +22,9 @@ pub view DinerPicker() {
           </menus.CheckboxItem>
         }
       </div>
+      if kitchen.people_listed.is_empty() {
+        <p class="muted nobody">"People are listed here once they've tasted an attempt."</p>
+      }
     </menus.Menu>
     <strong id="cooking-for" role="status">{kitchen.cooking_for}</strong>
   </div>

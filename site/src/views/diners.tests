@@ -1,6 +1,6 @@
 import test_tabs { BrowserTab, css, open_tab, wait }
 import ../rules/cards { Attempt, AttemptId, LineId, RecipeId }
-import ../rules/fixtures { family_box, march, trial }
+import ../rules/fixtures { family_box, march, small_box, trial }
 import ./helpers {
   add_tasting, cook, go_to_recipe, open_box, open_recipe, ranges, small_print, suggestions, weigh,
 }
@@ -149,6 +149,14 @@ test "choosing people changes no note, and no screen that shows everyone's" {
 test "Everyone unticks them all" {
   tab = canh_for(["Ba", "Minh", "Everyone"])
   expect chosen(tab) == "Everyone" and ranges(tab)[0] == three_sides
+}
+
+test "before anybody has tasted, there's only Everyone" {
+  tab = open_box(small_box())
+  tab.click("Thịt kho")
+  expect chosen(tab) == "Everyone" and listed(tab).is_empty()
+  tab.click("Cooking for")
+  expect tab.is_visible("People are listed here once they've tasted an attempt.")
 }
 
 fn offers(tab: BrowserTab) -> List<Text> { tab.texts(css(".weight :is(.link, .fallback)")) }
