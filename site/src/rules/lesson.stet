@@ -1,7 +1,7 @@
 // What an attempt changed, for telling the cook once it's saved.
 import ./advice { Advice, advice_on, findings_for }
 import ./box { RecipeBox }
-import ./cards { LineId, RecipeId }
+import ./cards { Amount, LineId, RecipeId }
 import ./diners { Diners }
 import ./findings { findings_in }
 import ./notes { depends_on, scale_of, subject_of }
@@ -19,20 +19,21 @@ pub data Shift {
   also_in: List<Text>,
 }
 
+// `advice_now` gives the figures that the page already has for `box`, which can be slow to work out.
 pub fn shifts_since(
   earlier: RecipeBox,
   box: RecipeBox,
   id: RecipeId,
   diners: Diners,
+  advice_now: fn(Amount) -> Advice,
 ) -> List<Shift> {
   (everyones_then, theirs_then) = (findings_in(earlier), findings_for(earlier, diners))
-  (everyones_now, theirs_now) = (findings_in(box), findings_for(box, diners))
   var shifts = List<Shift>()
   for line in box.recipes[id].lines {
     amount = line.amount else continue
     (subject, scale) = (subject_of(box, amount), scale_of(box, amount))
     before = advice_on(subject, diners, everyones_then, theirs_then)
-    after = advice_on(subject, diners, everyones_now, theirs_now)
+    after = advice_now(amount)
     if before.finding.readings == after.finding.readings { continue }
 
     others = box.recipes.keys().filter(it => it != id and depends_on(box, box.recipes[it], subject))

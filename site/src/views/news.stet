@@ -9,7 +9,8 @@ pub view News(id: RecipeId) {
 
   if lesson.recipe != id { return }
 
-  shifts = shifts_since(lesson.earlier, lesson.box, id, kitchen.diners)
+  shifts =
+    shifts_since(lesson.earlier, lesson.box, id, kitchen.diners, it => kitchen.advice_for(it))
 
   <div class="paper news" role="status">
     <h2>"What that attempt taught us"</h2>
