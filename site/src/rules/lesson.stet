@@ -19,7 +19,8 @@ pub data Shift {
   also_in: List<Text>,
 }
 
-// `advice_now` gives the figures that the page already has for `box`, which can be slow to work out.
+// `advice_now` gives the figures that the page already has for `box`, which can be slow to work
+// out.
 pub fn shifts_since(
   earlier: RecipeBox,
   box: RecipeBox,
