@@ -7,6 +7,7 @@ import ./findings { Finding, Findings, by_subject, findings_in, is_conflict_in }
 import ./notes { Note, Subject, all_notes }
 
 pub type Basis =
+  | no_notes  // None counts, whoever is chosen.
   | everyone  // Nobody is chosen.
   | fallback  // None of the chosen people has a tasting that counts, so everyone's do.
   | chosen
@@ -67,10 +68,9 @@ pub fn advice_on(
     return Advice { finding, basis }
   }
 
-  Advice {
-    finding: everyones.get(subject) else Finding(subject, []),
-    basis: if diners.is_everyone() { :everyone } else { :fallback },
-  }
+  finding = everyones.get(subject) else Finding(subject, [])
+  if finding.notes.is_empty() { return Advice { finding, basis: :no_notes } }
+  Advice { finding, basis: if diners.is_everyone() { :everyone } else { :fallback } }
 }
 
 spec fn is_tasted_by(note: Note, diners: Diners) -> Bool {
@@ -85,7 +85,7 @@ spec fn has_a_tasting(notes: [Note], subject: Subject) -> Bool {
 }
 
 // A line goes by the chosen people's tastings and the weighings, as if nobody else had tasted. If
-// none of theirs counts, it goes by everyone's notes and says so.
+// none of theirs counts, it goes by everyone's notes and says so, unless there are none of those.
 pub proof fn a_line_goes_by_the_chosen(box: RecipeBox, diners: Diners, subject: Subject) {
   require all_notes(box) returns _
 
@@ -98,7 +98,14 @@ pub proof fn a_line_goes_by_the_chosen(box: RecipeBox, diners: Diners, subject: 
         and advice.basis is :chosen | :others_disagree
     } else {
       advice.finding == (everyones.get(subject) else Finding(subject, []))
-        and advice.basis == if diners.names.is_empty() { Basis.everyone } else { Basis.fallback }
+        and advice.basis
+          == if advice.finding.notes.is_empty() {
+            Basis.no_notes
+          } else if diners.names.is_empty() {
+            Basis.everyone
+          } else {
+            Basis.fallback
+          }
     }
   }
 

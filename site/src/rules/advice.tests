@@ -104,7 +104,20 @@ test "the figures for some people are those of a box with only their tastings" (
       expect advice.basis == if is_hushed { Basis.others_disagree } else { Basis.chosen }
     } else {
       expect advice.finding == whole
-      expect advice.basis == if chosen.is_empty() { Basis.everyone } else { Basis.fallback }
+      has_notes = cards.any(card => match card {
+        :weighed(_, _, is_set_aside) => not is_herb and not is_set_aside
+        :cooked(_, filling, _, said) =>
+          (filling == :herb) == is_herb and said.any(it => not it.is_set_aside)
+      })
+
+      expect advice.basis
+        == if not has_notes {
+          Basis.no_notes
+        } else if chosen.is_empty() {
+          Basis.everyone
+        } else {
+          Basis.fallback
+        }
     }
   }
 }

@@ -164,7 +164,7 @@ view Suggested(amount: Amount, batch: Batch, on.use: Grams) {
   for grams in finding.suggestions(scale) key grams.units {
     <button type="button" class="link" on.click={on.use(grams)}>"Use {grams_text(grams)}"</button>
   }
-  if not finding.readings.is_empty() { <FallbackNote basis={advice.basis}/> }
+  <FallbackNote basis={advice.basis}/>
 }
 
 view TastingRow(edit tasting: Tasting, on.remove) {

@@ -242,6 +242,24 @@ test "the cards show the chosen people's ranges, and mark where others disagree"
   expect card_lines(other) == ["disputed", "36–44 g", "disputed"] and notice(other).is_empty()
 }
 
+test "a line with no notes doesn't say that it goes by everyone's, but one with a weighing does" {
+  tab = canh_for(["Ba"])
+  (cards, form, measure) = (open_tab("/"), open_tab("/recipes/6/cook"), open_tab("/measures/2"))
+  if each(true, false) {
+    tab.click("Remove attempt 2")
+  } else {
+    measure.click("Set aside: Dì Tư, 40 g")
+  }
+
+  expect line(tab, 2) == ["No notes yet", "Guess, and weigh it"]
+  expect card_lines(cards)[2..4] == ["? g", "306–374 g"] and offers(form) == ["Use 200 g"]
+
+  weigh(measure, "1", "me", "40")
+  expect line(tab, 2) == ["34–46 g", "Narrowing", by_everyone, "40 g"]
+  expect card_lines(cards)[2..4] == ["34–46 g", "everyone's notes"]
+  expect offers(form) == ["Use 200 g", "Use 40 g", by_everyone]
+}
+
 test "a card marks a disagreement on a line that it has no room for" {
   tab = open_recipe("Canh chua cá lóc")
   cook(tab, tab.texts(css(".line .hers"))[4], "110", "Ba", "too much")

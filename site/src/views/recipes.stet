@@ -106,7 +106,7 @@ view CardLine(excerpt: Excerpt, query: Str) {
         match advice.basis {
           :others_disagree => <small class="contested">"others disagree"</small>
           :fallback => <small class="muted">"everyone's notes"</small>
-          :everyone | :chosen => {}
+          :no_notes | :everyone | :chosen => {}
         }
       </span>
     }
