@@ -12,6 +12,7 @@ import ./diners { DinerNotice, FallbackNote }
 import ./form_parts { BatchPicker, GramsField, NameField, ProblemLine }
 import ./layout { Layout, Missing }
 import ./watching { first_seen, watch }
+import ./weights { Weights }
 
 view NewAttempt(id: RecipeId, batch: Batch = :full) at "/recipes/{id}/cook" in Layout {
   var today = kitchen.today()
@@ -159,7 +160,7 @@ view Suggested(amount: Amount, batch: Batch, on.use: Grams) {
   if finding.is_disputed()
       and finding.leading() is some(leader)
       and finding.suggestion(leader, scale) is none {
-    <span class="unweighable">"Try {range_text(leader, scale)}"</span>
+    <span class="unweighable">"Try " <Weights text={range_text(leader, scale)}/></span>
   }
   for grams in finding.suggestions(scale) key grams.units {
     <button type="button" class="link" on.click={on.use(grams)}>"Use {grams_text(grams)}"</button>

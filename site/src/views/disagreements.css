@@ -10,7 +10,8 @@
 .disagreement > .whose { margin-bottom: 0; font-weight: 600 }
 
 /* The sides stay beside each other even on a phone, and scroll if there are many. */
-.sides { display: grid; grid-auto-flow: column; grid-auto-columns: minmax(9.5rem, 1fr); gap: clamp(0.5rem, 2vw, 1.5rem); overflow-x: auto }
+.sides { display: grid; grid-auto-flow: column; grid-auto-columns: minmax(min-content, 1fr); gap: clamp(0.5rem, 2vw, 1.5rem); overflow-x: auto }
+.camp { min-width: 9.5rem }
 .camp h3 { font-family: var(--font-heading); font-size: 1.6rem; margin: 0 }
 .camp ul { display: grid; gap: 0.5rem; margin-top: 0.5rem }
 .camp > button { margin-top: 0.5rem }

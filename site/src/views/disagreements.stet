@@ -5,6 +5,7 @@ import ../rules/labels { size_text, subject_in_english, subject_name }
 import ../rules/notes { Note, Subject }
 import ./layout { Layout }
 import ./note { NoteText, SetAsideButton }
+import ./weights { Weights }
 
 const short_side = 5
 
@@ -71,7 +72,7 @@ view Camp(subject: Subject, side: Side, is_first: Bool) {
     <span class="eyebrow">
       if is_first { "Either a full one is" } else { "Or it is" }
     </span>
-    <h3>{size_text(subject, [side.reading])}</h3>
+    <h3><Weights text={size_text(subject, [side.reading])}/></h3>
     <ul class="bare">
       for note in (if @is_open { side.notes } else { @at_first }) { <NoteSlip note={note}/> }
     </ul>

@@ -9,6 +9,7 @@ import ../rules/wording { density_text, parse_density }
 import ./form_parts { FormDialog, NamePair, RemoveButton }
 import ./layout { Layout }
 import ./watching { watch }
+import ./weights { Weights }
 
 data Row { id: Int, name: Text, english: Text, density: Density?, recipes: Int }
 pub Row is Fields
@@ -44,7 +45,8 @@ view Ingredients() at "/ingredients" in Layout {
     <hgroup>
       <h1>"Her pantry"</h1>
       <p>
-        "Say what 100 ml of an ingredient weighs, and a bowl of it tells us about a bowl of the others. Leave that out for herbs and lumps, which keep their own ranges."
+        "Say what " <Weights text="100 ml"/>
+        " of an ingredient weighs, and a bowl of it tells us about a bowl of the others. Leave that out for herbs and lumps, which keep their own ranges."
       </p>
     </hgroup>
     <button class="primary" on.click={@editing = :new}>
@@ -62,7 +64,7 @@ view Ingredients() at "/ingredients" in Layout {
         match field {
           "name" => <span class="hers">{row.name}</span>
           "density" => if row.density is some(grams) {
-            "{grams} g"
+            <Weights text="{grams} g"/>
           } else {
             <span class="muted">"–"</span>
           }

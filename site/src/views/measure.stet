@@ -13,6 +13,7 @@ import ./layout { Layout, Missing }
 import ./measure_form { MeasureDialog }
 import ./picture { Picture }
 import ./weighing { WeighingDialog }
+import ./weights { Weights }
 
 view MeasureScreen(id: MeasureId) at "/measures/{id}" in Layout {
   // Each has the measure as it was when its dialog opened, and outlasts the measure itself.
@@ -69,7 +70,7 @@ view SubjectCard(subject: Subject) {
       <h2>
         "One {subject_name(kitchen.box, subject)}"
         if not @finding.readings.is_empty() {
-          " is " <span class="size">{size_text(subject, @finding.readings)}</span>
+          " is " <span class="size"><Weights text={size_text(subject, @finding.readings)}/></span>
         }
       </h2>
       <span class="tag" data-tone={@finding.progress()}>{@finding.progress().label}</span>
@@ -87,7 +88,9 @@ view SubjectCard(subject: Subject) {
           <li>
             <a href="/recipes/{id}">{recipe.name}</a>
             <span class="hers">{line.words}</span>
-            <strong>{readings_text(@finding.readings, scale_of(kitchen.box, amount))}</strong>
+            <strong>
+              <Weights text={readings_text(@finding.readings, scale_of(kitchen.box, amount))}/>
+            </strong>
           </li>
         }
       }

@@ -7,6 +7,7 @@ import ../rules/notes { subjects_of }
 import ./layout { Layout }
 import ./measure_form { MeasureDialog }
 import ./picture { Picture }
+import ./weights { Weights }
 
 view Measures() at "/measures" in Layout {
   var is_adding = false
@@ -54,7 +55,7 @@ view MeasureCard(id: MeasureId, measure: Measure) {
           if finding.readings.is_empty() {
             "No notes yet"
           } else {
-            {size_text(subject, finding.readings)}
+            <Weights text={size_text(subject, finding.readings)}/>
           }
         </span>
       </p>

@@ -3,6 +3,7 @@ import ../kitchen
 import ../rules/cards { RecipeId }
 import ../rules/lesson { shifts_since }
 import ./diners { DinerNotice }
+import ./weights { Weights }
 
 pub view News(id: RecipeId) {
   lesson = kitchen.fresh_lesson else return
@@ -25,7 +26,8 @@ pub view News(id: RecipeId) {
     for shift in shifts {
       <p>
         <span class="hers">{shift.words}</span>
-        " was {shift.before}, and is now " <strong>{shift.after}</strong> ". "
+        " was " <Weights text={shift.before}/> ", and is now "
+        <strong><Weights text={shift.after}/></strong> ". "
         if shift.is_disputed {
           <span class="tag" data-tone="disputed">"Notes disagree"</span>
         }

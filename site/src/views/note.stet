@@ -5,12 +5,13 @@ import ../rules/labels { amount_name }
 import ../rules/notes { Note }
 import ../rules/wording { grams_text }
 import ./gauge { tone_of }
+import ./weights { Weights }
 
 pub view NoteText(note: Note) {
   <div class="note">
     <p class="claim">
       <strong>{note.opinion?.taster else "The scales"}</strong>
-      " · {grams_text(note.grams)} "
+      " · " <Weights text={grams_text(note.grams)}/> " "
       <span class="tag" data-tone={tone_of(note)}>
         {note.opinion?.verdict.label else "weighed"}
       </span>

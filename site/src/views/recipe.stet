@@ -16,6 +16,7 @@ import ./gauge { Gauge, GaugeKey }
 import ./layout { Layout, Missing }
 import ./news { News }
 import ./picture { Picture }
+import ./weights { Weights }
 
 view RecipeScreen(id: RecipeId, edit batch: Batch = :full) at "/recipes/{id}" in Layout {
   fn remove() {
@@ -107,7 +108,7 @@ view Figures(amount: Amount, batch: Batch) {
   <div class="known">
     <div class="row">
       if not @finding.readings.is_empty() {
-        <span class="range">{readings_text(@finding.readings, @scale)}</span>
+        <span class="range"><Weights text={readings_text(@finding.readings, @scale)}/></span>
       }
       <span class="tag" data-tone={@finding.progress()}>{@finding.progress().label}</span>
       if @advice.basis == :others_disagree {
@@ -120,13 +121,13 @@ view Figures(amount: Amount, batch: Batch) {
   <div class="next">
     <span class="eyebrow">"Try next"</span>
     if @finding.leading() is some(leader) {
-      <strong>{next_text(@finding, leader, @scale)}</strong>
+      <strong><Weights text={next_text(@finding, leader, @scale)}/></strong>
       if @finding.is_disputed() {
         others = @finding.trailing().map(reading => next_text(@finding, reading, @scale))
         <small class="muted fits">
           "fits {@finding.support(leader)} of {@finding.notes.size} notes"
         </small>
-        <small class="other-weights">"or {others.join(" or ")}"</small>
+        <small class="other-weights">"or " <Weights text={others.join(" or ")}/></small>
       }
     } else {
       <span class="muted">"Guess, and weigh it"</span>

@@ -1,0 +1,57 @@
+import test_tabs { BrowserTab, css }
+import ../rules/cards { AttemptId, Tasting }
+import ../rules/fixtures { sauce_line, small_box, tasted }
+import ../rules/scale { Grams }
+import ./helpers { cook, open_box }
+
+with test_tabs
+
+// Each of these pots was just right for someone, so each has a side of its own.
+fn open_with_sides(pots: [Grams]) -> BrowserTab {
+  var box = small_box()
+  for grams in pots {
+    var attempt = tasted(sauce_line, grams, :right)
+    attempt.trials[0].tastings = [Tasting { taster: "Bà Ngoại Tư", verdict: :right }]
+    box.put_attempt(AttemptId(box.new_id()), attempt)
+  }
+
+  open_box(box)
+}
+
+fn units_in(texts: [Text]) -> Int {
+  words = texts.flat_map(text => text.replace(",", " ").replace(".", " ").words().map(it => "{it}"))
+  words.count(word => word is "g" | "ml")
+}
+
+test "on a phone, every figure is on one line with its unit" {
+  set_time_limit(2m)
+  (address, parts) = each(
+    ("/recipes/5", ".line, .camp"),
+    ("/measures", ".holds"),
+    ("/measures/1", ".subject h2, .claim, .uses"),
+    ("", ".news"),
+  )
+  tab = open_with_sides([50.0, 75.5, 120.0, 180.0, 270.0, 1200.0])
+  tab.visit(if address.is_empty() { "/recipes/5" } else { address })
+  if address.is_empty() {
+    cook(tab, "nửa chén xanh nước mắm", "400", "Ba", "just right")
+  }
+
+  figures = css(":is({parts}) .unbroken")
+  expect tab.count(figures) == units_in(tab.texts(css(parts))) and tab.count(figures) >= 6
+  for width in 320..=420 by 10 {
+    tab.resize(width, 700)
+
+    // One line of the largest type is lower than two of the smallest.
+    expect tab.bounding_boxes(figures).all(box => box.height < 32.0)
+    expect not tab.overflows_horizontally(css("html"))
+  }
+}
+
+test "a range that's wider than its side makes room for itself" {
+  tab = open_with_sides([20_000.0, 50_000.0])
+  tab.resize(340, 700)
+  tab.visit("/disagreements")
+  expect tab.texts(css(".camp h3")) == ["30000–36667 ml", "75000–91667 ml"]
+  expect not tab.overflows_horizontally(css(".camp"))
+}
