@@ -5,7 +5,7 @@ import ./findings { Finding }
 import ./notes { Subject }
 import ./portion
 import ./range { Range }
-import ./scale { Scale }
+import ./scale { Batch, Scale }
 import ./wording { grams_text, range_text, readings_text }
 
 pub fn subject_name(box: RecipeBox, subject: Subject) -> Text {
@@ -37,4 +37,13 @@ pub fn unit_of(subject: Subject) -> Text {
 // What to try for a reading. One that's too narrow to hold a weight is its own answer.
 pub fn next_text(finding: Finding, reading: Range, scale: Scale) -> Text {
   finding.suggestion(reading, scale).map(grams_text) else range_text(reading, scale)
+}
+
+// What to try for each reading that doesn't lead.
+pub fn other_weights_text(finding: Finding, scale: Scale) -> Text {
+  "or {finding.trailing().map(reading => next_text(finding, reading, scale)).join(" or ")}"
+}
+
+pub fn batch_notice(batch: Batch) -> Text {
+  "The grams are for a {batch.label} batch. Her words are still for a whole one."
 }

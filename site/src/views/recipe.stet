@@ -3,7 +3,7 @@ import icons { Icon }
 import router
 import ../kitchen
 import ../rules/cards { Amount, Line, RecipeId }
-import ../rules/labels { next_text }
+import ../rules/labels { batch_notice, next_text, other_weights_text }
 import ../rules/notes { depends_on, scale_of }
 import ../rules/portion
 import ../rules/scale { Batch }
@@ -48,9 +48,7 @@ view RecipeScreen(id: RecipeId, edit batch: Batch = :full) at "/recipes/{id}" in
         <BatchPicker batch={edit @batch}/>
       </div>
       if @batch != :full {
-        <p class="muted scaled">
-          "The grams are for a {@batch.label} batch. Her words are still for a whole one."
-        </p>
+        <p class="muted scaled">{batch_notice(@batch)}</p>
       }
       <ul class="bare lines">
         for line in recipe.lines { <LineRow line={line} batch={@batch}/> }
@@ -123,11 +121,10 @@ view Figures(amount: Amount, batch: Batch) {
     if @finding.leading() is some(leader) {
       <strong><Weights text={next_text(@finding, leader, @scale)}/></strong>
       if @finding.is_disputed() {
-        others = @finding.trailing().map(reading => next_text(@finding, reading, @scale))
         <small class="muted fits">
           "fits {@finding.support(leader)} of {@finding.notes.size} notes"
         </small>
-        <small class="other-weights">"or " <Weights text={others.join(" or ")}/></small>
+        <small class="other-weights"><Weights text={other_weights_text(@finding, @scale)}/></small>
       }
     } else {
       <span class="muted">"Guess, and weigh it"</span>
