@@ -2,6 +2,7 @@
 import widgets/dialog
 import ./kitchen
 import ./views/cooking
+import ./views/copying { BrowserCopier, Copier }
 import ./views/disagreements
 import ./views/ingredients
 import ./views/keeping
@@ -11,6 +12,8 @@ import ./views/measures
 import ./views/recipe
 import ./views/recipe_form
 import ./views/recipes
+
+with Copier = BrowserCopier {}
 
 // The whole box is never replaced unless the person has just said yes.
 claim before kitchen.replace_box(_) { dialog.confirm returned true }

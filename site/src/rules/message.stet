@@ -12,7 +12,7 @@ pub fn message(
   recipe: Recipe,
   batch: Batch,
   people: Text?,
-  advice_for: pure fn(Amount) -> Advice,
+  advice_for: fn(Amount) -> Advice,
 ) -> Text {
   var text = heading(recipe, batch, people)
   for i, line in recipe.lines {

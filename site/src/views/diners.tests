@@ -2,7 +2,8 @@ import test_tabs { BrowserTab, css, open_tab, wait }
 import ../rules/cards { Attempt, AttemptId, LineId, RecipeId }
 import ../rules/fixtures { family_box, march, small_box, trial }
 import ./helpers {
-  add_tasting, cook, go_to_recipe, open_box, open_recipe, ranges, small_print, suggestions, weigh,
+  add_tasting, cook, go_to_recipe, open_box, open_recipe, ranges, small_print, suggestions, tick,
+  weigh,
 }
 
 with test_tabs
@@ -10,13 +11,6 @@ with test_tabs
 const water = "một chén nước"
 const three_sides = "180–200 g or 200–260 g or 260–286 g"
 const by_everyone = "Goes by everyone's notes"
-
-// Presses each of these in the menu of an open recipe.
-fn tick(tab: BrowserTab, names: [Text]) {
-  tab.click("Cooking for")
-  for name in names { tab.click(name) }
-  if tab.count(css("[role=menu]")) > 0 { tab.press("escape") }
-}
 
 fn canh_for(names: [Text]) -> BrowserTab {
   tab = open_box(family_box())

@@ -45,6 +45,13 @@ pub fn cook(tab: BrowserTab, words: Str, grams: Str, taster: Str, verdict: Str) 
   tab.click("Save attempt")
 }
 
+// Presses each of these in the menu of an open recipe.
+pub fn tick(tab: BrowserTab, names: [Text]) {
+  tab.click("Cooking for")
+  for name in names { tab.click(name) }
+  if tab.count(css("[role=menu]")) > 0 { tab.press("escape") }
+}
+
 pub fn open_measure(name: Str) -> BrowserTab {
   tab = open_tab("/measures")
   tab.click(name)

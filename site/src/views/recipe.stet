@@ -9,6 +9,7 @@ import ../rules/portion
 import ../rules/scale { Batch }
 import ../rules/wording { readings_text }
 import ./attempts { Attempts }
+import ./copying { CopyButton }
 import ./diners { DinerPicker, FallbackNote }
 import ./disagreements { Disagreement, sides_key }
 import ./form_parts { BatchPicker, RemoveButton }
@@ -35,6 +36,7 @@ view RecipeScreen(id: RecipeId, edit batch: Batch = :full) at "/recipes/{id}" in
           on.remove={remove()}
         />
         <a class="button ghost" href="/recipes/{id}/edit"><Icon name={icons.pencil}/>"Edit"</a>
+        <CopyButton key={id} recipe={recipe} batch={@batch}/>
         <a class="button primary" href="/recipes/{id}/cook?batch={@batch.name}">
           <Icon name={icons.cooking_pot}/>"Note an attempt"
         </a>

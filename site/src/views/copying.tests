@@ -1,0 +1,189 @@
+import test_tabs { BrowserTab, css, open_tab }
+import ../rules/box { RecipeBox }
+import ../rules/cards {
+  Amount, Attempt, AttemptId, Ingredient, IngredientId, Line, LineId, Measure, MeasureId, Recipe,
+  RecipeId,
+}
+import ../rules/fixtures { march, trial }
+import ../rules/portion { whole }
+import ./helpers { add_tasting, cook, go_to_recipe, open_box, tick }
+
+with test_tabs
+
+const sauce = "nửa chén nước mắm"
+const chili = "một nắm ớt"
+const method = "Khuấy cho tan đường.\nỚt bỏ sau cùng."
+
+const first_text = """
+  Nước chấm (Dipping sauce)
+
+  nửa chén nước mắm – 120 g
+  một chén đường – 170 g
+  một nắm ớt
+  tỏi tùy ý
+
+  Khuấy cho tan đường.
+  Ớt bỏ sau cùng.
+  """
+
+// In its one attempt, 120 g of fish sauce was just right for Ba.
+fn open_dipping_sauce() -> BrowserTab {
+  var box = RecipeBox()
+  for _ in 1..=11 { _ = box.new_id() }
+  box.put_measure(MeasureId(1), Measure { name: "chén" })
+  box.put_measure(MeasureId(2), Measure { name: "nắm", shape: :handful })
+  box.put_ingredient(IngredientId(3), Ingredient { name: "nước mắm", density: 120 })
+  box.put_ingredient(IngredientId(4), Ingredient { name: "đường", density: 85 })
+  box.put_ingredient(IngredientId(5), Ingredient { name: "ớt" })
+  lines = [
+    Line { id: LineId(7), words: sauce, amount: amount_of(whole / 2, 1, 3) },
+    Line { id: LineId(8), words: "một chén đường", amount: amount_of(whole, 1, 4) },
+    Line { id: LineId(9), words: chili, amount: amount_of(whole, 2, 5) },
+    Line { id: LineId(10), words: "tỏi tùy ý" },
+  ]
+  box.put_recipe(RecipeId(6), Recipe { name: "Nước chấm", english: "Dipping sauce", lines, method })
+  trials = [trial(LineId(7), 120.0, [("Ba", :right)])]
+  box.put_attempt(AttemptId(11), Attempt { recipe: RecipeId(6), date: march(1), trials })
+  tab = open_box(box)
+  tab.click("Nước chấm")
+  tab
+}
+
+fn amount_of(portion: Int, measure: Int, ingredient: Int) -> Amount {
+  Amount { portion, measure: MeasureId(measure), ingredient: IngredientId(ingredient) }
+}
+
+fn copy_of(tab: BrowserTab) -> Text {
+  tab.set_clipboard("")
+  tab.click("Copy as text")
+  tab.copied() else panic("the clipboard was set")
+}
+
+fn stored(tab: BrowserTab) -> List<Text?> {
+  tab.stored_keys(:unsent).map(key => tab.stored(:unsent, key))
+}
+
+fn cook_for_minh(tab: BrowserTab) {
+  tab.click("Note an attempt")
+  for (words, grams) in [(sauce, "132"), (chili, "20")] {
+    tab.type("Grams for {words}", grams)
+    add_tasting(tab, words, "Minh", "just right")
+  }
+
+  tab.click("Save attempt")
+}
+
+test "a recipe is copied with its grams, and the page says so" {
+  tab = open_dipping_sauce()
+  before = stored(tab)
+  expect not tab.is_visible("Copied")
+  expect copy_of(tab) == first_text
+  expect tab.is_visible("Copied") and tab.count(css("dialog")) == 0 and stored(tab) == before
+}
+
+test "a half batch is copied with half the grams, and says so" {
+  tab = open_dipping_sauce()
+  tab.click("½ ×")
+  expect copy_of(tab) == """
+    Nước chấm (Dipping sauce)
+    The grams are for a ½ × batch. Her words are still for a whole one.
+
+    nửa chén nước mắm – 60 g
+    một chén đường – 85 g
+    một nắm ớt
+    tỏi tùy ý
+
+    {method}
+    """
+}
+
+test "the text follows an attempt, the people who are chosen, and the attempt's removal" {
+  tab = open_dipping_sauce()
+  cook_for_minh(tab)
+  rest = "{sauce} – 132 g\nmột chén đường – 187 g\n{chili} – 20 g\ntỏi tùy ý\n\n{method}"
+  expect copy_of(tab) == "Nước chấm (Dipping sauce)\n\n{rest}"
+  tick(tab, ["Minh", "Ba"])
+  expect copy_of(tab) == "Nước chấm (Dipping sauce)\nFor Ba and Minh.\n\n{rest}"
+  tick(tab, ["Everyone"])
+  tab.click("Remove attempt 2")
+  expect copy_of(tab) == first_text
+}
+
+test "a double batch for Ba marks the row that goes by everyone's notes, and leaves him chosen" {
+  tab = open_dipping_sauce()
+  cook_for_minh(tab)
+  tick(tab, ["Ba"])
+  tab.click("2 ×")
+  (before, screen) = (stored(tab), tab.texts(css("main")))
+  expect copy_of(tab) == """
+    Nước chấm (Dipping sauce)
+    The grams are for a 2 × batch. Her words are still for a whole one.
+    For Ba.
+
+    nửa chén nước mắm – 240 g
+    một chén đường – 340 g
+    một nắm ớt – 40 g (everyone's notes)
+    tỏi tùy ý
+
+    {method}
+    """
+  expect stored(tab) == before and tab.texts(css("main")) == screen
+}
+
+test "nothing speaks of everyone's notes on a line until it has one" {
+  (tab, cards) = (open_dipping_sauce(), open_tab("/"))
+  (on_recipe, on_card) =
+    (css(".line:nth-child(3) .known"), css(".ruled p:nth-child(3) .amount > *"))
+  tick(tab, ["Ba"])
+  expect copy_of(tab).lines()[5] == chili
+  expect tab.texts(on_recipe) == ["No notes yet"] and cards.texts(on_card) == ["? g"]
+
+  cook(tab, chili, "20", "Minh", "too little")
+  expect copy_of(tab).lines()[5] == "{chili} – 25 g (everyone's notes)"
+  expect tab.has_text(on_recipe, "Goes by everyone's notes")
+  expect cards.texts(on_card) == ["over 20 g", "everyone's notes"]
+}
+
+test "her spaces, and accents that were typed apart, are copied byte for byte" {
+  words = "rau muo\u{302}\u{301}ng,  tu\u{300}y y\u{301}"
+  tab = open_dipping_sauce()
+  tab.visit("/recipes/new")
+  tab.type("Her name for it", "Rau luộc")
+  tab.type("Her words, line 1", words)
+  tab.click("Save recipe")
+  expect copy_of(tab) == "Rau luộc\n\n{words}"
+}
+
+type RefusingCopier {}
+
+RefusingCopier is Copier {
+  fn write(self, _text: Str) -> Copier.write { :refused }
+}
+
+test "if the browser refuses, the text is shown to copy by hand" with Copier = RefusingCopier {} {
+  tab = open_dipping_sauce()
+  before = stored(tab)
+  tab.click("Copy as text")
+  expect tab.value("The recipe as text") == first_text and tab.is_focused("The recipe as text")
+  expect not tab.screen().contains("Copied") and stored(tab) == before
+  if each(true, false) { tab.click("Close") } else { tab.press("escape") }
+  expect tab.count(css("dialog")) == 0 and tab.is_focused("Copy as text")
+}
+
+test "the text that's shown to copy by hand follows another tab" with Copier = RefusingCopier {} {
+  (tab, other) = (open_dipping_sauce(), open_tab("/recipes/6"))
+  tab.click("Copy as text")
+  tick(other, ["Ba"])
+  expect tab.value("The recipe as text").lines()[1] == "For Ba."
+  other.click("Remove Nước chấm")
+  other.click("Remove")
+  expect tab.count(css("dialog")) == 0 and tab.is_visible("That recipe isn't in the box")
+}
+
+test "on a small phone, the text to copy by hand fits" with Copier = RefusingCopier {} {
+  tab = open_dipping_sauce()
+  tab.resize(340, 640)
+  tab.click("2 ×")
+  tab.click("Copy as text")
+  expect not tab.overflows_horizontally(css("html, dialog, textarea"))
+}
