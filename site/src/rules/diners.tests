@@ -24,6 +24,11 @@ test "an accent makes another person" {
   expect not Diners { names: ["Ba"] }.has("Bà")
 }
 
+test "so does an accent on another letter" {
+  expect people(box_tasted_by(["Hoà", "Hòa"]), Diners {}) == ["Hoà", "Hòa"]
+  expect not Diners { names: ["Hoà"] }.has("Hòa")
+}
+
 test "someone who's chosen is listed once, with or without a tasting" {
   diners = Diners { names: ["ba", "Bà"] }
   expect people(box_tasted_by(["Ba", "Minh"]), diners) == ["Ba", "Minh", "Bà"]

@@ -4,9 +4,10 @@ import ../rules/cards {
   Amount, Attempt, AttemptId, Ingredient, IngredientId, Line, LineId, Measure, MeasureId, Recipe,
   RecipeId,
 }
-import ../rules/fixtures { march, trial }
+import ../rules/fixtures { family_box, march, trial }
 import ../rules/portion { whole }
-import ./helpers { add_tasting, cook, go_to_recipe, open_box, tick }
+import ../rules/scale { Batch }
+import ./helpers { add_tasting, cook, go_to_recipe, open_box, open_recipe, tick }
 
 with test_tabs
 
@@ -152,6 +153,55 @@ test "her spaces, and accents that were typed apart, are copied byte for byte" {
   tab.type("Her words, line 1", words)
   tab.click("Save recipe")
   expect copy_of(tab) == "Rau luộc\n\n{words}"
+}
+
+// The row that someone would type from this line of the screen.
+fn row_on_screen(tab: BrowserTab, number: Int) -> Text {
+  line = ".line:nth-child({number})"
+  words = tab.texts(css("{line} .hers"))[0]
+  [weight] = tab.texts(css("{line} .next strong")) else return words
+  remarks = tab.texts(css("{line} .other-weights")).map(others => "notes disagree: {others}")
+    + tab.texts(css("{line} .others")).map(_ => "others disagree")
+    + tab.texts(css("{line} .fallback")).map(_ => "everyone's notes")
+  if remarks.is_empty() {
+    "{words} – {weight}"
+  } else {
+    "{words} – {weight} ({remarks.join("; ")})"
+  }
+}
+
+fn expect_rows_as_on_screen(tab: BrowserTab) {
+  for batch in Batch.all {
+    tab.click(batch.label)
+    rows = List.filled_by(tab.count(css(".line")), i => row_on_screen(tab, i + 1))
+    expect copy_of(tab).split_text("\n\n").list()[1] == rows.join("\n")
+  }
+}
+
+test "every row has the screen's weights and remarks, for any batch and people" {
+  set_time_limit(2m)
+  tab = open_box(family_box())
+  tab.click(each("Canh", "Chè"))
+  for name in ["Everyone", "Ba", "Dì Tư", "Minh", "Ba", "Dì Tư"] {
+    tick(tab, [name])
+    expect_rows_as_on_screen(tab)
+  }
+}
+
+test "a leading range that's too narrow to weigh is copied as the screen writes it" {
+  set_time_limit(2m)
+  tab = open_recipe("Canh chua cá lóc")
+  tab.click("3 ×")
+  tab.click("Note an attempt")
+  tab.type("Grams for một vá nước mắm", "200")
+  for verdict in ["too little", "just right", "just right", "too much"] {
+    add_tasting(tab, "một vá nước mắm", "Ba", verdict)
+  }
+
+  tab.click("Save attempt")
+  go_to_recipe(tab, "Chè đậu xanh")
+  expect copy_of(tab).contains(" – about 111 g (notes disagree: or 96 g or 139 g)\n")
+  expect_rows_as_on_screen(tab)
 }
 
 type RefusingCopier {}

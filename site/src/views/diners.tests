@@ -118,6 +118,15 @@ test "ba is Ba but Bà isn't, and she stays chosen when her last tasting goes" {
   expect chosen(tab) == "Everyone" and listed(tab) == ["Ba", "Dì Tư", "Minh"]
 }
 
+test "typing Hòa suggests the Hoà who has already tasted" {
+  tab = canh_for([])
+  cook(tab, water, "200", "Hoà", "just right")
+  tab.click("Note an attempt")
+  tab.click("just right: {water}")
+  tab.type("Who tasted it", "Hòa")
+  expect tab.texts(css("[role=option]")) == ["Hoà"]
+}
+
 test "a chosen person's note doesn't count while it's set aside" {
   tab = canh_for(["Ba"])
   tab.click("Set aside: Ba, 200 g")
