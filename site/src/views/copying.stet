@@ -26,6 +26,9 @@ pub view CopyButton(recipe: Recipe, batch: Batch) {
   action copy_text() {
     skip if running
 
+    // Copying changes neither the box nor who's chosen, since any change to those is stored.
+    claim never uses Storage.set
+
     if await Copier.write(message_now(recipe, batch)) is :copied {
       toasts.show("Copied", kind: :success)
     } else {
