@@ -2,17 +2,30 @@
 // no-break space would do that too, but the same words are copied as plain text.
 
 pub view Weights(text: Str) {
-  words = text.split(' ').list()
+  (figures, rest) = figures_in(text)
 
-  for i, word in words key i {
-    if is_unit(word) { continue }
-    if i > 0 { " " }
-    if words.get(i + 1) is some(unit) and is_unit(unit) {
-      <span class="unbroken">"{word} {unit}"</span>
-    } else {
-      {word}
-    }
-  }
+  for i, (before, figure) in figures key i { {before}<span class="unbroken">{figure}</span> }
+  {rest}
 }
 
-fn is_unit(word: Str) -> Bool { word is "g" | "ml" }
+// Each figure with its unit, after the words that come before it, and then the words that are left.
+fn figures_in(text: Str) -> (List<(Text, Text)>, Text) {
+  var figures = List<(Text, Text)>(), passed = 0, last_word = 0, at = 0
+  for word in text.split(' ') {
+    end = at + word.size
+    if word is "g" | "ml" {
+      figures.push((text[passed..last_word], text[last_word..end]))
+      passed = end
+    }
+
+    last_word = max(at, passed)
+    at = end + 1
+  }
+
+  (figures, text[passed..])
+}
+
+expect figures_in("under 2.5 g or 3–4 g by everyone's notes")
+  == ([("under ", "2.5 g"), (" or ", "3–4 g")], " by everyone's notes")
+
+expect figures_in("unknown") == ([], "unknown")
