@@ -37,6 +37,8 @@ pub proof fn same_cards_give_same_ranges(ours: RecipeBox, theirs: RecipeBox, sub
   }
 
   prove every note: Note { is_written_in(note, ours) == is_written_in(note, theirs) }
+
+  // So the two boxes have the same notes, in some order.
   prove every note: Note { all_notes(ours).has(note) == all_notes(theirs).has(note) }
 
   if findings_in(ours) returns first and findings_in(theirs) returns second {
@@ -44,6 +46,8 @@ pub proof fn same_cards_give_same_ranges(ours: RecipeBox, theirs: RecipeBox, sub
     if not first.has(subject) { return }
     our_notes = all_notes(ours).filter(note => note.subject == subject)
     their_notes = all_notes(theirs).filter(note => note.subject == subject)
+
+    // Each finding is made from just its own box's notes on the subject.
     prove first[subject] == Finding(subject, our_notes)
     prove second[subject] == Finding(subject, their_notes)
     same_notes_give_same_ranges(subject, our_notes, their_notes)
