@@ -251,6 +251,71 @@ test "only the parts that a rewording is about are pointed out" {
   expect hint_under(tab) == "The words have changed, but Ingredient is still “nước”. Check it."
 }
 
+fn check_all(portion: Str, measure: Str, ingredient: Str) -> Text {
+  "The words have changed. How many is {portion}, Measure is “{measure}” and Ingredient is “{ingredient}”. Check them."
+}
+
+test "two spoons that are reworded to four are pointed out, though neither can be guessed" {
+  (how_many, grams) = each(("4", "55 g"), ("2", "27 g"))
+  tab = start_recipe("Chè", "đường: 2 muỗng canh")
+  tab.type("How many, line 1", "2")
+  tab.type("Ingredient, line 1", "đường")
+  tab.click("Save recipe")
+  expect suggestions(tab) == ["27 g"]
+  tab.click("Edit")
+  tab.type("Her words, line 1", "đường: 4 muỗng canh")
+  expect hint_under(tab) == check_all("2", "muỗng canh", "đường")
+  if how_many != "2" {
+    tab.type("How many, line 1", how_many)
+    expect hint_under(tab) == ""
+  }
+
+  tab.click("Save recipe")
+  expect suggestions(tab) == [grams]
+}
+
+test "a rewording that the guess can't see is pointed out, until the saved words are put back" {
+  (recipe, line, words, how_many, ingredient) = each(
+    ("Chè đậu xanh", 2, "non nửa chén xanh đường", "¾", "đường"),
+    ("Nước mắm pha", 3, "a blue bowl and a half of water", "1", "nước"),
+    ("Cháo gà", 2, "tám chén xanh nước luộc gà", "8", "nước"),
+    ("Cháo gà", 2, "tám chén xanh nước, âm ấm", "8", "nước"),
+  )
+  tab = open_recipe(recipe)
+  tab.click("Edit")
+  saved = tab.value("Her words, line {line}")
+  tab.type("Her words, line {line}", words)
+  expect hint_under(tab, line) == check_all(how_many, "chén xanh", ingredient)
+  tab.type("Her words, line {line}", saved)
+  expect hint_under(tab, line) == ""
+}
+
+test "a hint that names a part is enough, and a line with no measure needs none" {
+  tab = open_recipe("Cháo gà")
+  tab.click("Edit")
+  tab.type("Her words, line 2", "bốn chén xanh nước")
+  expect hint_under(tab, 2) == "The words have changed, but How many is still 8. Check it."
+  tab.type("Her words, line 5", "nửa con gà mái")
+  expect hint_under(tab, 5) == "With no measure, it's kept as words alone."
+}
+
+test "a new line that's reworded is pointed out only if it has been corrected" {
+  tab = start_recipe("Chè", "lưng chén xanh đường")
+  tab.type("How many, line 1", "3/4")
+  expect hint_under(tab) == ""
+  tab.type("Her words, line 1", "hai chén xanh đường")
+  expect hint_under(tab) == check_all("3/4", "chén xanh", "đường")
+  expect tab.value("How many, line 1") == "3/4"
+  tab.type("How many, line 1", "2")
+  expect hint_under(tab) == ""
+  tab.click("Add a line")
+  tab.type("Her words, line 2", "một chén xanh đường")
+  tab.type("Her words, line 2", "hai chén xanh đường")
+  expect parts(tab, 2) == "2 | chén xanh | đường" and hint_under(tab, 2) == ""
+  tab.click("Save recipe")
+  expect suggestions(tab) == ["405 g", "405 g"]
+}
+
 test "a line that was saved as words alone is pointed out once it has an amount in it" {
   tab = start_recipe("Bánh flan", "sáu quả trứng")
   tab.click("Save recipe")
