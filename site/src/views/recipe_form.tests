@@ -1,3 +1,4 @@
+import random
 import test_tabs { BrowserTab, css, open_tab }
 import ../rules/cards { Measure }
 import ../rules/fixtures { water_box }
@@ -436,6 +437,52 @@ test "whatever a saved line is reworded to, no part changes, and each that's lef
     if changed < 3 {
       fields[changed] = "3"
       tab.type("{part_labels[changed]}, line 1", "3")
+    }
+  }
+}
+
+// Some of these are guessed alike, some aren't guessed at all, and two differ only by a space.
+const rewordings: List<Text> = [
+  "tám chén xanh nước", "tám chén xanh nước ", "tám chén xanh nước luộc gà", "bốn vá nước mắm",
+  "lưng chén xanh nước", "non nửa chén xanh nước", "nước: 2 chén xanh", "sáu quả trứng",
+]
+
+// This goes by what she did and what's on the screen, and knows nothing of the guess.
+test "whatever is typed, an amount that was given for other words is never left unsaid" {
+  set_time_limit(2m)
+  (is_saved, first) = (each(true, false), each(0, 4, 7))
+  var rng = random.new(first)
+  var words: Text = rewordings[first]
+  tab = start_recipe("Canh", words)
+  var given_for: Text? = none
+  if is_saved {
+    if tab.value("Measure, line 1") != "" { tab.type("How many, line 1", "3") }
+    tab.click("Save recipe")
+    tab.click("Edit")
+    given_for = words
+  }
+
+  for step in 0..40 {
+    // She begins with a few rewordings, so that a line which is never corrected is tried too.
+    if step < 8 or rng.below(3) > 0 {
+      before = parts(tab)
+      words = rewordings[rng.below(rewordings.size)]
+      tab.type("Her words, line 1", words)
+      if is_saved { expect parts(tab) == before }
+    } else {
+      field = "{part_labels[rng.below(3)]}, line 1"
+      tab.type(field, if tab.value(field) != "" and rng.below(3) == 0 { "" } else { "1{step}" })
+      given_for = words
+    }
+
+    fields = part_labels.map(label => tab.value("{label}, line 1"))
+    is_stale = given_for is some(earlier) and earlier != words and fields[1] != ""
+    hint = hint_under(tab)
+    if hint.contains(" is still ") {
+      expect is_saved and not hint.contains("The words have changed.")
+    } else {
+      expect hint.contains("The words have changed.") == is_stale
+      if is_stale { expect fields.all(held => hint.contains(held)) }
     }
   }
 }
