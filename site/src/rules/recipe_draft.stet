@@ -118,8 +118,44 @@ pub fn LineDraft.reword(edit self, box: RecipeBox, words: Str) {
   @words = words
 }
 
+// The parts of a line that have been changed by hand since the form was opened, and the words that
+// it had at the last change.
+pub data HandChanges { parts: Set<Part> = Set(), words: Text? = none }
+
+pub fn HandChanges.add(edit self, part: Part, words: Str) {
+  @parts.add(part)
+  @words = words
+}
+
+// What she's asked to check under a line that has been reworded.
+pub type Reminder = left_behind(List<Part>) | whole_amount
+
+pub fn LineDraft.reminder(self, box: RecipeBox, by_hand: HandChanges) -> Reminder? {
+  spec is_reworded = match by_hand.words {
+    some(earlier) => @words != earlier
+    none => @id is not none and @words != @saved_words
+  }
+
+  // Whatever the guess, an amount that was given for other words is never kept unsaid.
+  claim if is_reworded and not @parts.measure.is_blank() { result is not none }
+  claim if result is some(:left_behind(parts)) { not parts.is_empty() }
+
+  // Where a part can be named, that's enough, and a line that only follows its words needs nothing.
+  claim if @left_behind(box, by_hand.parts) returns parts and not parts.is_empty() {
+    result == some(Reminder.left_behind(parts))
+  }
+
+  claim if result is some(:whole_amount) { is_reworded and not @parts.measure.is_blank() }
+  claim if @id is none and by_hand.words is none { result is none }
+
+  left_behind = @left_behind(box, by_hand.parts)
+  if not left_behind.is_empty() { return :left_behind(left_behind) }
+  if @parts.measure.is_blank() or (@id is none and by_hand.words is none) { return none }
+  if @words == (by_hand.words else @saved_words) { none } else { :whole_amount }
+}
+
 // The parts of a saved line that its new words no longer seem to say.
-pub fn LineDraft.left_behind(self, box: RecipeBox, changed_by_hand: Set<Part>) -> List<Part> {
+fn LineDraft.left_behind(self, box: RecipeBox, changed_by_hand: Set<Part>) -> List<Part> {
   claim every part in result {
     @id is not none and @words != @saved_words and not changed_by_hand.has(part)
   }

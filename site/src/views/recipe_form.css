@@ -13,7 +13,7 @@ h2 { margin: 0.5rem 0 0; padding-bottom: 0.5rem; border-bottom: 2px solid var(--
 .line-fields input { width: 100% }
 .line-fields :global(input:not(.hers)) { font-size: 1rem }
 .hint { grid-column: 1 / -1; min-height: 1lh }
-.left-out, .left-behind { color: var(--much); overflow-wrap: anywhere }
+.left-out, .reminder { color: var(--much); overflow-wrap: anywhere }
 
 @media (width < 56rem) {
   .line-fields { grid-template-columns: 5rem minmax(0, 1fr) auto }

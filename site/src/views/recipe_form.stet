@@ -6,7 +6,7 @@ import ../kitchen
 import ../rules/cards { RecipeId }
 import ../rules/pantry { measure_names }
 import ../rules/phrase { Part, Parts }
-import ../rules/recipe_draft { LineDraft, RecipeDraft }
+import ../rules/recipe_draft { HandChanges, LineDraft, RecipeDraft, Reminder }
 import ./form_parts { IngredientField, NameField, NamePair, ProblemLine }
 import ./layout { Layout, Missing }
 import ./watching { first_seen, watch }
@@ -114,10 +114,10 @@ view RecipeForm(id: RecipeId?, start: RecipeDraft) {
 
 view LineFields(edit line: LineDraft, place: Int, on.next, on.remove) {
   // This isn't in the draft, since a part that's changed and changed back leaves nothing to save.
-  var changed_by_hand = Set<Part>()
+  var by_hand = HandChanges {}
   live times_weighed = if @line.id is some(id) { kitchen.box.times_weighed(id) } else { 0 }
   live left_out = @line.left_out(kitchen.box)
-  live left_behind = @line.left_behind(kitchen.box, @changed_by_hand)
+  live reminder = @line.reminder(kitchen.box, @by_hand)
 
   <div class="line-fields">
     <label class="words">
@@ -141,7 +141,7 @@ view LineFields(edit line: LineDraft, place: Int, on.next, on.remove) {
         aria-label="How many, line {place}"
         autocomplete="off"
         value={edit @line.parts.portion}
-        on.input={@changed_by_hand.add(:portion)}
+        on.input={@by_hand.add(:portion, @line.words)}
       />
     </label>
     <label class="measure">
@@ -150,7 +150,7 @@ view LineFields(edit line: LineDraft, place: Int, on.next, on.remove) {
         aria-label="Measure, line {place}"
         name={edit @line.parts.measure}
         known={measure_names(kitchen.box)}
-        on.edit={@changed_by_hand.add(:measure)}
+        on.edit={@by_hand.add(:measure, @line.words)}
       />
     </label>
     <label class="ingredient">
@@ -158,7 +158,7 @@ view LineFields(edit line: LineDraft, place: Int, on.next, on.remove) {
       <IngredientField
         aria-label="Ingredient, line {place}"
         name={edit @line.parts.ingredient}
-        on.edit={@changed_by_hand.add(:ingredient)}
+        on.edit={@by_hand.add(:ingredient, @line.words)}
       />
     </label>
     <button
@@ -177,8 +177,8 @@ view LineFields(edit line: LineDraft, place: Int, on.next, on.remove) {
         </strong>
         " "
       }
-      if not @left_behind.is_empty() {
-        <strong class="left-behind">{left_behind_text(@left_behind, @line.parts)}</strong>
+      if @reminder is some(reminder) {
+        <strong class="reminder">{reminder_text(reminder, @line.parts)}</strong>
         " "
       }
       {hint(@line, @times_weighed)}
@@ -186,16 +186,23 @@ view LineFields(edit line: LineDraft, place: Int, on.next, on.remove) {
   </div>
 }
 
-fn left_behind_text(left_behind: [Part], parts: Parts) -> Text {
-  stills = left_behind.map(part => {
+fn reminder_text(reminder: Reminder, parts: Parts) -> Text {
+  match reminder {
+    :left_behind(named) => "The words have changed, but {ask_to_check(named, "is still", parts)}"
+    :whole_amount => "The words have changed. {ask_to_check(Part.all, "is", parts)}"
+  }
+}
+
+fn ask_to_check(named: [Part], verb: Str, parts: Parts) -> Text {
+  clauses = named.map(part => {
     held = parts.get(part)
     shown = if held.is_empty() { "empty" } else if part == :portion { "{held}" } else { "“{held}”" }
-    "{part.label} is still {shown}"
+    "{part.label} {verb} {shown}"
   })
 
-  last = stills.size - 1
-  if last == 0 { return "The words have changed, but {stills[0]}. Check it." }
-  "The words have changed, but {stills[..last].join(", ")} and {stills[last]}. Check them."
+  last = clauses.size - 1
+  if last == 0 { return "{clauses[0]}. Check it." }
+  "{clauses[..last].join(", ")} and {clauses[last]}. Check them."
 }
 
 fn hint(line: LineDraft, times_weighed: Int) -> Text {

@@ -245,9 +245,9 @@ test "a reworded line can be saved with the amount that it had" {
   expect tab.texts(css(".line .hers")) == ["bốn chén nước"] and ranges(tab) == ["1824–2016 g"]
 }
 
-test "only the parts that a rewording is about are pointed out" {
+test "a part is singled out only if a rewording is about it" {
   tab = reword_eight_bowls("tám chén nước, âm ấm")
-  expect hint_under(tab) == ""
+  expect hint_under(tab) == check_all("8", "chén", "nước")
   tab.type("Her words, line 1", "tám chén nước mắm")
   expect hint_under(tab) == "The words have changed, but Ingredient is still “nước”. Check it."
 }
