@@ -75,6 +75,23 @@ test "a plural is guessed, and has its measure's grams" {
   expect ranges(tab) == ["686–740 g"]
 }
 
+test "a list's number isn't taken for an amount, and stays in her words" {
+  (words, how_many, grams) = each(
+    ("3. 1/2 chén xanh đường", "½", "101 g"),
+    ("2. nửa chén xanh nước mắm", "½", "143 g"),
+    ("12) nửa chén xanh nước mắm", "½", "143 g"),
+    ("1. hai chén xanh đường", "2", "405 g"),
+    ("2.5 chén xanh đường", "2½", "505 g"),
+    ("2 1/2 chén xanh đường", "2½", "505 g"),
+  )
+  tab = start_recipe("Chè", words)
+  expect tab.value("How many, line 1") == how_many and hint_under(tab) == ""
+  tab.click("Save recipe")
+  expect suggestions(tab) == [grams]
+  tab.click("Copy as text")
+  expect tab.copied() == "Chè\n\n{words} – {grams}"
+}
+
 test "words that the guess leaves out are named, and the line can still be saved" {
   check = "Check the measure and ingredient."
   tab = start_recipe("Canh", "một chén xanh nước dùng")
