@@ -64,6 +64,28 @@ test "a word that leads into a line never turns its portion into another" {
   }
 }
 
+const shares: List<Text> = [
+  "", "1/2", "2", "1 1/2", "2.5", ".5", "1,5", "½", "nửa", "hai", "half a", "lưng",
+]
+
+const endings: List<Text> = ["đường", "rưỡi nước", "củ cải", "nước mắm ngon, 2. ấm"]
+
+test "numbering a line changes nothing in its guess" (number: u16, said: Said) {
+  box = box_with("củ")
+  for at, share in shares {
+    line = "{share} {said.name()} {endings[(at + Int(number)) % endings.size]}"
+    plain = guess(box, line)
+    for lead in ["{number}. ", "{number}) ", " 0{number}.\t", "{number})\u{a0}"] {
+      expect guess(box, "{lead}{line}") == plain
+    }
+  }
+}
+
+test "a figure that isn't a list's number is still the amount" {
+  expect guessed(each("3 chén đường", "(3) chén đường", "3: chén đường", "1. 3. chén đường"))
+    == "3 | chén | đường"
+}
+
 test "a vague portion is left for the person to fill in" {
   expect guessed("lưng chén xanh đường") == " | chén xanh | đường"
 }
