@@ -33,7 +33,7 @@ pub data Guess { parts: Parts = Parts {}, left_out: List<Text> = [] }
 data Mention { name: Text, said: List<Text>, start: Size, end: Size }
 
 pub fn guess(box: RecipeBox, phrase: Str) -> Guess {
-  typed = typed_words(before_advice(phrase))
+  typed = typed_words(before_advice(after_list_number(phrase)))
   words = typed.map(word => unicode.name_key(word))
   measure = find_measure(words, measure_names(box)) else return Guess {}
 
@@ -54,6 +54,15 @@ pub fn guess(box: RecipeBox, phrase: Str) -> Guess {
       run => not run.is_empty()
     ),
   }
+}
+
+// The "3. " or "12) " that a line starts with is its place in a list, and not an amount.
+fn after_list_number(phrase: Str) -> Str {
+  line = unicode.trim(phrase)
+  first = unicode.words(line).first() else return phrase
+  digits = first.strip_suffix(".") else first.strip_suffix(")") else return phrase
+  is_number = not digits.is_empty() and digits.bytes.all(byte => byte.is_digit())
+  if is_number { line[first.size..] } else { phrase }
 }
 
 // What follows a comma is usually advice, such as "thắng cho vàng". The comma in "1,5" isn't one.
