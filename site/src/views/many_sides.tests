@@ -1,6 +1,10 @@
 // Her words can still be read where the notes on a measure have many sides.
 import test_tabs { BrowserTab, css }
-import ./helpers { cook, open_recipe }
+import ../rules/cards { Attempt, AttemptId, Measure }
+import ../rules/fixtures { march, trial, water_box }
+import ../rules/portion { Portion, whole }
+import ../rules/scale { Grams, Weight }
+import ./helpers { cook, open_box, open_recipe }
 
 with test_tabs
 
@@ -27,5 +31,73 @@ test "five ranges leave room for a handful of tamarind" {
     tag = tab.bounding_box(css(".holds .tag", text: five))
     expect card.x < tag.x and tag.x + tag.width < card.x + card.width
     expect not tab.overflows_horizontally(css(".holds .tag", text: five))
+  }
+}
+
+const phrase = "một chén nước âm ấm"
+
+// The scales give the bowl one side, and each pot of its first line gives it another.
+fn open_bowl_with(sides: Int) -> BrowserTab {
+  lines: List<(Text, Portion)> = [
+    (phrase, whole),
+    ("tám chén nước luộc gà, để nguội rồi hãy đổ vô từ từ, đừng có đổ một lần", 8 * whole),
+    ("một chén nước {"thiệt".repeat(20)}", whole),
+  ]
+  var box = water_box(Measure { name: "chén", english: "the bowl" }, lines)
+  var hundredths = 1000
+  for _ in 1..sides {
+    hundredths = hundredths * 13 / 10
+    if 18_000 < hundredths < 30_000 { hundredths = 30_000 }
+    grams = Grams.of(Weight.units(hundredths)) else panic("that's too many sides")
+    recipe = box.recipes.keys()[0]
+    trials = [trial(box.recipes[recipe].lines[0].id, grams, [("Ba", :right)])]
+    box.put_attempt(AttemptId(box.new_id()), Attempt { recipe, date: march(2), trials })
+  }
+
+  open_box(box)
+}
+
+const widths = [320, 390, 600, 768, 1200]
+
+fn is_clear_of(tab: BrowserTab, target: Str, others: Str) -> Bool {
+  boxes = tab.bounding_boxes(others)
+  tab.bounding_boxes(target).all(box => not boxes.any(other => box.overlaps(other)))
+}
+
+test "however many sides there are, no screen draws over her words or squeezes them" {
+  set_time_limit(2m)
+  tab = open_bowl_with(each(1, 3, 30))
+  for address in ["/measures/1", "/", "/recipes/5", "/recipes/5/cook", "/recipes/9"] {
+    tab.visit(address)
+    for width in widths {
+      tab.resize(width, 800)
+      expect not tab.overflows_horizontally(css("html, .hers"))
+      expect is_clear_of(tab, css(".hers"), css("main :is(a, button, .unbroken, .figure, .tag)"))
+      expect tab.bounding_boxes(css(".hers")).all(box => box.width > 100.0)
+    }
+  }
+}
+
+test "however many sides there are, a measure's screen and the shelf show them all, and split no word" {
+  set_time_limit(2m)
+  sides = each(1, 2, 3, 5, 12, 30)
+  tab = open_bowl_with(sides)
+  tab.visit("/measures/1")
+  expect tab.count(css(".uses .unbroken")) == 3 * sides
+  for width in widths {
+    tab.resize(width, 800)
+    expect is_on_one_line(tab, css(".uses .hers", text: phrase))
+    expect not tab.overflows_horizontally(css(".subject, .uses li, .uses strong"))
+    marks = tab.bounding_boxes(css(".ruler small"))
+    expect (every at in 1..marks.size { not marks[at - 1].overlaps(marks[at]) })
+  }
+
+  tab.visit("/measures")
+  expect tab.count(css(".holds .unbroken")) == sides
+  for width in widths {
+    tab.resize(width, 800)
+    expect is_on_one_line(tab, css(".holds > span", text: "Holds"))
+    expect is_clear_of(tab, css(".holds > span", text: "Holds"), css(".holds .tag"))
+    expect not tab.overflows_horizontally(css(".tile, .holds, .holds .tag"))
   }
 }
