@@ -26,7 +26,7 @@ main.flow { max-width: 70rem }
 h1 { font-size: clamp(2rem, 5vw, 2.75rem); line-height: 1.2; font-weight: 600 }
 h2 { font-family: var(--font-heading); font-size: 1.45rem; line-height: 1.3; font-weight: 600 }
 h3 { font-size: 1.15rem }
-h1, h2, h3, p, q { overflow-wrap: anywhere }
+h1, h2, h3, p, q, .hers { overflow-wrap: anywhere }
 .shell > header { background: var(--paper) }
 .brand { font-family: var(--font-heading); font-size: 1.2rem }
 .brand svg { width: 2.2rem; height: 2.2rem }

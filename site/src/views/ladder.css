@@ -12,5 +12,8 @@
 
 @media (width < 48rem) {
   .rung { grid-template-columns: minmax(0, 1fr) auto; column-gap: 0.25rem }
-  .ruler, .track { grid-area: 2 / 1 / 3 / 3 }
+
+  /* The ruler's figures stay apart and inside the card, even with six digits. */
+  .ruler, .track { grid-area: 2 / 1 / 3 / 3; margin-inline-end: 0.5rem }
+  .ruler small { font-size: 0.7rem }
 }

@@ -87,10 +87,12 @@ view SubjectCard(subject: Subject) {
           if subject_of(kitchen.box, amount) != subject { continue }
           <li>
             <a href="/recipes/{id}">{recipe.name}</a>
-            <span class="hers">{line.words}</span>
-            <strong>
-              <Weights text={readings_text(@finding.readings, scale_of(kitchen.box, amount))}/>
-            </strong>
+            <div class="use">
+              <span class="hers">{line.words}</span>
+              <strong>
+                <Weights text={readings_text(@finding.readings, scale_of(kitchen.box, amount))}/>
+              </strong>
+            </div>
           </li>
         }
       }

@@ -3,11 +3,12 @@
 .tile hgroup { width: 100%; padding-bottom: 0.6rem; border-bottom: 2px solid var(--margin-line) }
 .tile hgroup p { margin: 0; min-height: 1lh }
 
+/* Where the ranges don't fit beside a name, they go underneath. */
 .holds {
   display: flex;
+  flex-wrap: wrap;
   align-items: baseline;
-  justify-content: space-between;
-  gap: 0.5rem;
+  gap: 0.2rem 0.5rem;
   width: 100%;
   margin: 0;
   padding: 0.45rem 0;
@@ -15,4 +16,4 @@
   text-align: start;
 }
 
-.holds .tag { white-space: normal }
+.holds .tag { margin-inline-start: auto; white-space: normal }
