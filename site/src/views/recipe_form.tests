@@ -1,11 +1,12 @@
 import random
 import test_tabs { BrowserTab, css, open_tab }
+import ../rules/box { RecipeBox }
 import ../rules/cards { Measure }
 import ../rules/fixtures { water_box }
 import ../rules/phrase { Parts }
 import ../rules/portion { whole }
 import ../rules/recipe_draft { LineDraft, RecipeDraft }
-import ./helpers { cook, go_to_recipe, open_box, open_recipe, problem, ranges, suggestions }
+import ./helpers { cook, go_to_recipe, open_box, open_recipe, problem, ranges, suggestions, weigh }
 
 with test_tabs
 
@@ -62,6 +63,56 @@ test "a small blue bowl isn't given the blue bowl's grams" {
   expect tab.texts(css(".hint")) == ["“chén xanh nhỏ” is a new measure."]
   tab.click("Save recipe")
   expect tab.texts(css(".line .tag")) == ["No notes yet"]
+}
+
+test "a thumb and a knuckle each have their own grams" {
+  tab = open_tab("/measures")
+  tab.click("Add a measure")
+  tab.type("Her name for it", "lóng tay cái")
+  tab.type("In English", "a thumb")
+  tab.click("Piece")
+  tab.click("Save measure")
+  for (measure, grams) in [("lóng tay cái", "20"), ("lóng tay", "8")] {
+    tab.click("Measures")
+    tab.click(measure)
+    weigh(tab, "1", "gừng", grams)
+  }
+
+  tab.visit("/recipes/new")
+  tab.type("Her name for it", "Gà kho")
+  for at, words in ["một lóng tay cái gừng", "a thumb of ginger", "một lóng tay gừng"] {
+    if at > 0 { tab.click("Add a line") }
+    tab.type("Her words, line {at + 1}", words)
+  }
+
+  tab.click("Save recipe")
+  expect ranges(tab) == ["17–23 g", "17–23 g", "6.8–9.2 g"]
+}
+
+test "cái makes a new measure after one that's in the box, but not before it" {
+  tab = start_recipe("Gà kho", "một lóng tay cái gừng")
+  expect parts(tab) == "1 | lóng tay cái | gừng"
+  expect hint_under(tab) == "“lóng tay cái” is a new measure."
+  tab.type("Her words, line 1", "một cái chén xanh nước")
+  expect parts(tab) == "1 | chén xanh | nước" and hint_under(tab) == ""
+}
+
+test "a finger isn't taken for a thumb, whichever was added first" {
+  (finger, thumb) = ("ngón tay", "ngón tay cái")
+  names: List<Text> = each([thumb, finger], [finger, thumb], [thumb])
+  tab = open_box(RecipeBox())
+  tab.click("Measures")
+  for name in names {
+    tab.click("Add a measure")
+    tab.type("Her name for it", name)
+    tab.click("Save measure")
+  }
+
+  tab.visit("/recipes/new")
+  tab.type("Her words, line 1", "một ngón tay gừng")
+  expect tab.value("Measure, line 1") == (if names.has(finger) { finger } else { "" })
+  tab.type("Her words, line 1", "một ngón tay cái gừng")
+  expect parts(tab) == "1 | ngón tay cái | gừng"
 }
 
 test "a plural is guessed, and has its measure's grams" {
