@@ -1,7 +1,7 @@
 import ../example { example_box }
 import ./cards { Color, Measure, MeasureId }
 import ./fixtures { small_box }
-import ./pantry { measure_for }
+import ./pantry { ingredient_for, measure_for }
 
 fn guessed(phrase: Str, box: RecipeBox = small_box()) -> Text {
   parts = guess(box, phrase).parts
@@ -193,6 +193,7 @@ table Bulk | vietnamese: Str | english: Str {
   small    | "nhỏ"           | "small"
   big      | "lớn"           | "big"
   large    | "lớn"           | "large"
+  main     | "cái"           | ""
 }
 
 table Paint | vietnamese: Str | english: Str {
@@ -226,6 +227,70 @@ test "whatever was saved before, a measure keeps its size and color, and shares 
     expect saved.all(((name, other)) => (other == id) == (name == said.name()))
     saved.push((said.name(), id))
   }
+}
+
+// The page knows the first two by itself, the first word of the third, and nothing of the others.
+table Stem   | words: Str {
+  bowl       | "chén"
+  soup_spoon | "muỗng canh"
+  knuckle    | "lóng tay"
+  finger     | "ngón tay"
+  scoop      | "gáo"
+}
+
+table Ending | words: Str {
+  plain      | ""
+  main       | " cái"
+  small      | " nhỏ"
+  main_small | " cái nhỏ"
+  small_main | " nhỏ cái"
+  main_blue  | " cái xanh"
+  blue       | " xanh"
+}
+
+data Shelved { ending: Ending, has_leading_cai: Bool, is_second_name: Bool }
+
+test "a line is given the measure in the box that it names, and never one that's a word away" (
+  stem: Stem,
+  shelf: List<Shelved>,
+) {
+  var box = RecipeBox(), ids = Map<Ending, MeasureId>()
+  for it in shelf {
+    if ids.has(it.ending) { continue }
+    id = MeasureId(box.new_id())
+    name = "{if it.has_leading_cai { "Cái " } else { "" }}{stem.words}{it.ending.words}"
+    box.put_measure(
+      id,
+      if it.is_second_name { Measure { name: "số {id}", english: name } } else { Measure { name } },
+    )
+    ids[it.ending] = id
+  }
+
+  for ending in Ending.all {
+    for lead in ["một", "một cái"] {
+      parts = guess(box, "{lead} {stem.words}{ending.words} đường").parts
+      expect box.measure_named(parts.measure) == ids.get(ending)
+      if ids.has(ending) { expect parts.portion == "1" and parts.ingredient == "đường" }
+    }
+  }
+}
+
+test "a closing cái makes no difference to a measure that has both names" {
+  box = box_with("ngón tay cái", "ngón tay")
+  expect guessed(each("một ngón tay gừng", "một ngón tay cái gừng"), box)
+    == "1 | ngón tay cái | gừng"
+}
+
+test "cái counts for nothing unless it's straight after a measure" {
+  (saved, said) = (each("nắp hũ", "nắp cái hũ"), each("nắp hũ", "cái nắp cái hũ"))
+  expect guess(box_with(saved), "một {said} rưỡi cái nước cái mắm cái")
+    == Guess { parts: Parts { portion: "1½", measure: saved, ingredient: "nước mắm" } }
+}
+
+test "cái counts for nothing in an ingredient's name, even after a word that's also a measure" {
+  var box = RecipeBox()
+  _ = ingredient_for(edit box, "tép cái")
+  expect guessed("một chén tép", box) == "1 | chén | tép cái"
 }
 
 const english_colors: List<Text> = [
