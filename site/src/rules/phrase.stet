@@ -42,7 +42,7 @@ pub fn guess(box: RecipeBox, phrase: Str) -> Guess {
   share = guess_portion(without_fillers(words[..measure.start]), has_extra_half)
   from = measure.end + (if has_extra_half { 1 } else { 0 })
   rest = without_fillers(words[from..])
-  ingredient = earliest(mentions_of(ingredient_names(box), words[from..]))
+  ingredient = earliest(mentions_of(ingredient_names(box), words[from..], places_in))
     else Mention { name: rest.join(" "), said: rest, start: 0, end: words.size - from }
 
   // If there's no portion, then "rưỡi" didn't go into one.
@@ -79,11 +79,64 @@ fn before_advice(phrase: Str) -> Str {
 fn is_filler(word: Str) -> Bool { unicode.name_key(word) is "a" | "an" | "the" | "of" | "cái" }
 fn without_fillers(words: [Text]) -> List<Text> { words.filter(word => not is_filler(word)) }
 
+// Where the words that aren't fillers are.
+fn places_in(words: [Text]) -> List<Size> {
+  var places = List<Size>()
+  for at, word in words {
+    if not is_filler(word) { places.push(at) }
+  }
+
+  places
+}
+
+// The same, except that "cái" straight after a measure is part of its name: "lóng tay" is a
+// knuckle, and "lóng tay cái" is a thumb.
+fn places_in_measure(words: [Text], stems: [List<Text>]) -> List<Size> {
+  var places = List<Size>(), kept = List<Text>()
+  for at, word in words {
+    is_in_name = word == "cái" and places.last() == at - 1 and ends_with_measure(kept, stems)
+    if is_in_name or not is_filler(word) {
+      places.push(at)
+      kept.push(word)
+    }
+  }
+
+  places
+}
+
+fn ends_with_measure(words: [Text], stems: [List<Text>]) -> Bool {
+  for at, word in reverse words {
+    if shape_named(word) is not none or stems.any(stem => words[..=at].ends_with(stem)) {
+      return true
+    }
+
+    if not can_follow_any_measure(word) { break }
+  }
+
+  false
+}
+
+// Each name without the size words and colors that it ends with.
+fn stems_of(names: [Name]) -> List<List<Text>> {
+  names.flat_map(name => [name.hers, name.english]).filter_map(spelling => {
+    var stem = without_fillers(words_of(spelling))
+    while stem.size > 1 and can_follow_any_measure(stem[stem.size - 1]) { _ = stem.pop() }
+    if stem.is_empty() { none } else { stem }
+  })
+}
+
+fn can_follow_any_measure(word: Str) -> Bool {
+  is_vietnamese_size(word) or is_vietnamese_color(word)
+}
+
+fn is_vietnamese_size(word: Str) -> Bool { word is "nhỏ" | "lớn" | "cái" }
+
 // A name with a size or a color is longer than the same name without it, and so wins. If the box
 // has that whole name too, it's listed first, and wins the tie.
 fn find_measure(words: [Text], names: [Name]) -> Mention? {
-  exact = mentions_of(names, words)
-  plural = mentions_of(names, words, may_be_plural: true)
+  stems = stems_of(names)
+  exact = mentions_of(names, words, it => places_in_measure(it, stems))
+  plural = mentions_of(names, words, it => places_in_measure(it, stems), may_be_plural: true)
   shape = find_shape(words) else return earliest(exact + plural + described(exact + plural, words))
 
   // A plural is the measure in "two tin ladles", but further on it's what's being measured, as in
@@ -108,18 +161,20 @@ fn earliest(mentions: [Mention]) -> Mention? {
   mentions.min_by(mention => (mention.start, -mention.end))
 }
 
-// Where each name first comes. Fillers don't count, in the name or in the phrase.
-fn mentions_of(names: [Name], words: [Text], may_be_plural: Bool = false) -> List<Mention> {
-  var places = List<Size>()
-  for at, word in words {
-    if not is_filler(word) { places.push(at) }
-  }
-
+// Where each name first comes. `counted` finds the words that count, in the name and in the phrase.
+fn mentions_of(
+  names: [Name],
+  words: [Text],
+  counted: fn([Text]) -> List<Size>,
+  may_be_plural: Bool = false,
+) -> List<Mention> {
+  places = counted(words)
   forms = places.map(at => if may_be_plural { singulars_of(words[at]) } else { [words[at]] })
   var mentions = List<Mention>()
   for name in names {
     for spelling in [name.hers, name.english] {
-      said = without_fillers(words_of(spelling))
+      spelled = words_of(spelling)
+      said = counted(spelled).map(at => spelled[at])
       first = position_of(said, forms) else continue
       (start, end) = (places[first], places[first + said.size - 1] + 1)
       mentions.push(Mention { name: name.hers, said, start, end })
@@ -181,7 +236,7 @@ fn end_of_name(measure: Mention, words: [Text]) -> Size {
   var end = measure.end, is_at_spoon = measure.said.last() is some("muỗng" | "thìa")
   loop {
     match words[end..] {
-      ["nhỏ" | "lớn", ..] => (end, is_at_spoon) = (end + 1, false)
+      [word, ..] if is_vietnamese_size(word) => (end, is_at_spoon) = (end + 1, false)
       ["canh", ..] if is_at_spoon => (end, is_at_spoon) = (end + 1, false)
       ["cà", "phê", ..] if is_at_spoon => (end, is_at_spoon) = (end + 2, false)
       [word, ..] if is_vietnamese_color(word) => end += 1
