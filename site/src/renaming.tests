@@ -50,6 +50,7 @@ test "whatever another tab renames, each form saves the ingredient that was mean
     tab.type("Her name for it", "Cá kho")
     tab.type("Her words, line 1", "nửa chén xanh")
     tab.type("Ingredient, line 1", typed)
+    tab.press("tab")
     rename_elsewhere(tab, history)
     expect not tab.screen().contains("The words have changed")
     tab.click("Save recipe")

@@ -2,7 +2,7 @@
 import ./box { RecipeBox }
 import ./cards { Amount, Line, LineId, Recipe, RecipeId }
 import ./names { Name, is_same_name, words_of }
-import ./pantry { ingredient_for, ingredient_names, measure_for, measure_names }
+import ./pantry { ingredient_for, ingredient_names, measure_for, measure_names, renamed_ingredient }
 import ./phrase { Guess, Part, Parts, guess }
 import ./portion
 import ./problem { Problem }
@@ -61,12 +61,7 @@ fn renamed(take parts: Parts, earlier: RecipeBox, now: RecipeBox) -> Parts {
     parts.measure = measure.name
   }
 
-  if earlier.ingredient_named(parts.ingredient) is some(id)
-      and now.ingredient_named(parts.ingredient) != id
-      and now.ingredients.get(id) is some(ingredient) {
-    parts.ingredient = ingredient.name
-  }
-
+  parts.ingredient = renamed_ingredient(parts.ingredient, earlier, now)
   parts
 }
 

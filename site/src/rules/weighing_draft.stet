@@ -2,7 +2,7 @@
 import time { Date }
 import ./box { RecipeBox }
 import ./cards { Amount, MeasureId, Weighing, WeighingId }
-import ./pantry { ingredient_for }
+import ./pantry { ingredient_for, renamed_ingredient }
 import ./portion
 import ./problem { Problem }
 import ./wording { grams_hint, parse_grams }
@@ -14,6 +14,13 @@ pub data WeighingDraft {
   ingredient: Text = "",
   grams: Text = "",
   remark: Text = "",
+}
+
+// It finds its ingredient by name, so it has to follow one that another tab has renamed.
+pub fn WeighingDraft.follow_renames(edit self, earlier: RecipeBox, now: RecipeBox) {
+  claim self == WeighingDraft { ..old self, ingredient: @ingredient }
+
+  if now.edition == earlier.edition { @ingredient = renamed_ingredient(@ingredient, earlier, now) }
 }
 
 pub fn WeighingDraft.save_in(self, edit box: RecipeBox) {

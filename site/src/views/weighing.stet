@@ -9,8 +9,16 @@ pub view WeighingDialog(id: MeasureId, start: Measure, on.close) {
   var untouched = WeighingDraft { measure: id, date: kitchen.today() }
   var draft = @untouched
   var problem: Text? = none
+  var named_in = kitchen.box
   live card = watch(kitchen.box.measures.get(id))
   live measure: Measure = @card.current else start
+
+  task follow_renames {
+    restart on kitchen.box
+
+    @draft.follow_renames(@named_in, kitchen.box)
+    @named_in = kitchen.box
+  }
 
   fn save() {
     if @card.is_gone {
