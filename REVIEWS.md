@@ -1,5 +1,8 @@
 # Reviews
 
+Each review is of the commit that it names. Every finding below has since been fixed, or is now
+described in README.md, mostly under "Known limits".
+
 ## 2027-01-08, of 855bad3
 
 I read the rules and the screens, and drove the built site in Chromium, at desktop and phone widths.
