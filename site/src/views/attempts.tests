@@ -46,3 +46,22 @@ test "a tasting whose line has lost its measure is kept, and counts again once i
   tab.click("Save recipe")
   expect ranges(tab)[0] == "137–148 g"
 }
+
+test "an attempt's Undo and a weighing's are on offer together, and each brings back its own" {
+  tab = open_recipe("Thịt kho trứng")
+  attempts = tab.texts(css(".attempt"))
+  tab.click("Remove attempt 1")
+  tab.click("Measures")
+  tab.click("chén xanh")
+  tab.click("Remove: weighing, 235 g")
+  expect tab.texts(css(".subject h2")) == ["One chén xanh is 229–280 ml"]
+  expect tab.count(css(".toast button", text: "Undo")) == 2
+
+  // The newest offer comes first.
+  tab.click(css(".toast:first-child button", text: "Undo"))
+  expect tab.texts(css(".subject h2")) == ["One chén xanh is 229–247 ml"]
+  expect tab.is_visible("The attempt was removed.")
+  tab.click("Undo")
+  go_to_recipe(tab, "Thịt kho trứng")
+  expect tab.texts(css(".attempt")) == attempts
+}

@@ -380,3 +380,14 @@ test "Others disagree leads to its own line's sides, and keeps the batch" {
 
   expect suggestions(tab)[0] == "20 g"
 }
+
+test "BA and Ba are one person to cook for, but two spellings to suggest" {
+  salt = "hai nhúm muối"
+  tab = open_recipe("Cháo gà")
+  cook(tab, salt, "2", "BA", "just right")
+  expect listed(tab) == ["Anh Minh", "Ba", "Dì Tư"]
+  tab.click("Note an attempt")
+  tab.click("just right: {salt}")
+  tab.type("Who tasted it", "ba")
+  expect tab.texts(css("[role=option]")) == ["Ba", "BA"]
+}

@@ -77,3 +77,20 @@ test "a note that's set aside is kept, and can be counted again" {
   tab.click("Count again: Dì Tư, 65 g")
   expect side(tab, 2) == ["65–72 g", "Dì Tư · 65 g just right"]
 }
+
+test "a note that's set aside stays so when its weight is corrected" {
+  (salt, figures) = ("hai nhúm muối", css(".line:nth-child(4) .known .row > *"))
+  tab = open_recipe("Cháo gà")
+  cook(tab, salt, "2", "Ba", "just right")
+  tab.click("a pinch")
+  tab.click("Set aside: Ba, 2 g")
+  go_to_recipe(tab, "Cháo gà")
+  tab.click("Edit attempt 1")
+  tab.type("Grams for {salt}", "3")
+  tab.click("Save attempt")
+  expect tab.texts(figures) == ["No notes yet"]
+  tab.visit("/disagreements")
+  tab.click("Count again: Ba, 3 g")
+  go_to_recipe(tab, "Cháo gà")
+  expect tab.texts(figures) == ["2.7–3.3 g", "Close"]
+}

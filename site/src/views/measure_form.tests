@@ -1,5 +1,6 @@
 import test_tabs { css, open_tab }
-import ./helpers { open_measure, problem }
+import ../rules/box { RecipeBox }
+import ./helpers { open_box, open_measure, problem }
 
 with test_tabs
 
@@ -53,4 +54,23 @@ test "Escape and Cancel ask before they lose a story, and not otherwise" {
   expect tab.value("Its story") == "Lost in the move, so we can only go by taste."
   tab.press("escape")
   expect tab.count(css("dialog")) == 0
+}
+
+test "a measure that a line brings in has the shape and color in its name, or else the usual color" {
+  (name, shape, color) = each(
+    ("chén gỗ", "Bowl", "brown"),
+    ("ly vàng", "Cup", "yellow"),
+    ("green cup", "Cup", "green"),
+    ("wooden spoon", "Spoon", "brown"),
+    ("chén tím", "Bowl", "steel"),
+    ("nắm trắng", "Handful", "brown"),
+  )
+  tab = open_box(RecipeBox())
+  tab.click("Write down a recipe")
+  tab.type("Her name for it", "Canh")
+  tab.type("Her words, line 1", "1 {name} nước")
+  tab.click("Save recipe")
+  tab.click(name)
+  tab.click("Edit")
+  expect tab.texts(css(".shapes [aria-pressed=true]")) == [shape] and tab.value("Color") == color
 }

@@ -554,3 +554,59 @@ test "whatever is typed, an amount that was given for other words is never left 
     }
   }
 }
+
+test "a part that's changed and changed back still follows her words, but the line is pointed out" {
+  tab = start_recipe("Chè", "một chén xanh đường")
+  for typed in ["2", "1"] { tab.type("How many, line 1", typed) }
+  tab.type("Her words, line 1", "ba chén xanh đường")
+  expect parts(tab) == "3 | chén xanh | đường"
+  expect hint_under(tab) == check_all("3", "chén xanh", "đường")
+  tab.click("Save recipe")
+  expect suggestions(tab) == ["605 g"]
+}
+
+test "a corrected part stays behind, and is pointed out, though her words agreed with it once" {
+  tab = start_recipe("Chè", "một chén xanh đường")
+  tab.type("How many, line 1", "2")
+  for words in ["hai chén xanh đường", "ba chén xanh đường"] {
+    tab.type("Her words, line 1", words)
+  }
+
+  expect parts(tab) == "2 | chén xanh | đường"
+  expect hint_under(tab) == check_all("2", "chén xanh", "đường")
+  tab.click("Save recipe")
+  expect suggestions(tab) == ["405 g"]
+}
+
+test "one line can have a list's number, cái, a size word, rưỡi, a word to spare and advice" {
+  tab = start_recipe("Canh", "4) hai cái muỗng canh rưỡi nước mắm nhĩ, để nguội")
+  expect parts(tab) == "2½ | muỗng canh | nước mắm"
+  expect hint_under(tab) == "The guess left out “nhĩ”. Check the measure and ingredient."
+  tab.click("Save recipe")
+  expect ranges(tab) == ["33–64 g"]
+}
+
+test "a new measure can have a color, cái and a size word, with rưỡi after them all" {
+  tab = start_recipe("Chè", "2. một chén xanh cái nhỏ rưỡi đường thốt nốt, giã nhỏ")
+  expect parts(tab) == "1½ | chén xanh cái nhỏ | đường"
+  expect hint_under(tab)
+    == "The guess left out “thốt nốt”. Check the measure and ingredient. “chén xanh cái nhỏ” is a new measure."
+}
+
+test "an English and a half isn't read, and hồng isn't a color, so each is named as left out" {
+  (words, left_out) =
+    each(("a blue bowl and a half of water", "and half"), ("một chén xanh hồng nước", "hồng"))
+  tab = start_recipe("Canh", words)
+  expect parts(tab) == "1 | chén xanh | nước"
+  expect hint_under(tab) == "The guess left out “{left_out}”. Check the measure and ingredient."
+}
+
+test "a recipe can't be saved without a line that another tab has weighed meanwhile" {
+  (tab, other) = (open_recipe("Cháo gà"), open_recipe("Cháo gà"))
+  tab.click("Edit")
+  tab.click("Remove line 4")
+  cook(other, "hai nhúm muối", "2", "Ba", "just right")
+  tab.click("Save recipe")
+  expect problem(tab) == "That couldn't be done, because a recipe or a note still needs it."
+  expect other.texts(css(".line:nth-child(4) :is(.hers, .range)")) == ["hai nhúm muối", "1.8–2.2 g"]
+}
