@@ -27,22 +27,6 @@ pub fn words_of(phrase: Str) -> List<Text> {
   typed_words(phrase).map(word => unicode.name_key(word))
 }
 
-const plural_endings: List<(Text, Text)> = [
-  ("s", ""), ("ses", "s"), ("xes", "x"), ("ches", "ch"), ("shes", "sh"), ("oes", "o"),
-  ("ies", "y"), ("ves", "f"), ("ves", "fe"), ("sful", "ful"),
-]
-
-// The word itself, and then whatever it could be the English plural of. Some of those aren't words.
-pub fn singulars_of(word: Str) -> List<Text> {
-  var forms: List<Text> = [word]
-  for (plural, singular) in plural_endings {
-    // One letter isn't a stem, or "lies" would be the plural of "ly".
-    if word.strip_suffix(plural) is some(stem) and stem.size > 1 { forms.push("{stem}{singular}") }
-  }
-
-  forms
-}
-
 expect words_of(" Nửa  chén (xanh), 1.5") == ["nửa", "chén", "xanh", "1.5"]
 expect words_of("(.5 ...5 .a") == [".5", "5", "a"]
 expect is_same_name("Dừa", " du\u{31b}\u{300}a ")

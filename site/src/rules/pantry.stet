@@ -4,56 +4,7 @@ import ./box { RecipeBox }
 import ./cards { Color, Ingredient, IngredientId, Measure, MeasureId, Shape }
 import ./names { Name, is_same_name, words_of }
 import ./problem { Problem }
-import ./scale { Density }
-
-// Typical densities, which a new ingredient of one of these names starts with.
-pub const staples: List<(Text, Text, Density)> = [
-  ("nước", "water", 100),
-  ("nước mắm", "fish sauce", 120),
-  ("nước tương", "soy sauce", 115),
-  ("nước dừa", "coconut water", 100),
-  ("nước cốt dừa", "coconut milk", 100),
-  ("nước cốt chanh", "lime juice", 100),
-  ("giấm", "vinegar", 100),
-  ("dầu ăn", "oil", 92),
-  ("dầu hào", "oyster sauce", 120),
-  ("mật ong", "honey", 140),
-  ("đường", "sugar", 85),
-  ("muối", "salt", 120),
-  ("gạo", "rice", 85),
-  ("bột gạo", "rice flour", 60),
-  ("đậu xanh", "mung beans", 85),
-]
-
-pub table shape_named(word: Str) -> Shape? {
-  "chén" or "bát" or "tô" or "bowl"           => :bowl
-  "ly" or "cốc" or "tách" or "cup" or "glass" => :cup
-  "lon" or "tin"                              => :tin
-  "muỗng" or "thìa" or "spoon" or "teaspoon" or "tablespoon" => :spoon
-  "vá" or "muôi" or "ladle"                   => :ladle
-  "nắm" or "vốc" or "handful"                 => :handful
-  "nhúm" or "pinch"                           => :pinch
-  "lóng" or "củ" or "tép" or "cục" or "khúc" or "piece" or "thumb" or "knuckle" => :piece
-  else                                        => none
-}
-
-pub table color_named(word: Str) -> Color? {
-  "xanh"                    => :blue
-  "đỏ"                      => :red
-  "vàng"                    => :yellow
-  "nâu" or "gỗ" or "wooden" => :brown
-  else                      => Color.from_name(word)
-}
-
-// These two also know colors that the page can't paint.
-pub fn is_vietnamese_color(word: Str) -> Bool {
-  word is "xanh" | "đỏ" | "vàng" | "nâu" | "gỗ" | "trắng" | "đen" | "xám" | "tím"
-}
-
-pub fn is_english_color(word: Str) -> Bool {
-  Color.from_name(word) is not none
-    or word is "wooden" | "white" | "black" | "gray" | "grey" | "pink" | "purple" | "orange"
-}
+import ./vocabulary { color_named, shape_named, staples }
 
 pub fn measure_names(box: RecipeBox) -> List<Name> {
   box.measures.values().map(it => Name { hers: it.name, english: it.english })

@@ -2,11 +2,13 @@
 // sauce". The guess only fills in a form, where it can be corrected, and the phrase isn't touched.
 import unicode
 import ./box { RecipeBox }
-import ./names { Name, singulars_of, typed_words, words_of }
-import ./pantry {
-  ingredient_names, is_english_color, is_vietnamese_color, measure_names, shape_named,
-}
+import ./names { Name, typed_words, words_of }
+import ./pantry { ingredient_names, measure_names }
 import ./portion
+import ./vocabulary {
+  Language, Role, and_a_half, is_filler, is_material, is_spoon, numeral, role_of, shape_named,
+  singulars_of,
+}
 
 // A part that couldn't be guessed is empty.
 pub data Parts { portion: Text = "", measure: Text = "", ingredient: Text = "" }
@@ -37,8 +39,7 @@ pub fn guess(box: RecipeBox, phrase: Str) -> Guess {
   words = typed.map(word => unicode.name_key(word))
   measure = find_measure(words, measure_names(box)) else return Guess {}
 
-  // In Vietnamese, "and a half" comes after the measure.
-  has_extra_half = words.get(measure.end) == "rưỡi"
+  has_extra_half = words.get(measure.end) == and_a_half
   share = guess_portion(without_fillers(words[..measure.start]), has_extra_half)
   from = measure.end + (if has_extra_half { 1 } else { 0 })
   rest = without_fillers(words[from..])
@@ -76,8 +77,9 @@ fn before_advice(phrase: Str) -> Str {
   phrase
 }
 
-fn is_filler(word: Str) -> Bool { unicode.name_key(word) is "a" | "an" | "the" | "of" | "cái" }
-fn without_fillers(words: [Text]) -> List<Text> { words.filter(word => not is_filler(word)) }
+fn without_fillers(words: [Text]) -> List<Text> {
+  words.filter(word => not is_filler(unicode.name_key(word)))
+}
 
 // Where the words that aren't fillers are.
 fn places_in(words: [Text]) -> List<Size> {
@@ -94,7 +96,9 @@ fn places_in(words: [Text]) -> List<Size> {
 fn places_in_measure(words: [Text], stems: [List<Text>]) -> List<Size> {
   var places = List<Size>(), kept = List<Text>()
   for at, word in words {
-    is_in_name = word == "cái" and places.last() == at - 1 and ends_with_measure(kept, stems)
+    is_in_name = role_of(:vietnamese, word) == :size_or_filler
+      and places.last() == at - 1
+      and ends_with_measure(kept, stems)
     if is_in_name or not is_filler(word) {
       places.push(at)
       kept.push(word)
@@ -126,10 +130,8 @@ fn stems_of(names: [Name]) -> List<List<Text>> {
 }
 
 fn can_follow_any_measure(word: Str) -> Bool {
-  is_vietnamese_size(word) or is_vietnamese_color(word)
+  role_of(:vietnamese, word) is some(:size | :size_or_filler | :color(_))
 }
-
-fn is_vietnamese_size(word: Str) -> Bool { word is "nhỏ" | "lớn" | "cái" }
 
 // A name with a size or a color is longer than the same name without it, and so wins. If the box
 // has that whole name too, it's listed first, and wins the tie.
@@ -152,8 +154,8 @@ fn is_outranked(mention: Mention, shape: Mention, words: [Text]) -> Bool {
   before = words[..shape.start]
   is_counted =
     not before.is_empty() and not guess_portion(without_fillers(before), false).is_empty()
-  is_material = shape.name is "tin" | "glass" and mention.start == shape.end
-  is_counted and mention.start >= shape.end and not is_material
+  is_made_of_it = is_material(shape.name) and mention.start == shape.end
+  is_counted and mention.start >= shape.end and not is_made_of_it
 }
 
 // Of the names that start together it takes the longest, so that "nước mắm" isn't taken for "nước".
@@ -209,40 +211,39 @@ fn find_shape(words: [Text]) -> Mention? {
 // English, and last in Vietnamese.
 fn described(measures: [Mention], words: [Text]) -> List<Mention> {
   measures.filter_map(measure => {
-    (start, end) = (start_of_name(measure, words), end_of_name(measure, words))
+    start = measure.start - describing(words[..measure.start].reversed(), :english, measure.said[0])
+    end = measure.end
+      + describing(words[measure.end..], :vietnamese, measure.said[measure.said.size - 1])
     if start == measure.start and end == measure.end { return none }
     said = words[start..measure.start] + measure.said + words[measure.end..end]
     Mention { name: said.join(" "), said, start, end }
   })
 }
 
-fn start_of_name(measure: Mention, words: [Text]) -> Size {
-  var start = measure.start, is_at_spoon = measure.said.first() == "spoon"
-  while start > 0 {
-    match words[start - 1] {
-      "small" | "big" | "large" => is_at_spoon = false
-      "soup" | "coffee" if is_at_spoon => is_at_spoon = false
-      word => if not is_english_color(word) { break }
+// How many of the words on one side of a measure say its size or color. `neighbors` has the nearest
+// first, and `edge` is the measure's own word on that side.
+fn describing(neighbors: [Text], language: Language, edge: Str) -> Size {
+  var count = 0, takes_spoon_size = is_spoon(language, edge)
+  loop {
+    (role, length) = first_role(neighbors[count..], language) else return count
+    match role {
+      :filler => return count
+      :spoon_size if not takes_spoon_size => return count
+      :spoon_size | :size | :size_or_filler => takes_spoon_size = false
+      :color(_) => {}
     }
 
-    start -= 1
+    count += length
   }
-
-  start
 }
 
-// "canh" and "cà phê" are sizes only of a spoon. Anywhere else, they're soup and coffee.
-fn end_of_name(measure: Mention, words: [Text]) -> Size {
-  var end = measure.end, is_at_spoon = measure.said.last() is some("muỗng" | "thìa")
-  loop {
-    match words[end..] {
-      [word, ..] if is_vietnamese_size(word) => (end, is_at_spoon) = (end + 1, false)
-      ["canh", ..] if is_at_spoon => (end, is_at_spoon) = (end + 1, false)
-      ["cà", "phê", ..] if is_at_spoon => (end, is_at_spoon) = (end + 2, false)
-      [word, ..] if is_vietnamese_color(word) => end += 1
-      else => return end
-    }
+// The role that these words begin with, and how many of them it takes, since "cà phê" is two.
+fn first_role(words: [Text], language: Language) -> (Role, Size)? {
+  for length in 1..=min(2, words.size) {
+    if role_of(language, words[..length].join(" ")) is some(role) { return (role, length) }
   }
+
+  none
 }
 
 // A vague word such as "lưng" or "few" leaves the portion empty, for the person to decide.
@@ -254,24 +255,4 @@ fn guess_portion(words: [Text], has_extra_half: Bool) -> Text {
   if typed.is_empty() or typed.starts_with("/") { typed = "1{typed}" }
   if has_extra_half { typed += " ½" }
   portion.text(portion.parse(typed) else return "")
-}
-
-table numeral(word: Str) -> Text? {
-  "một" or "one"          => "1"
-  "hai" or "two"          => "2"
-  "ba" or "three"         => "3"
-  "bốn" or "tư" or "four" => "4"
-  "năm" or "five"         => "5"
-  "sáu" or "six"          => "6"
-  "bảy" or "seven"        => "7"
-  "tám" or "eight"        => "8"
-  "chín" or "nine"        => "9"
-  "mười" or "ten"         => "10"
-  "nửa" or "half"         => "/2"
-  "phần"                  => "/"
-  "third" or "thirds"     => "/3"
-  "quarter" or "quarters" => "/4"
-  // The "a" has been dropped from "one and a quarter", so "and" stands for it.
-  "and"                   => "1"
-  else                    => none
 }
