@@ -1,7 +1,9 @@
 import ../example { example_box }
 import ./cards { Color, Measure, MeasureId }
 import ./fixtures { small_box }
+import ./names { words_of }
 import ./pantry { ingredient_for, measure_for }
+import ./portion
 
 fn guessed(phrase: Str, box: RecipeBox = small_box()) -> Text {
   parts = guess(box, phrase).parts
