@@ -80,7 +80,8 @@ fn first_role(words: [Text], language: Language) -> (Role, Size)? {
 // Where the box's measures are named just as it spells them, and where plurals are allowed too.
 fn mentions_of_measures(names: [Name], words: [Word]) -> (List<Mention>, List<Mention>) {
   spellings = spellings_of(names)
-  stems = spellings.map(it => keys_of(without_fillers(it.words)))
+  stems = spellings
+    .map(it => keys_of(without_fillers(it.words)))
     .filter(keys => not keys.is_empty())
     .map(keys => keys[..stem_size(keys)].list())
   wanted = spellings.map(it => Spelling { name: it.name, words: that_count(it.words, stems) })
@@ -108,8 +109,8 @@ fn ends_with_measure(keys: [Text], stems: [List<Text>]) -> Bool {
   }
 }
 
-// A name's stem is what's left without the sizes and colors that it ends with. A spoon's sizes stay,
-// since they can't follow just any measure, and so does the first word.
+// A name's stem is what's left without the sizes and colors that it ends with. A spoon's sizes
+// stay, since they can't follow just any measure, and so does the first word.
 fn stem_size(keys: [Text]) -> Size {
   require not keys.is_empty()
 

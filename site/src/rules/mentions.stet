@@ -9,27 +9,38 @@ pub data Word { typed: Text, key: Text, at: Size }
 
 pub fn split_words(phrase: Str) -> List<Word> {
   var words = List<Word>()
-  for at, typed in typed_words(phrase) { words.push(Word { typed, key: unicode.name_key(typed), at }) }
+  for at, typed in typed_words(phrase) {
+    words.push(Word { typed, key: unicode.name_key(typed), at })
+  }
+
   words
 }
 
 pub fn keys_of(words: [Word]) -> List<Text> { words.map(word => word.key) }
-pub fn without_fillers(words: [Word]) -> List<Word> { words.filter(word => not is_filler(word.key)) }
+
+pub fn without_fillers(words: [Word]) -> List<Word> {
+  words.filter(word => not is_filler(word.key))
+}
 
 // One way to say a name, in one of its two languages.
 pub data Spelling { name: Text, words: List<Word> }
 
 pub fn spellings_of(names: [Name]) -> List<Spelling> {
-  names.flat_map(
-    name => [name.hers, name.english].map(it => Spelling { name: name.hers, words: split_words(it) })
-  )
+  names.flat_map(name => [name.hers, name.english].map(it => Spelling {
+    name: name.hers,
+    words: split_words(it),
+  }))
 }
 
 // A name, and the words of the phrase that it covers. `said` is the name in the phrase's language.
 pub data Mention { name: Text, said: List<Text>, start: Size, end: Size }
 
 // Where each spelling first comes. The caller has dropped the words that don't count from both.
-pub fn mentions_of(spellings: [Spelling], words: [Word], may_be_plural: Bool = false) -> List<Mention> {
+pub fn mentions_of(
+  spellings: [Spelling],
+  words: [Word],
+  may_be_plural: Bool = false,
+) -> List<Mention> {
   forms = words.map(word => if may_be_plural { singulars_of(word.key) } else { [word.key] })
   spellings.filter_map(spelling => {
     first = try position_of(spelling.words, forms)

@@ -21,10 +21,21 @@ pub table Part | label: Str {
 }
 
 pub fn Parts.get(self, part: Part) -> Str {
+  // The claims on a draft reach each field through this.
+  claim result == [@portion, @measure, @ingredient][Int(part)]
+
   match part {
     :portion => @portion
     :measure => @measure
     :ingredient => @ingredient
+  }
+}
+
+pub fn Parts.set(edit self, part: Part, text: Str) {
+  match part {
+    :portion => @portion = text
+    :measure => @measure = text
+    :ingredient => @ingredient = text
   }
 }
 

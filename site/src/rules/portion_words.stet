@@ -17,7 +17,9 @@ pub fn find_share(words: [Word], measure: Mention) -> Share {
 }
 
 // Whether these words say how many, in a way that the page can read.
-pub fn is_count(words: [Word]) -> Bool { not words.is_empty() and not read_portion(words).is_empty() }
+pub fn is_count(words: [Word]) -> Bool {
+  not words.is_empty() and not read_portion(words).is_empty()
+}
 
 // A vague word such as "lưng" or "few" leaves the portion empty, for the person to decide.
 fn read_portion(words: [Word], has_extra_half: Bool = false) -> Text {

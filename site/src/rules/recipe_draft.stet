@@ -1,4 +1,11 @@
 // A recipe while it's being typed. Its measures and ingredients are still only names.
+//
+// There are two records of which parts she has changed, and they do different jobs.
+// - A part is *corrected* if it differs from the guess, or did when the words were changed. That
+//   stops it from following her words, so it's kept in the draft.
+// - A part is *edited* as soon as she changes its field. That only decides which reminder she gets,
+//   so the form keeps it, where it doesn't count as typing to save.
+// So if she changes How many from 1 to 2 and back before rewording, it's edited but not corrected.
 import ./box { RecipeBox }
 import ./cards { Amount, Line, LineId, Recipe, RecipeId }
 import ./names { Name, is_same_name, words_of }
@@ -6,8 +13,6 @@ import ./pantry { ingredient_for, ingredient_names, measure_for, measure_names, 
 import ./phrase { Guess, Part, Parts, guess }
 import ./portion
 import ./problem { Problem }
-
-pub data Corrected { portion: Bool = false, measure: Bool = false, ingredient: Bool = false }
 
 // `number` tells the form's rows apart, since a new line has no id until it's saved.
 pub data LineDraft {
@@ -17,7 +22,7 @@ pub data LineDraft {
   words: Text = "",
   parts: Parts = Parts {},
   last_guess: Guess = Guess {},
-  corrected_earlier: Corrected = Corrected {},
+  corrected_earlier: Set<Part> = Set(),
 }
 
 pub data RecipeDraft {
@@ -76,20 +81,14 @@ pub fn RecipeDraft.add_line(edit self) -> Int {
   number
 }
 
-// A part has been corrected if it has ever differed from the guess, even if they agree now.
-fn LineDraft.corrected(self) -> Corrected {
-  claim result.portion or @parts.portion == @last_guess.parts.portion
-  claim result.measure or @parts.measure == @last_guess.parts.measure
-  claim result.ingredient or @parts.ingredient == @last_guess.parts.ingredient
+// A part that was corrected at an earlier rewording stays so, even if the guess agrees with it now.
+fn LineDraft.is_corrected(self, part: Part) -> Bool {
+  claim result or @parts.get(part) == @last_guess.parts.get(part)
 
-  Corrected {
-    portion: @corrected_earlier.portion or @parts.portion != @last_guess.parts.portion,
-    measure: @corrected_earlier.measure or @parts.measure != @last_guess.parts.measure,
-    ingredient: @corrected_earlier.ingredient or @parts.ingredient != @last_guess.parts.ingredient,
-  }
+  @corrected_earlier.has(part) or @parts.get(part) != @last_guess.parts.get(part)
 }
 
-// A new line's parts follow its words until they're changed by hand. A saved line's stay as they
+// A new line's parts follow its words until they're corrected. A saved line's stay as they
 // are, so that mending a spelling can't move its notes to another measure.
 pub fn LineDraft.reword(edit self, box: RecipeBox, words: Str) {
   claim @words == words
@@ -97,62 +96,62 @@ pub fn LineDraft.reword(edit self, box: RecipeBox, words: Str) {
   claim @id == old @id and @saved_words == old @saved_words
 
   // What's corrected stays as it is, and stays corrected.
-  claim @corrected() == old @corrected()
-  claim if @corrected().portion { @parts.portion == old @parts.portion }
-  claim if @corrected().measure { @parts.measure == old @parts.measure }
-  claim if @corrected().ingredient { @parts.ingredient == old @parts.ingredient }
+  claim every part: Part { @is_corrected(part) == (old self).is_corrected(part) }
+  claim every part: Part {
+    if @is_corrected(part) { @parts.get(part) == (old @parts).get(part) }
+  }
 
   if @id is none {
-    @corrected_earlier = @corrected()
+    @corrected_earlier = Set.of(Part.all.filter(part => @is_corrected(part)))
     @last_guess = guess(box, words)
-    if not @corrected_earlier.portion { @parts.portion = @last_guess.parts.portion }
-    if not @corrected_earlier.measure { @parts.measure = @last_guess.parts.measure }
-    if not @corrected_earlier.ingredient { @parts.ingredient = @last_guess.parts.ingredient }
+    for part in Part.all {
+      if not @corrected_earlier.has(part) { @parts.set(part, @last_guess.parts.get(part)) }
+    }
   }
 
   @words = words
 }
 
-// The parts of a line that have been changed by hand since the form was opened, and the words that
-// it had at the last change.
-pub data HandChanges { parts: Set<Part> = Set(), words: Text? = none }
+// The parts of a line that she has edited since the form was opened, and the words that it had at
+// the last edit.
+pub data Edits { parts: Set<Part> = Set(), words: Text? = none }
 
-pub fn HandChanges.add(edit self, part: Part, words: Str) {
+pub fn Edits.add(edit self, part: Part, words: Str) {
   @parts.add(part)
   @words = words
 }
 
 // What she's asked to check under a line that has been reworded.
-pub type Reminder = left_behind(List<Part>) | whole_amount
+pub type Reminder = stale_parts(List<Part>) | whole_amount
 
-pub fn LineDraft.reminder(self, box: RecipeBox, by_hand: HandChanges) -> Reminder? {
-  spec is_reworded = match by_hand.words {
+pub fn LineDraft.reminder(self, box: RecipeBox, edits: Edits) -> Reminder? {
+  spec is_reworded = match edits.words {
     some(earlier) => @words != earlier
     none => @id is not none and @words != @saved_words
   }
 
   // Whatever the guess, an amount that was given for other words is never kept unsaid.
   claim if is_reworded and not @parts.measure.is_blank() { result is not none }
-  claim if result is some(:left_behind(parts)) { not parts.is_empty() }
+  claim if result is some(:stale_parts(parts)) { not parts.is_empty() }
 
   // Where a part can be named, that's enough, and a line that only follows its words needs nothing.
-  claim if @left_behind(box, by_hand.parts) returns parts and not parts.is_empty() {
-    result == some(Reminder.left_behind(parts))
+  claim if @stale_parts(box, edits.parts) returns parts and not parts.is_empty() {
+    result == some(Reminder.stale_parts(parts))
   }
 
   claim if result is some(:whole_amount) { is_reworded and not @parts.measure.is_blank() }
-  claim if @id is none and by_hand.words is none { result is none }
+  claim if @id is none and edits.words is none { result is none }
 
-  left_behind = @left_behind(box, by_hand.parts)
-  if not left_behind.is_empty() { return :left_behind(left_behind) }
-  if @parts.measure.is_blank() or (@id is none and by_hand.words is none) { return none }
-  if @words == (by_hand.words else @saved_words) { none } else { :whole_amount }
+  stale = @stale_parts(box, edits.parts)
+  if not stale.is_empty() { return :stale_parts(stale) }
+  if @parts.measure.is_blank() or (@id is none and edits.words is none) { return none }
+  if @words == (edits.words else @saved_words) { none } else { :whole_amount }
 }
 
 // The parts of a saved line that its new words no longer seem to say.
-fn LineDraft.left_behind(self, box: RecipeBox, changed_by_hand: Set<Part>) -> List<Part> {
+fn LineDraft.stale_parts(self, box: RecipeBox, edited: Set<Part>) -> List<Part> {
   claim every part in result {
-    @id is not none and @words != @saved_words and not changed_by_hand.has(part)
+    @id is not none and @words != @saved_words and not edited.has(part)
   }
 
   // A part never stops fitting her words unnoticed.
@@ -160,7 +159,7 @@ fn LineDraft.left_behind(self, box: RecipeBox, changed_by_hand: Set<Part>) -> Li
       and guess(box, @saved_words) returns before
       and guess(box, @words) returns now {
     every part: Part {
-      if @parts.get(part) == before.parts.get(part) and not changed_by_hand.has(part) {
+      if @parts.get(part) == before.parts.get(part) and not edited.has(part) {
         result.has(part) == (@parts.get(part) != now.parts.get(part))
       }
     }
@@ -171,7 +170,7 @@ fn LineDraft.left_behind(self, box: RecipeBox, changed_by_hand: Set<Part>) -> Li
   Part.all.filter(
     part => reworded.get(part) != saved.get(part)
       and reworded.get(part) != @parts.get(part)
-      and not changed_by_hand.has(part)
+      and not edited.has(part)
   )
 }
 

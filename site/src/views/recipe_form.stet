@@ -6,7 +6,7 @@ import ../kitchen
 import ../rules/cards { RecipeId }
 import ../rules/pantry { measure_names }
 import ../rules/phrase { Part, Parts }
-import ../rules/recipe_draft { HandChanges, LineDraft, RecipeDraft, Reminder }
+import ../rules/recipe_draft { Edits, LineDraft, RecipeDraft, Reminder }
 import ./form_parts { IngredientField, NameField, NamePair, ProblemLine }
 import ./layout { Layout, Missing }
 import ./watching { first_seen, watch }
@@ -114,10 +114,10 @@ view RecipeForm(id: RecipeId?, start: RecipeDraft) {
 
 view LineFields(edit line: LineDraft, place: Int, on.next, on.remove) {
   // This isn't in the draft, since a part that's changed and changed back leaves nothing to save.
-  var by_hand = HandChanges {}
+  var edits = Edits {}
   live times_weighed = if @line.id is some(id) { kitchen.box.times_weighed(id) } else { 0 }
   live left_out = @line.left_out(kitchen.box)
-  live reminder = @line.reminder(kitchen.box, @by_hand)
+  live reminder = @line.reminder(kitchen.box, @edits)
 
   <div class="line-fields">
     <label class="words">
@@ -141,7 +141,7 @@ view LineFields(edit line: LineDraft, place: Int, on.next, on.remove) {
         aria-label="How many, line {place}"
         autocomplete="off"
         value={edit @line.parts.portion}
-        on.input={@by_hand.add(:portion, @line.words)}
+        on.input={@edits.add(:portion, @line.words)}
       />
     </label>
     <label class="measure">
@@ -150,7 +150,7 @@ view LineFields(edit line: LineDraft, place: Int, on.next, on.remove) {
         aria-label="Measure, line {place}"
         name={edit @line.parts.measure}
         known={measure_names(kitchen.box)}
-        on.edit={@by_hand.add(:measure, @line.words)}
+        on.edit={@edits.add(:measure, @line.words)}
       />
     </label>
     <label class="ingredient">
@@ -158,7 +158,7 @@ view LineFields(edit line: LineDraft, place: Int, on.next, on.remove) {
       <IngredientField
         aria-label="Ingredient, line {place}"
         name={edit @line.parts.ingredient}
-        on.edit={@by_hand.add(:ingredient, @line.words)}
+        on.edit={@edits.add(:ingredient, @line.words)}
       />
     </label>
     <button
@@ -188,7 +188,7 @@ view LineFields(edit line: LineDraft, place: Int, on.next, on.remove) {
 
 fn reminder_text(reminder: Reminder, parts: Parts) -> Text {
   match reminder {
-    :left_behind(named) => "The words have changed, but {ask_to_check(named, "is still", parts)}"
+    :stale_parts(named) => "The words have changed, but {ask_to_check(named, "is still", parts)}"
     :whole_amount => "The words have changed. {ask_to_check(Part.all, "is", parts)}"
   }
 }

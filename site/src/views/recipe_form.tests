@@ -476,7 +476,7 @@ fn Wording.guess(self) -> List<Text> { [@portion, @measure, @ingredient] }
 
 const part_labels: List<Text> = ["How many", "Measure", "Ingredient"]
 
-test "whatever a saved line is reworded to, no part changes, and each that's left behind is named" {
+test "whatever a saved line is reworded to, no part changes, and each that's gone stale is named" {
   set_time_limit(2m)
   saved = each(Wording.eight, Wording.vague, Wording.eggs)
 
@@ -496,8 +496,8 @@ test "whatever a saved line is reworded to, no part changes, and each that's lef
       hint = hint_under(tab)
       for at, label in part_labels {
         guessed = written.guess()[at]
-        is_left_behind = guessed != saved.guess()[at] and guessed != fields[at] and at >= changed
-        expect hint.contains("{label} is still") == is_left_behind
+        is_stale = guessed != saved.guess()[at] and guessed != fields[at] and at >= changed
+        expect hint.contains("{label} is still") == is_stale
         expect tab.value("{label}, line 1") == fields[at]
       }
     }
