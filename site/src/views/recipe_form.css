@@ -12,8 +12,6 @@ h2 { margin: 0.5rem 0 0; padding-bottom: 0.5rem; border-bottom: 2px solid var(--
 .line-fields label { font-size: 0.8rem; color: var(--muted-foreground) }
 .line-fields input { width: 100% }
 .line-fields :global(input:not(.hers)) { font-size: 1rem }
-.hint { grid-column: 1 / -1; min-height: 1lh }
-.left-out, .reminder { color: var(--much); overflow-wrap: anywhere }
 
 @media (width < 56rem) {
   .line-fields { grid-template-columns: 5rem minmax(0, 1fr) auto }

@@ -5,10 +5,10 @@ import extra/sortable { Sortable }
 import ../kitchen
 import ../rules/cards { RecipeId }
 import ../rules/pantry { measure_names }
-import ../rules/phrase { Part, Parts }
-import ../rules/recipe_draft { Edits, LineDraft, RecipeDraft, Reminder }
+import ../rules/recipe_draft { Edits, LineDraft, RecipeDraft }
 import ./form_parts { IngredientField, NameField, NamePair, ProblemLine }
 import ./layout { Layout, Missing }
+import ./line_hints { LineHints }
 import ./watching { first_seen, watch }
 
 view NewRecipe() at "/recipes/new" in Layout { <RecipeForm id={none} start={RecipeDraft {}}/> }
@@ -116,8 +116,6 @@ view LineFields(edit line: LineDraft, place: Int, on.next, on.remove) {
   // This isn't in the draft, since a part that's changed and changed back leaves nothing to save.
   var edits = Edits {}
   live times_weighed = if @line.id is some(id) { kitchen.box.times_weighed(id) } else { 0 }
-  live left_out = @line.left_out(kitchen.box)
-  live reminder = @line.reminder(kitchen.box, @edits)
 
   <div class="line-fields">
     <label class="words">
@@ -170,56 +168,6 @@ view LineFields(edit line: LineDraft, place: Int, on.next, on.remove) {
     >
       <Icon name={icons.x}/>
     </button>
-    <small class="muted hint">
-      if not @left_out.is_empty() {
-        <strong class="left-out">
-          "The guess left out “{@left_out.join("” and “")}”. Check the measure and ingredient."
-        </strong>
-        " "
-      }
-      if @reminder is some(reminder) {
-        <strong class="reminder">{reminder_text(reminder, @line.parts)}</strong>
-        " "
-      }
-      {hint(@line, @times_weighed)}
-    </small>
+    <LineHints line={@line} edits={@edits} times_weighed={@times_weighed}/>
   </div>
-}
-
-fn reminder_text(reminder: Reminder, parts: Parts) -> Text {
-  match reminder {
-    :stale_parts(named) => "The words have changed, but {ask_to_check(named, "is still", parts)}"
-    :whole_amount => "The words have changed. {ask_to_check(Part.all, "is", parts)}"
-  }
-}
-
-fn ask_to_check(named: [Part], verb: Str, parts: Parts) -> Text {
-  clauses = named.map(part => {
-    held = parts.get(part)
-    shown = if held.is_empty() { "empty" } else if part == :portion { "{held}" } else { "“{held}”" }
-    "{part.label} {verb} {shown}"
-  })
-
-  last = clauses.size - 1
-  if last == 0 { return "{clauses[0]}. Check it." }
-  "{clauses[..last].join(", ")} and {clauses[last]}. Check them."
-}
-
-fn hint(line: LineDraft, times_weighed: Int) -> Text {
-  if times_weighed > 0 {
-    return "Weighed in {times_weighed.with_noun("attempt", "attempts")}, so it has to stay. Its notes will follow any correction."
-  }
-
-  (measure, ingredient) = (line.parts.measure, line.parts.ingredient)
-  if measure.is_blank() {
-    return if line.words.is_blank() { "" } else { "With no measure, it's kept as words alone." }
-  }
-
-  var news = List<Text>()
-  if kitchen.box.measure_named(measure) is none { news.push("“{measure}” is a new measure.") }
-  if not ingredient.is_blank() and kitchen.box.ingredient_named(ingredient) is none {
-    news.push("“{ingredient}” is a new ingredient.")
-  }
-
-  news.join(" ")
 }
