@@ -69,12 +69,6 @@ pub fn ingredient_for(edit box: RecipeBox, name: Str) -> IngredientId {
   id
 }
 
-// What to call the ingredient that `name` stood for, now that another tab may have renamed it.
-pub fn renamed_ingredient(name: Str, earlier: RecipeBox, now: RecipeBox) -> Text {
-  id = earlier.ingredient_named(name) else return name
-  if now.ingredient_named(name) == id { name } else { now.ingredients.get(id)?.name else name }
-}
-
 // Without an id, it's a new one. Recipes find measures by name, so no two may share one.
 pub fn save_measure(edit box: RecipeBox, id: MeasureId?, measure: Measure) {
   claim if succeeds {

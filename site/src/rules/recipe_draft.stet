@@ -9,10 +9,11 @@
 import ./box { RecipeBox }
 import ./cards { Amount, Line, LineId, Recipe, RecipeId }
 import ./names { Name, is_same_name, words_of }
-import ./pantry { ingredient_for, ingredient_names, measure_for, measure_names, renamed_ingredient }
+import ./pantry { ingredient_for, ingredient_names, measure_for, measure_names }
 import ./phrase { Guess, Part, Parts, guess }
 import ./portion
 import ./problem { Problem }
+import ./renames { Renames }
 
 // `number` tells the form's rows apart, since a new line has no id until it's saved.
 pub data LineDraft {
@@ -50,24 +51,21 @@ fn parts_of(box: RecipeBox, amount: Amount) -> Parts {
   }
 }
 
-// Lines find their cards by name, so they have to follow any that another tab has renamed.
-pub fn RecipeDraft.follow_renames(edit self, earlier: RecipeBox, now: RecipeBox) {
-  if now.edition != earlier.edition { return }
+pub fn RecipeDraft.follow(edit self, renames: Renames) {
   for edit line in @lines {
-    line.parts = renamed(line.parts, earlier, now)
-    line.last_guess.parts = renamed(line.last_guess.parts, earlier, now)
+    line.parts = renamed(line.parts, renames)
+
+    // Otherwise a part that had followed the guess would now seem to have been corrected.
+    line.last_guess.parts = renamed(line.last_guess.parts, renames)
   }
 }
 
-fn renamed(take parts: Parts, earlier: RecipeBox, now: RecipeBox) -> Parts {
-  if earlier.measure_named(parts.measure) is some(id)
-      and now.measure_named(parts.measure) != id
-      and now.measures.get(id) is some(measure) {
-    parts.measure = measure.name
+fn renamed(parts: Parts, renames: Renames) -> Parts {
+  Parts {
+    portion: parts.portion,
+    measure: renames.measure(parts.measure),
+    ingredient: renames.ingredient(parts.ingredient),
   }
-
-  parts.ingredient = renamed_ingredient(parts.ingredient, earlier, now)
-  parts
 }
 
 // For saving a recipe that has been removed meanwhile, whose lines need new ids as well.

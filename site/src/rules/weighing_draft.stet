@@ -2,9 +2,10 @@
 import time { Date }
 import ./box { RecipeBox }
 import ./cards { Amount, MeasureId, Weighing, WeighingId }
-import ./pantry { ingredient_for, renamed_ingredient }
+import ./pantry { ingredient_for }
 import ./portion
 import ./problem { Problem }
+import ./renames { Renames }
 import ./wording { grams_hint, parse_grams }
 
 pub data WeighingDraft {
@@ -16,11 +17,11 @@ pub data WeighingDraft {
   remark: Text = "",
 }
 
-// It finds its ingredient by name, so it has to follow one that another tab has renamed.
-pub fn WeighingDraft.follow_renames(edit self, earlier: RecipeBox, now: RecipeBox) {
+// It holds its measure by id, so only the ingredient has a name to follow.
+pub fn WeighingDraft.follow(edit self, renames: Renames) {
   claim self == WeighingDraft { ..old self, ingredient: @ingredient }
 
-  if now.edition == earlier.edition { @ingredient = renamed_ingredient(@ingredient, earlier, now) }
+  @ingredient = renames.ingredient(@ingredient)
 }
 
 pub fn WeighingDraft.save_in(self, edit box: RecipeBox) {

@@ -6,10 +6,11 @@ import ../kitchen
 import ../rules/cards { RecipeId }
 import ../rules/pantry { measure_names }
 import ../rules/recipe_draft { Edits, LineDraft, RecipeDraft }
+import ../rules/renames { Renames }
 import ./form_parts { IngredientField, NameField, NamePair, ProblemLine }
 import ./layout { Layout, Missing }
 import ./line_hints { LineHints }
-import ./watching { first_seen, watch }
+import ./watching { first_seen, watch, watch_names }
 
 view NewRecipe() at "/recipes/new" in Layout { <RecipeForm id={none} start={RecipeDraft {}}/> }
 
@@ -27,8 +28,8 @@ view RecipeForm(id: RecipeId?, start: RecipeDraft) {
   var untouched = start
   var draft = start
   var problem: Text? = none
-  var named_in = kitchen.box
   live card = watch(if id is some(saved) { kitchen.box.recipes.get(saved) } else { none })
+  live names = watch_names(on.rename: follow(value))
   live title = if id is none { "Write down a recipe" } else { "Edit {start.name}" }
 
   task guard_typing {
@@ -37,12 +38,9 @@ view RecipeForm(id: RecipeId?, start: RecipeDraft) {
     await router.ask_before_leaving("Leave without saving this recipe?")
   }
 
-  task follow_renames {
-    restart on kitchen.box
-
-    @draft.follow_renames(@named_in, kitchen.box)
-    @untouched.follow_renames(@named_in, kitchen.box)
-    @named_in = kitchen.box
+  fn follow(renames: Renames) {
+    @draft.follow(renames)
+    @untouched.follow(renames)
   }
 
   fn save() {

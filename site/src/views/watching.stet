@@ -1,5 +1,6 @@
 // How a form copes with what another tab does to the card that it was opened on.
 import ../kitchen
+import ../rules/renames { Renames }
 
 // A form is drawn for this, so that it stays, with its typing, if the card then goes.
 pub helper first_seen<T: Equal + Copy + Owned>(card: T?) {
@@ -32,5 +33,17 @@ pub helper watch<T: Equal + Copy + Owned>(card: T?) {
     } else {
       "This has been changed in another tab. Save again to replace those changes with yours."
     }
+  }
+}
+
+// For a form that holds measures or ingredients by name. It hears of each change to the box.
+pub helper watch_names(on.rename: Renames) {
+  var named_in = kitchen.box
+
+  task follow_box {
+    restart on kitchen.box
+
+    if Renames.between(@named_in, kitchen.box) is some(renames) { on.rename(renames) }
+    @named_in = kitchen.box
   }
 }

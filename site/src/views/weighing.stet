@@ -3,22 +3,15 @@ import ../kitchen
 import ../rules/cards { Measure, MeasureId }
 import ../rules/weighing_draft { WeighingDraft }
 import ./form_parts { FormDialog, GramsField, IngredientField }
-import ./watching { watch }
+import ./watching { watch, watch_names }
 
 pub view WeighingDialog(id: MeasureId, start: Measure, on.close) {
   var untouched = WeighingDraft { measure: id, date: kitchen.today() }
   var draft = @untouched
   var problem: Text? = none
-  var named_in = kitchen.box
   live card = watch(kitchen.box.measures.get(id))
   live measure: Measure = @card.current else start
-
-  task follow_renames {
-    restart on kitchen.box
-
-    @draft.follow_renames(@named_in, kitchen.box)
-    @named_in = kitchen.box
-  }
+  live names = watch_names(on.rename: @draft.follow(value))
 
   fn save() {
     if @card.is_gone {
