@@ -40,8 +40,8 @@ view AttemptForm(id: AttemptId?, start: Attempt, recipe: Recipe) {
   var untouched = AttemptDraft(start, recipe)
   var draft = AttemptDraft(start, recipe)
   var problem: Text? = none
-  live card = watch(if id is some(saved) { kitchen.box.attempts.get(saved) } else { none })
-  live dish = watch(kitchen.box.recipes.get(start.recipe))
+  live entry = watch(id, kitchen.box.attempts)
+  live dish = watch(start.recipe, kitchen.box.recipes)
   live name: Text = @dish.current?.name else recipe.name
 
   task guard_typing {
@@ -59,15 +59,10 @@ view AttemptForm(id: AttemptId?, start: Attempt, recipe: Recipe) {
   }
 
   fn save() {
-    if @dish.is_gone {
-      @problem = "This can't be saved, because its recipe has been removed in another tab."
-      return
-    }
-
-    @problem = @card.take_warning()
-    if @problem is not none { return }
-
-    kitchen.save_attempt(if @card.is_gone { none } else { id }, copy @draft) catch e {
+    {
+      @dish.check_still_there("recipe")
+      kitchen.save_attempt(@entry.id_to_save(), copy @draft)
+    } catch e {
       @problem = e.message
       return
     }
@@ -75,7 +70,7 @@ view AttemptForm(id: AttemptId?, start: Attempt, recipe: Recipe) {
     router.replace("/recipes/{start.recipe}")
   }
 
-  if (@card.is_gone or @dish.is_gone) and @draft == @untouched {
+  if (@entry.is_gone or @dish.is_gone) and @draft == @untouched {
     <Missing thing={if id is none { "recipe" } else { "attempt" }}/>
     return
   }

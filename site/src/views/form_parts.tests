@@ -94,3 +94,17 @@ test "every form keeps what's typed when another tab removes all that it's about
   other.click("Replace the box")
   expect tab.is_visible("Save {form.saves}") and tab.value(form.field) == "Của mẹ"
 }
+
+test "an attempt or a weighing can't be saved once what it belongs to has gone, however often it's tried" {
+  (form, owner) =
+    each((Form.new_attempt, "recipe"), (Form.attempt, "recipe"), (Form.weighing, "measure"))
+  (tab, other) = (form.open(), open_tab("/backup"))
+  tab.type(form.field, "Của mẹ")
+  other.click("Empty the box")
+  other.click("Replace the box")
+  for _ in 0..2 {
+    tab.click("Save {form.saves}")
+    expect problem(tab)
+      == "This can't be saved, because its {owner} has been removed in another tab."
+  }
+}

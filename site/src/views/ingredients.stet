@@ -105,7 +105,7 @@ view IngredientDialog(id: IngredientId?, start: Ingredient, on.close) {
   // It's held as text, so that what doesn't read as a density yet is kept like any other typing.
   var density = density_text(start.density)
   var problem: Text? = none
-  live card = watch(if id is some(saved) { kitchen.box.ingredients.get(saved) } else { none })
+  live entry = watch(id, kitchen.box.ingredients)
 
   fn save() {
     density_read = parse_density(@density)
@@ -114,11 +114,8 @@ view IngredientDialog(id: IngredientId?, start: Ingredient, on.close) {
       return
     }
 
-    @problem = @card.take_warning()
-    if @problem is not none { return }
-
     typed = Ingredient { ..@draft, density: density_read }
-    kitchen.save_ingredient(if @card.is_gone { none } else { id }, typed) catch e {
+    kitchen.save_ingredient(@entry.id_to_save(), typed) catch e {
       @problem = e.message
       return
     }
@@ -130,7 +127,7 @@ view IngredientDialog(id: IngredientId?, start: Ingredient, on.close) {
     title={if id is none { "A new ingredient" } else { "Edit the ingredient" }}
     save_label="Save ingredient"
     has_typing={@draft != start or @density != density_text(start.density)}
-    is_gone={@card.is_gone}
+    is_gone={@entry.is_gone}
     problem={@problem}
     on.save={save()}
     on.close={on.close()}

@@ -8,13 +8,10 @@ import ./watching { watch }
 pub view MeasureDialog(id: MeasureId?, start: Measure, on.close) {
   var draft = start
   var problem: Text? = none
-  live card = watch(if id is some(saved) { kitchen.box.measures.get(saved) } else { none })
+  live entry = watch(id, kitchen.box.measures)
 
   fn save() {
-    @problem = @card.take_warning()
-    if @problem is not none { return }
-
-    kitchen.save_measure(if @card.is_gone { none } else { id }, copy @draft) catch e {
+    kitchen.save_measure(@entry.id_to_save(), copy @draft) catch e {
       @problem = e.message
       return
     }
@@ -26,7 +23,7 @@ pub view MeasureDialog(id: MeasureId?, start: Measure, on.close) {
     title={if id is none { "A new measure" } else { "Edit the measure" }}
     save_label="Save measure"
     has_typing={@draft != start}
-    is_gone={@card.is_gone}
+    is_gone={@entry.is_gone}
     problem={@problem}
     on.save={save()}
     on.close={on.close()}

@@ -28,7 +28,7 @@ view RecipeForm(id: RecipeId?, start: RecipeDraft) {
   var untouched = start
   var draft = start
   var problem: Text? = none
-  live card = watch(if id is some(saved) { kitchen.box.recipes.get(saved) } else { none })
+  live entry = watch(id, kitchen.box.recipes)
   live names = watch_names(on.rename: follow(value))
   live title = if id is none { "Write down a recipe" } else { "Edit {start.name}" }
 
@@ -44,11 +44,8 @@ view RecipeForm(id: RecipeId?, start: RecipeDraft) {
   }
 
   fn save() {
-    @problem = @card.take_warning()
-    if @problem is not none { return }
-
-    typed = if @card.is_gone { @draft.as_new() } else { copy @draft }
-    saved = kitchen.save_recipe(if @card.is_gone { none } else { id }, typed) catch e {
+    typed = if @entry.is_gone { @draft.as_new() } else { copy @draft }
+    saved = kitchen.save_recipe(@entry.id_to_save(), typed) catch e {
       @problem = e.message
       return
     }
@@ -58,7 +55,7 @@ view RecipeForm(id: RecipeId?, start: RecipeDraft) {
 
   fn add_line() { Window.focus("words-{@draft.add_line()}") }
 
-  if @card.is_gone and @draft == @untouched {
+  if @entry.is_gone and @draft == @untouched {
     <Missing thing="recipe"/>
     return
   }

@@ -1,37 +1,54 @@
-// How a form copes with what another tab does to the card that it was opened on.
+// How a form copes with what another tab does to the entry that it was opened on.
 import ../kitchen
+import ../rules/problem { Problem }
 import ../rules/renames { Renames }
 
-// A form is drawn for this, so that it stays, with its typing, if the card then goes.
-pub helper first_seen<T: Equal + Copy + Owned>(card: T?) {
-  pub var value = card
+// A form is drawn for this, so that it stays, with its typing, if the entry then goes.
+pub helper first_seen<T: Equal + Copy + Owned>(entry: T?) {
+  pub var value = entry
 
   // After a crash, the newest box comes back a moment after the page opens.
   task wait_for_it {
-    run while @value is none and card is not none
+    run while @value is none and entry is not none
 
-    @value = card
+    @value = entry
   }
 }
 
-// A form for a new card watches none.
-pub helper watch<T: Equal + Copy + Owned>(card: T?) {
-  var was_there = card is not none
-  var known = card
+// Watches the entry that has this id. A form for a new entry has no id, and so watches nothing.
+pub helper watch<K: Key + Copy + Owned, T: Equal + Copy + Owned>(id: K?, entries: Map<K, T>) {
+  live found: T? = if id is some(saved) { entries.get(saved) } else { none }
+  var was_there = @found is not none
+  var known = @found
   var edition = kitchen.box.edition
 
-  // Once the whole box has been replaced, a card with the same id is some other card.
-  pub live current: T? = if kitchen.box.edition == @edition { card } else { none }
+  // Once the whole box has been replaced, an entry with the same id is some other entry.
+  pub live current: T? = if kitchen.box.edition == @edition { @found } else { none }
   pub live is_gone = @was_there and @current is none
 
-  // Gives each change's warning just once, so that saving again goes ahead.
-  pub fn take_warning() -> Text? {
-    if @current == @known { return none }
+  // The id to save under, or none to save a new entry. It fails with a warning just once for each
+  // change, so that saving again goes ahead.
+  pub fn id_to_save() -> K? fails Problem {
+    if @current == @known {
+      return if @is_gone { none } else { id }
+    }
+
     @known = @current
-    if @is_gone {
+    message = if @is_gone {
       "This has been removed in another tab. Save again to add it as a new one."
     } else {
       "This has been changed in another tab. Save again to replace those changes with yours."
+    }
+
+    fail Problem { message }
+  }
+
+  // For an entry that the form's own belongs to, as an attempt does to its recipe.
+  pub fn check_still_there(thing: Str) fails Problem {
+    if @is_gone {
+      fail Problem {
+        message: "This can't be saved, because its {thing} has been removed in another tab.",
+      }
     }
   }
 }

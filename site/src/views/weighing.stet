@@ -9,17 +9,15 @@ pub view WeighingDialog(id: MeasureId, start: Measure, on.close) {
   var untouched = WeighingDraft { measure: id, date: kitchen.today() }
   var draft = @untouched
   var problem: Text? = none
-  live card = watch(kitchen.box.measures.get(id))
-  live measure: Measure = @card.current else start
+  live entry = watch(id, kitchen.box.measures)
+  live measure: Measure = @entry.current else start
   live names = watch_names(on.rename: @draft.follow(value))
 
   fn save() {
-    if @card.is_gone {
-      @problem = "This can't be saved, because its measure has been removed in another tab."
-      return
-    }
-
-    kitchen.save_weighing(copy @draft) catch e {
+    {
+      @entry.check_still_there("measure")
+      kitchen.save_weighing(copy @draft)
+    } catch e {
       @problem = e.message
       return
     }
@@ -31,7 +29,7 @@ pub view WeighingDialog(id: MeasureId, start: Measure, on.close) {
     title="Weigh {@measure.name}"
     save_label="Save weighing"
     has_typing={@draft != @untouched}
-    is_gone={@card.is_gone}
+    is_gone={@entry.is_gone}
     problem={@problem}
     on.save={save()}
     on.close={on.close()}
