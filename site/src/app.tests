@@ -1,5 +1,7 @@
 import test_tabs { css, open_tab }
-import ./views/helpers { add_tasting, cook, go_to_recipe, open_recipe, problem, ranges }
+import ./views/helpers {
+  add_tasting, cook, go_to_recipe, open_recipe, problem, ranges, start_again,
+}
 
 with test_tabs
 
@@ -97,8 +99,7 @@ test "Undo doesn't overwrite a card in a box that another tab has put in this on
   (tab, other) = (open_tab(address), open_tab("/backup"))
   tab.click(name)
   tab.click(remove)
-  other.click("Open the example")
-  other.click("Replace the box")
+  start_again(other, "Open the example")
   other.visit("/measures/1")
   other.click("Set aside: weighing, 235 g")
   other.click("Set aside: Ba, 100 g")
@@ -126,8 +127,7 @@ test "every screen survives the box being emptied in another tab" {
     )
   )
   other = open_tab("/backup")
-  other.click("Empty the box")
-  other.click("Replace the box")
+  start_again(other)
   expect not tab.screen().contains("nước mắm")
 }
 

@@ -1,30 +1,22 @@
 // Every box numbers its cards from 1, so after another tab has replaced the box, a number that this
 // tab is still holding may belong to some other card.
-import test_tabs { BrowserTab, css, open_tab }
-import ./views/helpers { cook, weigh }
+import test_tabs { css, open_tab }
+import ./views/helpers { cook, start_again, weigh, write_down }
 
 with test_tabs
 
-// Empties the box, and writes down one recipe. Whichever it is, its cards have the same numbers.
-fn start_over(tab: BrowserTab, name: Str, words: Str) {
-  tab.click("Backup")
-  tab.click("Empty the box")
-  tab.click("Replace the box")
-  tab.click("Write down a recipe")
-  tab.type("Her name for it", name)
-  tab.type("Her words, line 1", words)
-  tab.click("Save recipe")
-}
-
+// An empty box gives this line the same numbers as any other first line.
 const sauce = "một chén nước mắm"
 
 test "Undo doesn't put a bowl of fish sauce into another box as a pinch of pepper" {
   (tab, other) = (open_tab("/"), open_tab("/"))
-  start_over(tab, "Cá kho", sauce)
+  start_again(tab)
+  write_down(tab, "Cá kho", [sauce])
   tab.click("chén")
   weigh(tab, "1", "nước mắm", "280")
   tab.click("Remove: weighing, 280 g")
-  start_over(other, "Cháo", "một nhúm tiêu")
+  start_again(other)
+  write_down(other, "Cháo", ["một nhúm tiêu"])
   tab.click("Undo")
   expect other.texts(css(".line .range")).is_empty()
 }
@@ -45,13 +37,15 @@ test "nothing that was started in one box touches a card of the box that replace
   set_time_limit(2m)
   pending = each(Pending.all)
   (tab, other) = (open_tab("/backup"), open_tab("/backup"))
-  start_over(tab, "Cá kho", sauce)
+  start_again(tab)
+  write_down(tab, "Cá kho", [sauce])
   cook(tab, sauce, "280", "Ba", "just right")
   for label in pending.way.split('/') { tab.click(label) }
   if pending == :weighing { tab.type("Filled with", "tiêu") }
   if not pending.field.is_empty() { tab.type(pending.field, "280") }
 
-  start_over(other, "Cháo", "một nhúm tiêu")
+  start_again(other)
+  write_down(other, "Cháo", ["một nhúm tiêu"])
   before = other.texts(css("main"))
   for _ in 0..2 {
     if tab.is_visible(pending.button) { tab.click(pending.button) }

@@ -1,4 +1,4 @@
-import test_tabs { css, open_tab }
+import test_tabs { css }
 import ./helpers { go_to_recipe, open_recipe, ranges }
 
 with test_tabs

@@ -7,7 +7,7 @@ import ../rules/cards {
 import ../rules/fixtures { family_box, march, trial }
 import ../rules/portion { whole }
 import ../rules/scale { Batch }
-import ./helpers { add_tasting, cook, go_to_recipe, open_box, open_recipe, tick }
+import ./helpers { add_tasting, cook, go_to_recipe, open_box, open_recipe, tick, write_down }
 
 with test_tabs
 
@@ -148,10 +148,7 @@ test "nothing speaks of everyone's notes on a line until it has one" {
 test "her spaces, and accents that were typed apart, are copied byte for byte" {
   words = "rau muo\u{302}\u{301}ng,  tu\u{300}y y\u{301}"
   tab = open_dipping_sauce()
-  tab.visit("/recipes/new")
-  tab.type("Her name for it", "Rau luộc")
-  tab.type("Her words, line 1", words)
-  tab.click("Save recipe")
+  write_down(tab, "Rau luộc", [words])
   expect copy_of(tab) == "Rau luộc\n\n{words}"
 }
 

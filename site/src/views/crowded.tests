@@ -1,35 +1,29 @@
 // A box that's been used for years has many notes on each measure, and they disagree in many ways.
-import json
-import test_tabs { BrowserTab, css, open_tab }
-import ../rules/cards { AttemptId, Tasting }
-import ../rules/fixtures { sauce_line, small_box, tasted }
+import test_tabs { BrowserTab, css }
+import ../rules/fixtures { small_box }
 import ../rules/scale { Weight }
+import ./helpers { Pot, open_with_pots }
 
 with test_tabs
 
 // Each pot has 2 g more than the last, and one person finds it too little and another too much.
-fn open_after(quarrels: Int, address: Str) -> BrowserTab {
-  var box = small_box()
-  for i in 0..quarrels {
-    var attempt = tasted(sauce_line, Weight.units(10_000 + 200 * i), :too_little)
-    attempt.trials[0].tastings.push(Tasting { taster: "Dì Tư", verdict: :too_much })
-    box.put_attempt(AttemptId(box.new_id()), attempt)
-  }
+fn open_after_quarrels(count: Size, address: Str) -> BrowserTab {
+  pots = List.filled_by(count, i => Pot {
+    grams: Weight.units(10_000 + 200 * i),
+    said: [("Ba", :too_little), ("Dì Tư", :too_much)],
+  })
 
-  tab = open_tab("/backup")
-  tab.store(:unsent, "recipe-box", json.encode(box))
-  tab.visit(address)
-  tab
+  open_with_pots(small_box(), pots, address)
 }
 
 test "a long disagreement shows every side and every note, without repeating them all" {
-  tab = open_after(12, "/disagreements")
+  tab = open_after_quarrels(12, "/disagreements")
   expect tab.count(css(".camp")) == 13
   expect tab.count(css(".slip")) == 24 and Set.of(tab.texts(css(".slip .claim"))).size == 24
 }
 
 test "a long side opens to show all of its notes" {
-  tab = open_after(12, "/disagreements")
+  tab = open_after_quarrels(12, "/disagreements")
   expect tab.texts(css(".camp:nth-child(2) .claim"))
     == ["Ba · 100 g too little", "Dì Tư · 102 g too much"]
   tab.click(css(".camp:nth-child(2) button", text: "Show all 12 notes"))
@@ -39,7 +33,7 @@ test "a long side opens to show all of its notes" {
 }
 
 test "a chart with many sides still shades each one" {
-  expect open_after(12, "/measures/1").count(css(".strip")) == 13
+  expect open_after_quarrels(12, "/measures/1").count(css(".strip")) == 13
 }
 
 test "twice as many notes never draw more than twice as much" {
@@ -54,13 +48,13 @@ test "twice as many notes never draw more than twice as much" {
     "/ingredients",
     "/disagreements",
   )
-  few = open_after(10, address).count(css("main *"))
-  expect open_after(20, address).count(css("main *")) <= 2 * few
+  few = open_after_quarrels(10, address).count(css("main *"))
+  expect open_after_quarrels(20, address).count(css("main *")) <= 2 * few
 }
 
 test "each note stays inside its own side, however many sides there are" {
   set_time_limit(2m)
-  tab = open_after(8, "/disagreements")
+  tab = open_after_quarrels(8, "/disagreements")
   for width in [340, 800, 1280] {
     tab.resize(width, 800)
     for side in 1..=9 {

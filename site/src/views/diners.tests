@@ -2,8 +2,8 @@ import test_tabs { BrowserTab, css, open_tab, wait }
 import ../rules/cards { Attempt, AttemptId, LineId, RecipeId }
 import ../rules/fixtures { family_box, march, small_box, trial }
 import ./helpers {
-  add_tasting, cook, go_to_recipe, open_box, open_recipe, ranges, small_print, suggestions, tick,
-  weigh,
+  add_tasting, backup_from, choose_backup, cook, go_to_recipe, open_box, open_recipe, ranges,
+  small_print, start_again, suggestions, tick, weigh,
 }
 
 with test_tabs
@@ -272,15 +272,9 @@ test "a card marks a disagreement on a line that it has no room for" {
     == ["others disagree", "Others disagree on 2 lines"]
 }
 
-fn backup(tab: BrowserTab) -> Text {
-  tab.click("Backup")
-  tab.click("Download a backup")
-  (tab.downloads().last() else panic("nothing was downloaded")).text()
-}
-
 test "the choice outlasts a reload, isn't in a backup, and goes when the box is replaced" {
   tab = open_box(family_box())
-  first = backup(tab)
+  first = backup_from(tab)
   go_to_recipe(tab, "Canh")
   tick(tab, ["Dì Tư"])
   tab.reload()
@@ -288,10 +282,9 @@ test "the choice outlasts a reload, isn't in a backup, and goes when the box is 
   expect chosen(tab) == "Dì Tư" and notice(other) == ["The grams on these cards are for Dì Tư."]
   expect other.texts(css(".tile:last-child .figure")) == ["398–486 g"]
   other.click("Chè")
-  expect chosen(other) == "Dì Tư" and backup(tab) == first
+  expect chosen(other) == "Dì Tư" and backup_from(tab) == first
 
-  tab.add_file("box.json", "application/json", first.bytes)
-  tab.type(css("input[type=file]"), "box.json")
+  choose_backup(tab, first)
   tab.click("Cancel")
   expect chosen(other) == "Dì Tư"
   tab.type(css("input[type=file]"), "box.json")
@@ -302,9 +295,7 @@ test "the choice outlasts a reload, isn't in a backup, and goes when the box is 
 
 test "starting again puts the choice back to Everyone" {
   tab = canh_for(["Ba"])
-  tab.click("Backup")
-  tab.click(each("Empty the box", "Open the example"))
-  tab.click("Replace the box")
+  start_again(tab, each("Empty the box", "Open the example"))
   tab.reload()
   expect tab.is_visible("Her recipes, in her words") and notice(tab).is_empty()
 }

@@ -1,6 +1,6 @@
 // What every form has to do, so that nothing that's typed into one is lost by accident.
 import test_tabs { BrowserTab, css, open_tab }
-import ./helpers { problem }
+import ./helpers { problem, start_again }
 
 with test_tabs
 
@@ -67,8 +67,7 @@ test "a card that another tab removes is added again by saving twice, and by no 
   )
   (tab, other) = (form.open(), open_tab("/backup"))
   tab.type(form.field, "Của mẹ")
-  other.click("Empty the box")
-  other.click("Replace the box")
+  start_again(other)
   other.visit(address)
   tab.click("Save {form.saves}")
   expect problem(tab).contains("removed in another tab") and not other.is_visible(shown)
@@ -80,8 +79,7 @@ test "a form that has no typing goes with its card" {
   form =
     each(Form.recipe, Form.new_attempt, Form.attempt, Form.measure, Form.weighing, Form.ingredient)
   (tab, other) = (form.open(), open_tab("/backup"))
-  other.click("Empty the box")
-  other.click("Replace the box")
+  start_again(other)
   expect not tab.is_visible("Save {form.saves}")
 }
 
@@ -90,8 +88,7 @@ test "every form keeps what's typed when another tab removes all that it's about
   form = each(Form.all)
   (tab, other) = (form.open(), open_tab("/backup"))
   tab.type(form.field, "Của mẹ")
-  other.click("Empty the box")
-  other.click("Replace the box")
+  start_again(other)
   expect tab.is_visible("Save {form.saves}") and tab.value(form.field) == "Của mẹ"
 }
 
@@ -100,8 +97,7 @@ test "an attempt or a weighing can't be saved once what it belongs to has gone, 
     each((Form.new_attempt, "recipe"), (Form.attempt, "recipe"), (Form.weighing, "measure"))
   (tab, other) = (form.open(), open_tab("/backup"))
   tab.type(form.field, "Của mẹ")
-  other.click("Empty the box")
-  other.click("Replace the box")
+  start_again(other)
   for _ in 0..2 {
     tab.click("Save {form.saves}")
     expect problem(tab)

@@ -2,12 +2,34 @@
 import json
 import test_tabs { BrowserTab, css, open_tab }
 import ../rules/box { RecipeBox }
+import ../rules/cards { Attempt, AttemptId }
+import ../rules/fixtures { march, trial }
+import ../rules/scale { Grams, Verdict }
 
-pub fn open_box(box: RecipeBox) -> BrowserTab {
-  tab = open_tab("/")
-  tab.store(:unsent, "recipe-box", json.encode(box))
-  tab.reload()
+// Opens the page with this text where its box is saved.
+pub fn open_stored(text: Str, address: Str = "/") -> BrowserTab {
+  tab = open_tab("/backup")
+  tab.store(:unsent, "recipe-box", text)
+  tab.visit(address)
   tab
+}
+
+pub fn open_box(box: RecipeBox, address: Str = "/") -> BrowserTab {
+  open_stored(json.encode(box), address)
+}
+
+// A weight that was cooked, and who said what of it.
+pub data Pot { grams: Grams, said: List<(Text, Verdict)> }
+
+// Each pot is an attempt of its own, at the first line of the box's first recipe.
+pub fn open_with_pots(take box: RecipeBox, pots: [Pot], address: Str = "/") -> BrowserTab {
+  recipe = box.recipes.keys()[0]
+  for pot in pots {
+    trials = [trial(box.recipes[recipe].lines[0].id, pot.grams, pot.said)]
+    box.put_attempt(AttemptId(box.new_id()), Attempt { recipe, date: march(2), trials })
+  }
+
+  open_box(box, address)
 }
 
 pub fn go_to_recipe(tab: BrowserTab, name: Str) {
@@ -65,4 +87,50 @@ pub fn weigh(tab: BrowserTab, portion: Str, ingredient: Str, grams: Str) {
   tab.type("How many", portion)
   tab.type("Weight", grams)
   tab.click("Save weighing")
+}
+
+// Opens the form for a new recipe, and types these into it.
+pub fn type_recipe(tab: BrowserTab, name: Str, lines: [Text] = []) {
+  tab.click("Recipes")
+  tab.click("Write down a recipe")
+  tab.type("Her name for it", name)
+  for at, words in lines {
+    if at > 0 { tab.click("Add a line") }
+    tab.type("Her words, line {at + 1}", words)
+  }
+}
+
+// The same, in a new tab.
+pub fn start_recipe(name: Str, words: Str) -> BrowserTab {
+  tab = open_tab("/")
+  type_recipe(tab, name, [words])
+  tab
+}
+
+pub fn write_down(tab: BrowserTab, name: Str, lines: [Text] = []) {
+  type_recipe(tab, name, lines)
+  tab.click("Save recipe")
+}
+
+// Presses one of the buttons under "Start again", and says yes.
+pub fn start_again(tab: BrowserTab, button: Str = "Empty the box") {
+  tab.click("Backup")
+  tab.click(button)
+  tab.click("Replace the box")
+}
+
+pub fn last_download(tab: BrowserTab) -> Text {
+  (tab.downloads().last() else panic("nothing was downloaded")).text()
+}
+
+pub fn backup_from(tab: BrowserTab) -> Text {
+  tab.click("Backup")
+  tab.click("Download a backup")
+  last_download(tab)
+}
+
+pub fn choose_backup(tab: BrowserTab, text: Str) {
+  tab.click("Backup")
+  tab.add_file("box.json", "application/json", text.bytes)
+  tab.type(css("input[type=file]"), "box.json")
 }

@@ -1,30 +1,21 @@
 import json
 import test_tabs { BrowserTab, css, open_tab, wait }
 import ../rules/box { RecipeBox }
-import ./helpers { add_tasting, cook, open_measure, open_recipe, ranges, suggestions, weigh }
+import ./helpers {
+  add_tasting, backup_from, choose_backup, cook, last_download, open_measure, open_recipe,
+  open_stored, ranges, start_again, suggestions, weigh, write_down,
+}
 
 with test_tabs
-
-fn last_download(tab: BrowserTab) -> Text {
-  (tab.downloads().last() else panic("nothing was downloaded")).text()
-}
-
-fn choose_backup(tab: BrowserTab, text: Str) {
-  tab.click("Backup")
-  tab.add_file("box.json", "application/json", text.bytes)
-  tab.type(css("input[type=file]"), "box.json")
-}
 
 test "a backup brings back a box that was emptied" {
   tab = open_recipe("Thịt kho trứng")
   tab.click("Remove attempt 1")
-  tab.click("Backup")
-  tab.click("Download a backup")
-  tab.click("Empty the box")
-  tab.click("Replace the box")
+  backup = backup_from(tab)
+  start_again(tab)
   expect tab.count(css(".tile")) == 0 and not tab.is_visible("Undo")
 
-  choose_backup(tab, last_download(tab))
+  choose_backup(tab, backup)
   expect tab.is_visible("Open this backup of 6 recipes and 4 attempts?")
   tab.click("Replace the box")
   tab.click("Thịt kho trứng")
@@ -64,10 +55,8 @@ test "whatever is typed is shown as it was, after a reload and a backup" {
   weigh(tab, "1", filling, "20")
 
   tab.reload()
-  tab.click("Backup")
-  tab.click("Download a backup")
   other = open_tab("/", browser: "her sister's")
-  choose_backup(other, last_download(tab))
+  choose_backup(other, backup_from(tab))
   other.click("Replace the box")
   other.click(hers("Dish"))
   expect other.texts(css("h1, .line .hers, .method, .remark, .tasting")) == [
@@ -122,10 +111,7 @@ test "from an empty box, two attempts give a range" {
   tab.click("Replace the box")
   expect not tab.is_visible("Start your own")
   for screen in ["Measures", "Ingredients", "Disagreements", "Recipes"] { tab.click(screen) }
-  tab.click("Write down a recipe")
-  tab.type("Her name for it", "Cá kho tộ")
-  tab.type("Her words, line 1", words)
-  tab.click("Save recipe")
+  write_down(tab, "Cá kho tộ", [words])
   cook(tab, words, "80", "Ba", "too little")
   expect ranges(tab) == ["over 80 g"] and suggestions(tab) == ["100 g"]
   cook(tab, words, "100", "Ba", "too much")
@@ -141,36 +127,18 @@ test "a change that can't be saved is reported, and can still be downloaded" {
 }
 
 test "a saved box that can't be read is offered as it is" {
-  tab = open_tab("/")
-  tab.store(:unsent, "recipe-box", "Phở, torn in ha")
-  tab.reload()
+  tab = open_stored("Phở, torn in ha")
   tab.click("Download it")
   expect last_download(tab) == "Phở, torn in ha"
 }
 
-fn open_unreadable(text: Str) -> BrowserTab {
-  tab = open_tab("/")
-  tab.store(:unsent, "recipe-box", text)
-  tab.reload()
-  tab
-}
-
-fn write_down(tab: BrowserTab, name: Str) {
-  tab.click("Recipes")
-  tab.click("Write down a recipe")
-  tab.type("Her name for it", name)
-  tab.click("Save recipe")
-}
-
 fn recipes_in_backup(tab: BrowserTab) -> List<Text> {
-  tab.click("Backup")
-  tab.click("Download a backup")
-  box = json.try_decode<RecipeBox>(last_download(tab)) else panic("the backup isn't a box")
+  box = json.try_decode<RecipeBox>(backup_from(tab)) else panic("the backup isn't a box")
   box.recipes.values().map(recipe => recipe.name)
 }
 
 test "an unreadable box stays on offer beside a new one, until it's discarded" {
-  tab = open_unreadable("\{broken")
+  tab = open_stored("\{broken")
   tab.click("Start your own")
   tab.click("Replace the box")
   write_down(tab, "Phở")
@@ -207,7 +175,7 @@ type Event = write | empty | open_backup | open_example | reload | spoil | decli
 test "whatever happens next, every tab offers just the unreadable boxes that weren't discarded" {
   set_time_limit(2m)
   first = each(Event.all)
-  (tab, other) = (open_unreadable(" Phở, torn in ha\n"), open_tab("/"))
+  (tab, other) = (open_stored(" Phở, torn in ha\n"), open_tab("/"))
   var kept: List<Text> = [" Phở, torn in ha\n"]
 
   // Each run begins with a different event, and goes round them all.
@@ -215,11 +183,8 @@ test "whatever happens next, every tab offers just the unreadable boxes that wer
     event = Event.all[(Int(first) + step * 3) % Event.all.size]
     match event {
       :write => write_down(tab, "Bún")
-      :empty | :open_example => {
-        tab.click("Backup")
-        tab.click(if event == :empty { "Empty the box" } else { "Open the example" })
-        tab.click("Replace the box")
-      }
+      :empty => start_again(tab)
+      :open_example => start_again(tab, "Open the example")
       :open_backup => {
         choose_backup(tab, one_spoon_backup)
         tab.click("Replace the box")
@@ -243,7 +208,7 @@ test "whatever happens next, every tab offers just the unreadable boxes that wer
 }
 
 test "while a box is unreadable, the ordinary backup is the box that's showing" {
-  expect recipes_in_backup(open_unreadable("\{broken")).size == 6
+  expect recipes_in_backup(open_stored("\{broken")).size == 6
 }
 
 test "a box that an earlier version put aside is offered, even if it's empty" {
@@ -254,7 +219,7 @@ test "a box that an earlier version put aside is offered, even if it's empty" {
 }
 
 test "a change that there's no room for is reported too, and outlasts the unreadable box" {
-  tab = open_unreadable("\{broken")
+  tab = open_stored("\{broken")
   tab.set_storage_full(true)
   write_down(tab, "Phở")
   [backup, "\{broken"] = on_offer(tab) else panic("there should be two warnings")
@@ -270,7 +235,7 @@ test "a change that there's no room for is reported too, and outlasts the unread
 }
 
 test "a yes discards only the box that was asked about, whatever another tab has saved meanwhile" {
-  (tab, other) = (open_unreadable("\{broken"), open_tab("/"))
+  (tab, other) = (open_stored("\{broken"), open_tab("/"))
   tab.click("Discard it")
   write_down(other, "Phở")
   is_spoiled = each(false, true)

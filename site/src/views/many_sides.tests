@@ -1,10 +1,10 @@
 // Her words can still be read where the notes on a measure have many sides.
 import test_tabs { BrowserTab, css }
-import ../rules/cards { Attempt, AttemptId, Measure }
-import ../rules/fixtures { march, trial, water_box }
+import ../rules/cards { Measure }
+import ../rules/fixtures { water_box }
 import ../rules/portion { Portion, whole }
 import ../rules/scale { Grams, Weight }
-import ./helpers { cook, open_box, open_recipe }
+import ./helpers { Pot, cook, open_recipe, open_with_pots }
 
 with test_tabs
 
@@ -43,18 +43,15 @@ fn open_bowl_with(sides: Int) -> BrowserTab {
     ("tám chén nước luộc gà, để nguội rồi hãy đổ vô từ từ, đừng có đổ một lần", 8 * whole),
     ("một chén nước {"thiệt".repeat(20)}", whole),
   ]
-  var box = water_box(Measure { name: "chén", english: "the bowl" }, lines)
-  var hundredths = 1000
+  var pots = List<Pot>(), hundredths = 1000
   for _ in 1..sides {
     hundredths = hundredths * 13 / 10
     if 18_000 < hundredths < 30_000 { hundredths = 30_000 }
     grams = Grams.of(Weight.units(hundredths)) else panic("that's too many sides")
-    recipe = box.recipes.keys()[0]
-    trials = [trial(box.recipes[recipe].lines[0].id, grams, [("Ba", :right)])]
-    box.put_attempt(AttemptId(box.new_id()), Attempt { recipe, date: march(2), trials })
+    pots.push(Pot { grams, said: [("Ba", :right)] })
   }
 
-  open_box(box)
+  open_with_pots(water_box(Measure { name: "chén", english: "the bowl" }, lines), pots)
 }
 
 const widths = [320, 390, 600, 768, 1200]

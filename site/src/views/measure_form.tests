@@ -1,6 +1,6 @@
 import test_tabs { css, open_tab }
 import ../rules/box { RecipeBox }
-import ./helpers { open_box, open_measure, problem }
+import ./helpers { open_box, open_measure, problem, write_down }
 
 with test_tabs
 
@@ -66,10 +66,7 @@ test "a measure that a line brings in has the shape and color in its name, or el
     ("nắm trắng", "Handful", "brown"),
   )
   tab = open_box(RecipeBox())
-  tab.click("Write down a recipe")
-  tab.type("Her name for it", "Canh")
-  tab.type("Her words, line 1", "1 {name} nước")
-  tab.click("Save recipe")
+  write_down(tab, "Canh", ["1 {name} nước"])
   tab.click(name)
   tab.click("Edit")
   expect tab.texts(css(".shapes [aria-pressed=true]")) == [shape] and tab.value("Color") == color

@@ -6,17 +6,12 @@ import ../rules/fixtures { water_box }
 import ../rules/phrase { Parts }
 import ../rules/portion { whole }
 import ../rules/recipe_draft { LineDraft, RecipeDraft }
-import ./helpers { cook, go_to_recipe, open_box, open_recipe, problem, ranges, suggestions, weigh }
+import ./helpers {
+  cook, go_to_recipe, open_box, open_recipe, problem, ranges, start_recipe, suggestions,
+  type_recipe, weigh, write_down,
+}
 
 with test_tabs
-
-fn start_recipe(name: Str, first_line: Str) -> BrowserTab {
-  tab = open_tab("/")
-  tab.click("Write down a recipe")
-  tab.type("Her name for it", name)
-  tab.type("Her words, line 1", first_line)
-  tab
-}
 
 fn parts(tab: BrowserTab, line: Int = 1) -> Text {
   ["How many", "Measure", "Ingredient"].map(field => tab.value("{field}, line {line}")).join(" | ")
@@ -42,11 +37,7 @@ test "a teaspoon and a soup spoon each have their own notes" {
   tab = open_tab("/")
   tab.click("Start your own")
   tab.click("Replace the box")
-  tab.click("Write down a recipe")
-  tab.type("Her name for it", "Cá kho")
-  tab.type("Her words, line 1", sauce)
-  tab.click("Add a line")
-  tab.type("Her words, line 2", salt)
+  type_recipe(tab, "Cá kho", [sauce, salt])
   expect parts(tab) == "2 | muỗng canh | nước mắm" and parts(tab, 2) == "1 | muỗng cà phê | muối"
   tab.click("Save recipe")
   cook(tab, sauce, "36", "Ba", "just right")
@@ -78,14 +69,7 @@ test "a thumb and a knuckle each have their own grams" {
     weigh(tab, "1", "gừng", grams)
   }
 
-  tab.visit("/recipes/new")
-  tab.type("Her name for it", "Gà kho")
-  for at, words in ["một lóng tay cái gừng", "a thumb of ginger", "một lóng tay gừng"] {
-    if at > 0 { tab.click("Add a line") }
-    tab.type("Her words, line {at + 1}", words)
-  }
-
-  tab.click("Save recipe")
+  write_down(tab, "Gà kho", ["một lóng tay cái gừng", "a thumb of ginger", "một lóng tay gừng"])
   expect ranges(tab) == ["17–23 g", "17–23 g", "6.8–9.2 g"]
 }
 
@@ -428,11 +412,7 @@ test "a measure that another tab renames is still pointed out, by its new name" 
 
 test "a red bowl isn't given the plain bowl's grams" {
   tab = open_eight_bowls()
-  tab.click("Write down a recipe")
-  tab.type("Her name for it", "Canh")
-  tab.type("Her words, line 1", "half the red bowl of water")
-  tab.click("Add a line")
-  tab.type("Her words, line 2", "nửa chén đỏ nước")
+  type_recipe(tab, "Canh", ["half the red bowl of water", "nửa chén đỏ nước"])
   expect parts(tab) == "½ | red bowl | nước" and parts(tab, 2) == "½ | chén đỏ | nước"
   expect warnings(tab).is_empty()
   tab.click("Save recipe")
@@ -450,9 +430,7 @@ test "red beans and brown sugar go in the plain bowl" {
 
 test "a clay pot isn't given the grams of a soup bowl that's an accent away" {
   tab = open_box(water_box(Measure { name: "tô" }))
-  tab.click("Write down a recipe")
-  tab.type("Her name for it", "Cá kho")
-  tab.type("Her words, line 1", "một tộ nước")
+  type_recipe(tab, "Cá kho", ["một tộ nước"])
   tab.type("How many, line 1", "1")
   tab.type("Measure, line 1", "tộ")
   tab.type("Ingredient, line 1", "nước")

@@ -1,21 +1,13 @@
-import test_tabs { BrowserTab, css }
-import ../rules/cards { AttemptId, Tasting }
-import ../rules/fixtures { sauce_line, small_box, tasted }
+import test_tabs { css }
+import ../rules/fixtures { small_box }
 import ../rules/scale { Grams }
-import ./helpers { cook, open_box }
+import ./helpers { Pot, cook, open_with_pots }
 
 with test_tabs
 
 // Each of these pots was just right for someone, so each has a side of its own.
-fn open_with_sides(pots: [Grams]) -> BrowserTab {
-  var box = small_box()
-  for grams in pots {
-    var attempt = tasted(sauce_line, grams, :right)
-    attempt.trials[0].tastings = [Tasting { taster: "Bà Ngoại Tư", verdict: :right }]
-    box.put_attempt(AttemptId(box.new_id()), attempt)
-  }
-
-  open_box(box)
+fn liked(weights: [Grams]) -> List<Pot> {
+  weights.map(grams => Pot { grams, said: [("Bà Ngoại Tư", :right)] })
 }
 
 fn units_in(texts: [Text]) -> Int {
@@ -31,7 +23,7 @@ test "on a phone, every figure is on one line with its unit" {
     ("/measures/1", ".subject h2, .claim, .uses"),
     ("", ".news"),
   )
-  tab = open_with_sides([50.0, 75.5, 120.0, 180.0, 270.0, 1200.0])
+  tab = open_with_pots(small_box(), liked([50.0, 75.5, 120.0, 180.0, 270.0, 1200.0]))
   tab.visit(if address.is_empty() { "/recipes/5" } else { address })
   if address.is_empty() {
     cook(tab, "nửa chén xanh nước mắm", "400", "Ba", "just right")
@@ -49,7 +41,7 @@ test "on a phone, every figure is on one line with its unit" {
 }
 
 test "a range that's wider than its side makes room for itself" {
-  tab = open_with_sides([20_000.0, 50_000.0])
+  tab = open_with_pots(small_box(), liked([20_000.0, 50_000.0]))
   tab.resize(340, 700)
   tab.visit("/disagreements")
   expect tab.texts(css(".camp h3")) == ["30000–36667 ml", "75000–91667 ml"]
