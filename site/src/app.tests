@@ -1,6 +1,8 @@
 import test_tabs { css, open_tab }
+import ./example { example_box }
 import ./views/helpers {
-  add_tasting, cook, go_to_recipe, open_recipe, problem, ranges, start_again,
+  add_tasting, cook, go_to_recipe, measure_address, open_measure, open_recipe, problem, ranges,
+  start_again,
 }
 
 with test_tabs
@@ -36,7 +38,7 @@ test "a form doesn't overwrite another tab's change without saying so" {
 
 test "a dialog warns of each change in another tab before it overwrites one" {
   (address, open, save, name) = each(
-    ("/measures/1", "Edit", "Save measure", "chén xanh"),
+    (measure_address(example_box(), "chén xanh"), "Edit", "Save measure", "chén xanh"),
     ("/ingredients", "Edit đường", "Save ingredient", "đường"),
   )
   (tab, other) = (open_tab(address), open_tab(address))
@@ -56,7 +58,7 @@ test "a dialog warns of each change in another tab before it overwrites one" {
 }
 
 test "a dialog saves at once if the other tab changed a different card, and both are kept" {
-  (tab, other) = (open_tab("/measures/1"), open_tab("/ingredients"))
+  (tab, other) = (open_measure("chén xanh"), open_tab("/ingredients"))
   tab.click("Edit")
   tab.type("In English", "the chipped bowl")
   other.click("Edit đường")
@@ -80,7 +82,7 @@ test "what's typed into an attempt outlasts its removal in another tab, and can 
 }
 
 test "a recipe's form keeps to a measure that another tab renames" {
-  (tab, other) = (open_recipe("Thịt kho trứng"), open_tab("/measures/2"))
+  (tab, other) = (open_recipe("Thịt kho trứng"), open_measure("muỗng canh"))
   tab.click("Edit")
   tab.type("In English", "Mine")
   other.click("Edit")
@@ -100,7 +102,7 @@ test "Undo doesn't overwrite a card in a box that another tab has put in this on
   tab.click(name)
   tab.click(remove)
   start_again(other, "Open the example")
-  other.visit("/measures/1")
+  other.visit(measure_address(example_box(), "chén xanh"))
   other.click("Set aside: weighing, 235 g")
   other.click("Set aside: Ba, 100 g")
   tab.click("Undo")

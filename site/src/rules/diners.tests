@@ -4,10 +4,10 @@ import ./fixtures { sauce_line, small_box, tasted }
 // Each of them tasted an attempt of their own.
 fn box_tasted_by(names: [Text]) -> RecipeBox {
   var box = small_box()
-  for i, taster in names {
+  for taster in names {
     var attempt = tasted(sauce_line, 120.0, :right)
     attempt.trials[0].tastings = [Tasting { taster, verdict: :right }]
-    box.put_attempt(AttemptId(100 + i), attempt)
+    box.put_attempt(AttemptId(box.new_id()), attempt)
   }
 
   box
@@ -37,15 +37,16 @@ test "someone who's chosen is listed once, with or without a tasting" {
 
 test "a tasting that's set aside still lists its taster, and one with no name lists nobody" {
   var box = box_tasted_by(["Minh", " "])
-  box.set_aside(:tasting(AttemptId(100), sauce_line, 0), true)
+  box.set_aside(:tasting(box.attempts.keys()[0], sauce_line, 0), true)
   expect people(box, Diners {}) == ["Minh"]
 }
 
 test "removing an attempt and undoing that respells nobody" {
   var box = box_tasted_by(["Ba", "ba"])
-  attempt = copy box.attempts[AttemptId(100)]
-  box.remove_attempt(AttemptId(100))
-  box.restore_attempt(0, AttemptId(100), attempt)
+  first = box.attempts.keys()[0]
+  attempt = copy box.attempts[first]
+  box.remove_attempt(first)
+  box.restore_attempt(0, first, attempt)
   expect people(box, Diners {}) == ["Ba"]
 }
 

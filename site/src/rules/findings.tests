@@ -7,6 +7,7 @@ import ./scale { Verdict }
 
 const the_bowl = Subject { measure: bowl }
 
+// The attempts are numbered from 100.
 fn box_with(tastings: [(LineId, Grams, Verdict)]) -> RecipeBox {
   var box = small_box()
   for i, (line, grams, verdict) in tastings {
@@ -35,7 +36,12 @@ test "fish sauce and sugar narrow the same bowl, and herbs keep a range of their
 
 test "a weighing is trusted to 5%, or to 15% for a hand" {
   var box = small_box()
-  box.put_weighing(WeighingId(20), Weighing { amount: half_of_sauce, date: march(1), grams: 120.0 })
+  box.put_weighing(WeighingId(box.new_id()), Weighing {
+    amount: half_of_sauce,
+    date: march(1),
+    grams: 120.0,
+  })
+
   expect ends(box) == [(190, 210)]
   box.put_measure(bowl, Measure { name: "nắm", shape: :handful })
   expect ends(box) == [(170, 230)]

@@ -8,6 +8,7 @@ import ./cards {
 import ./portion { Portion, whole }
 import ./scale { Grams, Verdict }
 
+// The ids in `small_box`.
 pub const bowl = MeasureId(1)
 pub const fish_sauce = IngredientId(2)
 pub const sugar = IngredientId(3)
@@ -77,13 +78,22 @@ pub fn tasted(line: LineId, grams: Grams, verdict: Verdict, day: Int = 1) -> Att
   }
 }
 
+// The ids in `family_box`.
+pub const chen = MeasureId(1)
+pub const nam = MeasureId(2)
+const water = IngredientId(3)
+const me = IngredientId(4)
+const duong = IngredientId(5)
+pub const canh = RecipeId(6)
+pub const water_line = LineId(7)
+const me_line = LineId(8)
+pub const che = RecipeId(9)
+const duong_line = LineId(10)
+
 // Ba and Minh like 200 g of water in the Canh, and Dì Tư likes 260 g. Only she has tasted its "me".
 pub fn family_box() -> RecipeBox {
   var box = RecipeBox()
-  for _ in 1..=12 { _ = box.new_id() }
-  (chen, nam) = (MeasureId(1), MeasureId(2))
-  (water, me, duong) = (IngredientId(3), IngredientId(4), IngredientId(5))
-  (canh, water_line, me_line) = (RecipeId(6), LineId(7), LineId(8))
+  for _ in 1..=10 { _ = box.new_id() }
   box.put_measure(chen, Measure { name: "chén" })
   box.put_measure(nam, Measure { name: "nắm", shape: :handful })
   box.put_ingredient(water, Ingredient { name: "nước", density: 100 })
@@ -106,16 +116,26 @@ pub fn family_box() -> RecipeBox {
   })
 
   two_bowls = Amount { portion: 2 * whole, measure: chen, ingredient: duong }
-  box.put_recipe(RecipeId(9), Recipe {
+  box.put_recipe(che, Recipe {
     name: "Chè",
-    lines: [Line { id: LineId(10), words: "hai chén đường", amount: two_bowls }],
+    lines: [Line { id: duong_line, words: "hai chén đường", amount: two_bowls }],
   })
 
   first = trial(water_line, 200.0, [("Ba", :right), ("Minh", :right), ("Dì Tư", :too_little)])
   second = trial(water_line, 260.0, [("Dì Tư", :right), ("Ba", :too_much)])
   sour = trial(me_line, 40.0, [("Dì Tư", :right)])
-  box.put_attempt(AttemptId(11), Attempt { recipe: canh, date: march(1), trials: [first] })
-  box.put_attempt(AttemptId(12), Attempt { recipe: canh, date: march(2), trials: [second, sour] })
+  box.put_attempt(AttemptId(box.new_id()), Attempt {
+    recipe: canh,
+    date: march(1),
+    trials: [first],
+  })
+
+  box.put_attempt(AttemptId(box.new_id()), Attempt {
+    recipe: canh,
+    date: march(2),
+    trials: [second, sour],
+  })
+
   box
 }
 

@@ -1,8 +1,7 @@
 import ./advice { advice_on, findings_for }
-import ./cards { LineId, RecipeId }
 import ./diners { Diners }
 import ./findings { findings_in }
-import ./fixtures { family_box }
+import ./fixtures { canh, family_box, herb_line, sauce_line }
 import ./notes { subject_of }
 
 fn message_in(box: RecipeBox, recipe: Recipe, names: [Text] = [], batch: Batch = :full) -> Text {
@@ -20,7 +19,7 @@ fn message_in(box: RecipeBox, recipe: Recipe, names: [Text] = [], batch: Batch =
 
 fn canh_for(names: [Text], batch: Batch = :full) -> List<Text> {
   box = family_box()
-  message_in(box, box.recipes[RecipeId(6)], names, batch).lines().map(line => "{line}")
+  message_in(box, box.recipes[canh], names, batch).lines().map(line => "{line}")
 }
 
 test "a row whose notes disagree says so, and gives the leading weight and then the others" {
@@ -50,7 +49,7 @@ test "two remarks share their brackets" {
 }
 
 test "an empty part is left out, and nothing is trimmed from one that isn't" {
-  lines = [Line { id: LineId(1), words: " muối " }, Line { id: LineId(2), words: "tiêu " }]
+  lines = [Line { id: sauce_line, words: " muối " }, Line { id: herb_line, words: "tiêu " }]
   (recipe, text) = each(
     (Recipe { name: "Cơm" }, "Cơm"),
     (Recipe { name: "Cơm", english: " ", method: " \n" }, "Cơm"),

@@ -5,7 +5,7 @@ import ../rules/cards {
   RecipeId,
 }
 import ../rules/fixtures { family_box, march, trial }
-import ../rules/portion { whole }
+import ../rules/portion { Portion, whole }
 import ../rules/scale { Batch }
 import ./helpers { add_tasting, cook, go_to_recipe, open_box, open_recipe, tick, write_down }
 
@@ -30,28 +30,35 @@ const first_text = """
 // In its one attempt, 120 g of fish sauce was just right for Ba.
 fn open_dipping_sauce() -> BrowserTab {
   var box = RecipeBox()
-  for _ in 1..=11 { _ = box.new_id() }
-  box.put_measure(MeasureId(1), Measure { name: "chén" })
-  box.put_measure(MeasureId(2), Measure { name: "nắm", shape: :handful })
-  box.put_ingredient(IngredientId(3), Ingredient { name: "nước mắm", density: 120 })
-  box.put_ingredient(IngredientId(4), Ingredient { name: "đường", density: 85 })
-  box.put_ingredient(IngredientId(5), Ingredient { name: "ớt" })
+  (bowl, handful) = (MeasureId(box.new_id()), MeasureId(box.new_id()))
+  box.put_measure(bowl, Measure { name: "chén" })
+  box.put_measure(handful, Measure { name: "nắm", shape: :handful })
   lines = [
-    Line { id: LineId(7), words: sauce, amount: amount_of(whole / 2, 1, 3) },
-    Line { id: LineId(8), words: "một chén đường", amount: amount_of(whole, 1, 4) },
-    Line { id: LineId(9), words: chili, amount: amount_of(whole, 2, 5) },
-    Line { id: LineId(10), words: "tỏi tùy ý" },
+    line_of(edit box, sauce, whole / 2, bowl, Ingredient { name: "nước mắm", density: 120 }),
+    line_of(edit box, "một chén đường", whole, bowl, Ingredient { name: "đường", density: 85 }),
+    line_of(edit box, chili, whole, handful, Ingredient { name: "ớt" }),
+    Line { id: LineId(box.new_id()), words: "tỏi tùy ý" },
   ]
-  box.put_recipe(RecipeId(6), Recipe { name: "Nước chấm", english: "Dipping sauce", lines, method })
-  trials = [trial(LineId(7), 120.0, [("Ba", :right)])]
-  box.put_attempt(AttemptId(11), Attempt { recipe: RecipeId(6), date: march(1), trials })
+  recipe = RecipeId(box.new_id())
+  box.put_recipe(recipe, Recipe { name: "Nước chấm", english: "Dipping sauce", lines, method })
+  trials = [trial(lines[0].id, 120.0, [("Ba", :right)])]
+  box.put_attempt(AttemptId(box.new_id()), Attempt { recipe, date: march(1), trials })
   tab = open_box(box)
   tab.click("Nước chấm")
   tab
 }
 
-fn amount_of(portion: Int, measure: Int, ingredient: Int) -> Amount {
-  Amount { portion, measure: MeasureId(measure), ingredient: IngredientId(ingredient) }
+// It adds the line's ingredient to the box.
+fn line_of(
+  edit box: RecipeBox,
+  words: Str,
+  portion: Portion,
+  measure: MeasureId,
+  of: Ingredient,
+) -> Line {
+  ingredient = IngredientId(box.new_id())
+  box.put_ingredient(ingredient, of)
+  Line { id: LineId(box.new_id()), words, amount: Amount { portion, measure, ingredient } }
 }
 
 fn copy_of(tab: BrowserTab) -> Text {
@@ -218,7 +225,7 @@ test "if the browser refuses, the text is shown to copy by hand" with Copier = R
 }
 
 test "the text that's shown to copy by hand follows another tab" with Copier = RefusingCopier {} {
-  (tab, other) = (open_dipping_sauce(), open_tab("/recipes/6"))
+  (tab, other) = (open_dipping_sauce(), open_recipe("Nước chấm"))
   tab.click("Copy as text")
   tick(other, ["Ba"])
   expect tab.value("The recipe as text").lines()[1] == "For Ba."

@@ -1,6 +1,6 @@
 // A box that's been used for years has many notes on each measure, and they disagree in many ways.
 import test_tabs { BrowserTab, css }
-import ../rules/fixtures { small_box }
+import ../rules/fixtures { bowl, small_box, stew }
 import ../rules/scale { Weight }
 import ./helpers { Pot, open_with_pots }
 
@@ -33,18 +33,18 @@ test "a long side opens to show all of its notes" {
 }
 
 test "a chart with many sides still shades each one" {
-  expect open_after_quarrels(12, "/measures/1").count(css(".strip")) == 13
+  expect open_after_quarrels(12, "/measures/{bowl}").count(css(".strip")) == 13
 }
 
 test "twice as many notes never draw more than twice as much" {
   set_time_limit(2m)
   address = each(
     "/",
-    "/recipes/5",
-    "/recipes/5/cook",
-    "/recipes/5/edit",
+    "/recipes/{stew}",
+    "/recipes/{stew}/cook",
+    "/recipes/{stew}/edit",
     "/measures",
-    "/measures/1",
+    "/measures/{bowl}",
     "/ingredients",
     "/disagreements",
   )

@@ -1,6 +1,6 @@
 import test_tabs { BrowserTab, css, open_tab, wait }
-import ../rules/cards { Attempt, AttemptId, LineId, RecipeId }
-import ../rules/fixtures { family_box, march, small_box, trial }
+import ../rules/cards { Attempt, AttemptId }
+import ../rules/fixtures { canh, che, chen, family_box, march, nam, small_box, trial, water_line }
 import ./helpers {
   add_tasting, backup_from, choose_backup, cook, go_to_recipe, open_box, open_recipe, ranges,
   small_print, start_again, suggestions, tick, weigh,
@@ -77,7 +77,7 @@ test "where the chosen people disagree, the most notes lead, and in a tie the lo
 
 test "a weighing counts for whoever is chosen" {
   tab = canh_for(["Dì Tư"])
-  tab.visit("/measures/1")
+  tab.visit("/measures/{chen}")
   weigh(tab, "1", "nước", "240")
   go_to_recipe(tab, "Canh")
   expect line(tab, 1) == ["234–252 g", "Close", "Others disagree", "245 g"]
@@ -140,7 +140,7 @@ test "a chosen person's note doesn't count while it's set aside" {
 test "choosing people changes no note, and no screen that shows everyone's" {
   tab = canh_for([])
   (box, under) = (tab.stored(:unsent, "recipe-box"), tab.texts(css(".camp, .attempt, nav")))
-  other = open_tab(each("/disagreements", "/measures", "/measures/1"))
+  other = open_tab(each("/disagreements", "/measures", "/measures/{chen}"))
   screen = other.screen()
   tick(tab, ["Ba"])
   expect other.screen() == screen and tab.stored(:unsent, "recipe-box") == box
@@ -178,7 +178,7 @@ test "the attempt form offers the chosen people's weights, and says whose they a
 }
 
 test "an open form follows another tab's choice, keeps its typing and takes anybody's verdict" {
-  (tab, other) = (canh_for([]), open_tab("/recipes/6"))
+  (tab, other) = (canh_for([]), open_tab("/recipes/{canh}"))
   tab.click("Note an attempt")
   expect offers(tab) == ["Use 200 g", "Use 230 g", "Use 260 g", "Use 40 g"]
     and notice(tab).is_empty()
@@ -194,7 +194,7 @@ test "an open form follows another tab's choice, keeps its typing and takes anyb
 }
 
 test "two tabs that have the menu open both keep their ticks" {
-  (tab, other) = (canh_for([]), open_tab("/recipes/9"))
+  (tab, other) = (canh_for([]), open_tab("/recipes/{che}"))
   tab.click("Cooking for")
   other.click("Cooking for")
   tab.click("Ba")
@@ -247,7 +247,8 @@ test "the cards show the chosen people's ranges, and mark where others disagree"
 
 test "a line with no notes doesn't say that it goes by everyone's, but one with a weighing does" {
   tab = canh_for(["Ba"])
-  (cards, form, measure) = (open_tab("/"), open_tab("/recipes/6/cook"), open_tab("/measures/2"))
+  (cards, form, measure) =
+    (open_tab("/"), open_tab("/recipes/{canh}/cook"), open_tab("/measures/{nam}"))
   if each(true, false) {
     tab.click("Remove attempt 2")
   } else {
@@ -323,8 +324,8 @@ fn open_with_a_dozen() -> BrowserTab {
     "Thím Sáu",
     "Cô Nguyễn Thị Phương Thảo ở Cần Thơ",
   ]
-  trials = [trial(LineId(7), 230.0, names.map(name => (name, :right)))]
-  box.put_attempt(AttemptId(box.new_id()), Attempt { recipe: RecipeId(6), date: march(3), trials })
+  trials = [trial(water_line, 230.0, names.map(name => (name, :right)))]
+  box.put_attempt(AttemptId(box.new_id()), Attempt { recipe: canh, date: march(3), trials })
   tab = open_box(box)
   tab.resize(340, 640)
   tab

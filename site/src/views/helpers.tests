@@ -74,6 +74,10 @@ pub fn tick(tab: BrowserTab, names: [Text]) {
   if tab.count(css("[role=menu]")) > 0 { tab.press("escape") }
 }
 
+pub fn measure_address(box: RecipeBox, name: Str) -> Text {
+  "/measures/{box.measure_named(name) else panic("the box has no such measure")}"
+}
+
 pub fn open_measure(name: Str) -> BrowserTab {
   tab = open_tab("/measures")
   tab.click(name)

@@ -1,10 +1,12 @@
 // Her words can still be read where the notes on a measure have many sides.
 import test_tabs { BrowserTab, css }
+import ../example { example_box }
+import ../rules/box { RecipeBox }
 import ../rules/cards { Measure }
 import ../rules/fixtures { water_box }
-import ../rules/portion { Portion, whole }
+import ../rules/portion { whole }
 import ../rules/scale { Grams, Weight }
-import ./helpers { Pot, cook, open_recipe, open_with_pots }
+import ./helpers { Pot, cook, measure_address, open_recipe, open_with_pots }
 
 with test_tabs
 
@@ -20,7 +22,7 @@ test "five ranges leave room for a handful of tamarind" {
   for grams in ["25", "85", "110"] { cook(tab, words, grams, "Ba", "just right") }
   for width in [320, 390, 1200] {
     tab.resize(width, 800)
-    tab.visit("/measures/3")
+    tab.visit(measure_address(example_box(), "nắm"))
     (hers, ranges) = (css(".uses .hers", text: words), css(".uses strong", text: five))
     expect is_on_one_line(tab, hers)
     expect not tab.bounding_box(hers).overlaps(tab.bounding_box(ranges))
@@ -36,13 +38,17 @@ test "five ranges leave room for a handful of tamarind" {
 
 const phrase = "một chén nước âm ấm"
 
-// The scales give the bowl one side, and each pot of its first line gives it another.
-fn open_bowl_with(sides: Int) -> BrowserTab {
-  lines: List<(Text, Portion)> = [
+// Each line is a recipe of its own. The last has a word that's too long for a phone.
+fn bowl_box() -> RecipeBox {
+  water_box(Measure { name: "chén", english: "the bowl" }, [
     (phrase, whole),
     ("tám chén nước luộc gà, để nguội rồi hãy đổ vô từ từ, đừng có đổ một lần", 8 * whole),
     ("một chén nước {"thiệt".repeat(20)}", whole),
-  ]
+  ])
+}
+
+// The scales give the bowl one side, and each pot of its first line gives it another.
+fn open_bowl_with(sides: Int) -> BrowserTab {
   var pots = List<Pot>(), hundredths = 1000
   for _ in 1..sides {
     hundredths = hundredths * 13 / 10
@@ -51,7 +57,7 @@ fn open_bowl_with(sides: Int) -> BrowserTab {
     pots.push(Pot { grams, said: [("Ba", :right)] })
   }
 
-  open_with_pots(water_box(Measure { name: "chén", english: "the bowl" }, lines), pots)
+  open_with_pots(bowl_box(), pots)
 }
 
 const widths = [320, 390, 600, 768, 1200]
@@ -64,7 +70,14 @@ fn is_clear_of(tab: BrowserTab, target: Str, others: Str) -> Bool {
 test "however many sides there are, no screen draws over her words or squeezes them" {
   set_time_limit(2m)
   tab = open_bowl_with(each(1, 3, 30))
-  for address in ["/measures/1", "/", "/recipes/5", "/recipes/5/cook", "/recipes/9"] {
+  [cooked, _, long_word] = bowl_box().recipes.keys() else panic("it has three recipes")
+  for address in [
+    measure_address(bowl_box(), "chén"),
+    "/",
+    "/recipes/{cooked}",
+    "/recipes/{cooked}/cook",
+    "/recipes/{long_word}",
+  ] {
     tab.visit(address)
     for width in widths {
       tab.resize(width, 800)
@@ -79,7 +92,7 @@ test "however many sides there are, a measure's screen and the shelf show them a
   set_time_limit(2m)
   sides = each(1, 2, 3, 5, 12, 30)
   tab = open_bowl_with(sides)
-  tab.visit("/measures/1")
+  tab.visit(measure_address(bowl_box(), "chén"))
   expect tab.count(css(".uses .unbroken")) == 3 * sides
   for width in widths {
     tab.resize(width, 800)

@@ -1,6 +1,7 @@
 import test_tabs { css, open_tab }
+import ../example { example_box }
 import ../rules/box { RecipeBox }
-import ./helpers { open_box, open_measure, problem, write_down }
+import ./helpers { measure_address, open_box, open_measure, problem, write_down }
 
 with test_tabs
 
@@ -34,7 +35,8 @@ test "going back asks before it loses a story that's being typed" {
   tab.type("Its story", "Bà Ngoại carved it.")
   tab.set_allowed(:dialogs, false)
   tab.back()
-  expect tab.address() == "/measures/5" and tab.value("Its story") == "Bà Ngoại carved it."
+  expect tab.address() == measure_address(example_box(), "vá")
+    and tab.value("Its story") == "Bà Ngoại carved it."
 }
 
 test "Escape and Cancel ask before they lose a story, and not otherwise" {

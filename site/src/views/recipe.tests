@@ -119,5 +119,6 @@ test "the side that the most notes allow leads, even if it's the highest" {
 }
 
 test "a recipe that has gone says so" {
-  expect open_tab("/recipes/9999").is_visible("That recipe isn't in the box")
+  unused_id = 9999
+  expect open_tab("/recipes/{unused_id}").is_visible("That recipe isn't in the box")
 }

@@ -7,8 +7,8 @@ import ../rules/phrase { Parts }
 import ../rules/portion { whole }
 import ../rules/recipe_draft { LineDraft, RecipeDraft }
 import ./helpers {
-  cook, go_to_recipe, open_box, open_recipe, problem, ranges, start_recipe, suggestions,
-  type_recipe, weigh, write_down,
+  cook, go_to_recipe, open_box, open_measure, open_recipe, problem, ranges, start_recipe,
+  suggestions, type_recipe, weigh, write_down,
 }
 
 with test_tabs
@@ -403,7 +403,7 @@ test "a name that's picked from the list is a change by hand, and stays with a l
 }
 
 test "a measure that another tab renames is still pointed out, by its new name" {
-  (tab, other) = (reword_eight_bowls("tám ly nước"), open_tab("/measures/1"))
+  (tab, other) = (reword_eight_bowls("tám ly nước"), open_measure("chén"))
   other.click("Edit")
   other.type("Her name for it", "bát")
   other.click("Save measure")

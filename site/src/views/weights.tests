@@ -1,5 +1,5 @@
 import test_tabs { css }
-import ../rules/fixtures { small_box }
+import ../rules/fixtures { bowl, small_box, stew }
 import ../rules/scale { Grams }
 import ./helpers { Pot, cook, open_with_pots }
 
@@ -18,13 +18,13 @@ fn units_in(texts: [Text]) -> Int {
 test "on a phone, every figure is on one line with its unit" {
   set_time_limit(2m)
   (address, parts) = each(
-    ("/recipes/5", ".line, .camp"),
+    ("/recipes/{stew}", ".line, .camp"),
     ("/measures", ".holds"),
-    ("/measures/1", ".subject h2, .claim, .uses"),
+    ("/measures/{bowl}", ".subject h2, .claim, .uses"),
     ("", ".news"),
   )
   tab = open_with_pots(small_box(), liked([50.0, 75.5, 120.0, 180.0, 270.0, 1200.0]))
-  tab.visit(if address.is_empty() { "/recipes/5" } else { address })
+  tab.visit(if address.is_empty() { "/recipes/{stew}" } else { address })
   if address.is_empty() {
     cook(tab, "nửa chén xanh nước mắm", "400", "Ba", "just right")
   }
