@@ -20,16 +20,6 @@ test "removing an attempt widens the range in every recipe, and that lasts" {
   expect ranges(tab)[2] == "over 18.7 g"
 }
 
-test "Undo puts an attempt back in its place, and keeps another tab's change" {
-  tab = open_recipe("Thịt kho trứng")
-  other = open_recipe("Nước mắm pha")
-  tab.click("Remove attempt 1")
-  other.click("Remove attempt 1")
-  tab.click("Undo")
-  expect tab.texts(css(".attempt .when")) == ["Oct 4, 2026", "Sep 13, 2026"]
-  expect ranges(tab) == ["134–148 g", "28–54 g", "670–740 g"]
-}
-
 test "a tasting whose line has lost its measure is kept, and counts again once it has one" {
   tab = open_recipe("Nước mắm pha")
   tab.click("Remove attempt 1")

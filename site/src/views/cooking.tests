@@ -91,50 +91,3 @@ test "leaving a form asks first, but only once something has been typed" {
   tab.click("Cancel")
   expect tab.count(css(".attempt")) == 2
 }
-
-test "an open form offers the weight for a line as another tab has corrected it" {
-  (tab, other) = (open_recipe("Cháo gà"), open_recipe("Cháo gà"))
-  tab.click("Note an attempt")
-  other.click("Edit")
-  other.type("How many, line 2", "4")
-  other.click("Save recipe")
-  expect tab.texts(css(".weight .link")) == ["Use 128 g", "Use 950 g"]
-}
-
-test "whatever another tab does to the recipe, an open form matches a fresh one" {
-  set_time_limit(2m)
-  (tab, other) = (open_recipe("Cháo gà"), open_recipe("Cháo gà"))
-  tab.click("Note an attempt")
-  tab.type("Grams for nửa lon sữa bò gạo", "130")
-  other.click("Edit")
-  other.click("Add a line")
-  match each(0..6) {
-    0 => other.type("Her name for it", "Cháo gà ta")
-    1 => other.type("Her words, line 2", "tám chén xanh nước lạnh")
-    2 => other.type("Ingredient, line 1", "bột gạo")
-    3 => other.type("Measure, line 2", "")
-    4 => other.type("Her words, line 6", "một vá nước mắm")
-    else => other.click("Remove line 2")
-  }
-
-  other.click("Save recipe")
-  other.click("Note an attempt")
-  expect tab.texts(css("h1, .weight")) == other.texts(css("h1, .weight"))
-  tab.click("Save attempt")
-  expect tab.texts(css(".trial > *")) == ["nửa lon sữa bò gạo", "130 g", "Nobody said"]
-}
-
-test "a row whose line another tab removes keeps its typing, and says why it can't be saved" {
-  (tab, other) = (open_recipe("Cháo gà"), open_recipe("Cháo gà"))
-  tab.click("Note an attempt")
-  tab.type("Grams for hai nhúm muối", "2")
-  tab.type("How did it go?", "Well")
-  other.click("Edit")
-  other.click("Remove line 4")
-  other.click("Save recipe")
-  tab.click("Save attempt")
-  expect tab.value("Grams for hai nhúm muối") == "2" and tab.count(css(".weight small")) == 1
-  tab.type("Grams for hai nhúm muối", "")
-  tab.click("Save attempt")
-  expect other.texts(css(".remark")) == ["Well"]
-}

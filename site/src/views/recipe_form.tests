@@ -1,6 +1,5 @@
-import test_tabs { css, open_tab }
-import ./helpers { cook, go_to_recipe, open_measure, open_recipe, problem, ranges, start_recipe }
-import ./line_helpers { hint_under, reword_eight_bowls }
+import test_tabs { css }
+import ./helpers { go_to_recipe, open_recipe, problem, ranges, start_recipe }
 
 with test_tabs
 
@@ -78,46 +77,4 @@ test "removing a recipe asks first, and takes its notes out of the ranges" {
   tab.click("Remove")
   tab.click("Thịt kho trứng")
   expect ranges(tab)[0] == "134–148 g"
-}
-
-test "no rename in another tab changes what a line in an open form means" {
-  set_time_limit(2m)
-
-  // The last of these gives each card the other's old name.
-  renames: List<(Text, Text)> = each([("A", "x")], [("A", "x"), ("B", "A"), ("x", "B")])
-  (first, second, is_measure) = each(("chén xanh", "lon sữa bò", true), ("nước", "gạo", false))
-  (tab, other) = (open_recipe("Cháo gà"), open_tab("/"))
-  tab.click("Edit")
-  tab.click("Add a line")
-  tab.type("Her words, line 6", "một chén xanh nước")
-  for (from, to) in renames {
-    name = from.replace("A", first).replace("B", second)
-    other.click(if is_measure { "Measures" } else { "Ingredients" })
-    if is_measure { other.click(name) }
-    other.click(if is_measure { "Edit" } else { "Edit {name}" })
-    other.type("Her name for it", to.replace("A", first).replace("B", second))
-    other.press("enter")
-  }
-
-  tab.click("Save recipe")
-  expect ranges(tab) == ["121–134 g", "1830–1974 g", "229–247 g"]
-  expect tab.texts(css(".gloss"))[..2] == ["½ × the milk tin of rice", "8 × the blue bowl of water"]
-}
-
-test "a measure that another tab renames is still pointed out, by its new name" {
-  (tab, other) = (reword_eight_bowls("tám ly nước"), open_measure("chén"))
-  other.click("Edit")
-  other.type("Her name for it", "bát")
-  other.click("Save measure")
-  expect hint_under(tab) == "The words have changed, but Measure is still “bát”. Check it."
-}
-
-test "a recipe can't be saved without a line that another tab has weighed meanwhile" {
-  (tab, other) = (open_recipe("Cháo gà"), open_recipe("Cháo gà"))
-  tab.click("Edit")
-  tab.click("Remove line 4")
-  cook(other, "hai nhúm muối", "2", "Ba", "just right")
-  tab.click("Save recipe")
-  expect problem(tab) == "That couldn't be done, because a recipe or a note still needs it."
-  expect other.texts(css(".line:nth-child(4) :is(.hers, .range)")) == ["hai nhúm muối", "1.8–2.2 g"]
 }

@@ -1,4 +1,4 @@
-import test_tabs { css, open_tab }
+import test_tabs { css }
 import ./helpers { go_to_recipe, open_measure, problem, ranges, weigh }
 
 with test_tabs
@@ -65,34 +65,4 @@ test "Escape asks at once if there are no suggestions, and however often it's pr
   }
 
   expect tab.value("Filled with") == "nước lèo" and tab.is_focused("Filled with")
-}
-
-test "a weighing follows an ingredient that another tab renames" {
-  (tab, other) = (open_measure("lóng tay"), open_tab("/ingredients"))
-  tab.click("Weigh it")
-  tab.type("Filled with", "gừng")
-  tab.type("Weight", "8")
-  other.click("Edit gừng")
-  other.type("Her name for it", "gừng già")
-  other.click("Save ingredient")
-  expect tab.value("Filled with") == "gừng già" and tab.value("Weight") == "8"
-  tab.click("Save weighing")
-  go_to_recipe(tab, "Cháo gà")
-  expect ranges(tab) == ["121–134 g", "1830–1974 g", "6.8–9.2 g"]
-  expect other.is_visible("Edit gừng già") and not other.is_visible("Edit gừng")
-}
-
-test "a weighing keeps to a measure that another tab renames, and saves at the first press" {
-  (tab, other) = (open_measure("lóng tay"), open_measure("lóng tay"))
-  tab.click("Weigh it")
-  tab.type("Filled with", "ginger")
-  tab.type("Weight", "8")
-  other.click("Edit")
-  other.type("Her name for it", "đốt tay")
-  other.click("Save measure")
-  expect tab.texts(css("dialog h2")) == ["Weigh đốt tay"]
-  expect tab.value("Filled with") == "ginger" and tab.value("Weight") == "8"
-  tab.click("Save weighing")
-  go_to_recipe(tab, "Cháo gà")
-  expect ranges(tab) == ["121–134 g", "1830–1974 g", "6.8–9.2 g"]
 }

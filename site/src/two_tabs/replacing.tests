@@ -1,7 +1,8 @@
 // Every box numbers its cards from 1, so after another tab has replaced the box, a number that this
 // tab is still holding may belong to some other card.
 import test_tabs { css, open_tab }
-import ./views/helpers { cook, start_again, weigh, write_down }
+import ../example { example_box }
+import ../views/helpers { cook, measure_address, open_recipe, start_again, weigh, write_down }
 
 with test_tabs
 
@@ -52,4 +53,44 @@ test "nothing that was started in one box touches a card of the box that replace
   }
 
   expect other.texts(css("main")) == before
+}
+
+test "Undo doesn't overwrite a card in a box that another tab has put in this one's place" {
+  (address, name, remove) = each(
+    ("/", "Thịt kho trứng", "Remove attempt 1"),
+    ("/measures", "chén xanh", "Remove: weighing, 235 g"),
+  )
+  (tab, other) = (open_tab(address), open_tab("/backup"))
+  tab.click(name)
+  tab.click(remove)
+  start_again(other, "Open the example")
+  other.visit(measure_address(example_box(), "chén xanh"))
+  other.click("Set aside: weighing, 235 g")
+  other.click("Set aside: Ba, 100 g")
+  tab.click("Undo")
+  expect other.count(css(".rung.set-aside")) == 2
+  expect tab.is_visible(
+    "That couldn't be undone, because the box has been replaced in another tab."
+  )
+}
+
+test "every screen survives the box being emptied in another tab" {
+  set_time_limit(4m)
+  tab = open_recipe("Canh chua cá lóc")
+  tab.click(
+    each(
+      "Edit",
+      "Edit attempt 1",
+      "Note an attempt",
+      "the ladle",
+      "nắm me",
+      "Recipes",
+      "Measures",
+      "Ingredients",
+      "2 ×",
+    )
+  )
+  other = open_tab("/backup")
+  start_again(other)
+  expect not tab.screen().contains("nước mắm")
 }
