@@ -1,6 +1,9 @@
 // The page starts here. Each file that's imported from views/ gives its own screens' addresses.
 import widgets/dialog
-import ./kitchen
+import ./state/eating
+import ./state/kitchen
+import ./state/unreadable
+import ./state/whole_box
 import ./views/cooking
 import ./views/copying { BrowserCopier, Copier }
 import ./views/disagreements
@@ -16,17 +19,17 @@ import ./views/recipes
 with Copier = BrowserCopier {}
 
 // The whole box is never replaced unless the person has just said yes.
-claim before kitchen.replace_box(_) { dialog.confirm returned true }
+claim before whole_box.replace(_) { dialog.confirm returned true }
 
 // Nor is an unreadable box discarded without one. All else that's stored goes through a slot.
-claim before kitchen.discard_unreadable(_) { dialog.confirm returned true }
+claim before unreadable.discard(_) { dialog.confirm returned true }
 
 claim never uses Storage.set except [
-  kitchen.discard_unreadable,
+  unreadable.discard,
   kitchen.save,
-  kitchen.replace_box,
-  kitchen.choose,
-  kitchen.choose_everyone,
+  whole_box.replace,
+  eating.choose,
+  eating.choose_everyone,
 ]
 
 view UnknownAddress() at else in Layout { <Missing thing="page"/> }

@@ -1,9 +1,10 @@
 // The log of a recipe's attempts, with the newest first.
 import icons { Icon }
 import locale
-import ../kitchen
 import ../rules/cards { Attempt, AttemptId, Recipe, RecipeId, Tasting }
 import ../rules/wording { grams_text }
+import ../state/kitchen
+import ../state/undo
 
 pub view Attempts(id: RecipeId, recipe: Recipe) {
   live attempts = kitchen.box.attempts_at(id)
@@ -37,7 +38,7 @@ view AttemptCard(id: AttemptId, number: Int, attempt: Attempt, recipe: Recipe) {
         <button
           class="ghost icon"
           aria-label="Remove attempt {number}"
-          on.click={kitchen.remove_attempt(id)}
+          on.click={undo.remove_attempt(id)}
         >
           <Icon name={icons.trash_2}/>
         </button>

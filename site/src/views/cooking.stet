@@ -1,13 +1,15 @@
 // The form for a new attempt, or for correcting one.
 import icons { Icon }
 import router
-import ../kitchen
 import ../rules/attempt_draft { AttemptDraft, TrialDraft }
 import ../rules/cards { Amount, Attempt, AttemptId, Recipe, RecipeId, Tasting }
 import ../rules/names { Name }
 import ../rules/notes { scale_of }
 import ../rules/scale { Batch, Grams, Verdict }
 import ../rules/wording { grams_text, number_text, range_text }
+import ../state/eating
+import ../state/kitchen
+import ../state/last_attempt
 import ./diners { DinerNotice, FallbackNote }
 import ./form_parts { BatchPicker, GramsField, NameField, ProblemLine }
 import ./layout { Layout, Missing }
@@ -61,7 +63,7 @@ view AttemptForm(id: AttemptId?, start: Attempt, recipe: Recipe) {
   fn save() {
     {
       @dish.check_still_there("recipe")
-      kitchen.save_attempt(@entry.id_to_save(), copy @draft)
+      last_attempt.save(@entry.id_to_save(), copy @draft)
     } catch e {
       @problem = e.message
       return
@@ -148,7 +150,7 @@ view Suggested(amount: Amount, batch: Batch, on.use: Grams) {
   // Another tab may have removed the ingredient since this form was opened.
   if not kitchen.box.ingredients.has(amount.ingredient) { return }
 
-  advice = kitchen.advice_for(amount)
+  advice = eating.advice_for(amount)
   (finding, scale) = (advice.finding, scale_of(kitchen.box, amount, batch))
 
   // A leading range that's too narrow to weigh has no button, and the next mustn't seem to lead.

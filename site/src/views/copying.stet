@@ -2,10 +2,11 @@
 import icons { Icon }
 import widgets/dialog
 import widgets/toasts
-import ../kitchen
 import ../rules/cards { Recipe }
 import ../rules/message { message }
 import ../rules/scale { Batch }
+import ../state/eating
+import ../state/kitchen
 
 // The clipboard is behind a port of the page's own, so that a test can have it refuse.
 pub port Copier {
@@ -57,6 +58,6 @@ pub view CopyButton(recipe: Recipe, batch: Batch) {
 }
 
 fn message_now(recipe: Recipe, batch: Batch) -> Text {
-  people: Text? = if kitchen.diners.is_everyone() { none } else { kitchen.cooking_for }
-  message(kitchen.box, recipe, batch, people, amount => kitchen.advice_for(amount))
+  people: Text? = if eating.diners.is_everyone() { none } else { eating.cooking_for }
+  message(kitchen.box, recipe, batch, people, amount => eating.advice_for(amount))
 }

@@ -1,8 +1,8 @@
 // Choosing who's eating, and saying whose notes a figure goes by.
 import icons { Icon }
 import widgets/menus
-import ../kitchen
 import ../rules/advice { Basis }
+import ../state/eating
 
 // The names are beside the button and not in it, so that the open menu stays put as they're ticked.
 pub view DinerPicker() {
@@ -11,31 +11,31 @@ pub view DinerPicker() {
       view label() {
         <Icon name={icons.users}/>"Cooking for"<Icon name={icons.chevron_down}/>
       }
-      <menus.RadioItem checked={kitchen.diners.is_everyone()} on.click={kitchen.choose_everyone()}>
+      <menus.RadioItem checked={eating.diners.is_everyone()} on.click={eating.choose_everyone()}>
         "Everyone"
       </menus.RadioItem>
       <div class="people" role="group" aria-label="People">
-        for name in kitchen.people_listed key name {
-          is_eating = kitchen.diners.has(name)
-          <menus.CheckboxItem checked={is_eating} on.click={kitchen.choose(name, not is_eating)}>
+        for name in eating.people_listed key name {
+          is_eating = eating.diners.has(name)
+          <menus.CheckboxItem checked={is_eating} on.click={eating.choose(name, not is_eating)}>
             {name}
           </menus.CheckboxItem>
         }
       </div>
-      if kitchen.people_listed.is_empty() {
+      if eating.people_listed.is_empty() {
         <p class="muted nobody">"People are listed here once they've tasted an attempt."</p>
       }
     </menus.Menu>
-    <strong id="cooking-for" role="status">{kitchen.cooking_for}</strong>
+    <strong id="cooking-for" role="status">{eating.cooking_for}</strong>
   </div>
 }
 
 // For a screen that has figures but no picker. `what` names those figures.
 pub view DinerNotice(what: Str) {
-  if not kitchen.diners.is_everyone() {
+  if not eating.diners.is_everyone() {
     <p class="for-whom">
       <Icon name={icons.users}/>
-      <span>"{what} are for " <strong>{kitchen.cooking_for}</strong> "."</span>
+      <span>"{what} are for " <strong>{eating.cooking_for}</strong> "."</span>
     </p>
   }
 }

@@ -1,8 +1,8 @@
 // Notes that can't all be true, side by side.
-import ../kitchen
 import ../rules/findings { Finding, Side }
 import ../rules/labels { size_text, subject_in_english, subject_name }
 import ../rules/notes { Note, Subject }
+import ../state/kitchen
 import ./layout { Layout }
 import ./note { NoteText, SetAsideButton }
 import ./weights { Weights }

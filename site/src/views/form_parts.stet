@@ -5,10 +5,10 @@ import text_search
 import widgets/combobox
 import widgets/dialog
 import widgets/toasts
-import ../kitchen
 import ../rules/names { Name }
 import ../rules/pantry { ingredient_names }
 import ../rules/scale { Batch }
+import ../state/kitchen
 
 // A field that offers the names already in the box, and takes any other just as it's typed.
 pub view NameField(edit name: Text, known: List<Name>, on.edit, ...combobox.Combobox) {

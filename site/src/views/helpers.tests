@@ -138,3 +138,6 @@ pub fn choose_backup(tab: BrowserTab, text: Str) {
   tab.add_file("box.json", "application/json", text.bytes)
   tab.type(css("input[type=file]"), "box.json")
 }
+
+// The page wrote this before it knew any size words, and so both lines are under "muỗng".
+pub const one_spoon_backup: Str = embed "one_spoon_backup.json"

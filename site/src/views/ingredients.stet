@@ -2,10 +2,10 @@
 import fields { Fields }
 import icons { Icon }
 import extra/data_table
-import ../kitchen
 import ../rules/cards { Ingredient, IngredientId }
 import ../rules/scale { Density }
 import ../rules/wording { density_text, parse_density }
+import ../state/kitchen
 import ./form_parts { FormDialog, NamePair, RemoveButton }
 import ./layout { Layout }
 import ./watching { watch }

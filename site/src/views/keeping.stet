@@ -7,15 +7,17 @@ import uploads
 import widgets/dialog
 import widgets/toasts
 import ../example { example_box }
-import ../kitchen
 import ../rules/box { RecipeBox }
+import ../state/kitchen
+import ../state/unreadable
+import ../state/whole_box
 import ./layout { Layout }
 
 fn download(text: Str, name: Str) {
   Files.download(File([text], "{name}-{kitchen.today()}.json"))
 }
 
-fn download_backup() { download(kitchen.backup_text(), "mothers-measures") }
+fn download_backup() { download(whole_box.backup_text(), "mothers-measures") }
 
 fn contents(box: RecipeBox) -> Text {
   "{box.recipes.size.with_noun("recipe", "recipes")} and {box.attempts.size.with_noun("attempt", "attempts")}"
@@ -26,7 +28,7 @@ action offer_to_replace(question: Text, other: RecipeBox) {
 
   detail = "Everything that's in the box now will go, including {contents(kitchen.box)}."
   if await dialog.confirm(question, detail, accept: "Replace the box", is_destructive: true) {
-    kitchen.replace_box(other)
+    whole_box.replace(other)
     router.push("/")
   }
 }
@@ -110,12 +112,12 @@ action offer_to_discard(text: Text) {
     accept: "Discard",
     is_destructive: true,
   ) {
-    kitchen.discard_unreadable(text)
+    unreadable.discard(text)
   }
 }
 
 pub view StorageWarning() {
-  for text in kitchen.unreadable_boxes key text {
+  for text in unreadable.boxes key text {
     <div class="alert danger row" role="alert">
       "A saved box couldn't be read. It's kept apart from the box that you see, and isn't in its backups."
       <button on.click={download(text, "mothers-measures-unreadable")}>"Download it"</button>

@@ -1,13 +1,13 @@
 // A chart of how a range narrowed. Each note is a rung, with a bar across the sizes that it allows,
 // and the readings run down through them all.
 import icons { Icon }
-import ../kitchen
 import ../rules/axis { Axis }
 import ../rules/findings { Finding }
 import ../rules/labels { size_text, unit_of }
 import ../rules/notes { Note }
 import ../rules/scale { Scale }
 import ../rules/wording { rounded_text }
+import ../state/undo
 import ./gauge { Band, tone_of }
 import ./note { NoteText, SetAsideButton, short_name }
 
@@ -53,7 +53,7 @@ view Rung(note: Note, finding: Finding, axis: Axis) {
         <button
           class="ghost icon"
           aria-label="Remove: {short_name(note)}"
-          on.click={kitchen.remove_weighing(id)}
+          on.click={undo.remove_weighing(id)}
         >
           <Icon name={icons.trash_2}/>
         </button>

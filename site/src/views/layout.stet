@@ -3,7 +3,7 @@ import icons { Icon }
 import router
 import widgets/dialog
 import widgets/toasts
-import ../kitchen
+import ../state/kitchen
 import ./keeping { StorageWarning }
 import ./picture { Picture }
 

@@ -1,8 +1,8 @@
 // The three hints under a line of the recipe form: what the guess left out, what to check after a
 // rewording, and what saving will do.
-import ../kitchen
 import ../rules/phrase { Part, Parts }
 import ../rules/recipe_draft { Edits, LineDraft, Reminder }
+import ../state/kitchen
 
 pub view LineHints(line: LineDraft, edits: Edits, times_weighed: Int) {
   live left_out = line.left_out(kitchen.box)

@@ -1,11 +1,11 @@
 // One measure: how its notes narrowed it, and the recipes that use it.
 import icons { Icon }
 import router
-import ../kitchen
 import ../rules/cards { Measure, MeasureId }
 import ../rules/labels { size_text, subject_name }
 import ../rules/notes { Subject, scale_of, subject_of, subjects_of }
 import ../rules/wording { readings_text }
+import ../state/kitchen
 import ./disagreements { Disagreement }
 import ./form_parts { RemoveButton }
 import ./ladder { Ladder }

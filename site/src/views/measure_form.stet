@@ -1,6 +1,6 @@
 // The dialog for adding a measure, or changing one.
-import ../kitchen
 import ../rules/cards { Color, Measure, MeasureId, Shape }
+import ../state/kitchen
 import ./form_parts { FormDialog, NamePair }
 import ./picture { Picture }
 import ./watching { watch }

@@ -1,9 +1,9 @@
 // The shelf of Mother's bowls, spoons and handfuls.
 import icons { Icon }
-import ../kitchen
 import ../rules/cards { Measure, MeasureId }
 import ../rules/labels { size_text }
 import ../rules/notes { subjects_of }
+import ../state/kitchen
 import ./layout { Layout }
 import ./measure_form { MeasureDialog }
 import ./picture { Picture }

@@ -1,23 +1,23 @@
 // Says what the attempt that was just saved has changed.
-import ../kitchen
 import ../rules/cards { RecipeId }
 import ../rules/lesson { shifts_since }
+import ../state/eating
+import ../state/last_attempt
 import ./diners { DinerNotice }
 import ./weights { Weights }
 
 pub view News(id: RecipeId) {
-  lesson = kitchen.fresh_lesson else return
+  lesson = last_attempt.fresh_lesson else return
 
   if lesson.recipe != id { return }
 
-  shifts =
-    shifts_since(lesson.earlier, lesson.box, id, kitchen.diners, it => kitchen.advice_for(it))
+  shifts = shifts_since(lesson.earlier, lesson.box, id, eating.diners, it => eating.advice_for(it))
 
   <div class="paper news" role="status">
     <h2>"What that attempt taught us"</h2>
     if not shifts.is_empty() { <DinerNotice what="These ranges"/> }
-    if shifts.is_empty() and not kitchen.diners.is_everyone() {
-      <p>"It's saved, and none of this recipe's ranges has changed for {kitchen.cooking_for}."</p>
+    if shifts.is_empty() and not eating.diners.is_everyone() {
+      <p>"It's saved, and none of this recipe's ranges has changed for {eating.cooking_for}."</p>
     } else if shifts.is_empty() {
       <p>
         "It's saved, and no range has changed. A weight counts once someone has said how it tasted."

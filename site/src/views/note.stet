@@ -1,9 +1,9 @@
 // The parts of a note, wherever one is shown.
 import locale
-import ../kitchen
 import ../rules/labels { amount_name }
 import ../rules/notes { Note }
 import ../rules/wording { grams_text }
+import ../state/kitchen
 import ./gauge { tone_of }
 import ./weights { Weights }
 

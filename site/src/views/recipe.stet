@@ -1,13 +1,14 @@
 // One recipe, with what each of its lines comes to in grams.
 import icons { Icon }
 import router
-import ../kitchen
 import ../rules/cards { Amount, Line, RecipeId }
 import ../rules/labels { batch_notice, next_text, other_weights_text }
 import ../rules/notes { depends_on, scale_of }
 import ../rules/portion
 import ../rules/scale { Batch }
 import ../rules/wording { readings_text }
+import ../state/eating
+import ../state/kitchen
 import ./attempts { Attempts }
 import ./copying { CopyButton }
 import ./diners { DinerPicker, FallbackNote }
@@ -63,7 +64,7 @@ view RecipeScreen(id: RecipeId, edit batch: Batch = :full) at "/recipes/{id}" in
     </div>
     for finding in kitchen.disputes key finding.subject {
       if depends_on(kitchen.box, recipe, finding.subject) {
-        <Disagreement finding={finding} says_whose={not kitchen.diners.is_everyone()}/>
+        <Disagreement finding={finding} says_whose={not eating.diners.is_everyone()}/>
       }
     }
     <Attempts id={id} recipe={recipe}/>
@@ -101,7 +102,7 @@ view Gloss(amount: Amount) {
 }
 
 view Figures(amount: Amount, batch: Batch) {
-  live advice = kitchen.advice_for(amount)
+  live advice = eating.advice_for(amount)
   live finding = @advice.finding
   live scale = scale_of(kitchen.box, amount, batch)
 

@@ -2,11 +2,11 @@
 import icons { Icon }
 import router
 import extra/sortable { Sortable }
-import ../kitchen
 import ../rules/cards { RecipeId }
 import ../rules/pantry { measure_names }
 import ../rules/recipe_draft { Edits, LineDraft, RecipeDraft }
 import ../rules/renames { Renames }
+import ../state/kitchen
 import ./form_parts { IngredientField, NameField, NamePair, ProblemLine }
 import ./layout { Layout, Missing }
 import ./line_hints { LineHints }

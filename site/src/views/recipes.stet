@@ -1,10 +1,11 @@
 // The first screen, with a card for each recipe.
 import icons { Icon }
-import ../kitchen
 import ../rules/cards { Recipe, RecipeId }
 import ../rules/notes { scale_of }
 import ../rules/search { Excerpt, excerpts, matching_recipes, pieces }
 import ../rules/wording { readings_text }
+import ../state/eating
+import ../state/kitchen
 import ./diners { DinerNotice }
 import ./keeping { ExampleNotice }
 import ./layout { Layout }
@@ -49,7 +50,7 @@ view Recipes(edit query: Text = "") at "/" in Layout {
 }
 
 view RecipeCard(id: RecipeId, recipe: Recipe, query: Str) {
-  live advice = recipe.amounts().map(amount => kitchen.advice_for(amount))
+  live advice = recipe.amounts().map(amount => eating.advice_for(amount))
   live progress = @advice.map(it => it.finding.progress())
   live contested = @advice.count(it => it.basis == :others_disagree)
   live measures = Set.of(recipe.amounts().map(amount => amount.measure))
@@ -93,7 +94,7 @@ view CardLine(excerpt: Excerpt, query: Str) {
   <p>
     <span class="hers"><Marked text={excerpt.words} query={query}/></span>
     if excerpt.amount is some(amount) {
-      advice = kitchen.advice_for(amount)
+      advice = eating.advice_for(amount)
       finding = advice.finding
       <span class="amount">
         <span class="figure" data-tone={finding.progress()}>

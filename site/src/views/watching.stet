@@ -1,7 +1,7 @@
 // How a form copes with what another tab does to the entry that it was opened on.
-import ../kitchen
 import ../rules/problem { Problem }
 import ../rules/renames { Renames }
+import ../state/kitchen
 
 // A form is drawn for this, so that it stays, with its typing, if the entry then goes.
 pub helper first_seen<T: Equal + Copy + Owned>(entry: T?) {

@@ -1,7 +1,7 @@
 // The dialog for putting a measure itself on the scales.
-import ../kitchen
 import ../rules/cards { Measure, MeasureId }
 import ../rules/weighing_draft { WeighingDraft }
+import ../state/kitchen
 import ./form_parts { FormDialog, GramsField, IngredientField }
 import ./watching { watch, watch_names }
 
