@@ -70,7 +70,7 @@ fn box_of(cards: Cards, tasters: [Person]) -> RecipeBox {
 
 // All that a line draws: its ranges, tag, gauge, weights to try, and how many notes each fits.
 fn figures(finding: Finding) -> Text {
-  ranges = finding.readings.map(it => "{it.low} to {it.high} fits {finding.support(it)}")
+  ranges = finding.ranges.map(it => "{it.low} to {it.high} fits {finding.support(it)}")
   marks = finding.notes.map(it => "{it.size} {it.opinion?.verdict.label else "weighed"}")
   weights = finding.suggestions(Scale {}).map(grams => "{grams}")
   "{finding.progress().label}: {(ranges + marks + weights).join(", ")}"
@@ -130,6 +130,6 @@ test "a just right gets back the leeway that someone who isn't eating had cost i
   (box, diners) =
     (box_of([:cooked(1, :sauce, :middling, said)], Person.all), Diners { names: ["Ba"] })
   advice = advice_on(Subject { measure: bowl }, diners, findings_in(box), findings_for(box, diners))
-  expect advice.finding.readings.map(it => (it.low, it.high)) == [(180_000_000, 220_000_000)]
+  expect advice.finding.ranges.map(it => (it.low, it.high)) == [(180_000_000, 220_000_000)]
   expect advice.basis == :others_disagree
 }

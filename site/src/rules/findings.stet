@@ -2,19 +2,19 @@
 import ./box { RecipeBox }
 import ./contradiction { contradicts, disagree, without_compromise }
 import ./notes { Note, Subject, all_notes }
-import ./range { Range, conflicts_are_noticed, readings }
+import ./range { Range, conflicts_are_noticed, ranges_left }
 import ./scale { Grams, Scale, Verdict }
 import ./suggestion { best_guess, can_be_weighed, is_about, suggest }
 import ./written { is_written_in }
 
-// `notes` are the ones that count, with the oldest first.
+// `notes` are the ones that count, with the oldest first, and `ranges` are what they leave.
 pub type Finding {
   pub readonly subject: Subject,
   pub readonly notes: List<Note>,
   pub readonly set_aside: List<Note>,
-  pub readonly readings: List<Range>,
+  pub readonly ranges: List<Range>,
 }
-  claim @readings == readings(@notes.map(note => note.allows))
+  claim @ranges == ranges_left(@notes.map(note => note.allows))
 
 pub type Findings = Map<Subject, Finding>
 
@@ -99,11 +99,11 @@ pub fn Finding.new(subject: Subject, all: [Note]) -> Finding {
     == all.filter(note => not note.is_set_aside).map(note => note.source)
   claim result.set_aside == all.filter(note => note.is_set_aside) and result.subject == subject
 
-  // A note that counts is kept as it is, apart from its leeway, and allows one of the readings.
+  // A note that counts is kept as it is, apart from its leeway, and allows one of the ranges.
   claim every note in all {
     if not note.is_set_aside {
       (any kept in result.notes { is_kept_as(note, kept) })
-        and any reading in result.readings { note.allows.covers(reading) }
+        and any range in result.ranges { note.allows.covers(range) }
     }
   }
 
@@ -152,54 +152,53 @@ fn weigh_up(subject: Subject, counted: [Note], take set_aside: List<Note>) -> Fi
   }
 
   proof conflicts_are_noticed(notes.map(note => note.allows))
-  Finding { subject, readings: readings(notes.map(note => note.allows)), notes, set_aside }
+  Finding { subject, ranges: ranges_left(notes.map(note => note.allows)), notes, set_aside }
 }
 
-// How many of the notes allow this reading.
-pub fn Finding.support(self, reading: Range) -> Int {
-  claim result
-    == @notes.count(it => it.allows.low <= reading.low and reading.high <= it.allows.high)
+// How many of the notes allow this range.
+pub fn Finding.support(self, range: Range) -> Int {
+  claim result == @notes.count(it => it.allows.low <= range.low and range.high <= it.allows.high)
 
-  @notes.count(note => note.allows.covers(reading))
+  @notes.count(note => note.allows.covers(range))
 }
 
-// The reading to cook by. In a tie it's the lowest, since more can be added to a pot but none can
+// The range to cook by. In a tie it's the lowest, since more can be added to a pot but none can
 // be taken out.
 pub fn Finding.leading(self) -> Range? {
   claim (result is none) == @notes.is_empty()
-  claim if result is some(leader) { @readings.has(leader) }
+  claim if result is some(leader) { @ranges.has(leader) }
   claim if result is some(leader) {
-    every other in @readings {
+    every other in @ranges {
       other == leader
         or @support(other) < @support(leader)
         or (@support(other) == @support(leader) and leader.high < other.low)
     }
   }
 
-  @readings.max_by(reading => @support(reading))
+  @ranges.max_by(range => @support(range))
 }
 
-// The readings that don't lead, with the lowest first.
+// The ranges that don't lead, with the lowest first.
 pub fn Finding.trailing(self) -> List<Range> {
-  claim result == @readings.filter(reading => @leading() != reading)
+  claim result == @ranges.filter(range => @leading() != range)
 
   leader = @leading()
-  @readings.filter(reading => leader != reading)
+  @ranges.filter(range => leader != range)
 }
 
-// There's a weight for each reading, unless one is too narrow to weigh. The leading one's is first.
+// There's a weight for each range, unless one is too narrow to weigh. The leading one's is first.
 pub fn Finding.suggestions(self, scale: Scale) -> List<Grams> {
   claim every grams in result {
-    any reading in @readings { reading.has(scale.size_of(grams)) }
+    any range in @ranges { range.has(scale.size_of(grams)) }
   }
 
-  claim every reading in @readings {
-    if @suggestion(reading, scale) is some(grams) { result.has(grams) }
+  claim every range in @ranges {
+    if @suggestion(range, scale) is some(grams) { result.has(grams) }
   }
 
   // No weight is made by blending sides.
   claim every grams in result {
-    any reading in @readings { @suggestion(reading, scale) == grams }
+    any range in @ranges { @suggestion(range, scale) == grams }
   }
 
   claim if @leading() is some(leader) and @suggestion(leader, scale) is some(grams) {
@@ -207,23 +206,23 @@ pub fn Finding.suggestions(self, scale: Scale) -> List<Grams> {
   }
 
   leader = @leading() else return []
-  var weights = @trailing().filter_map(reading => @suggestion(reading, scale))
+  var weights = @trailing().filter_map(range => @suggestion(range, scale))
   if @suggestion(leader, scale) is some(grams) { weights.insert(0, grams) }
   weights
 }
 
-pub fn Finding.suggestion(self, reading: Range, scale: Scale) -> Grams? {
-  claim (result is not none) == can_be_weighed(reading, scale)
-  claim if result is some(grams) { reading.has(scale.size_of(grams)) }
+pub fn Finding.suggestion(self, range: Range, scale: Scale) -> Grams? {
+  claim (result is not none) == can_be_weighed(range, scale)
+  claim if result is some(grams) { range.has(scale.size_of(grams)) }
 
-  // It's one that was found right, if the reading has any, and otherwise the best guess.
+  // It's one that was found right, if the range has any, and otherwise the best guess.
   spec found_right =
-    @notes.filter(note => note.opinion?.verdict == Verdict.right and reading.has(note.size))
+    @notes.filter(note => note.opinion?.verdict == Verdict.right and range.has(note.size))
   claim if result is some(grams) {
     if found_right.last() is some(note) {
       is_about(grams, note.size, scale)
     } else {
-      is_about(grams, best_guess(reading), scale)
+      is_about(grams, best_guess(range), scale)
     }
   }
 
@@ -232,31 +231,31 @@ pub fn Finding.suggestion(self, reading: Range, scale: Scale) -> Grams? {
     result == note.grams
   }
 
-  liked = @notes.last_where(note => note.says(:right) and reading.has(note.size))
+  liked = @notes.last_where(note => note.says(:right) and range.has(note.size))
 
   // A weight that means the same here as where it was liked isn't converted, and so isn't rounded.
   if liked is some(note) and scale.size_of(note.grams) == note.size { return note.grams }
-  suggest(reading, scale, liked?.size)
+  suggest(range, scale, liked?.size)
 }
 
-pub fn Finding.is_disputed(self) -> Bool { @readings.size > 1 }
+pub fn Finding.is_disputed(self) -> Bool { @ranges.size > 1 }
 
 // One side of a disagreement, with the notes that speak for it.
-pub data Side { key reading: Range, notes: List<Note> }
+pub data Side { key range: Range, notes: List<Note> }
 
 // The notes that set a side's ends. Sides don't overlap, so a note sets the ends of two at most.
 pub fn Side.deciding(self) -> List<Note> {
   @notes.filter(
-    note => (@reading.has_floor() and note.allows.low == @reading.low)
-      or (@reading.has_ceiling() and note.allows.high == @reading.high)
+    note => (@range.has_floor() and note.allows.low == @range.low)
+      or (@range.has_ceiling() and note.allows.high == @range.high)
   )
 }
 
 pub fn Finding.sides(self) -> List<Side> {
-  // Each reading has its side, and a note is listed only on a side that it allows.
-  claim result.map(side => side.reading) == @readings
+  // Each range has its side, and a note is listed only on a side that it allows.
+  claim result.map(side => side.range) == @ranges
   claim every side in result {
-    every note in side.notes { @notes.has(note) and note.allows.covers(side.reading) }
+    every note in side.notes { @notes.has(note) and note.allows.covers(side.range) }
   }
 
   // A note that conflicts with another is always listed, and the two are never on the same side.
@@ -275,20 +274,20 @@ pub fn Finding.sides(self) -> List<Side> {
   }
 
   disputed = @notes.filter(note => @notes.any(other => note.allows.conflicts_with(other.allows)))
-  sides = @readings.map(reading => side_of(reading, disputed))
+  sides = @ranges.map(range => side_of(range, disputed))
 
-  // Every note allows some reading, and so it's listed on that reading's side.
+  // Every note allows some range, and so it's listed on that range's side.
   prove every i in 0..@notes.size {
-    any reading in @readings { @notes.map(note => note.allows)[i].covers(reading) }
+    any range in @ranges { @notes.map(note => note.allows)[i].covers(range) }
   }
 
   sides
 }
 
-fn side_of(reading: Range, disputed: [Note]) -> Side {
-  claim every note in disputed { result.notes.has(note) == note.allows.covers(reading) }
+fn side_of(range: Range, disputed: [Note]) -> Side {
+  claim every note in disputed { result.notes.has(note) == note.allows.covers(range) }
 
-  Side { reading, notes: disputed.filter(note => note.allows.covers(reading)) }
+  Side { range, notes: disputed.filter(note => note.allows.covers(range)) }
 }
 
 pub table Progress | label: Str {
@@ -302,10 +301,9 @@ pub table Progress | label: Str {
 pub fn Finding.progress(self) -> Progress {
   claim (result == :unknown) == @notes.is_empty()
   claim (result == :disputed) == @is_disputed()
-  claim (result == :close)
-    == (@readings.size == 1 and @readings[0].high * 4 <= @readings[0].low * 5)
+  claim (result == :close) == (@ranges.size == 1 and @ranges[0].high * 4 <= @ranges[0].low * 5)
 
-  match @readings {
+  match @ranges {
     [] => :unknown
     [only] if only.high - only.low <= only.low / 4 => :close
     [_] => :narrowing

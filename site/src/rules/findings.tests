@@ -17,10 +17,9 @@ fn box_with(tastings: [(LineId, Grams, Verdict)]) -> RecipeBox {
   box
 }
 
-// Each reading's ends, to the nearest milliliter.
+// Each range's ends, to the nearest milliliter.
 fn ends(box: RecipeBox, subject: Subject = the_bowl) -> List<(Int, Int)> {
-  findings_in(box)[subject].readings
-    .map(it => ((it.low + 1) / 1_000_000, (it.high + 1) / 1_000_000))
+  findings_in(box)[subject].ranges.map(it => ((it.low + 1) / 1_000_000, (it.high + 1) / 1_000_000))
 }
 
 test "fish sauce and sugar narrow the same bowl, and herbs keep a range of their own" {

@@ -6,7 +6,7 @@ import ./notes { Subject }
 import ./portion
 import ./range { Range }
 import ./scale { Batch, Scale }
-import ./wording { grams_text, range_text, readings_text }
+import ./wording { grams_text, range_text, ranges_text }
 
 pub fn subject_name(box: RecipeBox, subject: Subject) -> Text {
   measure = box.measures[subject.measure].name
@@ -26,22 +26,22 @@ pub fn amount_name(box: RecipeBox, amount: Amount) -> Text {
 }
 
 // What one whole measure holds.
-pub fn size_text(subject: Subject, readings: [Range]) -> Text {
-  readings_text(readings, Scale {}, unit_of(subject))
+pub fn size_text(subject: Subject, ranges: [Range]) -> Text {
+  ranges_text(ranges, Scale {}, unit_of(subject))
 }
 
 pub fn unit_of(subject: Subject) -> Text {
   if subject.ingredient is none { "ml" } else { "g" }
 }
 
-// What to try for a reading. One that's too narrow to hold a weight is its own answer.
-pub fn next_text(finding: Finding, reading: Range, scale: Scale) -> Text {
-  finding.suggestion(reading, scale).map(grams_text) else range_text(reading, scale)
+// What to try for a range. One that's too narrow to hold a weight is its own answer.
+pub fn next_text(finding: Finding, range: Range, scale: Scale) -> Text {
+  finding.suggestion(range, scale).map(grams_text) else range_text(range, scale)
 }
 
-// What to try for each reading that doesn't lead.
+// What to try for each range that doesn't lead.
 pub fn other_weights_text(finding: Finding, scale: Scale) -> Text {
-  "or {finding.trailing().map(reading => next_text(finding, reading, scale)).join(" or ")}"
+  "or {finding.trailing().map(range => next_text(finding, range, scale)).join(" or ")}"
 }
 
 pub fn batch_notice(batch: Batch) -> Text {

@@ -6,7 +6,7 @@ import ./diners { Diners }
 import ./findings { findings_in }
 import ./notes { depends_on, scale_of, subject_of }
 import ./scale { Scale }
-import ./wording { readings_text }
+import ./wording { ranges_text }
 
 // `before` and `after` are the line's range, in words. `also_in` names the other recipes that
 // changed with it.
@@ -35,7 +35,7 @@ pub fn shifts_since(
     (subject, scale) = (subject_of(box, amount), scale_of(box, amount))
     before = advice_on(subject, diners, everyones_then, theirs_then)
     after = advice_now(amount)
-    if before.finding.readings == after.finding.readings { continue }
+    if before.finding.ranges == after.finding.ranges { continue }
 
     others = box.recipes.keys().filter(it => it != id and depends_on(box, box.recipes[it], subject))
     shifts.push(Shift {
@@ -52,7 +52,7 @@ pub fn shifts_since(
 }
 
 fn in_words(advice: Advice, scale: Scale) -> Text {
-  if advice.finding.readings.is_empty() { return "unknown" }
-  ranges = readings_text(advice.finding.readings, scale)
+  if advice.finding.ranges.is_empty() { return "unknown" }
+  ranges = ranges_text(advice.finding.ranges, scale)
   if advice.basis == :fallback { "{ranges} by everyone's notes" } else { ranges }
 }

@@ -144,7 +144,7 @@ test "the ranges and the suggestions are those of a slow model" (cards: Cards, b
   for at, size in sizes {
     is_beaten = counted.is_empty()
       or pleased.any(rival => rival != pleased[at] and is_within(pleased[at], rival))
-    expect finding.readings.any(reading => reading.has(size * 100_000)) == not is_beaten
+    expect finding.ranges.any(range => range.has(size * 100_000)) == not is_beaten
   }
 
   // The leading range has the lowest of the sizes that please the most notes.
@@ -158,12 +158,12 @@ test "the ranges and the suggestions are those of a slow model" (cards: Cards, b
   }
 
   // What was last found right on each side is tried again, whichever line and batch it was for.
-  for reading in finding.readings {
+  for range in finding.ranges {
     liked = counted.last_where(
-      said => said.verdict == Verdict.right and reading.has(said.size * 100_000)
+      said => said.verdict == Verdict.right and range.has(said.size * 100_000)
     ) else continue
     exact = liked.size * Filling.sauce.hundredths_per_ml * percent_of(batch) / 1000
-    next = finding.suggestion(reading, scale_of(box, half_of_sauce, batch))
+    next = finding.suggestion(range, scale_of(box, half_of_sauce, batch))
       else panic("there's no suggestion")
     expect (next.units - exact).abs() <= if exact >= 20_000 { 250 } else { 50 }
   }

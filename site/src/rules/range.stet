@@ -13,20 +13,20 @@ pub fn Range.has_ceiling(self) -> Bool { @high < unbounded }
 pub fn Range.covers(self, other: Range) -> Bool { @low <= other.low and other.high <= @high }
 pub fn Range.conflicts_with(self, other: Range) -> Bool { @high < other.low or other.high < @low }
 
-// A reading is one way to make sense of the notes: what's left when as many as can be true together
-// are believed. Notes that agree have one reading, and notes that conflict have one for each side.
-pub fn readings(notes: [Range]) -> List<Range> {
+// Each range that's left when as many notes as can be true together are believed. Notes that agree
+// leave one, and notes that conflict leave one for each side. `notes` has what each note allows.
+pub fn ranges_left(notes: [Range]) -> List<Range> {
   // No note is outvoted, however many others are against it.
   claim every note in notes {
-    any reading in result { note.covers(reading) }
+    any range in result { note.covers(range) }
   }
 
-  // Nothing is averaged, and each reading is as narrow as the notes can make it.
-  claim every reading in result { is_reading(reading, notes) }
+  // Nothing is averaged, and each range is as narrow as the notes can make it.
+  claim every range in result { is_range_left(range, notes) }
 
   // No side is left out.
-  claim every reading: Range {
-    if is_reading(reading, notes) { result.has(reading) }
+  claim every range: Range {
+    if is_range_left(range, notes) { result.has(range) }
   }
 
   // The sides are kept apart, with the smallest first.
@@ -34,10 +34,10 @@ pub fn readings(notes: [Range]) -> List<Range> {
 
   var found = List<Range>()
   for at, note in notes {
-    invariant every reading in found { is_reading(reading, notes) }
-    invariant every reading: Range {
+    invariant every range in found { is_range_left(range, notes) }
+    invariant every range: Range {
       every seen in notes[..at] {
-        if is_reading(reading, notes) and reading.high == seen.high { found.has(reading) }
+        if is_range_left(range, notes) and range.high == seen.high { found.has(range) }
       }
     }
 
@@ -45,28 +45,28 @@ pub fn readings(notes: [Range]) -> List<Range> {
       every i in 0..j { found[i] != found[j] }
     }
 
-    reading = reading_within(note, notes)
-    if not found.has(reading) { found.push(reading) }
+    range = range_within(note, notes)
+    if not found.has(range) { found.push(range) }
   }
 
-  found.sort_by(reading => reading.low)
+  found.sort_by(range => range.low)
 
   found
 }
 
 // Both ends come from notes that allow all of it, and no note allows only a part of it.
-pub spec fn is_reading(reading: Range, notes: [Range]) -> Bool {
-  (any note in notes { note.low == reading.low and note.covers(reading) })
-    and (any note in notes { note.high == reading.high and note.covers(reading) })
-    and (every note in notes { note.covers(reading) or note.conflicts_with(reading) })
+pub spec fn is_range_left(range: Range, notes: [Range]) -> Bool {
+  (any note in notes { note.low == range.low and note.covers(range) })
+    and (any note in notes { note.high == range.high and note.covers(range) })
+    and (every note in notes { note.covers(range) or note.conflicts_with(range) })
 }
 
 // Narrows one note to the highest floor that it can reach, and then to the next ceiling above that.
-fn reading_within(note: Range, notes: [Range]) -> Range {
+fn range_within(note: Range, notes: [Range]) -> Range {
   proved require notes.has(note)
-  claim note.covers(result) and is_reading(result, notes)
+  claim note.covers(result) and is_range_left(result, notes)
   claim every other: Range {
-    if is_reading(other, notes) and other.high == note.high { result == other }
+    if is_range_left(other, notes) and other.high == note.high { result == other }
   }
 
   var low = note.low, high = note.high
@@ -84,16 +84,16 @@ fn reading_within(note: Range, notes: [Range]) -> Range {
   Range { low, high }
 }
 
-// While the notes agree, their one reading has just the sizes that all of them allow. So another
+// While the notes agree, their one range has just the sizes that all of them allow. So another
 // note that agrees can narrow it, and can never widen it.
 pub proof fn agreement_narrows(notes: [Range], size: Int) {
-  require readings(notes).size == 1
-  claim readings(notes)[0].has(size) == every note in notes { note.has(size) }
+  require ranges_left(notes).size == 1
+  claim ranges_left(notes)[0].has(size) == every note in notes { note.has(size) }
 }
 
 // Every conflict is noticed, and there are no false alarms.
 pub proof fn conflicts_are_noticed(notes: [Range]) {
-  claim (readings(notes).size > 1) == any a in notes {
+  claim (ranges_left(notes).size > 1) == any a in notes {
     any b in notes { a.conflicts_with(b) }
   }
 }
@@ -101,10 +101,12 @@ pub proof fn conflicts_are_noticed(notes: [Range]) {
 // Neither the order of the notes nor how often one is repeated makes any difference.
 pub proof fn only_the_notes_matter(ours: [Range], theirs: [Range]) {
   require every note: Range { ours.has(note) == theirs.has(note) }
-  claim if readings(ours) returns first and readings(theirs) returns second { first == second }
+  claim if ranges_left(ours) returns first and ranges_left(theirs) returns second {
+    first == second
+  }
 
-  if readings(ours) returns first and readings(theirs) returns second {
-    prove every reading: Range { is_reading(reading, ours) == is_reading(reading, theirs) }
+  if ranges_left(ours) returns first and ranges_left(theirs) returns second {
+    prove every range: Range { is_range_left(range, ours) == is_range_left(range, theirs) }
     same_members_sorted(first, second, (a, b) => a.low < b.low)
   }
 }

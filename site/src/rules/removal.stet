@@ -33,7 +33,7 @@ pub proof fn same_cards_give_same_ranges(ours: RecipeBox, theirs: RecipeBox, sub
   require has_same_cards(ours, theirs)
   require all_notes(ours) returns _ and all_notes(theirs) returns _
   claim if findings_in(ours) returns first and findings_in(theirs) returns second {
-    first.get(subject)?.readings == second.get(subject)?.readings
+    first.get(subject)?.ranges == second.get(subject)?.ranges
   }
 
   prove every note: Note { is_written_in(note, ours) == is_written_in(note, theirs) }
@@ -66,7 +66,7 @@ spec fn has_same_cards(ours: RecipeBox, theirs: RecipeBox) -> Bool {
 proof fn same_notes_give_same_ranges(subject: Subject, ours: [Note], theirs: [Note]) {
   require every note: Note { ours.has(note) == theirs.has(note) }
   claim if Finding(subject, ours) returns first and Finding(subject, theirs) returns second {
-    first.readings == second.readings
+    first.ranges == second.ranges
   }
 
   if Finding(subject, ours) returns first and Finding(subject, theirs) returns second {

@@ -74,10 +74,10 @@ fn round_steps(grams: Grams) -> List<Int> {
   if grams >= 200.0 { [500, 100, 10, 1] } else if grams >= 10.0 { [100, 10, 1] } else { [10, 1] }
 }
 
-// Every suggestion is inside its reading. So if that believes a note, the suggestion never repeats
+// Every suggestion is inside its range. So if that believes a note, the suggestion never repeats
 // the note's mistake, or makes a worse one.
-pub proof fn mistakes_are_not_repeated(reading: Range, scale: Scale, tried: Grams, next: Grams) {
-  require reading.has(scale.size_of(next))
-  claim if scale.allowed_by(:too_much, tried).covers(reading) { next < tried }
-  claim if scale.allowed_by(:too_little, tried).covers(reading) { next > tried }
+pub proof fn mistakes_are_not_repeated(range: Range, scale: Scale, tried: Grams, next: Grams) {
+  require range.has(scale.size_of(next))
+  claim if scale.allowed_by(:too_much, tried).covers(range) { next < tried }
+  claim if scale.allowed_by(:too_little, tried).covers(range) { next > tried }
 }

@@ -1,11 +1,11 @@
-import ./range { readings }
+import ./range { ranges_left }
 import ./scale { Verdict }
 
 const third_of_sugar = Scale { portion: 40, density: 85 }
 
 fn next_after(notes: [(Verdict, Grams)]) -> List<Grams?> {
   ranges = notes.map(((verdict, grams)) => third_of_sugar.allowed_by(verdict, grams))
-  readings(ranges).map(reading => suggest(reading, third_of_sugar))
+  ranges_left(ranges).map(range => suggest(range, third_of_sugar))
 }
 
 test "it tries the middle, or a quarter past the only end that's known" {

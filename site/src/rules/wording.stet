@@ -29,8 +29,8 @@ pub fn range_text(range: Range, scale: Scale, unit: Str = "g") -> Text {
   if low == high { "about {low} {unit}" } else { "{low}–{high} {unit}" }
 }
 
-pub fn readings_text(readings: [Range], scale: Scale, unit: Str = "g") -> Text {
-  readings.map(reading => range_text(reading, scale, unit)).join(" or ")
+pub fn ranges_text(ranges: [Range], scale: Scale, unit: Str = "g") -> Text {
+  ranges.map(range => range_text(range, scale, unit)).join(" or ")
 }
 
 // A worked-out figure gets about as many digits as kitchen scales would show.

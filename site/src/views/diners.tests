@@ -139,13 +139,13 @@ test "a chosen person's note doesn't count while it's set aside" {
 
 test "choosing people changes no note, and no screen that shows everyone's" {
   tab = canh_for([])
-  (box, under) = (tab.stored(:unsent, "recipe-box"), tab.texts(css(".camp, .attempt, nav")))
+  (box, under) = (tab.stored(:unsent, "recipe-box"), tab.texts(css(".side-column, .attempt, nav")))
   other = open_tab(each("/disagreements", "/measures", "/measures/{chen}"))
   screen = other.screen()
   tick(tab, ["Ba"])
   expect other.screen() == screen and tab.stored(:unsent, "recipe-box") == box
-  expect tab.texts(css(".camp, .attempt, nav")) == under
-  expect tab.count(css(".camp")) == 3 and tab.texts(css("nav .count")) == ["1"]
+  expect tab.texts(css(".side-column, .attempt, nav")) == under
+  expect tab.count(css(".side-column")) == 3 and tab.texts(css("nav .count")) == ["1"]
   expect tab.texts(css(".whose")) == ["These are everyone's notes, whoever you're cooking for."]
 }
 

@@ -11,10 +11,10 @@
 
 /* The sides stay beside each other even on a phone, and scroll if there are many. */
 .sides { display: grid; grid-auto-flow: column; grid-auto-columns: minmax(min-content, 1fr); gap: clamp(0.5rem, 2vw, 1.5rem); overflow-x: auto }
-.camp { min-width: 9.5rem }
-.camp h3 { font-family: var(--font-heading); font-size: 1.6rem; margin: 0 }
-.camp ul { display: grid; gap: 0.5rem; margin-top: 0.5rem }
-.camp > button { margin-top: 0.5rem }
+.side-column { min-width: 9.5rem }
+.side-column h3 { font-family: var(--font-heading); font-size: 1.6rem; margin: 0 }
+.side-column ul { display: grid; gap: 0.5rem; margin-top: 0.5rem }
+.side-column > button { margin-top: 0.5rem }
 
 .slip { display: flex; flex-wrap: wrap; align-items: start; justify-content: space-between; gap: 0.4rem; margin: 0; padding: 0.75rem; box-shadow: none }
 .slip > :global(.note) { flex: 1 1 9rem }

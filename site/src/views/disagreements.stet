@@ -56,7 +56,7 @@ pub view Disagreement(finding: Finding, says_whose: Bool = false) {
     </p>
     <div class="sides">
       for i, side in finding.sides() {
-        <Camp subject={@subject} side={side} is_first={i == 0}/>
+        <SideColumn subject={@subject} side={side} is_first={i == 0}/>
       }
     </div>
   </article>
@@ -64,15 +64,15 @@ pub view Disagreement(finding: Finding, says_whose: Bool = false) {
 
 // A note may allow many sides, so a long side shows only the notes that decide it until it's
 // opened.
-view Camp(subject: Subject, side: Side, is_first: Bool) {
+view SideColumn(subject: Subject, side: Side, is_first: Bool) {
   var is_open = false
   live at_first = if side.notes.size <= short_side { side.notes } else { side.deciding() }
 
-  <div class="camp">
+  <div class="side-column">
     <span class="eyebrow">
       if is_first { "Either a full one is" } else { "Or it is" }
     </span>
-    <h3><Weights text={size_text(subject, [side.reading])}/></h3>
+    <h3><Weights text={size_text(subject, [side.range])}/></h3>
     <ul class="bare">
       for note in (if @is_open { side.notes } else { @at_first }) { <NoteSlip note={note}/> }
     </ul>

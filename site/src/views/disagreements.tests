@@ -4,7 +4,7 @@ import ./helpers { cook, go_to_recipe, open_recipe, ranges, small_print, suggest
 with test_tabs
 
 fn side(tab: BrowserTab, number: Int) -> List<Text> {
-  tab.texts(css(".camp:nth-child({number}) h3, .camp:nth-child({number}) .claim"))
+  tab.texts(css(".side-column:nth-child({number}) h3, .side-column:nth-child({number}) .claim"))
 }
 
 test "each side of a disagreement has its range and its notes" {
@@ -17,8 +17,10 @@ test "each side of a disagreement has its range and its notes" {
 test "the sides are beside each other, even on a phone" {
   tab = open_tab("/disagreements")
   tab.resize(390, 800)
-  (left, right) =
-    (tab.bounding_box(css(".camp:first-child")), tab.bounding_box(css(".camp:last-child")))
+  (left, right) = (
+    tab.bounding_box(css(".side-column:first-child")),
+    tab.bounding_box(css(".side-column:last-child")),
+  )
   expect left.y == right.y and left.x + left.width <= right.x and right.x + right.width <= 390.0
 }
 
@@ -41,21 +43,21 @@ test "every disagreement is shown with all of its sides, on just the screens tha
 
   tamarind: List<Text> = ["36–44 g", "65–72 g"]
   ladles: List<Text> = ["40–100 ml", "about 100 ml", "over 100 ml"]
-  expect tab.texts(css(".camp h3")) == tamarind + ladles
+  expect tab.texts(css(".side-column h3")) == tamarind + ladles
   tab.click(css("nav a[href='/disagreements']"))
-  expect tab.texts(css(".camp h3")) == tamarind + ladles
+  expect tab.texts(css(".side-column h3")) == tamarind + ladles
   tab.click("vá")
-  expect tab.texts(css(".camp .claim"))
+  expect tab.texts(css(".side-column .claim"))
     == ["Cậu Út · 120 g too much", "Cậu Út · 120 g just right", "Cậu Út · 120 g too little"]
   tab.visit("/measures")
   tab.click("nắm")
-  expect tab.texts(css(".camp h3")) == tamarind
+  expect tab.texts(css(".side-column h3")) == tamarind
   go_to_recipe(tab, "Chè đậu xanh")
-  expect tab.texts(css(".camp h3")) == ladles
+  expect tab.texts(css(".side-column h3")) == ladles
 
   // It has a handful too, but not of tamarind.
   go_to_recipe(tab, "Bánh xèo")
-  expect tab.count(css(".camp")) == 0
+  expect tab.count(css(".side-column")) == 0
 }
 
 test "a new attempt is offered a weight for each side" {

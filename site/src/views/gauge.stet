@@ -1,4 +1,4 @@
-// A small drawing of a finding: a band for each reading, and a mark for each weight that was tried.
+// A small drawing of a finding: a band for each range, and a mark for each weight that was tried.
 import ../rules/axis { Axis }
 import ../rules/findings { Finding }
 import ../rules/notes { Note }
@@ -9,8 +9,8 @@ pub view Gauge(finding: Finding) {
   live axis = Axis.fitting(finding.notes)
 
   <div class="gauge" aria-hidden="true">
-    for reading in finding.readings key reading.low {
-      <Band class="reading" axis={@axis} range={reading} data-tone={finding.progress()}/>
+    for range in finding.ranges key range.low {
+      <Band axis={@axis} range={range} data-tone={finding.progress()}/>
     }
     for note in finding.notes {
       <i class="tried" data-tone={tone_of(note)} style.left="{@axis.percent(note.size)}%"></i>

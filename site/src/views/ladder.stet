@@ -1,5 +1,5 @@
 // A chart of how a range narrowed. Each note is a rung, with a bar across the sizes that it allows,
-// and the readings run down through them all.
+// and the ranges run down through them all.
 import icons { Icon }
 import ../rules/axis { Axis }
 import ../rules/findings { Finding }
@@ -11,7 +11,7 @@ import ../state/undo
 import ./gauge { Band, tone_of }
 import ./note { NoteText, SetAsideButton, short_name }
 
-// With more readings than this, they're drawn once on the ruler, and not again on each rung.
+// With more ranges than this, they're drawn once on the ruler, and not again on each rung.
 const max_strips = 5
 
 pub view Ladder(finding: Finding) {
@@ -24,7 +24,7 @@ pub view Ladder(finding: Finding) {
         "Each bar is what one note allows, in {unit_of(finding.subject)}. The shaded strip is what's left."
       </small>
       <div class="ruler">
-        if finding.readings.size > max_strips { <Strips finding={finding} axis={@axis}/> }
+        if finding.ranges.size > max_strips { <Strips finding={finding} axis={@axis}/> }
         for i in 0..=@axis.steps {
           size = i * @axis.step
           <small style.left="{@axis.percent(size)}%">{rounded_text(Scale {}.grams_of(size))}</small>
@@ -36,8 +36,8 @@ pub view Ladder(finding: Finding) {
 }
 
 view Strips(finding: Finding, axis: Axis) {
-  for reading in finding.readings key reading.low {
-    <Band class="strip" axis={axis} range={reading} data-tone={finding.progress()}/>
+  for range in finding.ranges key range.low {
+    <Band class="strip" axis={axis} range={range} data-tone={finding.progress()}/>
   }
 }
 
@@ -45,7 +45,7 @@ view Rung(note: Note, finding: Finding, axis: Axis) {
   <div class="rung" class.set-aside={note.is_set_aside}>
     <NoteText note={note}/>
     <div class="track" role="img" aria-label="Allows {size_text(note.subject, [note.allows])}">
-      if finding.readings.size <= max_strips { <Strips finding={finding} axis={axis}/> }
+      if finding.ranges.size <= max_strips { <Strips finding={finding} axis={axis}/> }
       <Band class="allowed" axis={axis} range={note.allows} data-tone={tone_of(note)}/>
     </div>
     <div class="actions">

@@ -23,16 +23,16 @@ fn open_after_quarrels(count: Size, address: Str) -> BrowserTab {
 
 test "a long disagreement shows every side and every note, without repeating them all" {
   tab = open_after_quarrels(12, "/disagreements")
-  expect tab.count(css(".camp")) == 13
+  expect tab.count(css(".side-column")) == 13
   expect tab.count(css(".slip")) == 24 and Set.of(tab.texts(css(".slip .claim"))).size == 24
 }
 
 test "a long side opens to show all of its notes" {
   tab = open_after_quarrels(12, "/disagreements")
-  expect tab.texts(css(".camp:nth-child(2) .claim"))
+  expect tab.texts(css(".side-column:nth-child(2) .claim"))
     == ["Ba · 100 g too little", "Dì Tư · 102 g too much"]
-  tab.click(css(".camp:nth-child(2) button", text: "Show all 12 notes"))
-  expect tab.count(css(".camp:nth-child(2) .slip")) == 12 and tab.count(css(".slip")) == 34
+  tab.click(css(".side-column:nth-child(2) button", text: "Show all 12 notes"))
+  expect tab.count(css(".side-column:nth-child(2) .slip")) == 12 and tab.count(css(".slip")) == 34
   tab.click("Show fewer")
   expect tab.count(css(".slip")) == 24
 }
@@ -63,7 +63,7 @@ test "each note stays inside its own side, however many sides there are" {
   for width in [340, 800, 1280] {
     tab.resize(width, 800)
     for side in 1..=9 {
-      expect not tab.overflows_horizontally(css(".camp:nth-child({side})"))
+      expect not tab.overflows_horizontally(css(".side-column:nth-child({side})"))
     }
   }
 }

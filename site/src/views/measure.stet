@@ -4,7 +4,7 @@ import router
 import ../rules/cards { Measure, MeasureId }
 import ../rules/labels { size_text, subject_name }
 import ../rules/notes { Subject, scale_of, subject_of, subjects_of }
-import ../rules/wording { readings_text }
+import ../rules/wording { ranges_text }
 import ../state/kitchen
 import ./disagreements { Disagreement }
 import ./form_parts { RemoveButton }
@@ -69,8 +69,8 @@ view SubjectCard(subject: Subject) {
     <div class="row">
       <h2>
         "One {subject_name(kitchen.box, subject)}"
-        if not @finding.readings.is_empty() {
-          " is " <span class="size"><Weights text={size_text(subject, @finding.readings)}/></span>
+        if not @finding.ranges.is_empty() {
+          " is " <span class="size"><Weights text={size_text(subject, @finding.ranges)}/></span>
         }
       </h2>
       <span class="tag" data-tone={@finding.progress()}>{@finding.progress().label}</span>
@@ -90,7 +90,7 @@ view SubjectCard(subject: Subject) {
             <div class="use">
               <span class="hers">{line.words}</span>
               <strong>
-                <Weights text={readings_text(@finding.readings, scale_of(kitchen.box, amount))}/>
+                <Weights text={ranges_text(@finding.ranges, scale_of(kitchen.box, amount))}/>
               </strong>
             </div>
           </li>

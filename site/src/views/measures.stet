@@ -52,10 +52,10 @@ view MeasureCard(id: MeasureId, measure: Measure) {
           if subject.ingredient is some(it) { {kitchen.box.ingredients[it].name} } else { "Holds" }
         </span>
         <span class="tag" data-tone={finding.progress()}>
-          if finding.readings.is_empty() {
+          if finding.ranges.is_empty() {
             "No notes yet"
           } else {
-            <Weights text={size_text(subject, finding.readings)}/>
+            <Weights text={size_text(subject, finding.ranges)}/>
           }
         </span>
       </p>

@@ -6,7 +6,7 @@ import ../rules/labels { batch_notice, next_text, other_weights_text }
 import ../rules/notes { depends_on, scale_of }
 import ../rules/portion
 import ../rules/scale { Batch }
-import ../rules/wording { readings_text }
+import ../rules/wording { ranges_text }
 import ../state/eating
 import ../state/kitchen
 import ./attempts { Attempts }
@@ -108,8 +108,8 @@ view Figures(amount: Amount, batch: Batch) {
 
   <div class="known">
     <div class="row">
-      if not @finding.readings.is_empty() {
-        <span class="range"><Weights text={readings_text(@finding.readings, @scale)}/></span>
+      if not @finding.ranges.is_empty() {
+        <span class="range"><Weights text={ranges_text(@finding.ranges, @scale)}/></span>
       }
       <span class="tag" data-tone={@finding.progress()}>{@finding.progress().label}</span>
       if @advice.basis == :others_disagree {
@@ -117,7 +117,7 @@ view Figures(amount: Amount, batch: Batch) {
       }
       <FallbackNote basis={@advice.basis}/>
     </div>
-    if not @finding.readings.is_empty() { <Gauge finding={@finding}/> }
+    if not @finding.ranges.is_empty() { <Gauge finding={@finding}/> }
   </div>
   <div class="next">
     <span class="eyebrow">"Try next"</span>

@@ -3,7 +3,7 @@ import icons { Icon }
 import ../rules/cards { Recipe, RecipeId }
 import ../rules/notes { scale_of }
 import ../rules/search { Excerpt, excerpts, matching_recipes, pieces }
-import ../rules/wording { readings_text }
+import ../rules/wording { ranges_text }
 import ../state/eating
 import ../state/kitchen
 import ./diners { DinerNotice }
@@ -101,7 +101,7 @@ view CardLine(excerpt: Excerpt, query: Str) {
           match finding.progress() {
             :unknown => "? g"
             :disputed => "disputed"
-            else => "{readings_text(finding.readings, scale_of(kitchen.box, amount))}"
+            else => "{ranges_text(finding.ranges, scale_of(kitchen.box, amount))}"
           }
         </span>
         match advice.basis {

@@ -18,7 +18,7 @@ fn units_in(texts: [Text]) -> Int {
 test "on a phone, every figure is on one line with its unit" {
   set_time_limit(2m)
   (address, parts) = each(
-    ("/recipes/{stew}", ".line, .camp"),
+    ("/recipes/{stew}", ".line, .side-column"),
     ("/measures", ".holds"),
     ("/measures/{bowl}", ".subject h2, .claim, .uses"),
     ("", ".news"),
@@ -44,6 +44,6 @@ test "a range that's wider than its side makes room for itself" {
   tab = open_with_pots(small_box(), liked([20_000.0, 50_000.0]))
   tab.resize(340, 700)
   tab.visit("/disagreements")
-  expect tab.texts(css(".camp h3")) == ["30000–36667 ml", "75000–91667 ml"]
-  expect not tab.overflows_horizontally(css(".camp"))
+  expect tab.texts(css(".side-column h3")) == ["30000–36667 ml", "75000–91667 ml"]
+  expect not tab.overflows_horizontally(css(".side-column"))
 }
