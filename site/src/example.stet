@@ -2,7 +2,7 @@
 // some with no notes at all, and a disagreement.
 import time { Date }
 import ./rules/box { RecipeBox }
-import ./rules/cards {
+import ./rules/entries {
   Amount, Attempt, AttemptId, Color, Ingredient, IngredientId, Line, LineId, Measure, MeasureId,
   Recipe, RecipeId, Shape, Tasting, Trial, Weighing, WeighingId,
 }
@@ -186,15 +186,21 @@ fn add_uncooked_recipes(edit box: RecipeBox) {
   )
 }
 
-type Entry =
+type Written =
   | plain(words: Text)
   | measured(words: Text, portion: Text, measure: Text, ingredient: Text)
 
-fn write(edit box: RecipeBox, name: Str, english: Str, method: Str, entries: [Entry]) -> RecipeId {
+fn write(
+  edit box: RecipeBox,
+  name: Str,
+  english: Str,
+  method: Str,
+  written: [Written],
+) -> RecipeId {
   var lines = List<Line>()
-  for entry in entries {
+  for line in written {
     id = LineId(box.new_id())
-    lines.push(match entry {
+    lines.push(match line {
       :plain(words) => Line { id, words }
       :measured(words, share, measure, ingredient) => Line {
         id,

@@ -1,5 +1,5 @@
 // Compares the figures for some people with those of a box that the others were never entered in.
-import ./cards { Attempt, AttemptId, Tasting, Trial, Weighing, WeighingId }
+import ./entries { Attempt, AttemptId, Tasting, Trial, Weighing, WeighingId }
 import ./findings { findings_in }
 import ./fixtures {
   bowl, half_of_sauce, herb_line, herbs, march, sauce_line, small_box, stew, sugar_line,
@@ -26,8 +26,8 @@ type Day = Int where 1 <= it <= 3
 data Said { who: Person, is_retyped: Bool, verdict: Verdict, is_set_aside: Bool }
 
 type Table = List<Said> where it.size <= 4
-type Card = weighed(Day, Bowl, is_set_aside: Bool) | cooked(Day, Filling, Bowl, Table)
-type Cards = List<Card> where it.size <= 6
+type Entry = weighed(Day, Bowl, is_set_aside: Bool) | cooked(Day, Filling, Bowl, Table)
+type Entries = List<Entry> where it.size <= 6
 type Chosen = List<Person> where it.size <= 3
 
 fn trial_of(filling: Filling, size: Bowl, said: [Said]) -> Trial {
@@ -44,11 +44,11 @@ fn trial_of(filling: Filling, size: Bowl, said: [Said]) -> Trial {
   }
 }
 
-fn box_of(cards: Cards, tasters: [Person]) -> RecipeBox {
+fn box_of(entries: Entries, tasters: [Person]) -> RecipeBox {
   var box = small_box()
-  for card in cards {
+  for entry in entries {
     id = box.new_id()
-    match card {
+    match entry {
       :weighed(day, size, is_set_aside) => {
         grams: Grams = Weight.units(size.ml * 60)
         box.put_weighing(WeighingId(id), Weighing {
@@ -77,12 +77,12 @@ fn figures(finding: Finding) -> Text {
 }
 
 test "the figures for some people are those of a box with only their tastings" (
-  cards: Cards,
+  entries: Entries,
   chosen: Chosen,
 ) {
   diners = Diners { names: chosen.map(who => "{who.ticked}") }
-  box = box_of(cards, Person.all)
-  (everyones, alone) = (findings_in(box), findings_in(box_of(cards, chosen)))
+  box = box_of(entries, Person.all)
+  (everyones, alone) = (findings_in(box), findings_in(box_of(entries, chosen)))
   for is_herb in [false, true] {
     subject = if is_herb {
       Subject { measure: bowl, ingredient: herbs }
@@ -92,8 +92,8 @@ test "the figures for some people are those of a box with only their tastings" (
 
     advice = advice_on(subject, diners, everyones, findings_for(box, diners))
     whole = everyones.get(subject) else Finding(subject, [])
-    has_tasted = cards.any(
-      card => card is :cooked(_, filling, _, said)
+    has_tasted = entries.any(
+      entry => entry is :cooked(_, filling, _, said)
         and (filling == :herb) == is_herb
         and said.any(it => chosen.has(it.who) and not it.is_set_aside)
     )
@@ -104,7 +104,7 @@ test "the figures for some people are those of a box with only their tastings" (
       expect advice.basis == if is_hushed { Basis.others_disagree } else { Basis.chosen }
     } else {
       expect advice.finding == whole
-      has_notes = cards.any(card => match card {
+      has_notes = entries.any(entry => match entry {
         :weighed(_, _, is_set_aside) => not is_herb and not is_set_aside
         :cooked(_, filling, _, said) =>
           (filling == :herb) == is_herb and said.any(it => not it.is_set_aside)

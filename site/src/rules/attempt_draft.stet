@@ -1,6 +1,6 @@
 // An attempt while it's being typed, when parts of it may still be missing.
 import time { Date }
-import ./cards { Attempt, Line, Recipe, RecipeId, Tasting, Trial }
+import ./entries { Attempt, Line, Recipe, RecipeId, Tasting, Trial }
 import ./problem { Problem }
 import ./scale { Batch }
 import ./wording { grams_hint, number_text, parse_grams }

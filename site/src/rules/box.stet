@@ -1,7 +1,7 @@
 // The recipe box holds only what was entered. No range is ever stored, so there's nothing for a
 // removed attempt to leave behind.
 import json { Json }
-import ./cards {
+import ./entries {
   Amount, Attempt, AttemptId, Ingredient, IngredientId, LineId, Measure, MeasureId, Recipe,
   RecipeId, Source, Weighing, WeighingId,
 }
@@ -66,19 +66,19 @@ pub fn RecipeBox.replace_with(edit self, other: RecipeBox) {
   self = RecipeBox { ..other, edition: @edition + 1 }
 }
 
-// An id is never given out twice, so that Undo can put a card back under its old one.
+// An id is never given out twice, so that Undo can put an entry back under its old one.
 pub fn RecipeBox.new_id(edit self) -> Int {
-  // A new card never takes another's place, even in a backup that was edited by hand.
-  claim not @has_card(result) and result > old @last_id
+  // A new entry never takes another's place, even in a backup that was edited by hand.
+  claim not @has_entry(result) and result > old @last_id
   claim identical(self, RecipeBox { ..old self, last_id: result })
 
   var id = @last_id + 1
-  while @has_card(id) { id += 1 }
+  while @has_entry(id) { id += 1 }
   @last_id = id
   id
 }
 
-fn RecipeBox.has_card(self, id: Int) -> Bool {
+fn RecipeBox.has_entry(self, id: Int) -> Bool {
   @measures.has(MeasureId(id))
     or @ingredients.has(IngredientId(id))
     or @recipes.has(RecipeId(id))
@@ -173,7 +173,7 @@ pub fn RecipeBox.remove_weighing(edit self, id: WeighingId) {
   @weighings.retain((other, _) => other != id)
 }
 
-// These two are for Undo, which puts a card back only into the edition that it was removed from.
+// These two are for Undo, which puts an entry back only into the edition that it was removed from.
 pub fn RecipeBox.restore_attempt(edit self, edition: Int, id: AttemptId, attempt: Attempt) {
   claim if succeeds { @attempts.get(id) == attempt and edition == @edition }
   claim every other, kept in old @attempts { @attempts.get(other) == kept }

@@ -37,7 +37,7 @@ test "any wording is saved and read back byte for byte" (words: Text) {
   var box = small_box()
   box.put_recipe(stew, Recipe {
     name: " Pho\u{31b}\u{309} ",
-    lines: [cards.Line { id: sauce_line, words }],
+    lines: [entries.Line { id: sauce_line, words }],
     method: words,
   })
 

@@ -1,4 +1,4 @@
-import ./cards { AttemptId, Tasting }
+import ./entries { AttemptId, Tasting }
 import ./fixtures { sauce_line, small_box, tasted }
 
 // Each of them tasted an attempt of their own.

@@ -1,4 +1,4 @@
-import ./cards { Amount, AttemptId, Ingredient, LineId, Measure, Weighing, WeighingId }
+import ./entries { Amount, AttemptId, Ingredient, LineId, Measure, Weighing, WeighingId }
 import ./fixtures {
   bowl, fish_sauce, half_of_sauce, herb_line, herbs, march, sauce_line, small_box, stew, sugar_line,
   tasted,

@@ -1,7 +1,7 @@
 // A small box with round numbers, which the rules' tests share.
 import time { Date }
 import ./box { RecipeBox }
-import ./cards {
+import ./entries {
   Amount, Attempt, AttemptId, Ingredient, IngredientId, Line, LineId, Measure, MeasureId, Recipe,
   RecipeId, Tasting, Trial, Weighing, WeighingId,
 }

@@ -1,6 +1,6 @@
 // What the things in a box are called on the page.
 import ./box { RecipeBox }
-import ./cards { Amount }
+import ./entries { Amount }
 import ./findings { Finding }
 import ./notes { Subject }
 import ./portion

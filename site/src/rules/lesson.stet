@@ -1,8 +1,8 @@
 // What an attempt changed, for telling the cook once it's saved.
 import ./advice { Advice, advice_on, findings_for }
 import ./box { RecipeBox }
-import ./cards { Amount, LineId, RecipeId }
 import ./diners { Diners }
+import ./entries { Amount, LineId, RecipeId }
 import ./findings { findings_in }
 import ./notes { depends_on, scale_of, subject_of }
 import ./scale { Scale }

@@ -1,7 +1,7 @@
 // A recipe as plain text, with its grams, for sending to someone's phone.
 import ./advice { Advice }
 import ./box { RecipeBox }
-import ./cards { Amount, Line, Recipe }
+import ./entries { Amount, Line, Recipe }
 import ./labels { batch_notice, next_text, other_weights_text }
 import ./notes { scale_of }
 import ./scale { Batch, Scale }

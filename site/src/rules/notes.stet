@@ -1,7 +1,7 @@
 // Gathers the tastings and weighings in a box as notes, each with the range that it allows.
 import time { Date }
 import ./box { RecipeBox }
-import ./cards {
+import ./entries {
   Amount, Attempt, AttemptId, IngredientId, MeasureId, Recipe, RecipeId, Source, Trial, Weighing,
   WeighingId,
 }

@@ -1,5 +1,5 @@
-// Compares the whole way from cards to grams with a slow model that's written from the README.
-import ./cards { Tasting }
+// Compares the whole way from entries to grams with a slow model that's written from the README.
+import ./entries { Tasting }
 import ./findings { findings_in }
 import ./fixtures {
   bowl, half_of_sauce, march, quarter_of_sugar, sauce_line, small_box, stew, sugar_line,
@@ -33,11 +33,11 @@ table percent_of(batch: Batch) -> Int {
 type Day = Int where 1 <= it <= 3
 type Verdicts = List<(Verdict, Bool)> where it.size <= 3
 
-type Card =
+type Entry =
   | weighed(Day, Filling, Bowl, is_set_aside: Bool)
   | cooked(Day, Batch, sauce: Bowl, on_sauce: Verdicts, sugar: Bowl, on_sugar: Verdicts)
 
-type Cards = List<Card> where it.size <= 5
+type Entries = List<Entry> where it.size <= 5
 
 // A weighing has no verdict.
 data Said { day: Day, size: Int, verdict: Verdict?, is_set_aside: Bool }
@@ -50,10 +50,10 @@ fn tastings(verdicts: Verdicts) -> List<Tasting> {
   verdicts.map(((verdict, is_set_aside)) => Tasting { taster: "Ba", verdict, is_set_aside })
 }
 
-fn box_of(cards: Cards) -> RecipeBox {
+fn box_of(entries: Entries) -> RecipeBox {
   var box = small_box()
-  for card in cards {
-    match card {
+  for entry in entries {
+    match entry {
       :weighed(day, filling, size, is_set_aside) => box.put_weighing(
         WeighingId(box.new_id()),
         Weighing {
@@ -90,10 +90,10 @@ fn box_of(cards: Cards) -> RecipeBox {
 }
 
 // The model counts in tenths of a ml, and the oldest comes first.
-fn said_in(cards: Cards) -> List<Said> {
+fn said_in(entries: Entries) -> List<Said> {
   var all = List<Said>()
-  for card in cards {
-    match card {
+  for entry in entries {
+    match entry {
       :weighed(day, _, size, is_set_aside) =>
         all.push(Said { day, size: size.ml * 10, verdict: none, is_set_aside })
       :cooked(day, _, sauce, on_sauce, sugar, on_sugar) => for (size, verdicts) in [
@@ -126,8 +126,8 @@ fn allows(said: Said, size: Int, all: [Said]) -> Bool {
   }
 }
 
-test "the ranges and the suggestions are those of a slow model" (cards: Cards, batch: Batch) {
-  (box, all) = (box_of(cards), said_in(cards))
+test "the ranges and the suggestions are those of a slow model" (entries: Entries, batch: Batch) {
+  (box, all) = (box_of(entries), said_in(entries))
   counted = all.filter(said => not said.is_set_aside)
   found = findings_in(box)
   expect found.size == min(all.size, 1)

@@ -1,7 +1,7 @@
 // Finds a measure or an ingredient by the name that was typed, and adds it to the box if it's new.
 import unicode
 import ./box { RecipeBox }
-import ./cards { Color, Ingredient, IngredientId, Measure, MeasureId, Shape }
+import ./entries { Color, Ingredient, IngredientId, Measure, MeasureId, Shape }
 import ./names { Name, is_same_name, words_of }
 import ./problem { Problem }
 import ./vocabulary { color_named, shape_named, staples }
@@ -29,7 +29,7 @@ spec fn is_called(hers: Str, english: Str, name: Str) -> Bool {
 }
 
 pub fn measure_for(edit box: RecipeBox, name: Str) -> MeasureId {
-  // A new name is kept just as it was typed, and no card that was in the box changes.
+  // A new name is kept just as it was typed, and no entry that was in the box changes.
   claim (old box).measures.has(result) or box.measures.get(result)?.name == name
   claim every id, measure in (old box).measures { box.measures.get(id) == measure }
 

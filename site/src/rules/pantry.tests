@@ -22,7 +22,7 @@ const lookalikes: List<Text> = ["to", "tô", "tộ", "tố", "tơ", "tò", "dia"
 
 type Lookalike = Int where 0 <= it < lookalikes.size
 
-test "two names share a card just when they have the same accents, however those were typed" (
+test "two names share an entry just when they have the same accents, however those were typed" (
   typed: List<(Lookalike, Bool)>,
 ) {
   var box = RecipeBox()

@@ -1,5 +1,5 @@
 import ../example { example_box }
-import ./cards { Color, Measure, MeasureId }
+import ./entries { Color, Measure, MeasureId }
 import ./fixtures { small_box }
 import ./names { words_of }
 import ./pantry { ingredient_for, measure_for }

@@ -1,6 +1,6 @@
-// The harm that the rules on conflicts are there to prevent, in terms of the cards alone.
+// The harm that the rules on conflicts are there to prevent, in terms of the entries alone.
 import ./box { RecipeBox }
-import ./cards { AttemptId, Trial }
+import ./entries { AttemptId, Trial }
 import ./findings { findings_in, is_conflict_in }
 import ./notes { all_notes, subject_of }
 import ./written { amount_tried, has_tastings, is_tasting }

@@ -7,7 +7,7 @@
 //   so the form keeps it, where it doesn't count as typing to save.
 // So if she changes How many from 1 to 2 and back before rewording, it's edited but not corrected.
 import ./box { RecipeBox }
-import ./cards { Amount, Line, LineId, Recipe, RecipeId }
+import ./entries { Amount, Line, LineId, Recipe, RecipeId }
 import ./names { Name, is_same_name, words_of }
 import ./pantry { ingredient_for, ingredient_names, measure_for, measure_names }
 import ./phrase { Guess, Part, Parts, guess }

@@ -1,4 +1,4 @@
-import ./cards { Ingredient, Measure }
+import ./entries { Ingredient, Measure }
 import ./fixtures { bowl, fish_sauce, half_of_sauce, small_box, stew, sugar }
 
 // There are few enough that a guess often agrees with a correction.

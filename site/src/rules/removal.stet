@@ -1,14 +1,14 @@
-// Proves that a removed attempt leaves the same cards, and that the same cards give the same
+// Proves that a removed attempt leaves the same entries, and that the same entries give the same
 // ranges.
 import ./box { RecipeBox }
-import ./cards { Attempt, AttemptId }
 import ./contradiction { without_compromise }
+import ./entries { Attempt, AttemptId }
 import ./findings { Finding, Findings, findings_in }
 import ./notes { Note, Subject, all_notes }
 import ./range { Range, only_the_notes_matter }
 import ./written { is_written_in }
 
-pub proof fn removal_undoes_entry(start: RecipeBox, id: AttemptId, attempt: Attempt) {
+pub proof fn removal_undoes_entering(start: RecipeBox, id: AttemptId, attempt: Attempt) {
   require not start.attempts.has(id)
   claim identical(removed(entered(start, id, attempt), id), start)
 
@@ -16,7 +16,7 @@ pub proof fn removal_undoes_entry(start: RecipeBox, id: AttemptId, attempt: Atte
   proof filter_all(start.attempts.entry_list(), entry => entry.key != id)
 }
 
-// The same cards are left if another attempt was entered or corrected before the removal.
+// The same entries are left if another attempt was entered or corrected before the removal.
 pub proof fn removal_can_come_later(
   start: RecipeBox,
   id: AttemptId,
@@ -27,10 +27,10 @@ pub proof fn removal_can_come_later(
   claim removed(entered(start, later_id, later), id) == entered(removed(start, id), later_id, later)
 }
 
-// So nothing else about a box's past can show in a range: not the order that its cards were entered
-// in, nor the ids that have been used up.
-pub proof fn same_cards_give_same_ranges(ours: RecipeBox, theirs: RecipeBox, subject: Subject) {
-  require has_same_cards(ours, theirs)
+// So nothing else about a box's past can show in a range: not the order that its entries were
+// entered in, nor the ids that have been used up.
+pub proof fn same_entries_give_same_ranges(ours: RecipeBox, theirs: RecipeBox, subject: Subject) {
+  require has_same_entries(ours, theirs)
   require all_notes(ours) returns _ and all_notes(theirs) returns _
   claim if findings_in(ours) returns first and findings_in(theirs) returns second {
     first.get(subject)?.ranges == second.get(subject)?.ranges
@@ -55,7 +55,7 @@ pub proof fn same_cards_give_same_ranges(ours: RecipeBox, theirs: RecipeBox, sub
 }
 
 // `==` takes no notice of the order of a Map.
-spec fn has_same_cards(ours: RecipeBox, theirs: RecipeBox) -> Bool {
+spec fn has_same_entries(ours: RecipeBox, theirs: RecipeBox) -> Bool {
   ours.measures == theirs.measures
     and ours.ingredients == theirs.ingredients
     and ours.recipes == theirs.recipes

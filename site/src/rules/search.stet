@@ -1,7 +1,7 @@
 // Finds recipes without regard to accents or case. What's shown is always the original text.
 import text_search { Span }
 import ./box { RecipeBox }
-import ./cards { Amount, Line, Recipe, RecipeId }
+import ./entries { Amount, Line, Recipe, RecipeId }
 
 // A recipe has to have every word of the query. Those that have them all in their name come first.
 pub fn matching_recipes(box: RecipeBox, query: Str) -> List<RecipeId> {

@@ -1,5 +1,5 @@
 import unicode
-import ./cards { Ingredient, Measure }
+import ./entries { Ingredient, Measure }
 import ./fixtures { bowl, half_of_sauce, fish_sauce, sauce_line, small_box, stew }
 
 const letters: List<(Text, Text)> = [

@@ -1,6 +1,6 @@
 // Every word that the page knows without being told. Each is in lower case, as `unicode.name_key`
 // gives it.
-import ./cards { Color, Shape }
+import ./entries { Color, Shape }
 import ./scale { Density }
 
 // The words that name a measure in any box.

@@ -1,7 +1,7 @@
 // A weighing while it's being typed.
 import time { Date }
 import ./box { RecipeBox }
-import ./cards { Amount, MeasureId, Weighing, WeighingId }
+import ./entries { Amount, MeasureId, Weighing, WeighingId }
 import ./pantry { ingredient_for }
 import ./portion
 import ./problem { Problem }

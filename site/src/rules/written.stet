@@ -1,7 +1,7 @@
 // What it means for a note to be written in the box, for the claims that none is lost or made up.
 // It calls nothing in notes.stet, so that a slip there can't change this as well.
 import ./box { RecipeBox }
-import ./cards { Amount, Attempt, AttemptId, Trial, Weighing, WeighingId }
+import ./entries { Amount, Attempt, AttemptId, Trial, Weighing, WeighingId }
 import ./notes { Note, Opinion }
 import ./scale { Batch, Grams, Scale }
 

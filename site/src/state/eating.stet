@@ -2,8 +2,8 @@
 import locale
 import storage
 import ../rules/advice { Advice, advice_on, findings_for }
-import ../rules/cards { Amount }
 import ../rules/diners { Diners, people }
+import ../rules/entries { Amount }
 import ../rules/notes { subject_of }
 import ./kitchen
 

@@ -5,7 +5,7 @@ import time { Date }
 import widgets/toasts
 import ../example { example_box }
 import ../rules/box { RecipeBox, Refusal }
-import ../rules/cards { Ingredient, IngredientId, Measure, MeasureId, RecipeId, Source }
+import ../rules/entries { Ingredient, IngredientId, Measure, MeasureId, RecipeId, Source }
 import ../rules/findings { Finding, findings_in }
 import ../rules/notes { Subject }
 import ../rules/pantry

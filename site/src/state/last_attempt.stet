@@ -1,7 +1,7 @@
 // Saves an attempt, and remembers the box from before it, for "What that attempt taught us".
 import ../rules/attempt_draft { AttemptDraft }
 import ../rules/box { RecipeBox }
-import ../rules/cards { AttemptId, RecipeId }
+import ../rules/entries { AttemptId, RecipeId }
 import ./kitchen
 
 // It has the box from before and after, since what changed depends on who's being cooked for.

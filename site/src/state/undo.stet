@@ -1,6 +1,6 @@
 // Removes an attempt or a weighing, and offers to bring it back.
 import widgets/toasts
-import ../rules/cards { Attempt, AttemptId, Weighing, WeighingId }
+import ../rules/entries { Attempt, AttemptId, Weighing, WeighingId }
 import ./kitchen
 
 type Removal = attempt(AttemptId, Attempt) | weighing(WeighingId, Weighing)

@@ -19,7 +19,7 @@ test "attempts that are entered in two tabs at once are both kept" {
   expect ranges(tab)[1] == "60–80 g" and ranges(other)[1] == "60–80 g"
 }
 
-test "a dialog saves at once if the other tab changed a different card, and both are kept" {
+test "a dialog saves at once if the other tab changed a different entry, and both are kept" {
   (tab, other) = (open_measure("chén xanh"), open_tab("/ingredients"))
   tab.click("Edit")
   tab.type("In English", "the chipped bowl")

@@ -5,7 +5,7 @@ import ../views/helpers { open_recipe, problem, start_again }
 
 with test_tabs
 
-test "a form that has no typing goes with its card" {
+test "a form that has no typing goes with its entry" {
   form =
     each(Form.recipe, Form.new_attempt, Form.attempt, Form.measure, Form.weighing, Form.ingredient)
   (tab, other) = (form.open(), open_tab("/backup"))
@@ -22,7 +22,7 @@ test "every form keeps what's typed when another tab removes all that it's about
   expect tab.is_visible("Save {form.saves}") and tab.value(form.field) == "Của mẹ"
 }
 
-test "a card that another tab removes is added again by saving twice, and by no less" {
+test "an entry that another tab removes is added again by saving twice, and by no less" {
   (form, address, shown) = each(
     (Form.recipe, "/", "Cháo gà"),
     (Form.measure, "/measures", "chén xanh"),

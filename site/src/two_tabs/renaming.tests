@@ -2,7 +2,7 @@
 import json
 import test_tabs { BrowserTab, css, open_tab }
 import ../rules/box { RecipeBox }
-import ../rules/cards { Ingredient, IngredientId, Weighing }
+import ../rules/entries { Ingredient, IngredientId, Weighing }
 import ../rules/fixtures { bowl, fish_sauce, half_of_sauce, march, small_box, sugar }
 import ../views/helpers { go_to_recipe, open_box, open_measure, open_recipe, ranges }
 import ../views/line_helpers { hint_under, reword_eight_bowls }
@@ -32,7 +32,7 @@ test "a measure that another tab renames is still pointed out, by its new name" 
 test "no rename in another tab changes what a line in an open form means" {
   set_time_limit(2m)
 
-  // The last of these gives each card the other's old name.
+  // The last of these gives each entry the other's old name.
   renames: List<(Text, Text)> = each([("A", "x")], [("A", "x"), ("B", "A"), ("x", "B")])
   (first, second, is_measure) = each(("chén xanh", "lon sữa bò", true), ("nước", "gạo", false))
   (tab, other) = (open_recipe("Cháo gà"), open_tab("/"))
@@ -83,7 +83,7 @@ test "a weighing follows an ingredient that another tab renames" {
   expect other.is_visible("Edit gừng già") and not other.is_visible("Edit gừng")
 }
 
-// Each gives a card its name and its English one. Some hand a name on to the other card.
+// Each gives an entry its name and its English one. Some hand a name on to the other entry.
 const histories: List<List<(IngredientId, Text, Text)>> = [
   [(fish_sauce, "mắm nhĩ", "fish sauce")],
   [(fish_sauce, "nước mắm", "first pressing")],

@@ -1,5 +1,5 @@
-// Every box numbers its cards from 1, so after another tab has replaced the box, a number that this
-// tab is still holding may belong to some other card.
+// Every box numbers its entries from 1, so after another tab has replaced the box, a number that
+// this tab is still holding may belong to some other entry.
 import test_tabs { css, open_tab }
 import ../example { example_box }
 import ../views/helpers { cook, measure_address, open_recipe, start_again, weigh, write_down }
@@ -34,7 +34,7 @@ table Pending | way: Str                    | field: Str       | button: Str {
   ingredient  | "Ingredients/Edit nước mắm" | "In English"     | "Save ingredient"
 }
 
-test "nothing that was started in one box touches a card of the box that replaces it" {
+test "nothing that was started in one box touches an entry of the box that replaces it" {
   set_time_limit(2m)
   pending = each(Pending.all)
   (tab, other) = (open_tab("/backup"), open_tab("/backup"))
@@ -55,7 +55,7 @@ test "nothing that was started in one box touches a card of the box that replace
   expect other.texts(css("main")) == before
 }
 
-test "Undo doesn't overwrite a card in a box that another tab has put in this one's place" {
+test "Undo doesn't overwrite an entry in a box that another tab has put in this one's place" {
   (address, name, remove) = each(
     ("/", "Thịt kho trứng", "Remove attempt 1"),
     ("/measures", "chén xanh", "Remove: weighing, 235 g"),

@@ -1,7 +1,7 @@
 // The log of a recipe's attempts, with the newest first.
 import icons { Icon }
 import locale
-import ../rules/cards { Attempt, AttemptId, Recipe, RecipeId, Tasting }
+import ../rules/entries { Attempt, AttemptId, Recipe, RecipeId, Tasting }
 import ../rules/wording { grams_text }
 import ../state/kitchen
 import ../state/undo

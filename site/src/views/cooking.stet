@@ -2,7 +2,7 @@
 import icons { Icon }
 import router
 import ../rules/attempt_draft { AttemptDraft, TrialDraft }
-import ../rules/cards { Amount, Attempt, AttemptId, Recipe, RecipeId, Tasting }
+import ../rules/entries { Amount, Attempt, AttemptId, Recipe, RecipeId, Tasting }
 import ../rules/names { Name }
 import ../rules/notes { scale_of }
 import ../rules/scale { Batch, Grams, Verdict }

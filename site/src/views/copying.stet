@@ -2,7 +2,7 @@
 import icons { Icon }
 import widgets/dialog
 import widgets/toasts
-import ../rules/cards { Recipe }
+import ../rules/entries { Recipe }
 import ../rules/message { message }
 import ../rules/scale { Batch }
 import ../state/eating

@@ -1,6 +1,6 @@
 import test_tabs { BrowserTab, css, open_tab }
 import ../rules/box { RecipeBox }
-import ../rules/cards {
+import ../rules/entries {
   Amount, Attempt, AttemptId, Ingredient, IngredientId, Line, LineId, Measure, MeasureId, Recipe,
   RecipeId,
 }

@@ -1,5 +1,5 @@
 import test_tabs { BrowserTab, css, open_tab, wait }
-import ../rules/cards { Attempt, AttemptId }
+import ../rules/entries { Attempt, AttemptId }
 import ../rules/fixtures { canh, che, chen, family_box, march, nam, small_box, trial, water_line }
 import ./helpers {
   add_tasting, backup_from, choose_backup, cook, go_to_recipe, open_box, open_recipe, ranges,

@@ -1,7 +1,7 @@
 // What the recipe form guesses for a new line, and the grams that it then gets.
 import test_tabs { css, open_tab }
 import ../rules/box { RecipeBox }
-import ../rules/cards { Measure }
+import ../rules/entries { Measure }
 import ../rules/fixtures { water_box }
 import ./helpers {
   cook, go_to_recipe, open_box, ranges, start_recipe, suggestions, type_recipe, weigh, write_down,

@@ -2,7 +2,7 @@
 import json
 import test_tabs { BrowserTab, css, open_tab }
 import ../rules/box { RecipeBox }
-import ../rules/cards { Attempt, AttemptId }
+import ../rules/entries { Attempt, AttemptId }
 import ../rules/fixtures { march, trial }
 import ../rules/scale { Grams, Verdict }
 

@@ -2,7 +2,7 @@
 import fields { Fields }
 import icons { Icon }
 import extra/data_table
-import ../rules/cards { Ingredient, IngredientId }
+import ../rules/entries { Ingredient, IngredientId }
 import ../rules/scale { Density }
 import ../rules/wording { density_text, parse_density }
 import ../state/kitchen

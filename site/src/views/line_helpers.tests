@@ -1,6 +1,6 @@
 // Steps and questions for the tests of a line in the recipe form.
 import test_tabs { BrowserTab, css }
-import ../rules/cards { Measure }
+import ../rules/entries { Measure }
 import ../rules/fixtures { water_box }
 import ../rules/portion { whole }
 import ./helpers { open_box }

@@ -3,7 +3,7 @@
 import test_tabs { BrowserTab, css }
 import ../example { example_box }
 import ../rules/box { RecipeBox }
-import ../rules/cards { Measure }
+import ../rules/entries { Measure }
 import ../rules/fixtures { bowl, small_box, stew, water_box }
 import ../rules/portion { whole }
 import ../rules/scale { Grams, Weight }

@@ -1,7 +1,7 @@
 // One measure: how its notes narrowed it, and the recipes that use it.
 import icons { Icon }
 import router
-import ../rules/cards { Measure, MeasureId }
+import ../rules/entries { Measure, MeasureId }
 import ../rules/labels { size_text, subject_name }
 import ../rules/notes { Subject, scale_of, subject_of, subjects_of }
 import ../rules/wording { ranges_text }

@@ -1,5 +1,5 @@
 // The dialog for adding a measure, or changing one.
-import ../rules/cards { Color, Measure, MeasureId, Shape }
+import ../rules/entries { Color, Measure, MeasureId, Shape }
 import ../state/kitchen
 import ./form_parts { FormDialog, NamePair }
 import ./picture { Picture }

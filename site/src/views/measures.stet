@@ -1,6 +1,6 @@
 // The shelf of Mother's bowls, spoons and handfuls.
 import icons { Icon }
-import ../rules/cards { Measure, MeasureId }
+import ../rules/entries { Measure, MeasureId }
 import ../rules/labels { size_text }
 import ../rules/notes { subjects_of }
 import ../state/kitchen

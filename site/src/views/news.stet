@@ -1,5 +1,5 @@
 // Says what the attempt that was just saved has changed.
-import ../rules/cards { RecipeId }
+import ../rules/entries { RecipeId }
 import ../rules/lesson { shifts_since }
 import ../state/eating
 import ../state/last_attempt

@@ -1,5 +1,5 @@
 // A drawing of a measure, in its own color.
-import ../rules/cards { Color, Shape }
+import ../rules/entries { Color, Shape }
 
 pub view Picture(shape: Shape, color: Color) {
   <svg class="picture" viewBox="0 0 80 80" aria-hidden="true" style.color={color.paint}>

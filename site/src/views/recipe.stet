@@ -1,7 +1,7 @@
 // One recipe, with what each of its lines comes to in grams.
 import icons { Icon }
 import router
-import ../rules/cards { Amount, Line, RecipeId }
+import ../rules/entries { Amount, Line, RecipeId }
 import ../rules/labels { batch_notice, next_text, other_weights_text }
 import ../rules/notes { depends_on, scale_of }
 import ../rules/portion

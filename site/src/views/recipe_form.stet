@@ -2,7 +2,7 @@
 import icons { Icon }
 import router
 import extra/sortable { Sortable }
-import ../rules/cards { RecipeId }
+import ../rules/entries { RecipeId }
 import ../rules/pantry { measure_names }
 import ../rules/recipe_draft { Edits, LineDraft, RecipeDraft }
 import ../rules/renames { Renames }

@@ -1,6 +1,6 @@
 // The first screen, with a card for each recipe.
 import icons { Icon }
-import ../rules/cards { Recipe, RecipeId }
+import ../rules/entries { Recipe, RecipeId }
 import ../rules/notes { scale_of }
 import ../rules/search { Excerpt, excerpts, matching_recipes, pieces }
 import ../rules/wording { ranges_text }

@@ -1,7 +1,7 @@
 // Which parts of a line follow its words, and what the form asks her to check when they change.
 import random
 import test_tabs { css }
-import ../rules/cards { Measure }
+import ../rules/entries { Measure }
 import ../rules/fixtures { water_box }
 import ../rules/phrase { Parts }
 import ../rules/recipe_draft { LineDraft, RecipeDraft }

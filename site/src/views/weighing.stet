@@ -1,5 +1,5 @@
 // The dialog for putting a measure itself on the scales.
-import ../rules/cards { Measure, MeasureId }
+import ../rules/entries { Measure, MeasureId }
 import ../rules/weighing_draft { WeighingDraft }
 import ../state/kitchen
 import ./form_parts { FormDialog, GramsField, IngredientField }

@@ -1,4 +1,5 @@
-// The things that go in the box. Every text here is kept just as it was typed.
+// The entries that go in the box: measures, ingredients, recipes, attempts and weighings. Every
+// text here is kept just as it was typed.
 import time { Date }
 import ./portion { Portion }
 import ./scale { Batch, Density, Grams, Leeway, Verdict }
