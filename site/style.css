@@ -91,7 +91,7 @@ form.paper { max-width: none }
 }
 
 @media print {
-  .actions, .slip button, .news { display: none }
+  .actions, .slip button, .lessons { display: none }
   .paper { box-shadow: none; print-color-adjust: exact }
   .line, .attempt, .disagreement { break-inside: avoid }
 }

@@ -1,9 +1,9 @@
 // An attempt while it's being typed, when parts of it may still be missing.
 import time { Date }
 import ./entries { Attempt, Line, Recipe, RecipeId, Tasting, Trial }
+import ./figures { grams_hint, number_text, parse_grams }
 import ./problem { Problem }
 import ./scale { Batch }
-import ./wording { grams_hint, number_text, parse_grams }
 
 pub data TrialDraft { line: Line, grams: Text = "", tastings: List<Tasting> = [] }
 

@@ -305,7 +305,9 @@ pub fn RecipeBox.attempts_at(self, recipe: RecipeId) -> List<AttemptId> {
   ids.sorted_by(id => (@attempts[id].date.day_number(), Int(id)))
 }
 
-pub fn RecipeBox.tasters(self) -> List<Text> {
+// Each way that a taster's name has been typed, so "Ba" and "BA" are both here. `diners.people` has
+// each person once.
+pub fn RecipeBox.taster_spellings(self) -> List<Text> {
   var names = List<Text>()
   for _, attempt in @attempts {
     for tasting in attempt.trials.flat_map(trial => trial.tastings) {

@@ -32,7 +32,8 @@ pub fn Diners.choose(edit self, name: Str, is_eating: Bool) {
   if is_eating { @names.push(name) }
 }
 
-// One name for each person who has a tasting, or who's still chosen although their last has gone.
+// One name for each person, however it has been spelled, who has a tasting or who's still chosen
+// although their last has gone.
 pub fn people(box: RecipeBox, diners: Diners) -> List<Text> {
   // Undo puts an attempt back at the end of the Map, and that mustn't respell anybody.
   trials = box.attempts.keys().sorted_by(id => Int(id)).flat_map(id => box.attempts[id].trials)

@@ -1,12 +1,12 @@
 // What the things in a box are called on the page.
 import ./box { RecipeBox }
 import ./entries { Amount }
+import ./figures { grams_text, range_text, ranges_text }
 import ./findings { Finding }
 import ./notes { Subject }
 import ./portion
 import ./range { Range }
 import ./scale { Batch, Scale }
-import ./wording { grams_text, range_text, ranges_text }
 
 pub fn subject_name(box: RecipeBox, subject: Subject) -> Text {
   measure = box.measures[subject.measure].name

@@ -9,11 +9,12 @@ pub fn is_same_name(first: Str, second: Str) -> Bool {
 
 // The words of a phrase, without the punctuation round them.
 pub fn typed_words(phrase: Str) -> List<Text> {
-  unicode.words(phrase).map(without_punctuation).filter(word => not word.is_empty())
+  unicode.words(phrase).map(trim_for_guess).filter(word => not word.is_empty())
 }
 
-// The point in ".5" is part of the number.
-fn without_punctuation(word: Str) -> Text {
+// A guess reads figures, so the point in ".5" has to stay. Unlike `search.trim_for_search`, this
+// also leaves "?" and quotation marks on, so they go into a new name just as she wrote them.
+fn trim_for_guess(word: Str) -> Text {
   (leading, rest) = unicode.split_prefix_where(word, is_punctuation)
   bare = unicode.trim_where(rest, is_punctuation)
   has_point = leading.ends_with(".") and not leading.ends_with("..")
@@ -28,6 +29,7 @@ pub fn words_of(phrase: Str) -> List<Text> {
 }
 
 expect words_of(" Nửa  chén (xanh), 1.5") == ["nửa", "chén", "xanh", "1.5"]
+expect words_of("“me” ớt?") == ["“me”", "ớt?"]
 expect words_of("(.5 ...5 .a") == [".5", "5", "a"]
 expect is_same_name("Dừa", " du\u{31b}\u{300}a ")
 expect not is_same_name("dừa", each("dứa", "dua"))

@@ -175,7 +175,9 @@ fn ends_in_letter(text: Str) -> Bool { text_search.fold(text).bytes.last() is so
 // Curly quotation marks aren't here, since folding straightens them.
 const punctuation = ascii_set(",.;:!?()\"'")
 
-fn without_punctuation(word: Str) -> Text {
+// A search only has to find a word, and saves none, so it takes off more than a guess does in
+// names.stet: "?", quotation marks and the point in ".5" as well.
+fn trim_for_search(word: Str) -> Text {
   claim result.bytes == bare(word.bytes)
 
   word.trim_chars(punctuation)
@@ -191,7 +193,7 @@ fn plain_words(query: Str) -> List<Text> {
     not plain.is_empty() and any word in typed { plain.bytes == bare(word) }
   }
 
-  words = text_search.fold(query).words().list().map(without_punctuation)
+  words = text_search.fold(query).words().list().map(trim_for_search)
   words.filter(word => not word.is_empty())
 }
 

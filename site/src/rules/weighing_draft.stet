@@ -2,11 +2,11 @@
 import time { Date }
 import ./box { RecipeBox }
 import ./entries { Amount, MeasureId, Weighing, WeighingId }
+import ./figures { grams_hint, parse_grams }
 import ./pantry { ingredient_for }
 import ./portion
 import ./problem { Problem }
 import ./renames { Renames }
-import ./wording { grams_hint, parse_grams }
 
 pub data WeighingDraft {
   measure: MeasureId,

@@ -2,7 +2,7 @@
 import icons { Icon }
 import locale
 import ../rules/entries { Attempt, AttemptId, Recipe, RecipeId, Tasting }
-import ../rules/wording { grams_text }
+import ../rules/figures { grams_text }
 import ../state/kitchen
 import ../state/undo
 

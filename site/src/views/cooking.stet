@@ -3,10 +3,10 @@ import icons { Icon }
 import router
 import ../rules/attempt_draft { AttemptDraft, TrialDraft }
 import ../rules/entries { Amount, Attempt, AttemptId, Recipe, RecipeId, Tasting }
+import ../rules/figures { grams_text, number_text, range_text }
 import ../rules/names { Name }
 import ../rules/notes { scale_of }
 import ../rules/scale { Batch, Grams, Verdict }
-import ../rules/wording { grams_text, number_text, range_text }
 import ../state/eating
 import ../state/kitchen
 import ../state/last_attempt
@@ -169,7 +169,7 @@ view TastingRow(edit tasting: Tasting, on.remove) {
   <div class="tasting-row">
     <NameField
       name={edit @tasting.taster}
-      known={kitchen.box.tasters().map(taster => Name { hers: taster })}
+      known={kitchen.box.taster_spellings().map(spelling => Name { hers: spelling })}
       aria-label="Who tasted it"
       placeholder="Who?"
       autofocus={@tasting.taster.is_empty()}

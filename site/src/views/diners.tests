@@ -202,19 +202,19 @@ test "two tabs that have the menu open both keep their ticks" {
   expect chosen(tab) == "Ba and Minh" and chosen(other) == "Ba and Minh"
 }
 
-fn news(tab: BrowserTab) -> List<Text> { tab.texts(css(".news p")) }
+fn lessons(tab: BrowserTab) -> List<Text> { tab.texts(css(".lessons p")) }
 
 test "what an attempt taught us is for the chosen people, and follows a change of them" {
   tab = canh_for(["Dì Tư"])
   cook(tab, water, "250", "Dì Tư", "too little")
-  expect news(tab) == [
+  expect lessons(tab) == [
     "These ranges are for Dì Tư.",
     "{water} was 234–286 g, and is now 250–286 g. That also updates Chè.",
   ]
   tick(tab, ["Dì Tư", "Ba"])
-  expect news(tab) == ["It's saved, and none of this recipe's ranges has changed for Ba."]
+  expect lessons(tab) == ["It's saved, and none of this recipe's ranges has changed for Ba."]
   tick(tab, ["Everyone"])
-  expect news(tab) == [
+  expect lessons(tab) == [
     "{water} was {three_sides}, and is now 180–200 g or 250–260 g or 260–286 g. Notes disagree That also updates Chè.",
   ]
 }
@@ -222,10 +222,10 @@ test "what an attempt taught us is for the chosen people, and follows a change o
 test "what an attempt taught us says which of its figures go by everyone's notes" {
   tab = canh_for(["Ba"])
   cook(tab, "một nắm me", "42", "Minh", "too much")
-  expect news(tab)[1..]
+  expect lessons(tab)[1..]
     == ["một nắm me was 36–44 g by everyone's notes, and is now 36–42 g by everyone's notes."]
   cook(tab, "một nắm me", "50", "Ba", "just right")
-  expect news(tab)[1..] == ["một nắm me was 36–42 g by everyone's notes, and is now 45–55 g."]
+  expect lessons(tab)[1..] == ["một nắm me was 36–42 g by everyone's notes, and is now 45–55 g."]
 }
 
 fn card_lines(tab: BrowserTab) -> List<Text> { tab.texts(css(".tile .amount > *")) }

@@ -3,8 +3,8 @@ import fields { Fields }
 import icons { Icon }
 import extra/data_table
 import ../rules/entries { Ingredient, IngredientId }
+import ../rules/figures { density_text, parse_density }
 import ../rules/scale { Density }
-import ../rules/wording { density_text, parse_density }
 import ../state/kitchen
 import ./form_parts { FormDialog, NamePair, RemoveButton }
 import ./layout { Layout }

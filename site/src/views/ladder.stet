@@ -2,11 +2,11 @@
 // and the ranges run down through them all.
 import icons { Icon }
 import ../rules/axis { Axis }
+import ../rules/figures { rounded_text }
 import ../rules/findings { Finding }
 import ../rules/labels { size_text, unit_of }
 import ../rules/notes { Note }
 import ../rules/scale { Scale }
-import ../rules/wording { rounded_text }
 import ../state/undo
 import ./gauge { Band, tone_of }
 import ./note { NoteText, SetAsideButton, short_name }

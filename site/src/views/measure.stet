@@ -2,9 +2,9 @@
 import icons { Icon }
 import router
 import ../rules/entries { Measure, MeasureId }
+import ../rules/figures { ranges_text }
 import ../rules/labels { size_text, subject_name }
 import ../rules/notes { Subject, scale_of, subject_of, subjects_of }
-import ../rules/wording { ranges_text }
 import ../state/kitchen
 import ./disagreements { Disagreement }
 import ./form_parts { RemoveButton }

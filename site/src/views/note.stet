@@ -1,8 +1,8 @@
 // The parts of a note, wherever one is shown.
 import locale
+import ../rules/figures { grams_text }
 import ../rules/labels { amount_name }
 import ../rules/notes { Note }
-import ../rules/wording { grams_text }
 import ../state/kitchen
 import ./gauge { tone_of }
 import ./weights { Weights }

@@ -2,11 +2,11 @@
 import icons { Icon }
 import router
 import ../rules/entries { Amount, Line, RecipeId }
+import ../rules/figures { ranges_text }
 import ../rules/labels { batch_notice, next_text, other_weights_text }
 import ../rules/notes { depends_on, scale_of }
 import ../rules/portion
 import ../rules/scale { Batch }
-import ../rules/wording { ranges_text }
 import ../state/eating
 import ../state/kitchen
 import ./attempts { Attempts }
@@ -16,7 +16,7 @@ import ./disagreements { Disagreement, sides_key }
 import ./form_parts { BatchPicker, RemoveButton }
 import ./gauge { Gauge, GaugeKey }
 import ./layout { Layout, Missing }
-import ./news { News }
+import ./lessons { Lessons }
 import ./picture { Picture }
 import ./weights { Weights }
 
@@ -44,7 +44,7 @@ view RecipeScreen(id: RecipeId, edit batch: Batch = :full) at "/recipes/{id}" in
       </div>
     </header>
     <DinerPicker/>
-    <News id={id}/>
+    <Lessons id={id}/>
     <div class="paper">
       <div class="card-top">
         <h2>"What goes in"</h2>

@@ -1,9 +1,9 @@
 // The first screen, with a card for each recipe.
 import icons { Icon }
 import ../rules/entries { Recipe, RecipeId }
+import ../rules/figures { ranges_text }
 import ../rules/notes { scale_of }
 import ../rules/search { Excerpt, excerpts, matching_recipes, pieces }
-import ../rules/wording { ranges_text }
 import ../state/eating
 import ../state/kitchen
 import ./diners { DinerNotice }

@@ -21,7 +21,7 @@ test "on a phone, every figure is on one line with its unit" {
     ("/recipes/{stew}", ".line, .side-column"),
     ("/measures", ".holds"),
     ("/measures/{bowl}", ".subject h2, .claim, .uses"),
-    ("", ".news"),
+    ("", ".lessons"),
   )
   tab = open_with_pots(small_box(), liked([50.0, 75.5, 120.0, 180.0, 270.0, 1200.0]))
   tab.visit(if address.is_empty() { "/recipes/{stew}" } else { address })

@@ -1,16 +1,16 @@
-// What an attempt changed, for telling the cook once it's saved.
+// "What that attempt taught us" has a lesson for each line whose range the attempt changed.
 import ./advice { Advice, advice_on, findings_for }
 import ./box { RecipeBox }
 import ./diners { Diners }
 import ./entries { Amount, LineId, RecipeId }
+import ./figures { ranges_text }
 import ./findings { findings_in }
 import ./notes { depends_on, scale_of, subject_of }
 import ./scale { Scale }
-import ./wording { ranges_text }
 
 // `before` and `after` are the line's range, in words. `also_in` names the other recipes that
 // changed with it.
-pub data Shift {
+pub data Lesson {
   key line: LineId,
   words: Text,
   before: Text,
@@ -21,15 +21,15 @@ pub data Shift {
 
 // `advice_now` gives the figures that the page already has for `box`, which can be slow to work
 // out.
-pub fn shifts_since(
+pub fn lessons_since(
   earlier: RecipeBox,
   box: RecipeBox,
   id: RecipeId,
   diners: Diners,
   advice_now: fn(Amount) -> Advice,
-) -> List<Shift> {
+) -> List<Lesson> {
   (everyones_then, theirs_then) = (findings_in(earlier), findings_for(earlier, diners))
-  var shifts = List<Shift>()
+  var lessons = List<Lesson>()
   for line in box.recipes[id].lines {
     amount = line.amount else continue
     (subject, scale) = (subject_of(box, amount), scale_of(box, amount))
@@ -38,7 +38,7 @@ pub fn shifts_since(
     if before.finding.ranges == after.finding.ranges { continue }
 
     others = box.recipes.keys().filter(it => it != id and depends_on(box, box.recipes[it], subject))
-    shifts.push(Shift {
+    lessons.push(Lesson {
       line: line.id,
       words: line.words,
       before: in_words(before, scale),
@@ -48,7 +48,7 @@ pub fn shifts_since(
     })
   }
 
-  shifts
+  lessons
 }
 
 fn in_words(advice: Advice, scale: Scale) -> Text {

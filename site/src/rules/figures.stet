@@ -1,4 +1,4 @@
-// Puts weights and ranges into words.
+// Reads the figures that are typed, and writes weights and ranges for the screen.
 import ./range { Range }
 import ./scale { Density, Grams, Scale, Weight }
 
