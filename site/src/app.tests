@@ -1,8 +1,25 @@
-// What has to hold on every screen.
-import test_tabs { css }
-import ./views/helpers { open_recipe }
+// The README's example, and what has to hold on every screen.
+import test_tabs { css, open_tab }
+import ./views/helpers { cook, open_recipe, ranges, suggestions, type_recipe }
+import ./views/line_helpers { parts }
 
 with test_tabs
+
+test "the README's first recipe runs as it's shown" {
+  words = "nửa chén nước mắm"
+  tab = open_tab("/")
+  tab.click("Start your own")
+  tab.click("Replace the box")
+  type_recipe(tab, "Nước chấm", [words])
+  expect parts(tab) == "½ | chén | nước mắm"
+  tab.click("Save recipe")
+  cook(tab, words, "100", "Ba", "too little")
+  expect ranges(tab) == ["over 100 g"]
+  cook(tab, words, "140", "Ba", "too much")
+  expect ranges(tab) == ["100–140 g"] and suggestions(tab) == ["120 g"]
+  tab.click("Copy as text")
+  expect tab.copied() == "Nước chấm\n\nnửa chén nước mắm – 120 g"
+}
 
 test "random clicking and typing never makes the page panic" {
   set_time_limit(4m)
