@@ -13,7 +13,7 @@ pub fn typed_words(phrase: Str) -> List<Text> {
 }
 
 // A guess reads figures, so the point in ".5" has to stay. Unlike `search.trim_for_search`, this
-// also leaves "?" and quotation marks on, so they go into a new name just as she wrote them.
+// also leaves "?" and quotation marks on, so they can be part of a new name.
 fn trim_for_guess(word: Str) -> Text {
   (leading, rest) = unicode.split_prefix_where(word, is_punctuation)
   bare = unicode.trim_where(rest, is_punctuation)
@@ -23,7 +23,7 @@ fn trim_for_guess(word: Str) -> Text {
 
 fn is_punctuation(c: Char) -> Bool { c is ',' | '.' | ';' | ':' | '(' | ')' | '!' }
 
-// The same, in a form that can be compared.
+// The words of a phrase, in a form that can be compared.
 pub fn words_of(phrase: Str) -> List<Text> {
   typed_words(phrase).map(word => unicode.name_key(word))
 }
